@@ -1,0 +1,25 @@
+# Notes
+
+## Open questions
+SPEC.md is silent on these. Each has the answer that the program follows until the owner gives one.
+
+- **When has a nest vanished?** When a later visit that's marked complete has no sighting of it. So
+  a complete visit is trusted to have found every standing nest. If it overlooked one at either end
+  of its life, the longest lifetime is too short.
+- **Does rebuilding start a new lifetime?** No. The lifetime spans it, and the report flags the nest,
+  so that an analyst can leave it out.
+- **How far may two sightings of one nest differ?** By 25 m on the ground and 5 m in height, unless
+  the site was given other limits. A reviewer can't override them.
+- **May guests see a rough location?** They see none. A nest whose sightings fell on both sides of a
+  grid line would give its place away.
+
+## Rules that must always hold
+1. Every sighting belongs to exactly one nest. None is ever lost, even if it contradicts the others.
+2. A nest has at most one accepted sighting per visit.
+3. A nest's decay never runs backward unless rebuilding was recorded.
+4. A nest stays put: its accepted sightings agree on its location and height.
+5. Reconnecting histories never alters what an observer wrote down.
+6. A guest never sees an exact location.
+7. A vanished nest's true lifetime lies between the shortest and the longest that are reported.
+
+## Other rules

@@ -1,0 +1,242 @@
+// What makes a nest's history sound, and which sightings it can accept. Nothing here depends on the
+// order of a list, except that the earlier of two rival sightings is accepted first.
+import json { Json }
+import sql { Row }
+import time { DayNumber }
+import ./place { Point }
+
+// The usual grades, from a nest of green leaves to a bare frame of branches.
+pub type Decay = fresh | recent | old | very_old
+pub Decay is Json
+pub Decay is Row
+
+pub type Centimeters = Int where 0 <= it <= 100_000
+
+// What an observer saw. A site has one visit a day at most, so the day stands for the visit.
+pub data Observation {
+  day: DayNumber,
+  point: Point,
+  height: Centimeters,
+  decay: Decay,
+  was_rebuilt: Bool,
+}
+
+// Only accepted sightings make up a history. A disputed one contradicts them, and waits for a
+// repair. A rejected one has been set aside by a reviewer.
+pub type Status = accepted | disputed | rejected
+pub Status is Json
+pub Status is Row
+
+pub data Sighting { id: Int, nest: Int, status: Status, seen: Observation }
+
+// How far two sightings of one nest may differ.
+pub data Tolerance { distance: Centimeters, height: Centimeters }
+
+// ## The rules
+// These are only for claims. A list may hold the sightings of several nests.
+
+pub spec fn is_accepted_in(sighting: Sighting, nest: Int) -> Bool {
+  sighting.status == :accepted and sighting.nest == nest
+}
+
+pub spec fn was_rebuilt_between(all: [Sighting], nest: Int, after: Int, through: Int) -> Bool {
+  any witness in all {
+    is_accepted_in(witness, nest)
+      and witness.seen.was_rebuilt
+      and after < witness.seen.day <= through
+  }
+}
+
+spec fn runs_backward(
+  all: [Sighting],
+  nest: Int,
+  earlier: Observation,
+  later: Observation,
+) -> Bool {
+  earlier.day < later.day
+    and Int(later.decay) < Int(earlier.decay)
+    and not later.was_rebuilt
+    and not was_rebuilt_between(all, nest, earlier.day, later.day)
+}
+
+spec fn agree(
+  all: [Sighting],
+  nest: Int,
+  a: Observation,
+  b: Observation,
+  tolerance: Tolerance,
+) -> Bool {
+  a.day != b.day
+    and a.point.squared_distance(b.point) <= tolerance.distance * tolerance.distance
+    and -tolerance.height <= a.height - b.height <= tolerance.height
+    and not runs_backward(all, nest, a, b)
+    and not runs_backward(all, nest, b, a)
+}
+
+// A sighting is compared with all of its nest's accepted ones, and not just the last, or a history
+// could drift from one tree to another in small steps.
+pub spec fn fits(all: [Sighting], at: Int, tolerance: Tolerance) -> Bool {
+  0 <= at < all.size and every other in 0..all.size {
+    if other != at and is_accepted_in(all[other], all[at].nest) {
+      agree(all, all[at].nest, all[at].seen, all[other].seen, tolerance)
+    }
+  }
+}
+
+pub spec fn is_sound(all: [Sighting], tolerance: Tolerance) -> Bool {
+  every at in 0..all.size {
+    if all[at].status == :accepted { fits(all, at, tolerance) }
+  }
+}
+
+pub spec fn has_no_needless_dispute(all: [Sighting], tolerance: Tolerance) -> Bool {
+  every at in 0..all.size {
+    if all[at].status == :disputed { not fits(all, at, tolerance) }
+  }
+}
+
+// What being sound means for a survey.
+pub proof fn sound_histories_keep_the_rules(
+  all: [Sighting],
+  tolerance: Tolerance,
+  a: Size,
+  b: Size,
+) {
+  require is_sound(all, tolerance), a < all.size, b < all.size, a != b
+  require all[a].status == :accepted, is_accepted_in(all[b], all[a].nest)
+
+  claim all[a].seen.day != all[b].seen.day
+  claim if all[a].seen.day < all[b].seen.day and Int(all[b].seen.decay) < Int(all[a].seen.decay) {
+    was_rebuilt_between(all, all[a].nest, all[a].seen.day, all[b].seen.day)
+  }
+}
+
+// ## Checking a sighting
+
+pub type Reason = same_visit | too_far | height_differs | decay_reversed
+pub Reason is Json
+
+// Why a sighting doesn't fit, and the accepted sighting that it contradicts.
+pub data Conflict { reason: Reason, other_id: Int }
+pub Conflict is Json
+
+pub fn Tolerance.allows_distance(self, a: Observation, b: Observation) -> Bool {
+  a.point.squared_distance(b.point) <= @distance * @distance
+}
+
+pub fn Tolerance.allows_heights(self, a: Observation, b: Observation) -> Bool {
+  (a.height - b.height).abs() <= @height
+}
+
+// The days around a sighting in which its nest wasn't rebuilt. It starts on the day of the last
+// rebuilding, and ends before the day of the next.
+data Stretch { start: Int, end: Int }
+
+fn stretch_around(all: [Sighting], nest: Int, day: DayNumber) -> Stretch {
+  claim every after: DayNumber {
+    was_rebuilt_between(all, nest, after, day) == (after < result.start)
+  }
+
+  claim every through: DayNumber {
+    was_rebuilt_between(all, nest, day, through) == (result.end <= through)
+  }
+
+  var start = Int.min_value(), end = Int.max_value()
+  for at, other in all {
+    invariant every after: DayNumber {
+      was_rebuilt_between(all[..at], nest, after, day) == (after < start)
+    }
+
+    invariant every through: DayNumber {
+      was_rebuilt_between(all[..at], nest, day, through) == (end <= through)
+    }
+
+    if other.status != :accepted or other.nest != nest or not other.seen.was_rebuilt { continue }
+    if other.seen.day <= day {
+      start = max(start, other.seen.day)
+    } else {
+      end = min(end, other.seen.day)
+    }
+  }
+
+  Stretch { start, end }
+}
+
+fn disagreement(
+  seen: Observation,
+  stretch: Stretch,
+  other: Observation,
+  tolerance: Tolerance,
+) -> Reason? {
+  if seen.day == other.day { return :same_visit }
+  if not tolerance.allows_distance(seen, other) { return :too_far }
+  if not tolerance.allows_heights(seen, other) { return :height_differs }
+
+  (earlier, later) = if other.day < seen.day { (other, seen) } else { (seen, other) }
+  may_be_fresher = later.was_rebuilt or other.day < stretch.start or other.day >= stretch.end
+  if Int(later.decay) < Int(earlier.decay) and not may_be_fresher { :decay_reversed } else { none }
+}
+
+// Returns the first conflict between `all[at]` and the other accepted sightings of its nest.
+pub fn conflict_of(all: [Sighting], at: Size, tolerance: Tolerance) -> Conflict? {
+  require at < all.size
+  claim (result is none) == fits(all, at, tolerance)
+
+  Sighting { nest, seen, .. } = all[at]
+  stretch = stretch_around(all, nest, seen.day)
+  for index, other in all {
+    if index == at or other.status != :accepted or other.nest != nest { continue }
+    if disagreement(seen, stretch, other.seen, tolerance) is some(reason) {
+      return Conflict { reason, other_id: other.id }
+    }
+  }
+
+  none
+}
+
+// ## Settling disputes
+
+pub spec fn only_accepts_disputed(before: [Sighting], after: [Sighting]) -> Bool {
+  after.size == before.size and every at in 0..before.size {
+    after[at] == before[at]
+      or (before[at].status == :disputed
+        and after[at] == Sighting { ..before[at], status: :accepted })
+  }
+}
+
+// Accepts each disputed sighting that fits. A new sighting starts as disputed, so this is the only
+// way that any is accepted.
+pub fn settle(edit all: List<Sighting>, tolerance: Tolerance) {
+  claim only_accepts_disputed(old all, all)
+  claim if is_sound(old all, tolerance) { is_sound(all, tolerance) }
+  claim has_no_needless_dispute(all, tolerance)
+
+  // Accepting a rebuilding can make room for a sighting that was passed over.
+  while accept_those_that_fit(edit all, tolerance) {
+    invariant only_accepts_disputed(old all, all)
+    invariant if is_sound(old all, tolerance) { is_sound(all, tolerance) }
+  }
+}
+
+// Returns whether it accepted any.
+fn accept_those_that_fit(edit all: List<Sighting>, tolerance: Tolerance) -> Bool {
+  claim only_accepts_disputed(old all, all)
+  claim if is_sound(old all, tolerance) { is_sound(all, tolerance) }
+  claim result or has_no_needless_dispute(all, tolerance)
+
+  var has_accepted = false
+  for at in 0..all.size {
+    invariant only_accepts_disputed(old all, all)
+    invariant if is_sound(old all, tolerance) { is_sound(all, tolerance) }
+    invariant has_accepted or every done in 0..at {
+      if all[done].status == :disputed { not fits(all, done, tolerance) }
+    }
+
+    if all[at].status == :disputed and conflict_of(all, at, tolerance) is none {
+      all[at].status = :accepted
+      has_accepted = true
+    }
+  }
+
+  has_accepted
+}

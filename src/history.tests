@@ -1,0 +1,57 @@
+import ./samples { Drawn, from_drawn, keeps_the_rules, sighting, tolerance }
+
+fn reason_for_last(all: [Sighting]) -> Reason? { conflict_of(all, all.size - 1, tolerance)?.reason }
+
+test "a sighting is checked for its visit, location, height and decay" {
+  first = sighting(1, nest: 1, day: 10, decay: :old)
+  expect reason_for_last([first, sighting(2, 1, 20, :old, along: 24, height: 15)]) is none
+  expect reason_for_last([first, sighting(2, 1, 10, :old)]) == :same_visit
+  expect reason_for_last([first, sighting(2, 1, 20, :old, along: 26)]) == :too_far
+  expect reason_for_last([first, sighting(2, 1, 20, :old, height: each(4, 16))]) == :height_differs
+  expect reason_for_last([first, sighting(2, 1, 20, :recent)]) == :decay_reversed
+  expect reason_for_last([first, sighting(2, 1, 5, :very_old)]) == :decay_reversed
+}
+
+test "only a nest's own accepted sightings count against one" {
+  other = each(
+    sighting(1, 2, 10),
+    sighting(1, 1, 10, status: :disputed),
+    sighting(1, 1, 10, status: :rejected),
+  )
+  expect reason_for_last([other, sighting(2, 1, 10)]) is none
+}
+
+test "a history can't drift in small steps" {
+  all = [sighting(1, 1, 10), sighting(2, 1, 20, along: 20), sighting(3, 1, 30, along: 40)]
+  expect conflict_of(all, 2, tolerance) == Conflict { reason: :too_far, other_id: 1 }
+}
+
+test "rebuilding excuses a fresher grade from that visit on, and not before it" {
+  (worn, rebuilt) = (sighting(1, 1, 10, :very_old), sighting(2, 1, 30, :recent, was_rebuilt: true))
+  expect reason_for_last([worn, rebuilt]) is none
+  expect reason_for_last([worn, rebuilt, sighting(3, 1, 40, :recent)]) is none
+  expect reason_for_last([worn, rebuilt, sighting(3, 1, 40, :fresh)]) == :decay_reversed
+  expect reason_for_last([worn, rebuilt, sighting(3, 1, 20, :old)]) == :decay_reversed
+}
+
+test "a rebuilding that's entered late settles the disputes after it" {
+  var all: List<Sighting> = [
+    sighting(1, 1, 10, :very_old),
+    sighting(2, 1, 30, :recent, status: :disputed),
+    sighting(3, 1, 20, :fresh, was_rebuilt: true, status: :disputed),
+  ]
+  settle(edit all, tolerance)
+  expect all.all(each => each.status == :accepted)
+}
+
+test "settling keeps the rules, and leaves only what would break them" (drawn: List<Drawn>) {
+  var all = from_drawn(drawn)
+  settle(edit all, tolerance)
+  expect keeps_the_rules(all)
+  for at, left in all {
+    if left.status != :disputed { continue }
+    var forced = copy all
+    forced[at].status = :accepted
+    expect not keeps_the_rules(forced)
+  }
+}

@@ -23,3 +23,8 @@ SPEC.md is silent on these. Each has the answer that the program follows until t
 7. A vanished nest's true lifetime lies between the shortest and the longest that are reported.
 
 ## Other rules
+- All accounts share one survey, and any of them may read every site.
+- A site's name and tolerances can't be changed, since its histories were accepted under them.
+- A visit's day can't be before 1900, or after today in Borneo (UTC+8). A visit that takes several
+  days is entered under one of them.
+- Any observer may complete or reopen a visit.

@@ -1,11 +1,15 @@
 // Who is calling, and which rows they may reach. A statement takes each table from a function in
 // this module, so a handler can't write to one without the role that it asks for.
 
+import error
 import keys
 import sql { Row }
 import server/auth
+import server/db { Tx }
 import server/http { Staff }
+import server/row_ids
 import server/tables
+import server/verbs
 import ./role { Role }
 
 // ## Signing in
@@ -31,9 +35,17 @@ pub fn sign_in(request: http.SignInRequest, admin_token: keys.Key) -> auth.SignI
   })
 }
 
-// ## Accounts
+// ## Callers
+// A handler's first parameter is one of these. Each lets in the higher roles too.
 
+pub type SignedIn = http.SignedIn<Text>
+pub type Observer = verbs.HasRole<Text, 1>
+pub type Reviewer = verbs.HasRole<Text, 2>
 pub type Admin = Staff<Text>
+
+expect Int(Role.observer) == 1 and Int(Role.reviewer) == 2
+
+// ## Accounts
 
 pub type Accounts {}
 
@@ -44,4 +56,50 @@ Accounts is tables.OfMember {
 
 pub fn accounts(admin: Admin) -> sql.Writable<Accounts, sql.Everyone> {
   Accounts.whole().for_staff(admin)
+}
+
+// ## Reading the survey
+// All accounts share one survey, so these don't depend on the caller.
+
+pub type Sites {}
+Sites is tables.Shared { name = "site" }
+
+pub Sites is row_ids.Table {
+  Key = Int
+  fn column() -> row_ids.Column { Sites.whole().ids_in("id") }
+}
+
+pub type Visits {}
+
+Visits is tables.Shared {
+  name = "visit"
+  fixed = ["site_id", "day"]
+}
+
+pub fn sites() -> sql.Rows<Sites> { Sites.rows().read_only() }
+
+pub fn visits(site_id: Int) -> sql.Rows<Visits> {
+  Visits.rows().where("site_id = {site_id}").read_only()
+}
+
+// ## Changing the survey
+
+pub fn sites_to_add(_: Reviewer) -> sql.Writable<Sites, sql.Everyone> { Sites.rows() }
+
+// The only way to write to a site's rows. Its writers take turns, so what one has read since it
+// took the lock is still true when it commits.
+pub check LockedSite { pub readonly id: Int }
+
+data SiteKey is Row { id: Int }
+
+// Fails with 404 if there's no such site.
+pub fn lock_site(edit tx: Tx, caller: SignedIn, id: Int) -> LockedSite {
+  claim if succeeds { caller.role > Int(Role.guest) }
+
+  if caller.role < Int(Role.observer) { fail error.forbidden() }
+  LockedSite { id: error.found(tx.find_for_update<SiteKey>(Sites.rows(), id)).id }
+}
+
+pub fn LockedSite.visits(self) -> sql.Writable<Visits, sql.Everyone> {
+  Visits.rows().restrict_to("site_id = {@id}")
 }

@@ -21,5 +21,21 @@ pub Migrations is db.Schema {
         insert into account (name, role) values ('admin', 'admin')
         """,
     ),
+    db.step(
+      "create_site_and_visit",
+      """
+        create table site (
+          id bigserial primary key,
+          name text not null unique,
+          max_distance_m numeric(6, 2) not null check (max_distance_m between 0 and 1000),
+          max_height_difference_m numeric(6, 2) not null
+            check (max_height_difference_m between 0 and 1000));
+        create table visit (
+          site_id bigint not null references site,
+          day date not null,
+          is_complete boolean not null default false,
+          primary key (site_id, day))
+        """,
+    ),
   ]
 }

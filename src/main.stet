@@ -12,9 +12,11 @@ import ./access
 import ./accounts
 import ./database
 import ./role { Role }
+import ./sites
 
 fn add_routes(edit router: http.Router<Text>) {
   accounts.add_routes(edit router)
+  sites.add_routes(edit router)
   router.health("/healthz", () => true)
 }
 
@@ -33,7 +35,9 @@ fn main() {
   // Check the settings first, since a migration can't be undone.
   http_config.validate(host)
 
-  var opened = db.open_from_settings(db.all_serializable())
+  // A team uploads many sightings to one site at once. They queue for its lock (access.LockedSite),
+  // where serializable transactions would keep aborting each other.
+  var opened = db.open_from_settings(db.all_read_committed())
   opened.migrate<database.Migrations>()
 
   cores.each(config.core_count(port), _ => {

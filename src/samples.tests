@@ -17,8 +17,14 @@ pub fn sighting(
   was_rebuilt: Bool = false,
   status: Status = :accepted,
 ) -> Sighting {
-  point = Location(Coordinates { latitude: F64(along) / meters_per_degree, longitude: 114.0 }).point()
-  Sighting { id, nest, status, seen: Observation { day, point, height: height * 100, decay, was_rebuilt } }
+  point =
+    Location(Coordinates { latitude: F64(along) / meters_per_degree, longitude: 114.0 }).point()
+  Sighting {
+    id,
+    nest,
+    status,
+    seen: Observation { day, point, height: height * 100, decay, was_rebuilt },
+  }
 }
 
 // These have few values, so that generated sightings often meet.
@@ -27,7 +33,14 @@ pub type SmallDay = Int where 0 <= it <= 5
 pub type Step = Int where 0 <= it <= 2
 
 // One step is within the tolerance, and two aren't.
-pub data Drawn { nest: SmallNest, day: SmallDay, decay: Decay, along: Step, up: Step, was_rebuilt: Bool }
+pub data Drawn {
+  nest: SmallNest,
+  day: SmallDay,
+  decay: Decay,
+  along: Step,
+  up: Step,
+  was_rebuilt: Bool,
+}
 
 // The sightings are all disputed, as new ones are, and their ids are their positions.
 pub fn from_drawn(drawn: [Drawn]) -> List<Sighting> {
@@ -40,7 +53,8 @@ pub fn from_drawn(drawn: [Drawn]) -> List<Sighting> {
 // The rules as the spec words them, by walking each history in order.
 pub fn keeps_the_rules(all: [Sighting]) -> Bool {
   for first in all {
-    walk = all.filter(each => each.nest == first.nest and each.status == :accepted)
+    walk = all
+      .filter(each => each.nest == first.nest and each.status == :accepted)
       .map(each => each.seen)
       .sorted_by(seen => seen.day)
     for at in 1..walk.size {

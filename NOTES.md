@@ -28,3 +28,8 @@ SPEC.md is silent on these. Each has the answer that the program follows until t
 - A visit's day can't be before 1900, or after today in Borneo (UTC+8). A visit that takes several
   days is entered under one of them.
 - Any observer may complete or reopen a visit.
+- A complete visit still takes sightings, so that a mistake can be put right.
+- A nest's number belongs to its site. A sighting goes to the nest that bore that number at the
+  nearest visit, before or after, and on a tie to the one entered first. A rejected sighting only
+  counts if no other has the number.
+- Of two sightings that contradict each other, the one that was accepted first stays accepted.

@@ -45,6 +45,10 @@ pub type Admin = Staff<Text>
 
 expect Int(Role.observer) == 1 and Int(Role.reviewer) == 2
 
+pub fn account_id(caller: SignedIn) -> Int {
+  caller.id.to_int() else panic("sign_in gives a row's id")
+}
+
 // ## Accounts
 
 pub type Accounts {}
@@ -76,10 +80,31 @@ Visits is tables.Shared {
   fixed = ["site_id", "day"]
 }
 
+pub type Nests {}
+
+Nests is tables.Shared {
+  name = "nest"
+  fixed = ["site_id"]
+}
+
+pub type Sightings {}
+
+Sightings is tables.Shared {
+  name = "sighting"
+  fixed = [
+    "site_id", "day", "number", "latitude", "longitude", "height_m", "decay", "was_rebuilt",
+    "observer_id",
+  ]
+}
+
 pub fn sites() -> sql.Rows<Sites> { Sites.rows().read_only() }
 
 pub fn visits(site_id: Int) -> sql.Rows<Visits> {
   Visits.rows().where("site_id = {site_id}").read_only()
+}
+
+pub fn sightings(site_id: Int) -> sql.Rows<Sightings> {
+  Sightings.rows().where("site_id = {site_id}").read_only()
 }
 
 // ## Changing the survey
@@ -102,4 +127,12 @@ pub fn lock_site(edit tx: Tx, caller: SignedIn, id: Int) -> LockedSite {
 
 pub fn LockedSite.visits(self) -> sql.Writable<Visits, sql.Everyone> {
   Visits.rows().restrict_to("site_id = {@id}")
+}
+
+pub fn LockedSite.nests(self) -> sql.Writable<Nests, sql.Everyone> {
+  Nests.rows().restrict_to("site_id = {@id}")
+}
+
+pub fn LockedSite.sightings(self) -> sql.Writable<Sightings, sql.Everyone> {
+  Sightings.rows().restrict_to("site_id = {@id}")
 }

@@ -37,5 +37,31 @@ pub Migrations is db.Schema {
           primary key (site_id, day))
         """,
     ),
+    db.step(
+      "create_nest_and_sighting",
+      """
+        create table nest (
+          id bigserial primary key,
+          site_id bigint not null references site,
+          unique (site_id, id));
+        create table sighting (
+          id bigserial primary key,
+          site_id bigint not null,
+          nest_id bigint not null,
+          status text not null check (status in ('accepted', 'disputed', 'rejected')),
+          day date not null,
+          number bigint not null,
+          latitude float8 not null check (latitude between -90 and 90),
+          longitude float8 not null check (longitude between -180 and 180),
+          height_m numeric(5, 2) not null check (height_m between 0 and 120),
+          decay text not null check (decay in ('fresh', 'recent', 'old', 'very_old')),
+          was_rebuilt boolean not null,
+          observer_id bigint not null references account,
+          foreign key (site_id, nest_id) references nest (site_id, id),
+          foreign key (site_id, day) references visit);
+        create index sighting_by_nest on sighting (nest_id, day);
+        create index sighting_by_number on sighting (site_id, number)
+        """,
+    ),
   ]
 }

@@ -12,11 +12,13 @@ import ./access
 import ./accounts
 import ./database
 import ./role { Role }
+import ./sightings
 import ./sites
 
 fn add_routes(edit router: http.Router<Text>) {
   accounts.add_routes(edit router)
   sites.add_routes(edit router)
+  sightings.add_routes(edit router)
   router.health("/healthz", () => true)
 }
 

@@ -1,9 +1,12 @@
 // These tests run the real server beside an empty database, on a simulated network and clock.
 import json
 import keys { FakeKeys }
+import tasks
 import server/db { Schema }
-import server/scenarios { TestClient, anonymous, as_user, wait }
+import server/scenarios { Reply, TestClient, anonymous, as_user, wait }
 import server/test_db
+import ./history { Decay }
+import ./place { Coordinates }
 import ./role { Role }
 
 with scenarios
@@ -27,6 +30,47 @@ fn add_person(name: Str, rank: Role) -> TestClient {
   id = admin().post("/accounts", body).int_at("id")
   with_token(name, admin().post("/accounts/{id}/token", "").text_at("token"))
 }
+
+// Visits are on the first of each month in 2026.
+fn day_of(month: Int) -> Text { "2026-{month.zero_pad(2)}-01" }
+
+// Adds a site that was visited from January to June, and returns its path.
+fn add_site(name: Str = "Ridge") -> Text {
+  path = "/sites/{admin().post("/sites", json.object().put("name", name).finish()).int_at("id")}"
+  for month in 1..=6 {
+    expect admin().post("{path}/visits", json.object().put("day", day_of(month)).finish()).status()
+      == 201
+  }
+
+  path
+}
+
+// `along` is the distance north of the trailhead. It and the height are in meters.
+data Seen {
+  month: Int,
+  number: Int,
+  decay: Decay = :fresh,
+  along: Int = 0,
+  height: Int = 10,
+  was_rebuilt: Bool = false,
+  longitude: F64 = 113.90817,
+}
+
+fn Seen.body(self) -> Text {
+  json.object()
+    .put("visit", day_of(@month))
+    .put("number", @number)
+    .put("location", Coordinates {
+      latitude: -2.31642 + F64(@along) / 111_195.08,
+      longitude: @longitude,
+    })
+    .put("height_m", @height)
+    .put("decay", @decay)
+    .put("was_rebuilt", @was_rebuilt)
+    .finish()
+}
+
+fn enter(seen: Seen) -> Reply { admin().post("/sites/1/sightings", seen.body()) }
 
 // ## Accounts
 
@@ -114,5 +158,85 @@ test "a visit can't be dated later than today in Borneo" {
     expect admin().post("/sites/1/visits", `{"day":"2027-03-02"}`).status() == 400
     wait(7h)
     expect admin().post("/sites/1/visits", `{"day":"2027-03-02"}`).status() == 201
+  })
+}
+
+// ## Sightings
+
+test "a sighting is filed under the nest with its number, even if it's disputed" {
+  with_server(() => {
+    _ = add_site()
+    expect enter(Seen { month: 1, number: 7, decay: :recent }).body
+      == `{"id":1,"nest_id":1,"status":"accepted"}`
+    expect enter(Seen { month: 1, number: 8 }).body == `{"id":2,"nest_id":2,"status":"accepted"}`
+    expect enter(Seen { month: 2, number: 7, decay: :old, along: 20, height: 15 }).body
+      == `{"id":3,"nest_id":1,"status":"accepted"}`
+
+    for (seen, reason) in [
+      (Seen { month: 1, number: 7, decay: :recent }, "same_visit"),
+      (Seen { month: 3, number: 7, decay: :old, along: 30 }, "too_far"),
+      (Seen { month: 3, number: 7, decay: :old, height: 16 }, "height_differs"),
+      (Seen { month: 3, number: 7, decay: :fresh }, "decay_reversed"),
+    ] {
+      reply = enter(seen)
+      expect reply.int_at("nest_id") == 1 and reply.text_at("status") == "disputed"
+      expect reply.text_at("conflict.reason") == reason and reply.int_at("conflict.other_id") == 1
+    }
+
+    expect enter(Seen { month: 4, number: 7, was_rebuilt: true }).text_at("status") == "accepted"
+  })
+}
+
+test "each site has its own numbers and tolerances" {
+  with_server(() => {
+    _ = add_site()
+    _ = enter(Seen { month: 1, number: 7 })
+    _ = admin().post("/sites", `{"name":"Swamp","max_distance_m":5}`)
+    for day in [`{"day":"2026-01-01"}`, `{"day":"2026-02-01"}`] {
+      _ = admin().post("/sites/2/visits", day)
+    }
+
+    expect admin().post("/sites/2/sightings", Seen { month: 1, number: 7 }.body()).int_at("nest_id")
+      == 2
+    expect admin()
+        .post("/sites/2/sightings", Seen { month: 2, number: 7, along: 6 }.body())
+        .text_at("conflict.reason")
+      == "too_far"
+  })
+}
+
+test "a sighting needs an observer, a visit and values that are in range" {
+  with_server(() => {
+    (path, body) = ("{add_site()}/sightings", Seen { month: 1, number: 7 }.body())
+    expect add_person("gus", :guest).post(path, body).status() == 403
+    expect admin().post("/sites/2/sightings", body).status() == 404
+    expect enter(Seen { month: 7, number: 7 }).text_at("code") == "no_such_visit"
+    expect enter(Seen { month: 1, number: -1 }).text_at("field") == "number"
+    expect enter(Seen { month: 1, number: 7, height: 121 }).text_at("field") == "height_m"
+    expect admin().post(path, body.replace("-2.31642", "-92")).text_at("field")
+      == "location.latitude"
+    expect test_db.rows("select id from nest").is_empty()
+    expect add_person("oki", :observer).post(path, body).status() == 201
+    expect test_db.rows("select name from account join sighting on observer_id = account.id")
+      == [["oki"]]
+  })
+}
+
+test "when several observers enter one nest at once, one sighting is accepted" {
+  with_server(() => {
+    _ = add_site()
+    replies = tasks.map_index(4, _ => enter(Seen { month: 1, number: 7 }))
+    expect replies.all(reply => reply.int_at("nest_id") == 1)
+    expect replies.count(reply => reply.text_at("status") == "accepted") == 1
+  })
+}
+
+test "a retry doesn't enter a sighting twice, even if a reply is lost" {
+  with_server(() => {
+    (path, body) = ("{add_site()}/sightings", Seen { month: 1, number: 7 }.body())
+    observer = add_person("oki", :observer).with_header("idempotency-key", "k")
+    _ = simulate(only: [:lost_reply], () => observer.post(path, body))
+    expect observer.post(path, body).text_at("status") == "accepted"
+    expect test_db.rows("select id from sighting").size == 1
   })
 }

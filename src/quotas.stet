@@ -2,8 +2,11 @@
 // of a nest, so these bound the time that a request can take.
 import error
 
-pub table Quota   | most: Int {
-  visits_per_site | 5_000
+pub table Quota      | most: Int {
+  visits_per_site    | 5_000
+  nests_per_site     | 5_000
+  sightings_per_site | 50_000
+  sightings_per_nest | 250
 }
 
 // `count` includes what's being added. Failing rolls the change back.

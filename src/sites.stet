@@ -80,6 +80,12 @@ data Completion is Json { is_complete: Bool }
 // Borneo's clocks are at most eight hours ahead of UTC.
 fn today_in_borneo() -> Date { time.date(Clock.now() + 8h) }
 
+pub fn require_visit(edit tx: Tx, site_id: Int, day: Date) {
+  if tx.one<Visit>("select * from {access.visits(site_id)} where day = {day}") is none {
+    fail error.conflict("the site has no visit on that day", code: "no_such_visit")
+  }
+}
+
 fn add_visit(observer: Observer, edit tx: Tx, site_id: Int, new: NewVisit) -> Created<Visit> {
   site = access.lock_site(edit tx, observer.caller, site_id)
   if new.day > today_in_borneo() {

@@ -1,0 +1,76 @@
+// Sightings as they're stored, and the one way that a stored sighting changes.
+import sql { Row }
+import time { Date }
+import server/db { Tx }
+import server/row
+import ./access { LockedSite }
+import ./history { Decay, Observation, Sighting, Status }
+import ./place { Location }
+import ./quotas
+import ./sites { Meters }
+
+// Borneo's tallest tree is just over 100 m.
+pub type Height = Meters where 0 <= it <= 120
+
+pub data Record {
+  id: Int,
+  nest_id: Int,
+  status: Status,
+
+  // The rest is the observation, which never changes.
+  day: Date,
+  number: Int,  // what the observer called the nest
+  location: Location,
+  height_m: Height,
+  decay: Decay,
+  was_rebuilt: Bool,
+  observer_id: Int,
+}
+
+pub Record is Row
+
+pub fn to_sightings(stored: [Record]) -> List<Sighting> {
+  stored.map(record => Sighting {
+    id: record.id,
+    nest: record.nest_id,
+    status: record.status,
+    seen: Observation {
+      day: record.day.day_number(),
+      point: record.location.point(),
+      height: record.height_m.units,
+      decay: record.decay,
+      was_rebuilt: record.was_rebuilt,
+    },
+  })
+}
+
+// Returns the sightings of these nests, by visit and then as they were entered.
+pub fn of_nests(edit tx: Tx, site_id: Int, nest_ids: [Int]) -> List<Record> {
+  tx.all<Record>(
+    "select * from {access.sightings(site_id)} where nest_id = any({nest_ids}) order by day, id"
+  )
+}
+
+// The caller has to give the nest a sighting before it commits.
+pub fn add_nest(edit tx: Tx, site: LockedSite) -> Int {
+  quotas.check(
+    :nests_per_site,
+    row.required(tx.one<Int>("select count(*) from {site.nests()}")) + 1,
+  )
+  row.required(
+    tx.execute_one<Int>("insert into {site.nests()} (site_id) values ({site.id}) returning id")
+  )
+}
+
+// Saves the nest and the status of each sighting whose place in `after` differs from `before`.
+pub fn save(edit tx: Tx, site: LockedSite, before: [Sighting], after: [Sighting]) {
+  require before.size == after.size
+
+  for at, sighting in after {
+    if sighting == before[at] { continue }
+    tx.must_change("""
+      update {site.sightings()} set nest_id = {sighting.nest}, status = {sighting.status}
+      where id = {sighting.id}
+      """)
+  }
+}

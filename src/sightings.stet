@@ -1,0 +1,73 @@
+// Observers enter what they saw. A sighting that contradicts its nest's history is kept, as
+// disputed, since it's the evidence that a reviewer needs.
+import json { Json }
+import server/db { Tx }
+import server/http { Created }
+import server/row
+import server/verbs { Verbs }
+import ./access { LockedSite, Observer }
+import ./history { Conflict, Decay, Status }
+import ./place { Coordinates, Location }
+import ./quotas
+import ./records { Height }
+import ./sites { Day }
+
+pub fn add_routes(edit router: http.Router<Text>) {
+  router.change("POST /sites/:site_id/sightings", add_sighting)
+}
+
+type NestNumber = Int where it >= 0
+
+data NewSighting is Json {
+  visit: Day,
+  number: NestNumber,
+  location: Coordinates,
+  height_m: Height,
+  decay: Decay,
+  was_rebuilt: Bool = false,
+}
+
+data Filed is Json { id: Int, nest_id: Int, status: Status, conflict: Conflict? }
+
+fn add_sighting(observer: Observer, edit tx: Tx, site_id: Int, new: NewSighting) -> Created<Filed> {
+  site = access.lock_site(edit tx, observer.caller, site_id)
+  tolerance = sites.find(edit tx, site_id).tolerance()
+  sites.require_visit(edit tx, site_id, new.visit)
+
+  nest_id = nest_with_number(edit tx, site, new) else records.add_nest(edit tx, site)
+  id = row.required(tx.execute_one<Int>("""
+    insert into {site.sightings()}
+      (site_id, nest_id, status, day, number, latitude, longitude, height_m, decay, was_rebuilt,
+        observer_id)
+    values ({site_id}, {nest_id}, {Status.disputed}, {new.visit}, {new.number},
+      {new.location.latitude}, {new.location.longitude}, {new.height_m}, {new.decay},
+      {new.was_rebuilt}, {access.account_id(observer.caller)})
+    returning id
+    """))
+  quotas.check(
+    :sightings_per_site,
+    row.required(tx.one<Int>("select count(*) from {site.sightings()}")),
+  )
+
+  before = records.to_sightings(records.of_nests(edit tx, site_id, [nest_id]))
+  quotas.check(:sightings_per_nest, before.size)
+  var after = copy before
+  history.settle(edit after, tolerance)
+  records.save(edit tx, site, before, after)
+
+  at = after.find_where(sighting => sighting.id == id) else panic("it was just added to this nest")
+  Created(Filed {
+    id,
+    nest_id,
+    status: after[at].status,
+    conflict: history.conflict_of(after, at, tolerance),
+  })
+}
+
+// A number leads to the nest that bore it at the nearest visit, so it follows a repair.
+fn nest_with_number(edit tx: Tx, site: LockedSite, new: NewSighting) -> Int? {
+  tx.one<Int>("""
+    select nest_id from {site.sightings()} where number = {new.number}
+    order by status = 'rejected', abs(day - {new.visit}::date), id limit 1
+    """)
+}

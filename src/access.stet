@@ -49,6 +49,12 @@ pub fn account_id(caller: SignedIn) -> Int {
   caller.id.to_int() else panic("sign_in gives a row's id")
 }
 
+pub fn role_of(caller: SignedIn) -> Role {
+  claim Int(result) == caller.role
+
+  Role.all.get(caller.role) else panic("sign_in gives a Role's number")
+}
+
 // ## Accounts
 
 pub type Accounts {}

@@ -11,6 +11,7 @@ import server/http
 import ./access
 import ./accounts
 import ./database
+import ./nests
 import ./role { Role }
 import ./sightings
 import ./sites
@@ -19,6 +20,7 @@ fn add_routes(edit router: http.Router<Text>) {
   accounts.add_routes(edit router)
   sites.add_routes(edit router)
   sightings.add_routes(edit router)
+  nests.add_routes(edit router)
   router.health("/healthz", () => true)
 }
 

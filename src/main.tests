@@ -5,6 +5,7 @@ import tasks
 import server/db { Schema }
 import server/scenarios { Reply, TestClient, anonymous, as_user, wait }
 import server/test_db
+import server/two_worlds
 import ./history { Decay }
 import ./place { Coordinates }
 import ./role { Role }
@@ -238,5 +239,61 @@ test "a retry doesn't enter a sighting twice, even if a reply is lost" {
     _ = simulate(only: [:lost_reply], () => observer.post(path, body))
     expect observer.post(path, body).text_at("status") == "accepted"
     expect test_db.rows("select id from sighting").size == 1
+  })
+}
+
+// ## Nests
+
+test "a nest is shown in the order of its visits, and to a guest without its location" {
+  with_server(() => {
+    path = "{add_site()}/nests"
+    _ = enter(Seen { month: 2, number: 7 })
+    _ = enter(Seen { month: 1, number: 7, decay: :old })
+
+    (observer, guest) = (add_person("oki", :observer), add_person("gus", :guest))
+    start = `{"id":2,"status":"disputed","conflict":{"reason":"decay_reversed","other_id":1},"visit":"2026-01-01","number":7,`
+    location = `"location":{"latitude":-2.31642,"longitude":113.90817},`
+    end = `"height_m":10.00,"decay":"old","was_rebuilt":false,"observer_id":1}`
+    expect observer.get("{path}/1").json_at("sightings.0") == start + location + end
+    expect observer.get(path).json_at("items.0.sightings.0") == start + location + end
+    expect guest.get("{path}/1").json_at("sightings.0") == start + end
+    expect guest.get(path).json_at("items.0.sightings.0") == start + end
+
+    expect guest.get("{path}/2").status() == 404
+    expect guest.get("{add_site("Swamp")}/nests/1").status() == 404
+  })
+}
+
+test "nests are paged, and found by status or number" {
+  with_server(() => {
+    path = "{add_site()}/nests"
+    for number in [7, 8, 9, 8] { _ = enter(Seen { month: 1, number }) }
+
+    first = admin().get("{path}?limit=2")
+    expect first.int_at("items.size") == 2 and first.int_at("items.1.sightings.size") == 2
+    expect admin().get("{path}?after={first.text_at("next")}").int_at("items.0.id") == 3
+
+    for query in ["status=disputed", "number=8"] {
+      found = admin().get("{path}?{query}")
+      expect found.int_at("items.size") == 1 and found.int_at("items.0.id") == 2
+      expect found.int_at("items.0.sightings.size") == 2
+    }
+  })
+}
+
+// This finds each route by itself, including any that's added later.
+test "nothing that a guest is sent depends on where a nest is" {
+  set_time_limit(5m)
+  two_worlds.run(with_server, worlds => {
+    _ = add_site()
+    guest = add_person("gus", :guest)
+    _ = worlds.secretly_either(
+      owner: admin(),
+      outsiders: [guest, anonymous()],
+      () => enter(Seen { month: 1, number: 7 }),
+      () => enter(Seen { month: 1, number: 7, along: 4_000, longitude: 114.2 }),
+    )
+    _ = admin().patch("/sites/1/visits/{day_of(2)}", `{"is_complete":true}`)
+    worlds.also_get(["/sites/1/nests/1"])
   })
 }

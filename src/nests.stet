@@ -1,0 +1,118 @@
+// Shows nests with their histories. This is the only module that replies with an observation.
+import error
+import json { Json }
+import sql { Row }
+import time { Date }
+import server/db { Page, Tx }
+import server/http
+import server/owned
+import server/verbs { Verbs }
+import ./access { SignedIn }
+import ./history { Conflict, Decay, Status, Tolerance }
+import ./place { Coordinates, Location }
+import ./records { Height, Record }
+import ./role { Role }
+import ./sites
+
+pub fn add_routes(edit router: http.Router<Text>) {
+  router.query("GET /sites/:site_id/nests", list_nests)
+  router.query("GET /sites/:site_id/nests/:nest_id", show_nest)
+}
+
+data SightingView is Json {
+  id: Int,
+  status: Status,
+  conflict: Conflict?,  // why it's disputed
+  visit: Date,
+  number: Int,
+  location: Coordinates?,
+  height_m: Height,
+  decay: Decay,
+  was_rebuilt: Bool,
+  observer_id: Int,
+}
+
+data NestView is Json { id: Int, sightings: List<SightingView> }
+
+fn view_sighting(record: Record, conflict: Conflict?, viewer: Role) -> SightingView {
+  SightingView {
+    id: record.id,
+    status: record.status,
+    conflict,
+    visit: record.day,
+    number: record.number,
+    location: record.location.shown_to(viewer),
+    height_m: record.height_m,
+    decay: record.decay,
+    was_rebuilt: record.was_rebuilt,
+    observer_id: record.observer_id,
+  }
+}
+
+// No field gives a location away, including any that's added later.
+pub proof fn location_is_hidden_from_guests(
+  record: Record,
+  conflict: Conflict?,
+  elsewhere: Location,
+) {
+  claim identical(
+    view_sighting(record, conflict, :guest),
+    view_sighting(Record { ..record, location: elsewhere }, conflict, :guest),
+  )
+}
+
+fn view_nest(id: Int, stored: [Record], tolerance: Tolerance, viewer: Role) -> NestView {
+  claim result.sightings.size == stored.size
+  claim every shown in result.sightings { (shown.location is none) == (viewer == :guest) }
+
+  all = records.to_sightings(stored)
+  sightings = List.filled_by(stored.size, at => {
+    conflict = if all[at].status == :disputed {
+      history.conflict_of(all, at, tolerance)
+    } else {
+      none
+    }
+
+    view_sighting(stored[at], conflict, viewer)
+  })
+
+  NestView { id, sightings }
+}
+
+fn show_nest(caller: SignedIn, edit tx: Tx, site_id: Int, nest_id: Int) -> NestView {
+  tolerance = sites.find(edit tx, site_id).tolerance()
+  stored = records.of_nests(edit tx, site_id, [nest_id])
+  if stored.is_empty() { fail error.not_found() }
+  view_nest(nest_id, stored, tolerance, access.role_of(caller))
+}
+
+// Each filter keeps the nests that have such a sighting.
+data Filter is http.Query { status: Status? = none, number: Int? = none }
+data NestKey is Row { id: Int }
+
+fn list_nests(
+  caller: SignedIn,
+  edit tx: Tx,
+  site_id: Int,
+  filter: Filter,
+  paging: owned.Wanted<50>,
+) -> Page<NestView> {
+  tolerance = sites.find(edit tx, site_id).tolerance()
+  var matching = access.sightings(site_id)
+  if filter.status is some(status) { matching = matching.where("status = {status}") }
+  if filter.number is some(number) { matching = matching.where("number = {number}") }
+
+  keys: sql.Rows<NestKey> = "select distinct nest_id as id from {matching}"
+  page = tx.page<NestKey>(keys, "id", paging.page())
+  stored = records.of_nests(edit tx, site_id, page.items.map(key => key.id))
+  items = page.items.map(key => {
+    view_nest(
+      key.id,
+      stored.filter(record => record.nest_id == key.id),
+      tolerance,
+      access.role_of(caller),
+    )
+  })
+
+  Page { items, next: page.next }
+}

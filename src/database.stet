@@ -1,5 +1,6 @@
 // The tables, and the rules that the database keeps whoever writes to it.
 import server/db
+import server/db_rules
 import server/idempotency_sql
 
 pub type Migrations {}
@@ -63,5 +64,46 @@ pub Migrations is db.Schema {
         create index sighting_by_number on sighting (site_id, number)
         """,
     ),
+
+    // The server checks these itself, and explains a refusal. Here they stop a bug, or another
+    // program. They're tested at the commit, since an exchange breaks them halfway through.
+    db.step(
+      "one_accepted_per_visit",
+      """
+        alter table sighting add constraint one_accepted_per_visit
+          exclude (nest_id with =, day with =) where (status = 'accepted')
+          deferrable initially deferred
+        """,
+    ),
+    db_rules.always(
+      "decay_runs_forward",
+      "nest",
+      """
+        not exists (
+          select 1 from (
+            select was_rebuilt,
+              array_position(array['fresh', 'recent', 'old', 'very_old'], decay) as grade,
+              array_position(array['fresh', 'recent', 'old', 'very_old'],
+                lag(decay) over (order by day)) as last_grade
+            from sighting where nest_id = nest.id and status = 'accepted') as steps
+          where steps.grade < steps.last_grade and not steps.was_rebuilt)
+        """,
+    ),
+    db_rules.always(
+      "nest_has_a_sighting",
+      "nest",
+      "exists (select 1 from sighting where nest_id = nest.id)",
+    ),
+    db_rules.on_update(
+      "observation_never_changes",
+      "sighting",
+      """
+        (new.id, new.site_id, new.day, new.number, new.latitude, new.longitude, new.height_m,
+          new.decay, new.was_rebuilt, new.observer_id)
+        = (old.id, old.site_id, old.day, old.number, old.latitude, old.longitude, old.height_m,
+          old.decay, old.was_rebuilt, old.observer_id)
+        """,
+    ),
+    db_rules.on_delete("sighting_is_never_deleted", "sighting", "false"),
   ]
 }

@@ -1,4 +1,5 @@
 // These tests run the real server beside an empty database, on a simulated network and clock.
+import error
 import json
 import keys { FakeKeys }
 import tasks
@@ -295,5 +296,45 @@ test "nothing that a guest is sent depends on where a nest is" {
     )
     _ = admin().patch("/sites/1/visits/{day_of(2)}", `{"is_complete":true}`)
     worlds.also_get(["/sites/1/nests/1"])
+  })
+}
+
+// ## The database's own rules
+
+test "the database refuses a write that would break a rule" {
+  with_server(() => {
+    _ = add_site()
+    _ = enter(Seen { month: 1, number: 7, decay: :old })
+    _ = enter(Seen { month: 1, number: 7, decay: :old })
+    _ = enter(Seen { month: 2, number: 7 })
+    before = test_db.rows("select * from sighting order by id")
+
+    with db.Pool = db.new_pool(), db.Db = test_db.of_scene() {
+      expect db.execute("update sighting set status = 'accepted' where id = 2") fails error.Error {
+        status: 409,
+        ..,
+      }
+
+      expect db.execute("update sighting set status = 'accepted' where id = 3") fails error.Error {
+        status: 500,
+        ..,
+      }
+
+      expect db.execute("update sighting set height_m = 11 where id = 2") fails error.Error {
+        status: 500,
+        ..,
+      }
+
+      expect db.execute("delete from sighting where id = 2") fails error.Error { status: 500, .. }
+      expect db.execute("delete from nest") fails error.Error { status: 409, .. }
+      expect db.execute("insert into nest (site_id) values (1)") fails error.Error {
+        status: 500,
+        ..,
+      }
+
+      expect db.execute("update visit set day = day + 1") fails error.Error { status: 409, .. }
+      expect test_db.rows("select * from sighting order by id") == before
+      expect db.execute("update sighting set status = 'rejected' where id = 2") == 1
+    }
   })
 }

@@ -1,0 +1,174 @@
+// The repairs that a reviewer can make, and what each does to a list of sightings.
+import json { Json }
+import time { Date }
+import ./history { Conflict, Sighting, Tolerance, is_sound }
+
+pub type Repair =
+  | join(Join)
+  | cut(Cut)
+  | exchange(Exchange)
+  | move(Move)
+  | reject(Chosen)
+  | restore(Chosen)
+
+pub Repair is Json { tag = :member("kind") }
+
+// The other nest's sightings go to the first.
+pub data Join { nest_id: Int, other_nest_id: Int }
+
+// The sightings from that visit onward go to a new nest.
+pub data Cut { nest_id: Int, from_visit: Date }
+
+// The two nests swap their sightings from that visit onward.
+pub data Exchange { nest_id: Int, other_nest_id: Int, from_visit: Date }
+
+// One sighting goes to another nest, or to a new one. That mends a mix-up that lasted one visit.
+pub data Move { sighting_id: Int, to_nest_id: Int? = none }
+
+pub data Chosen { sighting_id: Int }
+
+pub type Refusal = not_found | changes_nothing | contradiction(sighting_id: Int, conflict: Conflict)
+
+pub fn Repair.needs_new_nest(self) -> Bool {
+  self is :cut(_) or self is :move(Move { to_nest_id: none, .. })
+}
+
+// Returns `all` after the repair. It has to hold the whole of each nest that the repair touches.
+// `new_nest` is an unused id, for a repair that needs one.
+//
+// A repair never costs a sighting its acceptance, unless it rejects that one. If accepted sightings
+// would contradict each other, it's refused, and the reviewer decides which to give up.
+pub fn apply(
+  all: [Sighting],
+  repair: Repair,
+  new_nest: Int,
+  tolerance: Tolerance,
+) -> List<Sighting> {
+  claim if succeeds {
+    is_sound(result, tolerance) and history.has_no_needless_dispute(result, tolerance)
+  }
+
+  // No sighting is lost, added or altered, and each goes where the repair says.
+  claim if succeeds {
+    result.size == all.size and every at in 0..all.size {
+      result[at].id == all[at].id
+        and result[at].seen == all[at].seen
+        and result[at].nest == destination(all[at], repair, new_nest)
+    }
+  }
+
+  // A sighting is only rejected or restored by name.
+  claim if succeeds {
+    every at in 0..all.size {
+      if repair == :reject(Chosen { sighting_id: all[at].id }) {
+        result[at].status == :rejected
+      } else if repair == :restore(Chosen { sighting_id: all[at].id }) {
+        result[at].status != :rejected
+      } else {
+        result[at].status == all[at].status
+          or (all[at].status == :disputed and result[at].status == :accepted)
+      }
+    }
+  }
+
+  claim fails
+    == (mistake_in(repair, all) is not none
+      or not is_sound(reconnect(all, repair, new_nest), tolerance))
+
+  if mistake_in(repair, all) is some(refusal) { fail refusal }
+  var repaired = reconnect(all, repair, new_nest)
+  for at, sighting in repaired {
+    if sighting.status == :accepted
+        and history.conflict_of(repaired, at, tolerance) is some(conflict) {
+      fail Refusal.contradiction(sighting.id, conflict)
+    }
+  }
+
+  history.settle(edit repaired, tolerance)
+  repaired
+}
+
+spec fn destination(sighting: Sighting, repair: Repair, new_nest: Int) -> Int {
+  Sighting { id, nest, seen, .. } = sighting
+  match repair {
+    :join(join) if nest == join.other_nest_id => join.nest_id
+    :cut(cut) if nest == cut.nest_id and seen.day >= cut.from_visit.day_number() => new_nest
+    :exchange(pair) if nest == pair.nest_id and seen.day >= pair.from_visit.day_number() =>
+      pair.other_nest_id
+    :exchange(pair) if nest == pair.other_nest_id and seen.day >= pair.from_visit.day_number() =>
+      pair.nest_id
+    :move(move) if id == move.sighting_id => move.to_nest_id else new_nest
+    else => nest
+  }
+}
+
+fn is_from(sighting: Sighting, visit: Date) -> Bool { sighting.seen.day >= visit.day_number() }
+
+fn reconnect(all: [Sighting], repair: Repair, new_nest: Int) -> List<Sighting> {
+  all.map(sighting => reconnect_one(sighting, repair, new_nest))
+}
+
+fn reconnect_one(sighting: Sighting, repair: Repair, new_nest: Int) -> Sighting {
+  var nest = sighting.nest, status = sighting.status
+  match repair {
+    :join(join) => if nest == join.other_nest_id { nest = join.nest_id }
+    :cut(cut) => if nest == cut.nest_id and is_from(sighting, cut.from_visit) { nest = new_nest }
+    :exchange(pair) => if is_from(sighting, pair.from_visit) {
+      if nest == pair.nest_id {
+        nest = pair.other_nest_id
+      } else if nest == pair.other_nest_id {
+        nest = pair.nest_id
+      }
+    }
+    :move(move) => if sighting.id == move.sighting_id { nest = move.to_nest_id else new_nest }
+    :reject(chosen) => if sighting.id == chosen.sighting_id { status = :rejected }
+    :restore(chosen) => if sighting.id == chosen.sighting_id { status = :disputed }
+  }
+
+  Sighting { ..sighting, nest, status }
+}
+
+// Says whether the repair names something that isn't there, or would at most rename a nest.
+fn mistake_in(repair: Repair, all: [Sighting]) -> Refusal? {
+  changes_something = match repair {
+    :join(Join { nest_id, other_nest_id }) => {
+      if not has_nest(all, nest_id) or not has_nest(all, other_nest_id) { return :not_found }
+      nest_id != other_nest_id
+    }
+    :cut(Cut { nest_id, from_visit }) => {
+      if not has_nest(all, nest_id) { return :not_found }
+      spans(all, [nest_id], from_visit)
+    }
+    :exchange(Exchange { nest_id, other_nest_id, from_visit }) => {
+      if not has_nest(all, nest_id) or not has_nest(all, other_nest_id) { return :not_found }
+      nest_id != other_nest_id and spans(all, [nest_id, other_nest_id], from_visit)
+    }
+    :move(Move { sighting_id, to_nest_id }) => {
+      moved = all.first_where(each => each.id == sighting_id) else return :not_found
+      if to_nest_id is some(target) {
+        if not has_nest(all, target) { return :not_found }
+        target != moved.nest
+      } else {
+        all.count(each => each.nest == moved.nest) > 1
+      }
+    }
+    :reject(Chosen { sighting_id }) => {
+      chosen = all.first_where(each => each.id == sighting_id) else return :not_found
+      chosen.status != :rejected
+    }
+    :restore(Chosen { sighting_id }) => {
+      chosen = all.first_where(each => each.id == sighting_id) else return :not_found
+      chosen.status == :rejected
+    }
+  }
+
+  if changes_something { none } else { :changes_nothing }
+}
+
+fn has_nest(all: [Sighting], nest: Int) -> Bool { all.any(each => each.nest == nest) }
+
+// Whether these nests have sightings both before the visit and from it onward.
+fn spans(all: [Sighting], nests: [Int], visit: Date) -> Bool {
+  all.any(each => nests.has(each.nest) and is_from(each, visit))
+    and all.any(each => nests.has(each.nest) and not is_from(each, visit))
+}

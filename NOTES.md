@@ -33,3 +33,6 @@ SPEC.md is silent on these. Each has the answer that the program follows until t
   nearest visit, before or after, and on a tie to the one entered first. A rejected sighting only
   counts if no other has the number.
 - Of two sightings that contradict each other, the one that was accepted first stays accepted.
+- A cut or an exchange takes disputed and rejected sightings along with the accepted ones.
+- A repair that would at most rename a nest is refused, as is a cut from a day with no visit.
+- A nest that a repair leaves empty is deleted, and its id isn't used again.

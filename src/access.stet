@@ -103,6 +103,9 @@ Sightings is tables.Shared {
   ]
 }
 
+pub type Repairs {}
+Repairs is tables.Shared { name = "repair" }
+
 pub fn sites() -> sql.Rows<Sites> { Sites.rows().read_only() }
 
 pub fn visits(site_id: Int) -> sql.Rows<Visits> {
@@ -111,6 +114,10 @@ pub fn visits(site_id: Int) -> sql.Rows<Visits> {
 
 pub fn sightings(site_id: Int) -> sql.Rows<Sightings> {
   Sightings.rows().where("site_id = {site_id}").read_only()
+}
+
+pub fn repairs(_: Reviewer, site_id: Int) -> sql.Rows<Repairs> {
+  Repairs.rows().where("site_id = {site_id}").read_only()
 }
 
 // ## Changing the survey
@@ -141,4 +148,8 @@ pub fn LockedSite.nests(self) -> sql.Writable<Nests, sql.Everyone> {
 
 pub fn LockedSite.sightings(self) -> sql.Writable<Sightings, sql.Everyone> {
   Sightings.rows().restrict_to("site_id = {@id}")
+}
+
+pub fn LockedSite.repairs(self) -> sql.Writable<Repairs, sql.Everyone> {
+  Repairs.rows().restrict_to("site_id = {@id}")
 }

@@ -105,5 +105,17 @@ pub Migrations is db.Schema {
         """,
     ),
     db_rules.on_delete("sighting_is_never_deleted", "sighting", "false"),
+    db.step(
+      "create_repair",
+      """
+        create table repair (
+          id bigserial primary key,
+          site_id bigint not null references site,
+          reviewer_id bigint not null references account,
+          made_at timestamptz not null default now(),
+          outcome jsonb not null);
+        create index repair_by_site on repair (site_id, id)
+        """,
+    ),
   ]
 }

@@ -12,6 +12,7 @@ import ./access
 import ./accounts
 import ./database
 import ./nests
+import ./review
 import ./role { Role }
 import ./sightings
 import ./sites
@@ -21,6 +22,7 @@ fn add_routes(edit router: http.Router<Text>) {
   sites.add_routes(edit router)
   sightings.add_routes(edit router)
   nests.add_routes(edit router)
+  review.add_routes(edit router)
   router.health("/healthz", () => true)
 }
 

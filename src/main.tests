@@ -4,7 +4,7 @@ import json
 import keys { FakeKeys }
 import tasks
 import server/db { Schema }
-import server/scenarios { Reply, TestClient, anonymous, as_user, wait }
+import server/scenarios { Reply, TestClient, anonymous, as_user, becomes_true, wait }
 import server/test_db
 import server/two_worlds
 import ./history { Decay }
@@ -73,6 +73,18 @@ fn Seen.body(self) -> Text {
 }
 
 fn enter(seen: Seen) -> Reply { admin().post("/sites/1/sightings", seen.body()) }
+
+fn make_repair(body: Str) -> Reply { admin().post("/sites/1/repairs", body) }
+
+// Each sighting's nest in the order of entry, with ? if it's disputed and x if it's rejected.
+fn placements() -> Text {
+  test_db.rows("""
+    select nest_id || case status when 'accepted' then '' when 'disputed' then '?' else 'x' end
+    from sighting order by id
+    """)
+    .map(row => row[0] else panic("it's never null"))
+    .join(" ")
+}
 
 // ## Accounts
 
@@ -296,6 +308,139 @@ test "nothing that a guest is sent depends on where a nest is" {
     )
     _ = admin().patch("/sites/1/visits/{day_of(2)}", `{"is_complete":true}`)
     worlds.also_get(["/sites/1/nests/1"])
+  })
+}
+
+// ## Repairs
+
+fn observations() -> List<List<Text?>> {
+  test_db.rows("""
+    select id, day, number, latitude, longitude, height_m, decay, was_rebuilt, observer_id
+    from sighting order by id
+    """)
+}
+
+test "a join leaves one nest, which both numbers then lead to" {
+  with_server(() => {
+    _ = add_site()
+    _ = enter(Seen { month: 1, number: 7 })
+    _ = enter(Seen { month: 2, number: 8, decay: :recent })
+
+    (reviewer, join) =
+      (add_person("rini", :reviewer), `{"kind":"join","nest_id":1,"other_nest_id":2}`)
+    expect add_person("oki", :observer).post("/sites/1/repairs", join).status() == 403
+    reply = reviewer.post("/sites/1/repairs", join)
+    expect reply.status() == 201
+      and reply.int_at("reviewer_id") == 2
+      and reply.json_at("repair") == join
+    expect reply.json_at("changes")
+      == `[{"sighting_id":2,"before":{"nest_id":2,"status":"accepted"},"after":{"nest_id":1,"status":"accepted"}}]`
+    expect reviewer.get("/sites/1/repairs").json_at("items") == "[{reply.body}]"
+    expect reviewer.get("/sites/1/nests/2").status() == 404 and make_repair(join).status() == 404
+
+    _ = enter(Seen { month: 3, number: 8, decay: :old })
+    _ = enter(Seen { month: 4, number: 7, decay: :old })
+    expect placements() == "1 1 1 1"
+  })
+}
+
+test "after a cut, a number leads to the nest that bore it at the time" {
+  with_server(() => {
+    _ = add_site()
+    _ = enter(Seen { month: 2, number: 7, decay: :very_old })
+    _ = enter(Seen { month: 3, number: 7 })
+    expect make_repair(`{"kind":"cut","nest_id":1,"from_visit":"2026-03-01"}`).status() == 201
+    _ = enter(Seen { month: 4, number: 7, decay: :recent })
+    _ = enter(Seen { month: 1, number: 7, decay: :old })
+    expect placements() == "1 2 2 1"
+  })
+}
+
+test "an exchange swaps two histories, and alters no observation" {
+  with_server(() => {
+    _ = add_site()
+    for month in 1..=3 {
+      _ = enter(Seen { month, number: 7, height: 10 })
+      _ = enter(Seen { month, number: 8, height: 12, along: 5 })
+    }
+
+    before = observations()
+    expect make_repair(
+      `{"kind":"exchange","nest_id":1,"other_nest_id":2,"from_visit":"2026-02-01"}`
+    ).status() == 201
+    expect placements() == "1 2 2 1 2 1" and observations() == before
+  })
+}
+
+test "a sighting can be rejected, restored and moved" {
+  with_server(() => {
+    _ = add_site()
+    for _ in 0..2 { _ = enter(Seen { month: 1, number: 7 }) }
+    for (body, expected) in [
+      (`{"kind":"reject","sighting_id":1}`, "1x 1"),
+      (`{"kind":"restore","sighting_id":1}`, "1? 1"),
+      (`{"kind":"move","sighting_id":1}`, "2 1"),
+      (`{"kind":"reject","sighting_id":2}`, "2 1x"),
+      (`{"kind":"move","sighting_id":2,"to_nest_id":2}`, "2 2x"),
+    ] {
+      expect make_repair(body).status() == 201 and placements() == expected
+    }
+
+    expect test_db.rows("select id from nest") == [["2"]]
+  })
+}
+
+test "a repair that's refused says why, and leaves no trace" {
+  with_server(() => {
+    _ = add_site()
+    _ = enter(Seen { month: 1, number: 7, decay: :old })
+    _ = enter(Seen { month: 2, number: 8 })
+    _ = admin()
+      .post("{add_site("Swamp")}/sightings", Seen { month: 3, number: 9, decay: :old }.body())
+
+    expect make_repair(`{"kind":"join","nest_id":1,"other_nest_id":2}`).body
+      == `{"error":"sightings 1 and 2 would contradict each other","code":"decay_reversed"}`
+    expect make_repair(`{"kind":"cut","nest_id":1,"from_visit":"2026-02-01"}`).text_at("code")
+      == "changes_nothing"
+    expect make_repair(`{"kind":"cut","nest_id":1,"from_visit":"2026-02-02"}`).text_at("code")
+      == "no_such_visit"
+    expect make_repair(`{"kind":"glue","nest_id":1}`).status() == 400
+
+    // The third nest and sighting are another site's.
+    expect make_repair(`{"kind":"join","nest_id":1,"other_nest_id":3}`).status() == 404
+    expect make_repair(`{"kind":"move","sighting_id":1,"to_nest_id":3}`).status() == 404
+    expect make_repair(`{"kind":"reject","sighting_id":3}`).status() == 404
+
+    expect placements() == "1 2 3" and test_db.rows("select id from nest").size == 3
+    expect admin().get("/sites/1/repairs").int_at("items.size") == 0
+  })
+}
+
+test "of two joins that can't both be right, one is made, while an observer is entering sightings" {
+  with_server(() => {
+    _ = add_site()
+    for (month, number) in [(1, 7), (2, 8), (2, 9)] { _ = enter(Seen { month, number }) }
+    statuses = tasks.map_index(3, task => match task {
+      0 => make_repair(`{"kind":"join","nest_id":1,"other_nest_id":2}`).status()
+      1 => make_repair(`{"kind":"join","nest_id":1,"other_nest_id":3}`).status()
+      else => enter(Seen { month: 3, number: 8 }).status()
+    })
+
+    expect (statuses == [201, 409, 201] and placements() == "1 1 3 1")
+      or (statuses == [409, 201, 201] and placements() == "1 2 1 2")
+  })
+}
+
+// A second exchange would undo the first.
+test "an exchange is made once, whatever fails before it's retried" {
+  with_server(() => {
+    _ = add_site()
+    for (month, number) in [(1, 7), (1, 8), (2, 7), (2, 8)] { _ = enter(Seen { month, number }) }
+    reviewer = admin().with_header("idempotency-key", "k")
+    body = `{"kind":"exchange","nest_id":1,"other_nest_id":2,"from_visit":"2026-02-01"}`
+    _ = simulate(() => reviewer.post("/sites/1/repairs", body))
+    expect becomes_true(2m, () => reviewer.post("/sites/1/repairs", body).end is :status(201))
+    expect placements() == "1 2 2 1" and test_db.rows("select id from repair").size == 1
   })
 }
 

@@ -62,6 +62,13 @@ pub fn add_nest(edit tx: Tx, site: LockedSite) -> Int {
   )
 }
 
+pub fn remove_empty_nests(edit tx: Tx, site: LockedSite, ids: [Int]) {
+  tx.execute("""
+    delete from {site.nests()} where id = any({ids})
+      and not exists (select 1 from {site.sightings()} where sighting.nest_id = nest.id)
+    """)
+}
+
 // Saves the nest and the status of each sighting whose place in `after` differs from `before`.
 pub fn save(edit tx: Tx, site: LockedSite, before: [Sighting], after: [Sighting]) {
   require before.size == after.size

@@ -33,6 +33,17 @@ pub fn Repair.needs_new_nest(self) -> Bool {
   self is :cut(_) or self is :move(Move { to_nest_id: none, .. })
 }
 
+// Stands for the new nest when none will be saved. Stored ids start at 1.
+pub const no_nest = 0
+
+pub fn Repair.first_visit(self) -> Date? {
+  match self {
+    :cut(cut) => cut.from_visit
+    :exchange(pair) => pair.from_visit
+    :join(_) | :move(_) | :reject(_) | :restore(_) => none
+  }
+}
+
 // Returns `all` after the repair. It has to hold the whole of each nest that the repair touches.
 // `new_nest` is an unused id, for a repair that needs one.
 //

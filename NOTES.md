@@ -36,3 +36,6 @@ SPEC.md is silent on these. Each has the answer that the program follows until t
 - A cut or an exchange takes disputed and rejected sightings along with the accepted ones.
 - A repair that would at most rename a nest is refused, as is a cut from a day with no visit.
 - A nest that a repair leaves empty is deleted, and its id isn't used again.
+- A lifetime is the number of days from the date a nest was built to the date it fell. A rejected
+  sighting counts for nothing in it. A disputed one doesn't lengthen the shortest lifetime, but the
+  nest isn't taken to be absent until after it.

@@ -12,6 +12,7 @@ import ./access
 import ./accounts
 import ./database
 import ./nests
+import ./reports
 import ./review
 import ./role { Role }
 import ./sightings
@@ -23,6 +24,7 @@ fn add_routes(edit router: http.Router<Text>) {
   sightings.add_routes(edit router)
   nests.add_routes(edit router)
   review.add_routes(edit router)
+  reports.add_routes(edit router)
   router.health("/healthz", () => true)
 }
 

@@ -74,6 +74,10 @@ fn Seen.body(self) -> Text {
 
 fn enter(seen: Seen) -> Reply { admin().post("/sites/1/sightings", seen.body()) }
 
+fn complete_visit(month: Int) {
+  expect admin().patch("/sites/1/visits/{day_of(month)}", `{"is_complete":true}`).status() == 200
+}
+
 fn make_repair(body: Str) -> Reply { admin().post("/sites/1/repairs", body) }
 
 // Each sighting's nest in the order of entry, with ? if it's disputed and x if it's rejected.
@@ -306,7 +310,7 @@ test "nothing that a guest is sent depends on where a nest is" {
       () => enter(Seen { month: 1, number: 7 }),
       () => enter(Seen { month: 1, number: 7, along: 4_000, longitude: 114.2 }),
     )
-    _ = admin().patch("/sites/1/visits/{day_of(2)}", `{"is_complete":true}`)
+    complete_visit(2)
     worlds.also_get(["/sites/1/nests/1"])
   })
 }
@@ -441,6 +445,44 @@ test "an exchange is made once, whatever fails before it's retried" {
     _ = simulate(() => reviewer.post("/sites/1/repairs", body))
     expect becomes_true(2m, () => reviewer.post("/sites/1/repairs", body).end is :status(201))
     expect placements() == "1 2 2 1" and test_db.rows("select id from repair").size == 1
+  })
+}
+
+// ## Lifetimes
+
+test "joining a renumbered nest turns two short lifetimes into one long one" {
+  with_server(() => {
+    (path, guest) = ("{add_site()}/lifetimes", add_person("gus", :guest))
+    for (month, number) in [(2, 7), (3, 7), (4, 8)] { _ = enter(Seen { month, number }) }
+    expect guest.get(path).body == `{"items":[]}`
+
+    // May's visit is left incomplete, so it says nothing about a nest that it didn't find.
+    for month in [1, 2, 3, 4, 6] { complete_visit(month) }
+    split = guest.get(path)
+    expect split.int_at("items.0.shortest_days") == 28
+      and split.int_at("items.0.longest_days") == 90
+    expect split.int_at("items.1.shortest_days") == 0 and split.int_at("items.1.longest_days") == 92
+
+    _ = make_repair(`{"kind":"join","nest_id":1,"other_nest_id":2}`)
+    expect guest.get(path).json_at("items")
+      == `[{"nest_id":1,"shortest_days":59,"longest_days":151,`
+        + `"absent_before":"2026-01-01","first_seen":"2026-02-01","last_seen":"2026-04-01",`
+        + `"absent_after":"2026-06-01","was_rebuilt":false,"is_disputed":false}]`
+    expect guest.get("/sites/2/lifetimes").status() == 404
+  })
+}
+
+test "a lifetime says if it's open-ended, spans a rebuilding or is disputed" {
+  with_server(() => {
+    path = "{add_site()}/lifetimes"
+    _ = enter(Seen { month: 1, number: 7, decay: :old })
+    _ = enter(Seen { month: 2, number: 7, was_rebuilt: true })
+    _ = enter(Seen { month: 3, number: 7, height: 30 })
+    for month in 1..=4 { complete_visit(month) }
+    expect admin().get(path).json_at("items")
+      == `[{"nest_id":1,"shortest_days":31,"longest_days":null,`
+        + `"absent_before":null,"first_seen":"2026-01-01","last_seen":"2026-02-01",`
+        + `"absent_after":"2026-04-01","was_rebuilt":true,"is_disputed":true}]`
   })
 }
 

@@ -51,6 +51,10 @@ pub fn of_nests(edit tx: Tx, site_id: Int, nest_ids: [Int]) -> List<Record> {
   )
 }
 
+pub fn of_site(edit tx: Tx, site_id: Int) -> List<Record> {
+  tx.all<Record>("select * from {access.sightings(site_id)} order by nest_id, day, id")
+}
+
 // The caller has to give the nest a sighting before it commits.
 pub fn add_nest(edit tx: Tx, site: LockedSite) -> Int {
   quotas.check(

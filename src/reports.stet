@@ -1,0 +1,75 @@
+// Reports on a whole site. Each reads it at one moment, and then works without holding a
+// connection.
+import json { Json }
+import time { Date, DayNumber }
+import server/db
+import server/http { Request }
+import server/verbs { Verbs }
+import ./access { SignedIn }
+import ./history { Sighting, Tolerance }
+import ./lifetime
+import ./records
+import ./sites
+
+pub fn add_routes(edit router: http.Router<Text>) {
+  router.read("GET /sites/:site_id/lifetimes", list_lifetimes)
+}
+
+// Each item of `nests` is the sightings of one, and isn't empty.
+data Survey { tolerance: Tolerance, complete_days: List<DayNumber>, nests: List<List<Sighting>> }
+
+fn read_survey(site_id: Int) -> Survey {
+  db.snapshot(tx => {
+    tolerance = sites.find(edit tx, site_id).tolerance()
+    days = tx.all<Date>("select day from {access.visits(site_id)} where is_complete order by day")
+    all = records.to_sightings(records.of_site(edit tx, site_id))
+    Survey {
+      tolerance,
+      complete_days: days.map(day => day.day_number()),
+      nests: all.group_by(sighting => sighting.nest).values(),
+    }
+  })
+}
+
+data Report<T> { items: List<T> }
+Report<T: Json> is Json
+
+// ## Lifetimes
+
+data LifetimeView {
+  nest_id: Int,
+  shortest_days: Int,
+  longest_days: Int?,
+  absent_before: Date?,
+  first_seen: Date,
+  last_seen: Date,
+  absent_after: Date,
+  was_rebuilt: Bool,
+  is_disputed: Bool,
+}
+
+LifetimeView is Json { writes_null = true }
+
+fn view_lifetime(nest: [Sighting], complete_days: [DayNumber]) -> LifetimeView? {
+  life = try lifetime.of(nest, complete_days)
+  LifetimeView {
+    nest_id: nest[0].nest,
+    shortest_days: life.shortest_days,
+    longest_days: life.longest_days,
+    absent_before: life.absent_before.map(day => Date.from_day_number(day)),
+    first_seen: Date.from_day_number(life.first_seen),
+    last_seen: Date.from_day_number(life.last_seen),
+    absent_after: Date.from_day_number(life.absent_after),
+    was_rebuilt: nest.any(sighting => sighting.status == :accepted and sighting.seen.was_rebuilt),
+    is_disputed: nest.any(sighting => sighting.status == :disputed),
+  }
+}
+
+fn list_lifetimes(_: SignedIn, request: Request, site_id: Int) -> Report<LifetimeView> {
+  survey = read_survey(site_id)
+  Report {
+    items: request.compute(
+      () => survey.nests.filter_map(nest => view_lifetime(nest, survey.complete_days))
+    ),
+  }
+}

@@ -39,3 +39,6 @@ SPEC.md is silent on these. Each has the answer that the program follows until t
 - A lifetime is the number of days from the date a nest was built to the date it fell. A rejected
   sighting counts for nothing in it. A disputed one doesn't lengthen the shortest lifetime, but the
   nest isn't taken to be absent until after it.
+- Suggestions look at the earliest dispute of each nest, and give up to three remedies. They only
+  pair a sighting with a nest that was overlooked on at most one complete visit in between.
+- Two crossed histories that contradict nothing get no suggestion, but can still be exchanged.

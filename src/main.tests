@@ -448,6 +448,32 @@ test "an exchange is made once, whatever fails before it's retried" {
   })
 }
 
+// ## Suggestions
+
+test "a reviewer untangles a site by posting the repairs that are suggested" {
+  with_server(() => {
+    path = "{add_site()}/suggestions"
+    for (month, number, height) in [(1, 7, 10), (1, 8, 20), (2, 7, 20), (2, 8, 10), (3, 9, 10)] {
+      _ = enter(Seen { month, number, height })
+    }
+
+    expect add_person("oki", :observer).get(path).status() == 403
+    expect placements() == "1 2 1? 2? 3"
+    first = admin().get(path)
+    expect first.text_at("items.0.problem") == "disputed"
+      and first.text_at("items.0.conflict.reason") == "height_differs"
+    expect first.json_at("items.0.remedies.0")
+      == `{"repair":{"kind":"exchange","nest_id":1,"other_nest_id":2,"from_visit":"2026-02-01"},"settles":2}`
+
+    for expected in ["1 2 2 1 3", "1 2 2 1 1"] {
+      expect make_repair(admin().get(path).json_at("items.0.remedies.0.repair")).status() == 201
+      expect placements() == expected
+    }
+
+    expect admin().get(path).body == `{"items":[]}`
+  })
+}
+
 // ## Lifetimes
 
 test "joining a renumbered nest turns two short lifetimes into one long one" {

@@ -5,18 +5,17 @@ import time { Date, DayNumber }
 import server/db
 import server/http { Request }
 import server/verbs { Verbs }
-import ./access { SignedIn }
-import ./history { Sighting, Tolerance }
+import ./access { Reviewer, SignedIn }
+import ./history { Sighting }
 import ./lifetime
 import ./records
 import ./sites
+import ./suggest { Suggestion, Survey }
 
 pub fn add_routes(edit router: http.Router<Text>) {
   router.read("GET /sites/:site_id/lifetimes", list_lifetimes)
+  router.read("GET /sites/:site_id/suggestions", list_suggestions)
 }
-
-// Each item of `nests` is the sightings of one, and isn't empty.
-data Survey { tolerance: Tolerance, complete_days: List<DayNumber>, nests: List<List<Sighting>> }
 
 fn read_survey(site_id: Int) -> Survey {
   db.snapshot(tx => {
@@ -72,4 +71,11 @@ fn list_lifetimes(_: SignedIn, request: Request, site_id: Int) -> Report<Lifetim
       () => survey.nests.filter_map(nest => view_lifetime(nest, survey.complete_days))
     ),
   }
+}
+
+// ## Suggestions
+
+fn list_suggestions(_: Reviewer, request: Request, site_id: Int) -> Report<Suggestion> {
+  survey = read_survey(site_id)
+  Report { items: request.compute(() => suggest.for_survey(survey)) }
 }

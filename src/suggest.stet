@@ -1,0 +1,198 @@
+// Suggests repairs. This module only guesses which ones are worth trying. `repair.apply` decides
+// whether each works, as it will when a reviewer asks for it.
+import json { Json }
+import time { Date, DayNumber }
+import ./history { Conflict, Observation, Sighting, Tolerance }
+import ./quotas { Quota }
+import ./repair { Chosen, Cut, Exchange, Join, Move, Repair }
+
+// Each item of `nests` is all the sightings of one nest. The days are in order.
+pub data Survey {
+  tolerance: Tolerance,
+  complete_days: List<DayNumber>,
+  nests: List<List<Sighting>>,
+}
+
+// A sighting is suspect if it's disputed, or if it begins a nest where another has just vanished.
+pub type Problem = disputed | renumbered
+pub Problem is Json
+
+// `settles` is how many fewer sightings would be disputed after the repair.
+pub data Remedy { repair: Repair, settles: Int }
+pub Remedy is Json
+
+// The remedies are alternatives, with the likeliest first.
+pub data Suggestion {
+  problem: Problem,
+  nest_id: Int,
+  sighting_id: Int,
+  conflict: Conflict?,
+  remedies: List<Remedy>,
+}
+
+pub Suggestion is Json
+
+const most_remedies = 3
+const most_neighbors = 5
+
+// Disputes come first, since those are sure to need a repair.
+pub fn for_survey(survey: Survey) -> List<Suggestion> {
+  survey.nests.filter_map(nest => for_dispute(survey, nest))
+    + survey.nests.filter_map(nest => for_renumbering(survey, nest))
+}
+
+// Only a nest's earliest dispute is looked at, since the later ones often have the same cause.
+fn for_dispute(survey: Survey, nest: [Sighting]) -> Suggestion? {
+  suspect = try nest.filter(each => each.status == :disputed).min_by(each => each.seen.day)
+  at = nest.find(suspect) else panic("it came from this nest")
+  conflict =
+    history.conflict_of(nest, at, survey.tolerance) else panic("it would have been accepted")
+  rival =
+    nest.first_where(each => each.id == conflict.other_id) else panic("a conflict is within a nest")
+  from_visit = Date.from_day_number(max(suspect.seen.day, rival.seen.day))
+
+  // Of two remedies that settle as much, the one that's tried first is the likelier.
+  var trials = List<Trial>()
+  rejection = Repair.reject(Chosen { sighting_id: suspect.id })
+  if is_duplicate(suspect.seen, rival.seen, survey.tolerance) {
+    try_out(edit trials, survey, nest, [], rejection)
+  }
+
+  for index in neighbors(survey, suspect, _ => true) {
+    other = survey.nests[index]
+    try_out(edit trials, survey, nest, other, :move(Move {
+      sighting_id: suspect.id,
+      to_nest_id: other[0].nest,
+    }))
+
+    try_out(edit trials, survey, nest, other, :exchange(Exchange {
+      nest_id: suspect.nest,
+      other_nest_id: other[0].nest,
+      from_visit,
+    }))
+  }
+
+  try_out(edit trials, survey, nest, [], :cut(Cut { nest_id: suspect.nest, from_visit }))
+  try_out(edit trials, survey, nest, [], :move(Move { sighting_id: suspect.id }))
+  try_out(edit trials, survey, nest, [], rejection)
+
+  trials.retain(
+    trial => trial.remedy.settles > 0
+      and not trial.after.any(each => each.id == suspect.id and each.status == :disputed)
+  )
+  trials.sort_by(trial => -trial.remedy.settles)
+  Suggestion {
+    problem: :disputed,
+    nest_id: suspect.nest,
+    sighting_id: suspect.id,
+    conflict,
+    remedies: best_of(trials),
+  }
+}
+
+fn is_duplicate(a: Observation, b: Observation, tolerance: Tolerance) -> Bool {
+  a.day == b.day
+    and a.decay == b.decay
+    and tolerance.allows_distance(a, b)
+    and tolerance.allows_heights(a, b)
+}
+
+fn for_renumbering(survey: Survey, nest: [Sighting]) -> Suggestion? {
+  first = try nest.filter(each => each.status == :accepted).min_by(each => each.seen.day)
+
+  var trials = List<Trial>()
+  for index in neighbors(survey, first, other => went_missing(other, first.seen.day)) {
+    other = survey.nests[index]
+    try_out(edit trials, survey, nest, other, :join(Join {
+      nest_id: other[0].nest,
+      other_nest_id: first.nest,
+    }))
+  }
+
+  if trials.is_empty() { return none }
+  Suggestion {
+    problem: :renumbered,
+    nest_id: first.nest,
+    sighting_id: first.id,
+    conflict: none,
+    remedies: best_of(trials),
+  }
+}
+
+fn went_missing(nest: [Sighting], day: DayNumber) -> Bool {
+  nest.any(each => each.status == :accepted and each.seen.day < day)
+    and not nest.any(each => each.status == :accepted and each.seen.day == day)
+}
+
+// ## Trying a repair
+
+data Trial { remedy: Remedy, after: List<Sighting> }
+
+// Adds a trial unless the repair would be refused, or does just what an earlier one did.
+fn try_out(
+  edit trials: List<Trial>,
+  survey: Survey,
+  nest: [Sighting],
+  other: [Sighting],
+  candidate: Repair,
+) {
+  before = nest + other
+  after = repair.apply(
+    before, candidate, repair.no_nest, survey.tolerance,
+  ) catch repair.Refusal(_) {
+    return
+  }
+
+  is_too_long =
+    after.group_by(each => each.nest).any((_, all) => all.size > Quota.sightings_per_nest.most)
+  if is_too_long or trials.any(trial => trial.after == after) { return }
+
+  settles = count_disputed(before) - count_disputed(after)
+  trials.push(Trial { remedy: Remedy { repair: candidate, settles }, after })
+}
+
+fn count_disputed(all: [Sighting]) -> Int { all.count(each => each.status == :disputed) }
+
+fn best_of(trials: [Trial]) -> List<Remedy> {
+  trials.first_items(most_remedies).map(trial => trial.remedy)
+}
+
+// ## Finding the nests that a sighting could be of
+
+// Returns the positions of the other nests that were seen at about the same place and time as
+// `suspect`, with the closest match first.
+fn neighbors(survey: Survey, suspect: Sighting, is_wanted: fn([Sighting]) -> Bool) -> List<Int> {
+  // A nest may have been overlooked on one complete visit in between, but not on two.
+  (days, day) = (survey.complete_days, suspect.seen.day)
+  since = days.get(days.partition_point(each => each < day) - 2) else Int.min_value()
+  until = days.get(days.partition_point(each => each <= day) + 1) else Int.max_value()
+
+  var found = List<(Int, Int)>()
+  for index, other in survey.nests {
+    if other[0].nest == suspect.nest { continue }
+    nearest = nearest_in_time(other, day) else continue
+    is_close = since <= nearest.day <= until
+      and survey.tolerance.allows_distance(nearest, suspect.seen)
+      and survey.tolerance.allows_heights(nearest, suspect.seen)
+    if is_close and is_wanted(other) { found.push((mismatch(nearest, suspect.seen), index)) }
+  }
+
+  found.sorted().first_items(most_neighbors).map(((_, index)) => index)
+}
+
+// A nest's sighting on the day itself is left out, since that may be the other half of a mix-up.
+fn nearest_in_time(nest: [Sighting], day: DayNumber) -> Observation? {
+  var nearest: Observation? = none
+  for each in nest {
+    if each.status != :accepted or each.seen.day == day { continue }
+    if nearest is some(best) and (best.day - day).abs() <= (each.seen.day - day).abs() { continue }
+    nearest = each.seen
+  }
+
+  nearest
+}
+
+// Under a canopy, a height is measured about five times as well as a position.
+fn mismatch(a: Observation, b: Observation) -> Int {
+  a.point.squared_distance(b.point) + (5 * (a.height - b.height)).pow(2)
+}

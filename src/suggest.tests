@@ -1,0 +1,106 @@
+import ./history { Decay }
+import ./samples { Drawn, from_drawn, sighting, tolerance }
+
+// Every tenth day has a complete visit.
+fn suggestions(all: [Sighting]) -> List<Suggestion> {
+  nests = all.group_by(each => each.nest).values()
+  for_survey(Survey { tolerance, complete_days: List.filled_by(10, n => n * 10), nests })
+}
+
+fn in_words(made: Repair) -> Text {
+  match made {
+    :join(join) => "join {join.nest_id} {join.other_nest_id}"
+    :cut(cut) => "cut {cut.nest_id} at {cut.from_visit.day_number()}"
+    :exchange(pair) =>
+      "exchange {pair.nest_id} {pair.other_nest_id} at {pair.from_visit.day_number()}"
+    :move(move) => "move {move.sighting_id} to {move.to_nest_id.map(id => "{id}") else "new"}"
+    :reject(chosen) => "reject {chosen.sighting_id}"
+    :restore(chosen) => "restore {chosen.sighting_id}"
+  }
+}
+
+fn advice(all: [Sighting]) -> List<Text> {
+  suggestions(all).map(each => each.remedies.map(remedy => in_words(remedy.repair)).join(", "))
+}
+
+test "a new nest is matched with those that have just vanished, closest first" {
+  (far, near) = (sighting(1, 1, 10, :recent, along: 20), sighting(2, 2, 10, :recent, along: 3))
+  expect advice([far, near, sighting(3, 3, each(20, 30), :old)]) == ["join 2 3, join 1 3"]
+
+  // It's too long after, too fresh or too high.
+  expect advice([
+    far,
+    near,
+    each(sighting(3, 3, 40, :old), sighting(3, 3, 20), sighting(3, 3, 20, :old, height: 16)),
+  ]) == []
+}
+
+test "nests that are still standing don't crowd out the one that vanished" {
+  var all: List<Sighting> = [sighting(0, 1, 10, along: 20), sighting(1, 2, 20)]
+  for nest in 3..10 {
+    all += [sighting(2 * nest, nest, 10), sighting(2 * nest + 1, nest, 20)]
+  }
+
+  expect advice(all) == ["join 1 2"]
+}
+
+test "a number that passed to a new nest calls for a cut" {
+  all = [
+    sighting(1, 1, 10, :very_old),
+    sighting(2, 1, 20, status: :disputed),
+    sighting(3, 1, 30, status: :disputed),
+  ]
+  expect advice(all) == ["cut 1 at 20, move 2 to new, reject 2"]
+}
+
+test "a mix-up that lasted one visit calls for a move" {
+  all = [
+    sighting(1, 1, 10),
+    sighting(2, 1, 20, height: 20, status: :disputed),
+    sighting(3, 1, 30),
+    sighting(4, 2, 10, height: 20),
+    sighting(5, 2, 30, height: 20),
+  ]
+  expect advice(all) == ["move 2 to 2, move 2 to new, reject 2"]
+}
+
+test "a sighting that was entered twice calls for a rejection, and another nest's doesn't" {
+  first = sighting(1, 1, 10)
+  expect advice([first, sighting(2, 1, 10, along: 2, status: :disputed)])
+    == ["reject 2, move 2 to new"]
+  expect advice([first, sighting(2, 1, 10, along: 90, status: :disputed)])
+    == ["move 2 to new, reject 2"]
+}
+
+test "crossed histories call for an exchange, even if the later visit was entered first" {
+  all = [
+    sighting(1, 1, 20, height: 20),
+    sighting(2, 2, 20),
+    sighting(3, 1, 10, status: :disputed),
+    sighting(4, 2, 10, height: 20, status: :disputed),
+  ]
+  expect in_words(suggestions(all)[0].remedies[0].repair) == "exchange 1 2 at 20"
+}
+
+test "a join that would pass the quota isn't suggested" {
+  size = each(Quota.sightings_per_nest.most - 1, Quota.sightings_per_nest.most)
+  all = List.filled_by(size, id => sighting(id, 1, 100 + id)) + [sighting(999, 2, 999)]
+  expect advice(all).is_empty() == (size == Quota.sightings_per_nest.most)
+}
+
+test "every remedy works as promised, and following them ends all disputes" (drawn: List<Drawn>) {
+  var all = from_drawn(drawn.first_items(20))
+  history.settle(edit all, tolerance)
+  var new_nest = 100
+  while suggestions(all).first() is some(next) {
+    for remedy in suggestions(all).flat_map(each => each.remedies) {
+      after = repair.apply(all, remedy.repair, new_nest, tolerance)
+      expect count_disputed(all) - count_disputed(after) == remedy.settles
+    }
+
+    all = repair.apply(all, next.remedies[0].repair, new_nest, tolerance)
+    new_nest += 1
+  }
+
+  expect count_disputed(all) == 0
+}

@@ -3,12 +3,16 @@ import error
 import json
 import keys { FakeKeys }
 import tasks
+import time
+import server/access_test { Customer }
 import server/db { Schema }
+import server/request_search
 import server/scenarios { Reply, TestClient, anonymous, as_user, becomes_true, wait }
 import server/test_db
 import server/two_worlds
 import ./history { Decay }
 import ./place { Coordinates }
+import ./repair { Chosen, Cut, Exchange, Move, Repair }
 import ./role { Role }
 
 with scenarios
@@ -332,7 +336,10 @@ test "a join leaves one nest, which both numbers then lead to" {
 
     (reviewer, join) =
       (add_person("rini", :reviewer), `{"kind":"join","nest_id":1,"other_nest_id":2}`)
-    expect add_person("oki", :observer).post("/sites/1/repairs", join).status() == 403
+    for rank in [Role.guest, Role.observer] {
+      expect add_person(rank.name, rank).post("/sites/1/repairs", join).status() == 403
+    }
+
     reply = reviewer.post("/sites/1/repairs", join)
     expect reply.status() == 201
       and reply.int_at("reviewer_id") == 2
@@ -550,4 +557,63 @@ test "the database refuses a write that would break a rule" {
       expect db.execute("update sighting set status = 'rejected' where id = 2") == 1
     }
   })
+}
+
+// ## Every route at once
+// These find the routes by themselves, including any that's added later.
+
+fn set_up_team(name: Str) -> Customer {
+  reviewer = add_person("{name} reviewer", :reviewer)
+  observer = add_person("{name} observer", :observer)
+  guest = add_person("{name} guest", :guest)
+
+  site = "/sites/{reviewer.post("/sites", json.object().put("name", name).finish()).int_at("id")}"
+  for month in 1..=3 {
+    _ = observer.post("{site}/visits", json.object().put("day", day_of(month)).finish())
+  }
+
+  _ = observer.patch("{site}/visits/{day_of(3)}", `{"is_complete":true}`)
+  filed = [(1, 7), (1, 8), (2, 7), (2, 8), (2, 8)].map(((month, number)) => {
+    observer.post("{site}/sightings", Seen { month, number }.body())
+  })
+
+  // One repair of each kind.
+  (nest_id, other_nest_id) = (filed[0].int_at("nest_id"), filed[1].int_at("nest_id"))
+  (sighting_id, from_visit) = (filed[4].int_at("id"), time.Date { year: 2026, month: 2, day: 1 })
+  for made in [
+    Repair.reject(Chosen { sighting_id }),
+    Repair.restore(Chosen { sighting_id }),
+    Repair.move(Move { sighting_id, to_nest_id: nest_id }),
+    Repair.exchange(Exchange { nest_id, other_nest_id, from_visit }),
+    Repair.cut(Cut { nest_id, from_visit }),
+  ] {
+    expect reviewer.post("{site}/repairs", json.encode(made)).status() == 201
+  }
+
+  join = reviewer.get("{site}/suggestions").json_at("items.1.remedies.0.repair")
+  expect reviewer.post("{site}/repairs", join).text_at("repair.kind") == "join"
+
+  Customer {
+    people: [reviewer, observer, guest],
+    staff: [admin()],
+    staff_only: ["/accounts/*"],
+    refused: [
+      (guest, "POST PUT PATCH DELETE /*"),
+      (guest, "/sites/:site_id/suggestions"),
+      (observer, "POST /sites"),
+      (observer, "/sites/:site_id/repairs"),
+    ],
+    never_sees: [([guest], "select latitude, longitude from sighting")],
+    never_changes: [([guest, observer], "select * from repair")],
+  }
+}
+
+test "each role is kept to its own routes" {
+  set_time_limit(5m)
+  access_test.run(with_server, set_up_team, [:shared("/sites/*")], read_rows: test_db.rows)
+}
+
+test "no request breaks one of the database's rules, or gets a 500" (seed: request_search.Seed) {
+  set_time_limit(5m)
+  request_search.run(with_server, seed, set_up_team)
 }

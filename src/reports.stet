@@ -13,8 +13,11 @@ import ./sites
 import ./suggest { Suggestion, Survey }
 
 pub fn add_routes(edit router: http.Router<Text>) {
-  router.read("GET /sites/:site_id/lifetimes", list_lifetimes)
-  router.read("GET /sites/:site_id/suggestions", list_suggestions)
+  // Reading the largest site takes a tenth of a second, and finding its suggestions a few seconds.
+  router.with(http.Options { cpu: 1s, slow: :finish }, group => {
+    group.read("GET /sites/:site_id/lifetimes", list_lifetimes)
+    group.read("GET /sites/:site_id/suggestions", list_suggestions)
+  })
 }
 
 fn read_survey(site_id: Int) -> Survey {

@@ -1,0 +1,70 @@
+#!/usr/bin/env python3
+"""Runs each route on sites that are as large as the quotas allow, with every nest in one tree."""
+import datetime
+import os
+import subprocess
+import time
+
+import harness
+
+# Site 1 has the most nests, and site 2 the longest. Site 3 has nests that any join would fill.
+# The later half of each nest of the first two is disputed, as it's too high.
+FILL = """
+insert into visit select site.id, date '2000-01-01' + n, true from site, generate_series(0, 4999) n;
+insert into nest (site_id) select 1 from generate_series(1, 5000);
+insert into nest (site_id) select 2 from generate_series(1, 200);
+insert into nest (site_id) select 3 from generate_series(1, 400);
+insert into sighting (site_id, nest_id, status, day, number, latitude, longitude, height_m, decay,
+    was_rebuilt, observer_id)
+  select site_id, id, case when is_high then 'disputed' else 'accepted' end,
+    date '2000-01-01' + start + n, id, -2.3, 113.9, 10 + 10 * ((id + is_high::int) % 2), 'old', true, 1
+  from nest
+    join (values (1, 10), (2, 250), (3, 125)) as shape (site_id, size) using (site_id),
+    generate_series(0, size - 1) n,
+    lateral (select site_id < 3 and n >= size / 2 as is_high,
+      case when site_id = 3 then (id / 2 % 2 * 125)::int else 0 end as start) as plan;
+analyze visit, nest, sighting;
+"""
+
+
+def date(day):
+    return str(datetime.date(2000, 1, 1) + datetime.timedelta(days=day))
+
+
+def sighting(number):
+    location = {"latitude": -2.3, "longitude": 113.9}
+    return {"visit": date(300), "number": number, "location": location, "height_m": 10, "decay": "old"}
+
+
+with harness.server() as client:
+
+    def timed(method, path, body=None):
+        start = time.monotonic()
+        reply = client.call(method, path, body)
+        print(f"{time.monotonic() - start:6.2f} s  {method} {path} {body or ''}")
+        return reply
+
+    def over_quota(path, body, quota):
+        status, reply = client.send("POST", path, body)
+        assert status == 409 and reply["code"] == "over_quota" and quota in reply["error"], reply
+
+    for name in ["many", "long", "joinable"]:
+        client.call("POST", "/sites", {"name": name})
+    subprocess.run(["psql", "-q", "-v", "ON_ERROR_STOP=1", os.environ["DATABASE_URL"], "-c", FILL], check=True)
+
+    over_quota("/sites/1/visits", {"day": date(5000)}, "visits_per_site")
+    over_quota("/sites/1/sightings", sighting(1), "sightings_per_site")
+    over_quota("/sites/1/repairs", {"kind": "cut", "nest_id": 1, "from_visit": date(5)}, "nests_per_site")
+    last = timed("GET", "/sites/2/nests/5001")["sightings"][-1]["id"]
+    over_quota("/sites/2/repairs", {"kind": "move", "sighting_id": last, "to_nest_id": 5002}, "sightings_per_nest")
+
+    for site, nests, suspects, settles in [(1, 5000, 5000, 10), (2, 200, 200, 250), (3, 400, 200, 0)]:
+        assert len(timed("GET", f"/sites/{site}/visits")["items"]) == 100
+        assert len(timed("GET", f"/sites/{site}/nests")["items"]) == 50
+        assert len(timed("GET", f"/sites/{site}/lifetimes")["items"]) == nests
+        suggestions = timed("GET", f"/sites/{site}/suggestions")["items"]
+        assert len(suggestions) == suspects
+        remedy = suggestions[0]["remedies"][0]
+        assert remedy["settles"] == settles, remedy
+        assert timed("POST", f"/sites/{site}/repairs", remedy["repair"])["changes"]
+        assert len(timed("GET", f"/sites/{site}/repairs")["items"]) == 1

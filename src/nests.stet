@@ -34,6 +34,10 @@ data SightingView is Json {
 
 data NestView is Json { id: Int, sightings: List<SightingView> }
 
+spec fn has_no_location(nest: NestView) -> Bool {
+  every shown in nest.sightings { shown.location is none }
+}
+
 fn view_sighting(record: Record, conflict: Conflict?, viewer: Role) -> SightingView {
   SightingView {
     id: record.id,
@@ -80,6 +84,8 @@ fn view_nest(id: Int, stored: [Record], tolerance: Tolerance, viewer: Role) -> N
 }
 
 fn show_nest(caller: SignedIn, edit tx: Tx, site_id: Int, nest_id: Int) -> NestView {
+  claim if succeeds and caller.role == Int(Role.guest) { has_no_location(result) }
+
   tolerance = sites.find(edit tx, site_id).tolerance()
   stored = records.of_nests(edit tx, site_id, [nest_id])
   if stored.is_empty() { fail error.not_found() }
@@ -97,6 +103,10 @@ fn list_nests(
   filter: Filter,
   paging: owned.Wanted<50>,
 ) -> Page<NestView> {
+  claim if succeeds and caller.role == Int(Role.guest) {
+    every nest in result.items { has_no_location(nest) }
+  }
+
   tolerance = sites.find(edit tx, site_id).tolerance()
   var matching = access.sightings(site_id)
   if filter.status is some(status) { matching = matching.where("status = {status}") }

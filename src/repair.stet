@@ -99,6 +99,13 @@ pub fn apply(
   repaired
 }
 
+// A reviewer can always cut a history in two. Neither half can contradict itself.
+pub proof fn a_cut_is_sound(all: [Sighting], cut: Cut, new_nest: Int, tolerance: Tolerance) {
+  require is_sound(all, tolerance), not has_nest(all, new_nest)
+
+  claim is_sound(reconnect(all, :cut(cut), new_nest), tolerance)
+}
+
 spec fn destination(sighting: Sighting, repair: Repair, new_nest: Int) -> Int {
   Sighting { id, nest, seen, .. } = sighting
   match repair {

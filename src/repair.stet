@@ -127,6 +127,10 @@ fn reconnect(all: [Sighting], repair: Repair, new_nest: Int) -> List<Sighting> {
 }
 
 fn reconnect_one(sighting: Sighting, repair: Repair, new_nest: Int) -> Sighting {
+  // `apply` is judged by this result even when it refuses, so it has claims of its own.
+  claim result.nest == destination(sighting, repair, new_nest) and result.seen == sighting.seen
+  claim repair is :reject(_) | :restore(_) or result.status == sighting.status
+
   var nest = sighting.nest, status = sighting.status
   match repair {
     :join(join) => if nest == join.other_nest_id { nest = join.nest_id }

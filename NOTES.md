@@ -42,3 +42,6 @@ SPEC.md is silent on these. Each has the answer that the program follows until t
 - Suggestions look at the earliest dispute of each nest, and give up to three remedies. They only
   pair a sighting with a nest that was overlooked on at most one complete visit in between.
 - Two crossed histories that contradict nothing get no suggestion, but can still be exchanged.
+- A height is from 0 to 120 m, with at most two decimal places. A nest's number is a whole number.
+- An account's role never changes, and an account is never deleted. To end its access, revoke its
+  token. The first admin's ADMIN_TOKEN can only be changed in the settings.

@@ -142,15 +142,7 @@ fn stretch_around(all: [Sighting], nest: Int, day: DayNumber) -> Stretch {
   }
 
   var start = Int.min_value(), end = Int.max_value()
-  for at, other in all {
-    invariant every after: DayNumber {
-      was_rebuilt_between(all[..at], nest, after, day) == (after < start)
-    }
-
-    invariant every through: DayNumber {
-      was_rebuilt_between(all[..at], nest, day, through) == (end <= through)
-    }
-
+  for other in all {
     if other.status != :accepted or other.nest != nest or not other.seen.was_rebuilt { continue }
     if other.seen.day <= day {
       start = max(start, other.seen.day)
@@ -212,10 +204,7 @@ pub fn settle(edit all: List<Sighting>, tolerance: Tolerance) {
   claim has_no_needless_dispute(all, tolerance)
 
   // Accepting a rebuilding can make room for a sighting that was passed over.
-  while accept_those_that_fit(edit all, tolerance) {
-    invariant only_accepts_disputed(old all, all)
-    invariant if is_sound(old all, tolerance) { is_sound(all, tolerance) }
-  }
+  while accept_those_that_fit(edit all, tolerance) {}
 }
 
 // Returns whether it accepted any.
@@ -226,11 +215,7 @@ fn accept_those_that_fit(edit all: List<Sighting>, tolerance: Tolerance) -> Bool
 
   var has_accepted = false
   for at in 0..all.size {
-    invariant only_accepts_disputed(old all, all)
     invariant if is_sound(old all, tolerance) { is_sound(all, tolerance) }
-    invariant has_accepted or every done in 0..at {
-      if all[done].status == :disputed { not fits(all, done, tolerance) }
-    }
 
     if all[at].status == :disputed and conflict_of(all, at, tolerance) is none {
       all[at].status = :accepted

@@ -32,7 +32,8 @@ SPEC.md is silent on these. Each has the answer that the program follows until t
 - A nest's number belongs to its site. A sighting goes to the nest that bore that number at the
   nearest visit, before or after, and on a tie to the one entered first. A rejected sighting only
   counts if no other has the number.
-- Of two sightings that contradict each other, the one that was accepted first stays accepted.
+- Of two sightings that contradict each other, the one that was accepted first stays accepted. If
+  both are disputed and either would fit, it's the one from the earlier visit, or entered earlier.
 - A cut or an exchange takes disputed and rejected sightings along with the accepted ones.
 - A repair that would at most rename a nest is refused, as is a cut from a day with no visit.
 - A nest that a repair leaves empty is deleted, and its id isn't used again.

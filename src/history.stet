@@ -1,5 +1,5 @@
 // What makes a nest's history sound, and which sightings it can accept. Nothing here depends on the
-// order of a list, except that the earlier of two rival sightings is accepted first.
+// order of a list, except which conflict is named when there are several.
 import json { Json }
 import sql { Row }
 import time { DayNumber }
@@ -207,6 +207,14 @@ pub fn settle(edit all: List<Sighting>, tolerance: Tolerance) {
   while accept_those_that_fit(edit all, tolerance) {}
 }
 
+// Of two rivals, the one from the earlier visit goes first, and then the one entered earlier.
+fn positions_by_priority(all: [Sighting]) -> List<Int> {
+  claim every at in result { 0 <= at < all.size }
+  claim every at in 0..all.size { result.has(at) }
+
+  List.filled_by(all.size, at => at).sorted_by(at => (all[at].seen.day, all[at].id))
+}
+
 // Returns whether it accepted any.
 fn accept_those_that_fit(edit all: List<Sighting>, tolerance: Tolerance) -> Bool {
   claim only_accepts_disputed(old all, all)
@@ -214,7 +222,12 @@ fn accept_those_that_fit(edit all: List<Sighting>, tolerance: Tolerance) -> Bool
   claim result or has_no_needless_dispute(all, tolerance)
 
   var has_accepted = false
-  for at in 0..all.size {
+  order = positions_by_priority(all)
+  for done, at in order {
+    invariant has_accepted or every tried in order[..done] {
+      if all[tried].status == :disputed { not fits(all, tried, tolerance) }
+    }
+
     invariant if is_sound(old all, tolerance) { is_sound(all, tolerance) }
 
     if all[at].status == :disputed and conflict_of(all, at, tolerance) is none {

@@ -55,3 +55,10 @@ test "settling keeps the rules, and leaves only what would break them" (drawn: L
     expect not keeps_the_rules(forced)
   }
 }
+
+test "settling doesn't depend on the order of the list" (drawn: List<Drawn>) {
+  var forward = from_drawn(drawn), backward = from_drawn(drawn).reversed()
+  settle(edit forward, tolerance)
+  settle(edit backward, tolerance)
+  expect forward == backward.reversed()
+}

@@ -88,6 +88,20 @@ test "a join that would pass the quota isn't suggested" {
   expect advice(all).is_empty() == (size == Quota.sightings_per_nest.most)
 }
 
+test "a remedy settles as much as it says, when the disputes of two nests become rivals" {
+  all = [
+    sighting(0, 2, 0, :very_old),
+    sighting(1, 1, 1, :very_old),
+    sighting(2, 2, 2, :recent, height: 16, was_rebuilt: true, status: :disputed),
+    sighting(3, 2, 1, :very_old, along: 15, height: 13),
+    sighting(4, 2, 2, :very_old, along: 30, status: :disputed),
+    sighting(5, 1, 0, :recent, along: 30, status: :disputed),
+  ]
+  for remedy in suggestions(all).flat_map(each => each.remedies) {
+    expect count_disputed(repair.apply(all, remedy.repair, 100, tolerance)) == 3 - remedy.settles
+  }
+}
+
 test "every remedy works as promised, and following them ends all disputes" (drawn: List<Drawn>) {
   var all = from_drawn(drawn.first_items(20))
   history.settle(edit all, tolerance)

@@ -14,6 +14,7 @@ import ./history { Decay }
 import ./place { Coordinates }
 import ./repair { Chosen, Cut, Exchange, Move, Repair }
 import ./role { Role }
+import ./sites { Meters }
 
 with scenarios
 
@@ -41,8 +42,10 @@ fn add_person(name: Str, rank: Role) -> TestClient {
 fn day_of(month: Int) -> Text { "2026-{month.zero_pad(2)}-01" }
 
 // Adds a site that was visited from January to June, and returns its path.
-fn add_site(name: Str = "Ridge") -> Text {
-  path = "/sites/{admin().post("/sites", json.object().put("name", name).finish()).int_at("id")}"
+fn add_site(name: Str = "Ridge") -> Text { add_site_as(json.object().put("name", name).finish()) }
+
+fn add_site_as(body: Str) -> Text {
+  path = "/sites/{admin().post("/sites", body).int_at("id")}"
   for month in 1..=6 {
     expect admin().post("{path}/visits", json.object().put("day", day_of(month)).finish()).status()
       == 201
@@ -57,7 +60,7 @@ data Seen {
   number: Int,
   decay: Decay = :fresh,
   along: Int = 0,
-  height: Int = 10,
+  height: Meters = 10,
   was_rebuilt: Bool = false,
   longitude: F64 = 113.90817,
 }
@@ -461,7 +464,7 @@ test "a reviewer untangles a site by posting the repairs that are suggested" {
   with_server(() => {
     path = "{add_site()}/suggestions"
     for (month, number, height) in [(1, 7, 10), (1, 8, 20), (2, 7, 20), (2, 8, 10), (3, 9, 10)] {
-      _ = enter(Seen { month, number, height })
+      _ = enter(Seen { month, number, height: Meters(height) })
     }
 
     expect add_person("oki", :observer).get(path).status() == 403
@@ -516,6 +519,38 @@ test "a lifetime says if it's open-ended, spans a rebuilding or is disputed" {
       == `[{"nest_id":1,"shortest_days":31,"longest_days":null,`
         + `"absent_before":null,"first_seen":"2026-01-01","last_seen":"2026-02-01",`
         + `"absent_after":"2026-04-01","was_rebuilt":true,"is_disputed":true}]`
+  })
+}
+
+// ## A site's tolerances
+
+test "every route goes by the site's own limits, whether they're tighter or looser than usual" {
+  (distance, rise): (Int, Meters) = each((4, 0), (10, 1.25), (60, 12.5))
+  with_server(() => {
+    limits = json.object().put("max_distance_m", distance).put("max_height_difference_m", rise)
+    _ = add_site_as(limits.put("name", "Ridge").finish())
+    _ = enter(Seen { month: 1, number: 7, along: 0, height: 10 })
+
+    at_limit = Seen { month: 2, number: 7, along: distance - 1, height: 10 + rise }
+    too_far = Seen { ..at_limit, along: distance + 1 }
+    too_high = Seen { ..at_limit, height: 10.01 + rise }
+    expect enter(too_far).text_at("conflict.reason") == "too_far"
+    expect enter(too_high).text_at("conflict.reason") == "height_differs"
+
+    shown = [admin().get("/sites/1/nests/1").body, admin().get("/sites/1/nests").json_at("items.0")]
+    for nest in shown {
+      expect nest.contains("too_far") and nest.contains("height_differs")
+    }
+
+    // The same again as nests 2, 3 and 4, of which only the last can be joined to the first.
+    for at, seen in [too_far, too_high, at_limit] { _ = enter(Seen { ..seen, number: 8 + at }) }
+    (path, join) = ("/sites/1/suggestions", `{"kind":"join","nest_id":1,"other_nest_id":4}`)
+    expect admin().get(path).int_at("items.size") == 2
+    expect admin().get(path).json_at("items.1.remedies.0.repair") == join
+    expect make_repair(join.replace("4", "2")).text_at("code") == "too_far"
+    expect make_repair(join.replace("4", "3")).text_at("code") == "height_differs"
+    expect make_repair(join).status() == 201
+    expect enter(Seen { ..at_limit, month: 3 }).text_at("status") == "accepted"
   })
 }
 

@@ -29,7 +29,20 @@ pub data Record {
 
 pub Record is Row
 
+spec fn stands_for(sighting: Sighting, record: Record) -> Bool {
+  Sighting { id, nest, status, seen } = sighting
+  (id, nest, status) == (record.id, record.nest_id, record.status)
+    and seen.day == record.day.day_number()
+    and seen.point == record.location.point()
+    and seen.height == record.height_m.units
+    and (seen.decay, seen.was_rebuilt) == (record.decay, record.was_rebuilt)
+}
+
 pub fn to_sightings(stored: [Record]) -> List<Sighting> {
+  // The rules are applied to what was stored.
+  claim result.size == stored.size
+    and every at in 0..stored.size { stands_for(result[at], stored[at]) }
+
   stored.map(record => Sighting {
     id: record.id,
     nest: record.nest_id,

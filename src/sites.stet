@@ -45,6 +45,8 @@ pub Site is Json
 pub Site is Row
 
 pub fn Site.tolerance(self) -> Tolerance {
+  claim result.distance == @max_distance_m.units and result.height == @max_height_difference_m.units
+
   Tolerance { distance: @max_distance_m.units, height: @max_height_difference_m.units }
 }
 

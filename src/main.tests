@@ -370,6 +370,43 @@ test "after a cut, a number leads to the nest that bore it at the time" {
   })
 }
 
+test "on a tie, a number leads to the sighting that was entered first" {
+  // March and June are each 46 days from April 16. Either may be entered first, and be in either
+  // nest.
+  (months, moved) = (each([3, 6], [6, 3]), each(1, 2))
+  with_server(() => {
+    _ = admin().post("{add_site()}/visits", `{"day":"2026-04-16"}`)
+    for month in months { _ = enter(Seen { month, number: 7 }) }
+    _ = make_repair(json.encode(Repair.move(Move { sighting_id: moved })))
+
+    between = Seen { month: 4, number: 7 }.body().replace("04-01", "04-16")
+    _ = admin().post("/sites/1/sightings", between)
+    expect placements() == if moved == 1 { "2 1 2" } else { "1 2 1" }
+  })
+}
+
+test "a number only leads to a rejected sighting if no other has it" {
+  with_server(() => {
+    _ = add_site()
+    _ = enter(Seen { month: 1, number: 7 })
+    _ = make_repair(`{"kind":"reject","sighting_id":1}`)
+    _ = enter(Seen { month: 6, number: 7 })
+    expect placements() == "1x 1"
+
+    // The rejected one is nearer, and was entered first.
+    _ = make_repair(`{"kind":"move","sighting_id":2}`)
+    _ = enter(Seen { month: 1, number: 7, height: 30 })
+    expect placements() == "1x 2 2?"
+
+    // A disputed one counts as much as an accepted one.
+    _ = make_repair(`{"kind":"move","sighting_id":2}`)
+    _ = enter(Seen { month: 3, number: 7 })
+    expect placements() == "1x 3 2 2?"
+    _ = enter(Seen { month: 4, number: 7 })
+    expect placements() == "1x 3 2 2? 2?"
+  })
+}
+
 test "an exchange swaps two histories, and alters no observation" {
   with_server(() => {
     _ = add_site()

@@ -196,45 +196,83 @@ pub spec fn only_accepts_disputed(before: [Sighting], after: [Sighting]) -> Bool
   }
 }
 
+spec fn could_be_accepted(all: [Sighting], at: Int, tolerance: Tolerance) -> Bool {
+  fits(all, at, tolerance) and all[at].status == :disputed
+}
+
+// The earlier visit goes first, and then the sighting that was entered earlier.
+spec fn goes_before(all: [Sighting], a: Int, b: Int) -> Bool {
+  0 <= a < all.size
+    and 0 <= b < all.size
+    and (all[a].seen.day, all[a].id, a) < (all[b].seen.day, all[b].id, b)
+}
+
+spec fn is_next(all: [Sighting], at: Int, tolerance: Tolerance) -> Bool {
+  could_be_accepted(all, at, tolerance) and every rival in 0..all.size {
+    if goes_before(all, rival, at) { not could_be_accepted(all, rival, tolerance) }
+  }
+}
+
+// Accepts the first of the disputed sightings that fit, and starts again, until none does.
+pub spec fn settled(all: [Sighting], tolerance: Tolerance) -> [Sighting] {
+  decreases all.count(each => each.status == :disputed)
+
+  at = range_list(0, all.size).find_where(each => is_next(all, each, tolerance)) else return all
+  settled(all.with_item_at(at, Sighting { ..all[at], status: :accepted }), tolerance)
+}
+
+proof fn accepting_the_next_keeps_the_outcome(all: [Sighting], at: Size, tolerance: Tolerance) {
+  require is_next(all, at, tolerance)
+  claim settled(all.with_item_at(at, Sighting { ..all[at], status: :accepted }), tolerance)
+    == settled(all, tolerance)
+
+  prove every other in 0..all.size {
+    if is_next(all, other, tolerance) { other == at }
+  }
+
+  prove range_list(0, all.size).find_where(each => is_next(all, each, tolerance)) == some(at)
+}
+
 // Accepts each disputed sighting that fits. A new sighting starts as disputed, so this is the only
 // way that any is accepted.
 pub fn settle(edit all: List<Sighting>, tolerance: Tolerance) {
   claim only_accepts_disputed(old all, all)
   claim if is_sound(old all, tolerance) { is_sound(all, tolerance) }
   claim has_no_needless_dispute(all, tolerance)
+  claim all == settled(old all, tolerance)
 
-  // Accepting a rebuilding can make room for a sighting that was passed over.
-  while accept_those_that_fit(edit all, tolerance) {}
+  order = positions_by_priority(all)
+  var done = 0
+  while done < order.size {
+    invariant 0 <= done <= order.size
+    invariant only_accepts_disputed(old all, all)
+    invariant every tried in order[..done] { not could_be_accepted(all, tried, tolerance) }
+    invariant if is_sound(old all, tolerance) { is_sound(all, tolerance) }
+    invariant settled(all, tolerance) == settled(old all, tolerance)
+
+    at = order[done]
+    done += 1
+    if all[at].status != :disputed or conflict_of(all, at, tolerance) is not none { continue }
+    prove is_next(all, at, tolerance)
+    proof accepting_the_next_keeps_the_outcome(all, at, tolerance)
+
+    // A rebuilding can make room for those that were passed over since the last one, and they go
+    // before any later rival. Going back to the very start would make a long history slow.
+    if all[at].seen.was_rebuilt {
+      since = stretch_around(all, all[at].nest, all[at].seen.day).start
+      done = order.partition_point(each => all[each].seen.day < since)
+    }
+
+    all[at].status = :accepted
+  }
 }
 
-// Of two rivals, the one from the earlier visit goes first, and then the one entered earlier.
 fn positions_by_priority(all: [Sighting]) -> List<Int> {
   claim every at in result { 0 <= at < all.size }
   claim every at in 0..all.size { result.has(at) }
-
-  List.filled_by(all.size, at => at).sorted_by(at => (all[at].seen.day, all[at].id))
-}
-
-// Returns whether it accepted any.
-fn accept_those_that_fit(edit all: List<Sighting>, tolerance: Tolerance) -> Bool {
-  claim only_accepts_disputed(old all, all)
-  claim if is_sound(old all, tolerance) { is_sound(all, tolerance) }
-  claim result or has_no_needless_dispute(all, tolerance)
-
-  var has_accepted = false
-  order = positions_by_priority(all)
-  for done, at in order {
-    invariant has_accepted or every tried in order[..done] {
-      if all[tried].status == :disputed { not fits(all, tried, tolerance) }
-    }
-
-    invariant if is_sound(old all, tolerance) { is_sound(all, tolerance) }
-
-    if all[at].status == :disputed and conflict_of(all, at, tolerance) is none {
-      all[at].status = :accepted
-      has_accepted = true
-    }
+  claim every a in 0..result.size, b in 0..result.size {
+    if a < b { goes_before(all, result[a], result[b]) }
   }
 
-  has_accepted
+  List.filled_by(all.size, at => at).sorted_by(at => (all[at].seen.day, all[at].id, at))
 }

@@ -44,6 +44,28 @@ test "a rebuilding that's entered late settles the disputes after it" {
   expect all.all(each => each.status == :accepted)
 }
 
+fn accepted_by_settling(take all: List<Sighting>) -> List<Int> {
+  settle(edit all, tolerance)
+  all.filter(each => each.status == :accepted).map(each => each.id)
+}
+
+test "of two disputed rivals, the earlier visit's is accepted, or else the one entered first" {
+  entered_first = sighting(1, 1, 20, status: :disputed)
+  expect accepted_by_settling([entered_first, sighting(2, 1, 10, :old, status: :disputed)]) == [2]
+  expect accepted_by_settling([sighting(2, 1, 20, status: :disputed), entered_first]) == [1]
+}
+
+test "when a rebuilding makes room for a rival on each side of it, the earlier is accepted" {
+  all: List<Sighting> = [
+    sighting(1, 1, 10, :old),
+    sighting(2, 1, 50, :old),
+    sighting(3, 1, 20, :very_old, along: -15, status: :disputed),
+    sighting(4, 1, 40, :recent, along: 15, status: :disputed),
+    sighting(5, 1, 30, :fresh, was_rebuilt: true, status: :disputed),
+  ]
+  expect accepted_by_settling(all) == [1, 2, 3, 5]
+}
+
 test "settling keeps the rules, and leaves only what would break them" (drawn: List<Drawn>) {
   var all = from_drawn(drawn)
   settle(edit all, tolerance)
@@ -54,6 +76,13 @@ test "settling keeps the rules, and leaves only what would break them" (drawn: L
     forced[at].status = :accepted
     expect not keeps_the_rules(forced)
   }
+}
+
+test "settling is the same as accepting the first that fits, over and over" (drawn: List<Drawn>) {
+  var all = from_drawn(drawn), expected = from_drawn(drawn)
+  settle(edit all, tolerance)
+  samples.settle_slowly(edit expected)
+  expect all == expected
 }
 
 test "settling doesn't depend on the order of the list" (drawn: List<Drawn>) {

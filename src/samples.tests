@@ -69,3 +69,17 @@ pub fn keeps_the_rules(all: [Sighting]) -> Bool {
 
   true
 }
+
+pub fn settle_slowly(edit all: List<Sighting>) {
+  loop {
+    first = all
+        .filter(each => each.status == :disputed and keeps_the_rules(accepting(all, each.id)))
+        .min_by(each => (each.seen.day, each.id))
+      else return
+    all = accepting(all, first.id)
+  }
+}
+
+fn accepting(all: [Sighting], id: Int) -> List<Sighting> {
+  all.map(each => if each.id == id { Sighting { ..each, status: :accepted } } else { each })
+}

@@ -559,6 +559,19 @@ test "a lifetime says if it's open-ended, spans a rebuilding or is disputed" {
   })
 }
 
+test "only an accepted rebuilding flags a lifetime, and a rejected sighting is no dispute" {
+  with_server(() => {
+    path = "{add_site()}/lifetimes"
+    _ = enter(Seen { month: 1, number: 7 })
+    _ = enter(Seen { month: 2, number: 7, height: 30, was_rebuilt: true })
+    complete_visit(3)
+    expect admin().get(path).contains(`"was_rebuilt":false,"is_disputed":true`)
+
+    expect make_repair(`{"kind":"reject","sighting_id":2}`).status() == 201
+    expect admin().get(path).contains(`"was_rebuilt":false,"is_disputed":false`)
+  })
+}
+
 // ## A site's tolerances
 
 test "every route goes by the site's own limits, whether they're tighter or looser than usual" {

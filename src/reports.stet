@@ -7,7 +7,7 @@ import server/http { Request }
 import server/verbs { Verbs }
 import ./access { Reviewer, SignedIn }
 import ./history { Sighting }
-import ./lifetime
+import ./lifetime { Lifetime }
 import ./records
 import ./sites
 import ./suggest { Suggestion, Survey }
@@ -52,7 +52,28 @@ data LifetimeView {
 
 LifetimeView is Json { writes_null = true }
 
+spec fn shows(shown: LifetimeView, life: Lifetime) -> Bool {
+  shown.shortest_days == life.shortest_days
+    and shown.longest_days == life.longest_days
+    and shown.absent_before.map(day => day.day_number()) == life.absent_before
+    and shown.first_seen.day_number() == life.first_seen
+    and shown.last_seen.day_number() == life.last_seen
+    and shown.absent_after.day_number() == life.absent_after
+}
+
 fn view_lifetime(nest: [Sighting], complete_days: [DayNumber]) -> LifetimeView? {
+  // The report has each vanished nest, with the bounds and days that were proved for it.
+  claim (result is none) == (lifetime.of(nest, complete_days) is none)
+  claim if result is some(shown) and lifetime.of(nest, complete_days) is some(life) {
+    shown.nest_id == nest[0].nest and shows(shown, life)
+  }
+
+  // An analyst may leave a flagged nest out, so a flag mustn't be missing or needless.
+  claim if result is some(shown) {
+    shown.was_rebuilt == (any each in nest { each.status == :accepted and each.seen.was_rebuilt })
+      and shown.is_disputed == (any each in nest { each.status == :disputed })
+  }
+
   life = try lifetime.of(nest, complete_days)
   LifetimeView {
     nest_id: nest[0].nest,

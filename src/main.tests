@@ -2,6 +2,7 @@
 import error
 import json
 import keys { FakeKeys }
+import sql
 import tasks
 import time
 import server/access_test { Customer }
@@ -12,7 +13,7 @@ import server/test_db
 import server/two_worlds
 import ./history { Decay }
 import ./place { Coordinates }
-import ./repair { Chosen, Cut, Exchange, Move, Repair }
+import ./repair { Chosen, Cut, Exchange, Join, Move, Repair }
 import ./role { Role }
 import ./sites { Meters }
 
@@ -601,6 +602,41 @@ test "every route goes by the site's own limits, whether they're tighter or loos
     expect make_repair(join.replace("4", "3")).text_at("code") == "height_differs"
     expect make_repair(join).status() == 201
     expect enter(Seen { ..at_limit, month: 3 }).text_at("status") == "accepted"
+  })
+}
+
+// ## Quotas
+// test/largest.py tries the quotas of a whole site.
+
+const nest_with_249_sightings: Sql = """
+  insert into site (name, max_distance_m, max_height_difference_m) values ('Ridge', 25, 5);
+  insert into visit (site_id, day) values (1, '2026-01-01');
+  with added as (insert into nest (site_id) values (1))
+  insert into sighting (site_id, nest_id, status, day, number, latitude, longitude, height_m, decay,
+      was_rebuilt, observer_id)
+    select 1, 1, 'rejected', '2026-01-01', 7, -2.3, 113.9, 10, 'old', false, 1
+    from generate_series(1, 249)
+  """
+
+test "a nest takes its 250th sighting, and neither observers nor a repair can add another" {
+  test_db.run(main, database.Migrations.steps, inserts: [nest_with_249_sightings], () => {
+    replies = tasks.map_index(3, _ => enter(Seen { month: 1, number: 7 }))
+    expect replies.count(reply => reply.status() == 201) == 1
+    expect replies.count(reply => reply.contains("over_quota")) == 2
+
+    other = enter(Seen { month: 1, number: 8 })
+    (sighting_id, other_nest_id) = (other.int_at("id"), other.int_at("nest_id"))
+    expect make_repair(json.encode(Repair.reject(Chosen { sighting_id }))).status() == 201
+    for made in [
+      Repair.move(Move { sighting_id, to_nest_id: 1 }),
+      Repair.join(Join { nest_id: 1, other_nest_id }),
+      Repair.join(Join { nest_id: other_nest_id, other_nest_id: 1 }),
+    ] {
+      expect make_repair(json.encode(made)).text_at("code") == "over_quota"
+    }
+
+    expect test_db.rows("select count(*) from sighting group by nest_id order by nest_id")
+      == [["250"], ["1"]]
   })
 }
 

@@ -86,9 +86,17 @@ pub fn remove_empty_nests(edit tx: Tx, site: LockedSite, ids: [Int]) {
     """)
 }
 
-// Saves the nest and the status of each sighting whose place in `after` differs from `before`.
+// Saves the nest and the status of each sighting whose place in `after` differs from `before`. The
+// lists have to hold the whole of each nest.
 pub fn save(edit tx: Tx, site: LockedSite, before: [Sighting], after: [Sighting]) {
   require before.size == after.size
+  claim if succeeds {
+    every sighting in after { after.count(each => each.nest == sighting.nest) <= 250 }
+  }
+
+  for sighting in after {
+    quotas.check(:sightings_per_nest, after.count(each => each.nest == sighting.nest))
+  }
 
   for at, sighting in after {
     if sighting == before[at] { continue }

@@ -9,7 +9,6 @@ import server/row
 import server/verbs { Verbs }
 import ./access { LockedSite, Reviewer }
 import ./history { Sighting, Status }
-import ./quotas
 import ./records
 import ./repair { Refusal, Repair }
 import ./sites
@@ -54,11 +53,6 @@ fn make_repair(
   before = records.to_sightings(records.of_nests(edit tx, site_id, nest_ids))
   new_nest = if wanted.needs_new_nest() { records.add_nest(edit tx, site) } else { repair.no_nest }
   after = repair.apply(before, wanted, new_nest, tolerance) catch refusal { fail explain(refusal) }
-  for nest_id in nest_ids {
-    size = after.count(sighting => sighting.nest == nest_id)
-    quotas.check(:sightings_per_nest, size)
-  }
-
   records.save(edit tx, site, before, after)
   records.remove_empty_nests(edit tx, site, nest_ids)
 

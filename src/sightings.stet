@@ -50,7 +50,6 @@ fn add_sighting(observer: Observer, edit tx: Tx, site_id: Int, new: NewSighting)
   )
 
   before = records.to_sightings(records.of_nests(edit tx, site_id, [nest_id]))
-  quotas.check(:sightings_per_nest, before.size)
   var after = copy before
   history.settle(edit after, tolerance)
   records.save(edit tx, site, before, after)

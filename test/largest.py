@@ -9,8 +9,10 @@ import harness
 
 # Site 1 has the most nests, and site 2 the longest. Site 3 has nests that any join would fill.
 # The later half of each nest of the first two is disputed, as it's too high.
+# Site 4 has room for one more visit, one more nest and two more sightings.
 FILL = """
-insert into visit select site.id, date '2000-01-01' + n, true from site, generate_series(0, 4999) n;
+insert into visit select site.id, date '2000-01-01' + n, true from site, generate_series(0, 4999) n
+  where (site.id, n) <> (4, 4999);
 insert into nest (site_id) select 1 from generate_series(1, 5000);
 insert into nest (site_id) select 2 from generate_series(1, 200);
 insert into nest (site_id) select 3 from generate_series(1, 400);
@@ -23,6 +25,11 @@ insert into sighting (site_id, nest_id, status, day, number, latitude, longitude
     generate_series(0, size - 1) n,
     lateral (select site_id < 3 and n >= size / 2 as is_high,
       case when site_id = 3 then (id / 2 % 2 * 125)::int else 0 end as start) as plan;
+insert into nest (site_id) select 4 from generate_series(1, 4999);
+insert into sighting (site_id, nest_id, status, day, number, latitude, longitude, height_m, decay,
+    was_rebuilt, observer_id)
+  select 4, 5601 + n % 4999, 'accepted', date '2000-01-01' + n / 4999, 1, -2.3, 113.9, 10, 'old', false, 1
+  from generate_series(0, 49997) n;
 analyze visit, nest, sighting;
 """
 
@@ -48,7 +55,7 @@ with harness.server() as client:
         status, reply = client.send("POST", path, body)
         assert status == 409 and reply["code"] == "over_quota" and quota in reply["error"], reply
 
-    for name in ["many", "long", "joinable"]:
+    for name in ["many", "long", "joinable", "nearly full"]:
         client.call("POST", "/sites", {"name": name})
     subprocess.run(["psql", "-q", "-v", "ON_ERROR_STOP=1", os.environ["DATABASE_URL"], "-c", FILL], check=True)
 
@@ -57,6 +64,13 @@ with harness.server() as client:
     over_quota("/sites/1/repairs", {"kind": "cut", "nest_id": 1, "from_visit": date(5)}, "nests_per_site")
     last = timed("GET", "/sites/2/nests/5001")["sightings"][-1]["id"]
     over_quota("/sites/2/repairs", {"kind": "move", "sighting_id": last, "to_nest_id": 5002}, "sightings_per_nest")
+
+    timed("POST", "/sites/4/visits", {"day": date(4999)})
+    over_quota("/sites/4/visits", {"day": date(5000)}, "visits_per_site")
+    timed("POST", "/sites/4/sightings", sighting(2))
+    over_quota("/sites/4/sightings", sighting(3), "nests_per_site")
+    timed("POST", "/sites/4/sightings", sighting(2))
+    over_quota("/sites/4/sightings", sighting(2), "sightings_per_site")
 
     for site, nests, suspects, settles in [(1, 5000, 5000, 10), (2, 200, 200, 250), (3, 400, 200, 0)]:
         assert len(timed("GET", f"/sites/{site}/visits")["items"]) == 100

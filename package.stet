@@ -8,3 +8,6 @@ limits src/main.stet
   // One file says which rows a statement can reach. Plain SQL can reach any (stet doc POSTGRES).
   only src/access may use server/tables
   nobody may use db.unchecked
+
+  // No route changes a sighting but by records.save, which src/main.stet has claims about.
+  only src/records, src/sightings may use src/access.LockedSite.sightings

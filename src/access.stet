@@ -132,10 +132,11 @@ data SiteKey is Row { id: Int }
 
 // Fails with 404 if there's no such site.
 pub fn lock_site(edit tx: Tx, caller: SignedIn, id: Int) -> LockedSite {
-  claim if succeeds { caller.role > Int(Role.guest) }
+  claim if succeeds { caller.role > Int(Role.guest) and result.id == id }
 
   if caller.role < Int(Role.observer) { fail error.forbidden() }
-  LockedSite { id: error.found(tx.find_for_update<SiteKey>(Sites.rows(), id)).id }
+  _ = error.found(tx.find_for_update<SiteKey>(Sites.rows(), id))
+  LockedSite { id }
 }
 
 pub fn LockedSite.visits(self) -> sql.Writable<Visits, sql.Everyone> {

@@ -95,6 +95,12 @@ pub spec fn has_no_needless_dispute(all: [Sighting], tolerance: Tolerance) -> Bo
   }
 }
 
+pub spec fn has_same_observations(before: [Sighting], after: [Sighting]) -> Bool {
+  after.size == before.size and every at in 0..before.size {
+    after[at].id == before[at].id and after[at].seen == before[at].seen
+  }
+}
+
 // What being sound means for a survey.
 pub proof fn sound_histories_keep_the_rules(
   all: [Sighting],

@@ -11,12 +11,36 @@ import server/http
 import ./access
 import ./accounts
 import ./database
+import ./history
 import ./nests
+import ./records
 import ./reports
 import ./review
 import ./role { Role }
 import ./sightings
 import ./sites
+
+// ## Rules for every route that saves sightings, including any that's added later
+
+// What's saved is worked out from sightings that the transaction loaded after it locked their site.
+// At read committed, any that were loaded before that could be stale.
+claim before records.save(_, locked, before, _) inside db.change {
+  (after access.lock_site(_, _, _) returned _ { records.of_nests called })
+    and last records.of_nests(_, site_id, _) returned stored
+    and site_id == locked.id
+    and before == records.to_sightings(stored)
+}
+
+// It keeps their observations, and keeps the rules under that site's own limits.
+claim before records.save(_, locked, before, after) inside db.change {
+  history.has_same_observations(before, after) and any sites.find(_, site_id) returned site {
+    site_id == locked.id
+      and history.has_no_needless_dispute(after, site.tolerance())
+      and if history.is_sound(before, site.tolerance()) {
+        history.is_sound(after, site.tolerance())
+      }
+  }
+}
 
 fn add_routes(edit router: http.Router<Text>) {
   accounts.add_routes(edit router)

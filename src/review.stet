@@ -80,7 +80,7 @@ fn nests_touched(edit tx: Tx, site: LockedSite, wanted: Repair) -> List<Int> {
 }
 
 fn nest_of(edit tx: Tx, site: LockedSite, sighting_id: Int) -> Int {
-  tx.one<Int>("select nest_id from {site.sightings()} where id = {sighting_id}")
+  tx.one<Int>("select nest_id from {access.sightings(site.id)} where id = {sighting_id}")
     else fail explain(:not_found)
 }
 

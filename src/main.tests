@@ -522,6 +522,18 @@ test "a reviewer untangles a site by posting the repairs that are suggested" {
   })
 }
 
+test "only complete visits keep two nests from being paired, in whatever order they were marked" {
+  with_server(() => {
+    path = "{add_site()}/suggestions"
+    for (month, number) in [(1, 7), (6, 8)] { _ = enter(Seen { month, number }) }
+    for month in [6, 4, 1] { complete_visit(month) }
+    expect admin().get(path).text_at("items.0.problem") == "renumbered"
+
+    complete_visit(2)
+    expect admin().get(path).body == `{"items":[]}`
+  })
+}
+
 // ## Lifetimes
 
 test "joining a renumbered nest turns two short lifetimes into one long one" {

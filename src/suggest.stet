@@ -6,12 +6,12 @@ import ./history { Conflict, Observation, Sighting, Tolerance }
 import ./quotas { Quota }
 import ./repair { Chosen, Cut, Exchange, Join, Move, Repair }
 
-// Each item of `nests` is all the sightings of one nest. The days are in order.
+// Each item of `nests` is all the sightings of one nest.
 pub data Survey {
   tolerance: Tolerance,
   complete_days: List<DayNumber>,
   nests: List<List<Sighting>>,
-}
+} where complete_days.is_sorted()
 
 // A sighting is suspect if it's disputed, or if it begins a nest where another has just vanished.
 pub type Problem = disputed | renumbered
@@ -35,14 +35,54 @@ pub Suggestion is Json
 const most_remedies = 3
 const most_neighbors = 5
 
+spec fn has_two_between(days: [DayNumber], a: Int, b: Int) -> Bool {
+  any first in 0..days.size, second in 0..days.size {
+    first != second and min(a, b) < days[first] < max(a, b) and min(a, b) < days[second] < max(a, b)
+  }
+}
+
+// A nest may have been overlooked on one complete visit in between, but not on two.
+spec fn was_seen_around(survey: Survey, nest: [Sighting], day: Int) -> Bool {
+  nest.size > 0 and any each in nest {
+    each.status == :accepted and not has_two_between(survey.complete_days, each.seen.day, day)
+  }
+}
+
+// Whether the nest that a repair gives a sighting to, if it names one, was seen around that day.
+spec fn is_timely(survey: Survey, made: Repair, day: Int) -> Bool {
+  partner: Int? = match made {
+    :join(join) => join.nest_id
+    :exchange(pair) => pair.other_nest_id
+    :move(move) => move.to_nest_id
+    :cut(_) | :reject(_) | :restore(_) => none
+  }
+
+  if partner is some(id) {
+    any nest in survey.nests { was_seen_around(survey, nest, day) and nest[0].nest == id }
+  }
+}
+
+spec fn is_sensible(survey: Survey, nest: [Sighting], suggestion: Suggestion) -> Bool {
+  suggestion.remedies.size <= 3 and any suspect in nest {
+    suspect.id == suggestion.sighting_id
+      and every remedy in suggestion.remedies { is_timely(survey, remedy.repair, suspect.seen.day) }
+  }
+}
+
 // Disputes come first, since those are sure to need a repair.
 pub fn for_survey(survey: Survey) -> List<Suggestion> {
+  claim every suggestion in result {
+    any nest in survey.nests { is_sensible(survey, nest, suggestion) }
+  }
+
   survey.nests.filter_map(nest => for_dispute(survey, nest))
     + survey.nests.filter_map(nest => for_renumbering(survey, nest))
 }
 
 // Only a nest's earliest dispute is looked at, since the later ones often have the same cause.
 fn for_dispute(survey: Survey, nest: [Sighting]) -> Suggestion? {
+  claim if result is some(suggestion) { is_sensible(survey, nest, suggestion) }
+
   suspect = try nest.filter(each => each.status == :disputed).min_by(each => each.seen.day)
   at = nest.find(suspect) else panic("it came from this nest")
   conflict =
@@ -59,6 +99,8 @@ fn for_dispute(survey: Survey, nest: [Sighting]) -> Suggestion? {
   }
 
   for index in neighbors(survey, suspect, _ => true) {
+    invariant every trial in trials { is_timely(survey, trial.remedy.repair, suspect.seen.day) }
+
     other = survey.nests[index]
     try_out(edit trials, survey, nest, other, :move(Move {
       sighting_id: suspect.id,
@@ -98,10 +140,14 @@ fn is_duplicate(a: Observation, b: Observation, tolerance: Tolerance) -> Bool {
 }
 
 fn for_renumbering(survey: Survey, nest: [Sighting]) -> Suggestion? {
+  claim if result is some(suggestion) { is_sensible(survey, nest, suggestion) }
+
   first = try nest.filter(each => each.status == :accepted).min_by(each => each.seen.day)
 
   var trials = List<Trial>()
   for index in neighbors(survey, first, other => went_missing(other, first.seen.day)) {
+    invariant every trial in trials { is_timely(survey, trial.remedy.repair, first.seen.day) }
+
     other = survey.nests[index]
     try_out(edit trials, survey, nest, other, :join(Join {
       nest_id: other[0].nest,
@@ -136,6 +182,8 @@ fn try_out(
   other: [Sighting],
   candidate: Repair,
 ) {
+  claim every trial in trials { trial.remedy.repair == candidate or (old trials).has(trial) }
+
   before = nest + other
   after = repair.apply(
     before, candidate, repair.no_nest, survey.tolerance,
@@ -162,13 +210,26 @@ fn best_of(trials: [Trial]) -> List<Remedy> {
 // Returns the positions of the other nests that were seen at about the same place and time as
 // `suspect`, with the closest match first.
 fn neighbors(survey: Survey, suspect: Sighting, is_wanted: fn([Sighting]) -> Bool) -> List<Int> {
-  // A nest may have been overlooked on one complete visit in between, but not on two.
+  claim every index in result {
+    0 <= index < survey.nests.size
+      and was_seen_around(survey, survey.nests[index], suspect.seen.day)
+  }
+
+  // These are the second complete visits before and after the suspect's.
   (days, day) = (survey.complete_days, suspect.seen.day)
   since = days.get(days.partition_point(each => each < day) - 2) else Int.min_value()
   until = days.get(days.partition_point(each => each <= day) + 1) else Int.max_value()
 
+  prove every other: DayNumber {
+    if since <= other <= until { not has_two_between(days, other, day) }
+  }
+
   var found = List<(Int, Int)>()
   for index, other in survey.nests {
+    invariant every pair in found {
+      0 <= pair.1 < survey.nests.size and was_seen_around(survey, survey.nests[pair.1], day)
+    }
+
     if other[0].nest == suspect.nest { continue }
     nearest = nearest_in_time(other, day) else continue
     is_close = since <= nearest.day <= until
@@ -182,6 +243,10 @@ fn neighbors(survey: Survey, suspect: Sighting, is_wanted: fn([Sighting]) -> Boo
 
 // A nest's sighting on the day itself is left out, since that may be the other half of a mix-up.
 fn nearest_in_time(nest: [Sighting], day: DayNumber) -> Observation? {
+  claim if result is some(seen) {
+    any each in nest { each.status == :accepted and each.seen == seen }
+  }
+
   var nearest: Observation? = none
   for each in nest {
     if each.status != :accepted or each.seen.day == day { continue }

@@ -64,6 +64,30 @@ test "a mix-up that lasted one visit calls for a move" {
   expect advice(all) == ["move 2 to 2, move 2 to new, reject 2"]
 }
 
+test "a sighting is paired with a nest that was overlooked once in between, but not twice" {
+  // The suspect and the other nest's sighting may each be on a complete visit, or between two.
+  (day, other_day) = (each(40, 45), each(0..90))
+  all = [
+    sighting(1, 1, day),
+    sighting(2, 1, day, height: 20, status: :disputed),
+    sighting(3, 2, other_day, height: 20),
+  ]
+  between = List
+    .filled_by(10, n => n * 10)
+    .count(visit => min(day, other_day) < visit < max(day, other_day))
+  expect advice(all)[0].contains("move 2 to 2") == (other_day != day and between <= 1)
+}
+
+test "a nest gets up to three remedies, for its earliest dispute alone" {
+  all: List<Sighting> = [
+    sighting(1, 1, 10),
+    sighting(2, 1, 30, height: 30, status: :disputed),
+    sighting(3, 1, 20, height: 20, status: :disputed),
+    sighting(4, 1, 40),
+  ] + List.filled_by(4, n => sighting(5 + n, 2 + n, 10, along: 9 - n, height: 20))
+  expect advice(all) == ["move 3 to 5, move 3 to 4, move 3 to 3"]
+}
+
 test "a sighting that was entered twice calls for a rejection, and another nest's doesn't" {
   first = sighting(1, 1, 10)
   expect advice([first, sighting(2, 1, 10, along: 2, status: :disputed)])

@@ -184,6 +184,8 @@ fn try_out(
 ) {
   claim every trial in trials { trial.remedy.repair == candidate or (old trials).has(trial) }
 
+  if candidate.needs_new_nest() and survey.nests.size >= Quota.nests_per_site.most { return }
+
   before = nest + other
   after = repair.apply(
     before, candidate, repair.no_nest, survey.tolerance,

@@ -112,6 +112,17 @@ test "a join that would pass the quota isn't suggested" {
   expect advice(all).is_empty() == (size == Quota.sightings_per_nest.most)
 }
 
+test "a new nest isn't suggested for a site that has no room for one" {
+  most = Quota.nests_per_site.most
+  nests = each(most - 1, most)
+  disputed = [sighting(0, 1, 10, :old), sighting(1, 1, 20, status: :disputed)]
+
+  // The other nests have only a rejected sighting, so nothing is suggested for them.
+  others = List.filled_by(nests - 1, n => sighting(2 + n, 2 + n, 10, status: :rejected))
+  expect advice(others + disputed)
+    == [if nests < most { "cut 1 at 20, reject 1" } else { "reject 1" }]
+}
+
 test "a remedy settles as much as it says, when the disputes of two nests become rivals" {
   all = [
     sighting(0, 2, 0, :very_old),

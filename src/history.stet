@@ -59,6 +59,10 @@ spec fn runs_backward(
     and not was_rebuilt_between(all, nest, earlier.day, later.day)
 }
 
+spec fn is_near(a: Point, b: Point, tolerance: Tolerance) -> Bool {
+  a.squared_distance(b) <= tolerance.distance * tolerance.distance
+}
+
 spec fn agree(
   all: [Sighting],
   nest: Int,
@@ -67,7 +71,7 @@ spec fn agree(
   tolerance: Tolerance,
 ) -> Bool {
   a.day != b.day
-    and a.point.squared_distance(b.point) <= tolerance.distance * tolerance.distance
+    and is_near(a.point, b.point, tolerance)
     and -tolerance.height <= a.height - b.height <= tolerance.height
     and not runs_backward(all, nest, a, b)
     and not runs_backward(all, nest, b, a)
@@ -175,16 +179,51 @@ fn disagreement(
   if Int(later.decay) < Int(earlier.decay) and not may_be_fresher { :decay_reversed } else { none }
 }
 
+spec fn contradicts(all: [Sighting], at: Int, other: Int, tolerance: Tolerance) -> Bool {
+  0 <= at < all.size
+    and 0 <= other < all.size
+    and other != at
+    and is_accepted_in(all[other], all[at].nest)
+    and not agree(all, all[at].nest, all[at].seen, all[other].seen, tolerance)
+}
+
+// Why two sightings disagree, given that they do.
+spec fn reason_between(a: Observation, b: Observation, tolerance: Tolerance) -> Reason {
+  if a.day == b.day { return :same_visit }
+  if not is_near(a.point, b.point, tolerance) { return :too_far }
+  if -tolerance.height <= a.height - b.height <= tolerance.height {
+    :decay_reversed
+  } else {
+    :height_differs
+  }
+}
+
+pub spec fn first_conflict(all: [Sighting], at: Int, tolerance: Tolerance) -> Conflict? {
+  other = range_list(0, all.size).find_where(each => contradicts(all, at, each, tolerance))
+    else return none
+  Conflict {
+    reason: reason_between(all[at].seen, all[other].seen, tolerance),
+    other_id: all[other].id,
+  }
+}
+
 // Returns the first conflict between `all[at]` and the other accepted sightings of its nest.
 pub fn conflict_of(all: [Sighting], at: Size, tolerance: Tolerance) -> Conflict? {
   require at < all.size
   claim (result is none) == fits(all, at, tolerance)
+  claim result == first_conflict(all, at, tolerance)
 
   Sighting { nest, seen, .. } = all[at]
   stretch = stretch_around(all, nest, seen.day)
   for index, other in all {
+    invariant every earlier in 0..index { not contradicts(all, at, earlier, tolerance) }
+
     if index == at or other.status != :accepted or other.nest != nest { continue }
     if disagreement(seen, stretch, other.seen, tolerance) is some(reason) {
+      prove contradicts(all, at, index, tolerance)
+      prove range_list(0, all.size).find_where(each => contradicts(all, at, each, tolerance))
+        == some(index)
+      prove reason == reason_between(seen, other.seen, tolerance)
       return Conflict { reason, other_id: other.id }
     }
   }

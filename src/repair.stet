@@ -82,6 +82,11 @@ pub fn apply(
     }
   }
 
+  // Then the disputes are settled in their usual order.
+  claim if succeeds {
+    result == history.settled(reconnect(all, repair, new_nest), tolerance)
+  }
+
   claim fails
     == (mistake_in(repair, all) is not none
       or not is_sound(reconnect(all, repair, new_nest), tolerance))

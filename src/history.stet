@@ -179,7 +179,7 @@ fn disagreement(
   if Int(later.decay) < Int(earlier.decay) and not may_be_fresher { :decay_reversed } else { none }
 }
 
-spec fn contradicts(all: [Sighting], at: Int, other: Int, tolerance: Tolerance) -> Bool {
+pub spec fn contradicts(all: [Sighting], at: Int, other: Int, tolerance: Tolerance) -> Bool {
   0 <= at < all.size
     and 0 <= other < all.size
     and other != at
@@ -252,7 +252,7 @@ spec fn goes_before(all: [Sighting], a: Int, b: Int) -> Bool {
     and (all[a].seen.day, all[a].id, a) < (all[b].seen.day, all[b].id, b)
 }
 
-spec fn is_next(all: [Sighting], at: Int, tolerance: Tolerance) -> Bool {
+pub spec fn is_next(all: [Sighting], at: Int, tolerance: Tolerance) -> Bool {
   could_be_accepted(all, at, tolerance) and every rival in 0..all.size {
     if goes_before(all, rival, at) { not could_be_accepted(all, rival, tolerance) }
   }

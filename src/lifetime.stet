@@ -2,6 +2,7 @@
 // is that each happened between two visits.
 import time { DayNumber }
 import ./history { Sighting }
+import ./secrecy
 
 pub data Lifetime {
   first_seen: DayNumber,
@@ -30,10 +31,17 @@ spec fn could_have_stood(nest: [Sighting], complete: [DayNumber], built: Int, fe
     }
 }
 
+spec fn is_before_all(nest: [Sighting], visit: Int) -> Bool {
+  every sighting in nest { sighting.status == :rejected or visit < sighting.seen.day }
+}
+
+spec fn is_after_all(nest: [Sighting], visit: Int) -> Bool {
+  every sighting in nest { sighting.status == :rejected or sighting.seen.day < visit }
+}
+
 spec fn has_vanished(nest: [Sighting], complete: [DayNumber]) -> Bool {
-  (any sighting in nest { sighting.status == :accepted }) and any visit in complete {
-    every sighting in nest { sighting.status == :rejected or sighting.seen.day < visit }
-  }
+  (any sighting in nest { sighting.status == :accepted })
+    and any visit in complete { is_after_all(nest, visit) }
 }
 
 // `nest` is one nest's sightings, and `complete` is the days of its site's complete visits.
@@ -61,14 +69,52 @@ pub fn of(nest: [Sighting], complete: [DayNumber]) -> Lifetime? {
       }
   }
 
+  // The days that are reported are the ones that the bounds come from.
+  claim if result is some(life) {
+    (any sighting in nest {
+      sighting.status == :accepted and sighting.seen.day == life.first_seen
+    })
+      and (any sighting in nest {
+        sighting.status == :accepted and sighting.seen.day == life.last_seen
+      })
+      and (every sighting in nest {
+        if sighting.status == :accepted { life.first_seen <= sighting.seen.day <= life.last_seen }
+      })
+      and life.shortest_days == life.last_seen - life.first_seen
+  }
+
+  claim if result is some(life) {
+    complete.has(life.absent_after)
+      and (every visit in complete { is_after_all(nest, visit) == (visit >= life.absent_after) })
+      and match life.absent_before {
+        some(day) => complete.has(day)
+          and life.longest_days == some(life.absent_after - day)
+          and every visit in complete { is_before_all(nest, visit) == (visit <= day) }
+        none => life.longest_days is none
+          and every visit in complete { not is_before_all(nest, visit) }
+      }
+  }
+
   certain = nest.filter(sighting => sighting.status == :accepted).map(sighting => sighting.seen.day)
   possible =
     nest.filter(sighting => sighting.status != :rejected).map(sighting => sighting.seen.day)
   (first_seen, last_seen) = (try certain.min(), try certain.max())
   (earliest, latest) = (try possible.min(), try possible.max())
 
+  // Without these two steps, the proof needs a long search.
+  prove every visit: Int { is_before_all(nest, visit) == (visit < earliest) }
+  prove every visit: Int { is_after_all(nest, visit) == (visit > latest) }
+
   absent_before = complete.filter(visit => visit < earliest).max()
   absent_after = try complete.filter(visit => visit > latest).min()
+  prove every built: Int, fell: Int {
+    if could_have_stood(nest, complete, built, fell) {
+      built <= first_seen
+        and last_seen <= fell <= absent_after
+        and if absent_before is some(day) { day <= built }
+    }
+  }
+
   Lifetime {
     first_seen,
     last_seen,
@@ -76,5 +122,24 @@ pub fn of(nest: [Sighting], complete: [DayNumber]) -> Lifetime? {
     absent_after,
     shortest_days: last_seen - first_seen,
     longest_days: absent_before.map(visit => absent_after - visit),
+  }
+}
+
+pub proof fn place_is_ignored(here: [Sighting], there: [Sighting], complete: [DayNumber]) {
+  require secrecy.differ_only_in_place(here, there)
+  claim of(here, complete) == of(there, complete)
+
+  prove every visit in complete {
+    is_before_all(here, visit) == is_before_all(there, visit)
+      and is_after_all(here, visit) == is_after_all(there, visit)
+  }
+
+  prove has_vanished(here, complete) == has_vanished(there, complete)
+
+  if of(here, complete) is some(a) and of(there, complete) is some(b) {
+    prove a.first_seen == b.first_seen
+    prove a.last_seen == b.last_seen
+    prove a.absent_after == b.absent_after
+    prove a.absent_before == b.absent_before
   }
 }

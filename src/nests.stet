@@ -12,6 +12,7 @@ import ./history { Conflict, Decay, Status, Tolerance }
 import ./place { Coordinates, Location }
 import ./records { Height, Record }
 import ./role { Role }
+import ./secrecy
 import ./sites
 
 pub fn add_routes(edit router: http.Router<Text>) {
@@ -66,8 +67,17 @@ pub proof fn location_is_hidden_from_guests(
 }
 
 fn view_nest(id: Int, stored: [Record], tolerance: Tolerance, viewer: Role) -> NestView {
-  claim result.sightings.size == stored.size
+  claim result.id == id and result.sightings.size == stored.size
   claim every shown in result.sightings { (shown.location is none) == (viewer == :guest) }
+  claim every at in 0..stored.size {
+    conflict = if stored[at].status == :disputed {
+      history.first_conflict(records.to_sightings(stored), at, tolerance)
+    } else {
+      none
+    }
+
+    identical(result.sightings[at], view_sighting(stored[at], conflict, viewer))
+  }
 
   all = records.to_sightings(stored)
   sightings = List.filled_by(stored.size, at => {
@@ -81,6 +91,32 @@ fn view_nest(id: Int, stored: [Record], tolerance: Tolerance, viewer: Role) -> N
   })
 
   NestView { id, sightings }
+}
+
+// Beyond that, a guest only learns which of a nest's sightings are within the limit of each other.
+pub proof fn a_nest_looks_alike_to_guests(
+  id: Int,
+  here: [Record],
+  there: [Record],
+  tolerance: Tolerance,
+) {
+  require here.size == there.size and every at in 0..here.size {
+    identical(there[at], Record { ..here[at], location: there[at].location })
+  }
+
+  require secrecy.look_alike(records.to_sightings(here), records.to_sightings(there), tolerance)
+
+  claim if view_nest(id, here, tolerance, :guest) returns first
+      and view_nest(id, there, tolerance, :guest) returns second {
+    identical(first, second)
+  }
+
+  (a, b) = (records.to_sightings(here), records.to_sightings(there))
+  prove every at in 0..here.size {
+    history.first_conflict(a, at, tolerance) == history.first_conflict(b, at, tolerance)
+  } by {
+    secrecy.conflicts_look_alike(a, b, at, tolerance)
+  }
 }
 
 fn show_nest(caller: SignedIn, edit tx: Tx, site_id: Int, nest_id: Int) -> NestView {

@@ -2,6 +2,7 @@
 import json { Json }
 import time { Date }
 import ./history { Conflict, Sighting, Tolerance, is_sound }
+import ./secrecy { look_alike }
 
 pub type Repair =
   | join(Join)
@@ -109,6 +110,29 @@ pub proof fn a_cut_is_sound(all: [Sighting], cut: Cut, new_nest: Int, tolerance:
   require is_sound(all, tolerance), not has_nest(all, new_nest)
 
   claim is_sound(reconnect(all, :cut(cut), new_nest), tolerance)
+}
+
+// A repair that's made in one of two such surveys is made in the other, and they still look alike.
+pub proof fn a_repair_looks_alike(
+  here: [Sighting],
+  there: [Sighting],
+  repair: Repair,
+  new_nest: Int,
+  tolerance: Tolerance,
+) {
+  require look_alike(here, there, tolerance)
+
+  claim if apply(here, repair, new_nest, tolerance) returns repaired {
+    look_alike(repaired, apply(there, repair, new_nest, tolerance), tolerance)
+  }
+
+  prove mistake_in(repair, here) == mistake_in(repair, there)
+
+  (moved_here, moved_there) =
+    (reconnect(here, repair, new_nest), reconnect(there, repair, new_nest))
+  prove look_alike(moved_here, moved_there, tolerance)
+  secrecy.the_same_pairs_contradict(moved_here, moved_there, tolerance)
+  secrecy.settling_looks_alike(moved_here, moved_there, tolerance)
 }
 
 spec fn destination(sighting: Sighting, repair: Repair, new_nest: Int) -> Int {

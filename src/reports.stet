@@ -9,6 +9,7 @@ import ./access { Reviewer, SignedIn }
 import ./history { Sighting }
 import ./lifetime { Lifetime }
 import ./records
+import ./secrecy
 import ./sites
 import ./suggest { Suggestion, Survey }
 
@@ -86,6 +87,18 @@ fn view_lifetime(nest: [Sighting], complete_days: [DayNumber]) -> LifetimeView? 
     was_rebuilt: nest.any(sighting => sighting.status == :accepted and sighting.seen.was_rebuilt),
     is_disputed: nest.any(sighting => sighting.status == :disputed),
   }
+}
+
+pub proof fn a_lifetime_says_nothing_of_place(
+  here: [Sighting],
+  there: [Sighting],
+  complete_days: [DayNumber],
+) {
+  require secrecy.differ_only_in_place(here, there)
+
+  claim view_lifetime(here, complete_days) == view_lifetime(there, complete_days)
+
+  lifetime.place_is_ignored(here, there, complete_days)
 }
 
 fn list_lifetimes(_: SignedIn, request: Request, site_id: Int) -> Report<LifetimeView> {

@@ -306,23 +306,6 @@ test "nests are paged, and found by status or number" {
   })
 }
 
-// This finds each route by itself, including any that's added later.
-test "nothing that a guest is sent depends on where a nest is" {
-  set_time_limit(5m)
-  two_worlds.run(with_server, worlds => {
-    _ = add_site()
-    guest = add_person("gus", :guest)
-    _ = worlds.secretly_either(
-      owner: admin(),
-      outsiders: [guest, anonymous()],
-      () => enter(Seen { month: 1, number: 7 }),
-      () => enter(Seen { month: 1, number: 7, along: 4_000, longitude: 114.2 }),
-    )
-    complete_visit(2)
-    worlds.also_get(["/sites/1/nests/1"])
-  })
-}
-
 // ## Repairs
 
 fn observations() -> List<List<Text?>> {
@@ -614,6 +597,116 @@ test "every route goes by the site's own limits, whether they're tighter or loos
     expect make_repair(join.replace("4", "3")).text_at("code") == "height_differs"
     expect make_repair(join).status() == 201
     expect enter(Seen { ..at_limit, month: 3 }).text_at("status") == "accepted"
+  })
+}
+
+// ## What a guest can learn
+// The first two find each route by themselves, including any that's added later.
+
+test "nothing that a guest is sent depends on where a lone sighting is" {
+  set_time_limit(5m)
+  two_worlds.run(with_server, worlds => {
+    _ = add_site()
+    guest = add_person("gus", :guest)
+    _ = worlds.secretly_either(
+      owner: admin(),
+      outsiders: [guest, anonymous()],
+      () => enter(Seen { month: 1, number: 7 }),
+      () => enter(Seen { month: 1, number: 7, along: 4_000, longitude: 114.2 }),
+    )
+    complete_visit(2)
+    worlds.also_get(["/sites/1/nests/1"])
+  })
+}
+
+// Where a survey's sightings are, in meters along the trail. `near` is within the limit of `first`.
+data Layout { first: Int, near: Int, far: Int, neighbor: Int, longitude: F64 }
+
+// Makes each kind of repair, and leaves each kind of dispute and a rejected sighting.
+fn survey_with_disputes(layout: Layout) -> Reply {
+  Layout { first, near, far, neighbor, longitude } = layout
+  for seen in [
+    Seen { month: 2, number: 7, along: first, decay: :old },
+    Seen { month: 3, number: 7, along: near, decay: :old },
+    Seen { month: 3, number: 7, along: first, decay: :old },
+    Seen { month: 4, number: 7, along: far, decay: :old },
+    Seen { month: 4, number: 7, along: near, decay: :old, height: 20 },
+    Seen { month: 4, number: 7, along: near },
+    Seen { month: 2, number: 8, along: neighbor },
+    Seen { month: 3, number: 8, along: far },
+    Seen { month: 4, number: 8, along: neighbor },
+    Seen { month: 5, number: 9, along: near, was_rebuilt: true },
+  ] {
+    _ = enter(Seen { ..seen, longitude })
+  }
+
+  for (body, status) in [
+    (`{"kind":"join","nest_id":2,"other_nest_id":3}`, 409),
+    (`{"kind":"join","nest_id":1,"other_nest_id":3}`, 201),
+    (`{"kind":"cut","nest_id":2,"from_visit":"2026-04-01"}`, 201),
+    (`{"kind":"exchange","nest_id":2,"other_nest_id":4,"from_visit":"2026-04-01"}`, 201),
+    (`{"kind":"reject","sighting_id":4}`, 201),
+    (`{"kind":"restore","sighting_id":4}`, 201),
+    (`{"kind":"reject","sighting_id":9}`, 201),
+    (`{"kind":"move","sighting_id":8}`, 201),
+  ] {
+    expect make_repair(body).status() == status
+  }
+
+  expect placements() == "1 1 1? 1? 1? 1? 2 5 2x 1"
+  shown = admin().get("/sites/1/nests/1")
+  for reason in ["same_visit", "too_far", "height_differs", "decay_reversed"] {
+    expect shown.contains(reason)
+  }
+
+  shown
+}
+
+test "a guest can't tell two surveys apart if the same sightings are within the distance limit" {
+  set_time_limit(5m)
+
+  // Every distance differs, as do the hemisphere and the order along the trail.
+  here = Layout { first: 0, near: 1, far: 27, neighbor: 60, longitude: 113.90817 }
+  there = Layout {
+    first: 300_000,
+    near: 299_976,
+    far: 291_000,
+    neighbor: 299_000,
+    longitude: -75.2,
+  }
+
+  two_worlds.run(with_server, worlds => {
+    _ = add_site()
+    guest = add_person("gus", :guest)
+    _ = worlds.secretly_either(
+      owner: admin(),
+      outsiders: [guest, anonymous()],
+      () => survey_with_disputes(here),
+      () => survey_with_disputes(there),
+    )
+    for month in [1, 6] { complete_visit(month) }
+    worlds.also_get([1, 2, 5].map(id => "/sites/1/nests/{id}"))
+    worlds.also_get(
+      ["status=disputed", "number=8", "limit=1"].map(query => "/sites/1/nests?{query}")
+    )
+  })
+}
+
+test "a guest does learn whether two sightings of a nest are within the distance limit" {
+  along = each(24, 26)
+  with_server(() => {
+    path = "{add_site()}/nests/1"
+    _ = enter(Seen { month: 1, number: 7 })
+    _ = enter(Seen { month: 2, number: 7, along })
+    verdict = if along < 25 {
+      `"accepted"`
+    } else {
+      `"disputed","conflict":{"reason":"too_far","other_id":1}`
+    }
+
+    rest = `,"visit":"2026-02-01","number":7,"height_m":10.00,"decay":"fresh","was_rebuilt":false,"observer_id":1}`
+    expect add_person("gus", :guest).get(path).json_at("sightings.1")
+      == `{"id":2,"status":` + verdict + rest
   })
 }
 

@@ -12,9 +12,11 @@ import server/scenarios { Reply, TestClient, anonymous, as_user, becomes_true, w
 import server/test_db
 import server/two_worlds
 import ./history { Decay }
+import ./model { Life, Model }
 import ./place { Coordinates }
 import ./repair { Chosen, Cut, Exchange, Join, Move, Repair }
 import ./role { Role }
+import ./samples { Drawn, SmallDay }
 import ./sites { Meters }
 
 with scenarios
@@ -742,6 +744,118 @@ test "a nest takes its 250th sighting, and neither observers nor a repair can ad
 
     expect test_db.rows("select count(*) from sighting group by nest_id order by nest_id")
       == [["250"], ["1"]]
+  })
+}
+
+// ## The server against a plain model
+
+// Stands for one of the nests or sightings that there are by then.
+type Pick = Int where 0 <= it <= 11
+
+type Action =
+  | enter(Drawn)
+  | mark(SmallDay, Bool)
+  | use_other_site(Drawn)
+  | join(Pick, Pick)
+  | cut(Pick, SmallDay)
+  | exchange(Pick, Pick, SmallDay)
+  | move(Pick, Pick?)
+  | reject(Pick)
+  | restore(Pick)
+
+fn date_of(day: SmallDay) -> time.Date { time.Date { year: 2026, month: day + 1, day: 1 } }
+
+// What's drawn as the nest is the number that the observer gave it.
+fn as_seen(drawn: Drawn) -> Seen {
+  Drawn { nest, day, decay, along, up, was_rebuilt } = drawn
+  Seen {
+    month: day + 1,
+    number: nest,
+    decay,
+    along: along * 15,
+    height: Meters(10 + up * 3),
+    was_rebuilt,
+  }
+}
+
+fn enter_in_both(edit site: Model, drawn: Drawn) {
+  Drawn { nest: number, day, decay, along, up, was_rebuilt } = drawn
+  (reply, visit) = (enter(as_seen(drawn)), date_of(day).day_number())
+  (id, nest) = (reply.int_at("id"), reply.int_at("nest_id"))
+  if site.nest_with_number(number, visit) is some(expected) {
+    expect nest == expected
+  } else {
+    expect not site.nests().has(nest)
+  }
+
+  site.enter(samples.sighting(id, nest, visit, decay, along * 15, 10 + up * 3, was_rebuilt), number)
+  expect reply.text_at("status") == site.sightings[site.sightings.size - 1].status.name
+}
+
+fn repair_both(edit site: Model, wanted: Repair) {
+  (before, reply) = (copy site.sightings, make_repair(json.encode(wanted)))
+  last_id = test_db.rows("select last_value from nest_id_seq")[0][0]?.to_int()
+  match site.repair(wanted, new_nest: last_id else panic("it's a number")) {
+    :pointless => expect reply.text_at("code") == "changes_nothing"
+    :contradictory => expect reply.status() == 409 and reply.contains("contradict")
+    :made =>
+      expect reply.int_at("changes.size") == before.count(each => not site.sightings.has(each))
+  }
+}
+
+fn act_on_both(edit site: Model, action: Action) {
+  (nests, ids) = (site.nests(), site.sightings.map(each => each.id))
+  match action {
+    :enter(drawn) => enter_in_both(edit site, drawn)
+    :mark(day, is_complete) => {
+      _ = admin().patch(
+        "/sites/1/visits/{date_of(day)}",
+        json.object().put("is_complete", is_complete).finish(),
+      )
+      site.is_complete[date_of(day).day_number()] = is_complete
+    }
+    :use_other_site(drawn) => {
+      expect admin().post("/sites/2/sightings", as_seen(drawn).body()).status() == 201
+      _ = admin().patch("/sites/2/visits/{date_of(drawn.day)}", `{"is_complete":true}`)
+    }
+    :join(a, b) =>
+      repair_both(edit site, :join(Join { nest_id: pick(nests, a), other_nest_id: pick(nests, b) }))
+    :cut(a, day) =>
+      repair_both(edit site, :cut(Cut { nest_id: pick(nests, a), from_visit: date_of(day) }))
+    :exchange(a, b, day) => repair_both(edit site, :exchange(Exchange {
+      nest_id: pick(nests, a),
+      other_nest_id: pick(nests, b),
+      from_visit: date_of(day),
+    }))
+    :move(a, b) => repair_both(edit site, :move(Move {
+      sighting_id: pick(ids, a),
+      to_nest_id: b.map(n => pick(nests, n)),
+    }))
+    :reject(a) => repair_both(edit site, :reject(Chosen { sighting_id: pick(ids, a) }))
+    :restore(a) => repair_both(edit site, :restore(Chosen { sighting_id: pick(ids, a) }))
+  }
+}
+
+fn pick(ids: [Int], n: Pick) -> Int { ids[n % ids.size] }
+
+data Lives is json.Json { items: List<Life> }
+
+test "the server agrees with a plain model, whatever is entered, marked and repaired" (
+  first: [Drawn; 6],
+  actions: [Action; 24],
+) {
+  set_time_limit(2m)
+  with_server(() => {
+    for name in ["Ridge", "Swamp"] { _ = add_site(name) }
+    var site = Model {}
+    for action in first.map(drawn => Action.enter(drawn)) + actions[..] {
+      act_on_both(edit site, action)
+      stored =
+        test_db.rows("select id, nest_id, status from sighting where site_id = 1 order by id")
+      expect stored.map(row => row.filter_map(cell => cell).join(" "))
+        == site.sightings.map(each => "{each.id} {each.nest} {each.status}")
+      expect json.decode<Lives>(admin().get("/sites/1/lifetimes").body).items == site.lifetimes()
+    }
   })
 }
 

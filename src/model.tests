@@ -1,0 +1,103 @@
+// One site, as README.md and NOTES.md describe it, for the whole server to be compared with. It
+// calls none of the server's rules.
+import json { Json }
+import time { Date }
+import ./history { Sighting, Status }
+import ./repair { Repair }
+import ./samples
+
+pub data Model {
+  sightings: List<Sighting> = [],       // in the order of entry
+  numbers: Map<Int, Int> = Map(),       // by the sighting's id
+  is_complete: Map<Int, Bool> = Map(),  // by the visit's day
+}
+
+pub fn Model.nests(self) -> List<Int> { Set.of(@sightings.map(each => each.nest)).keys().sorted() }
+
+pub fn Model.nest_with_number(self, number: Int, day: Int) -> Int? {
+  bearers = @sightings.filter(each => @numbers.get(each.id) == number)
+  counted = bearers.filter(
+    each => each.status != :rejected or bearers.all(other => other.status == :rejected)
+  )
+  gap = try counted.map(each => (each.seen.day - day).abs()).min()
+  counted.first_where(each => (each.seen.day - day).abs() == gap)?.nest
+}
+
+pub fn Model.enter(edit self, sighting: Sighting, number: Int) {
+  @sightings.push(Sighting { ..sighting, status: :disputed })
+  @numbers[sighting.id] = number
+  samples.settle_slowly(edit @sightings)
+}
+
+pub type Verdict = made | pointless | contradictory
+
+pub fn Model.repair(edit self, wanted: Repair, new_nest: Int) -> Verdict {
+  var after = @sightings.map(each => repaired(each, wanted, new_nest))
+  if shape(after) == shape(@sightings) { return :pointless }
+  if not samples.keeps_the_rules(after) { return :contradictory }
+
+  samples.settle_slowly(edit after)
+  @sightings = after
+  :made
+}
+
+fn repaired(sighting: Sighting, wanted: Repair, new_nest: Int) -> Sighting {
+  Sighting { id, nest, status, seen } = sighting
+  day = Date.from_day_number(seen.day)
+  match wanted {
+    :join(join) if nest == join.other_nest_id => Sighting { ..sighting, nest: join.nest_id }
+    :cut(cut) if nest == cut.nest_id and day >= cut.from_visit => Sighting {
+      ..sighting,
+      nest: new_nest,
+    }
+    :exchange(pair)
+      if [pair.nest_id, pair.other_nest_id].has(nest) and day >= pair.from_visit => Sighting {
+        ..sighting,
+        nest: pair.nest_id + pair.other_nest_id - nest,
+      }
+    :move(move) if id == move.sighting_id => Sighting {
+      ..sighting,
+      nest: move.to_nest_id else new_nest,
+    }
+    :reject(chosen) if id == chosen.sighting_id => Sighting { ..sighting, status: :rejected }
+    :restore(chosen) if id == chosen.sighting_id and status == :rejected => Sighting {
+      ..sighting,
+      status: :disputed,
+    }
+    else => sighting
+  }
+}
+
+// Each sighting's status and the first sighting of its nest, which renaming a nest doesn't change.
+fn shape(all: [Sighting]) -> List<(Status, Int?)> {
+  all.map(each => (each.status, all.find_where(other => other.nest == each.nest)))
+}
+
+pub data Life {
+  nest_id: Int,
+  shortest_days: Int,
+  longest_days: Int?,
+  was_rebuilt: Bool,
+  is_disputed: Bool,
+}
+
+pub Life is Json
+
+pub fn Model.lifetimes(self) -> List<Life> { @nests().filter_map(nest => @life_of(nest)) }
+
+fn Model.life_of(self, nest_id: Int) -> Life? {
+  counted = @sightings
+    .filter(each => each.nest == nest_id and each.status != :rejected)
+    .sorted_by(each => each.seen.day)
+  accepted = counted.filter(each => each.status == :accepted)
+  visits = @is_complete.keys().filter(day => @is_complete.get(day) == true).sorted()
+  fell = try visits.first_where(day => counted.all(each => each.seen.day < day))
+  built = visits.last_where(day => counted.all(each => day < each.seen.day))
+  Life {
+    nest_id,
+    shortest_days: (try accepted.last()).seen.day - accepted[0].seen.day,
+    longest_days: built.map(day => fell - day),
+    was_rebuilt: accepted.any(each => each.seen.was_rebuilt),
+    is_disputed: accepted.size < counted.size,
+  }
+}

@@ -117,5 +117,24 @@ pub Migrations is db.Schema {
         create index repair_by_site on repair (site_id, id)
         """,
     ),
+
+    // Distances aren't checked here, since that would take trigonometry for every two sightings.
+    db_rules.always(
+      "heights_agree",
+      "nest",
+      """
+        (select coalesce(max(height_m) - min(height_m), 0) from sighting
+          where nest_id = nest.id and status = 'accepted')
+        <= (select max_height_difference_m from site where site.id = nest.site_id)
+        """,
+    ),
+    db_rules.on_update(
+      "site_never_changes",
+      "site",
+      """
+        (new.name, new.max_distance_m, new.max_height_difference_m)
+        = (old.name, old.max_distance_m, old.max_height_difference_m)
+        """,
+    ),
   ]
 }

@@ -899,6 +899,31 @@ test "the database refuses a write that would break a rule" {
   })
 }
 
+test "the database holds accepted heights to the site's own limit, which can't be changed" {
+  with_server(() => {
+    _ = add_site_as(`{"name":"Ridge","max_height_difference_m":2}`)
+    _ = enter(Seen { month: 1, number: 7, height: 10 })
+    _ = enter(Seen { month: 2, number: 7, height: 12 })
+    _ = enter(Seen { month: 3, number: 7, height: 9.99 })
+    expect placements() == "1 1 1?"
+
+    with db.Pool = db.new_pool(), db.Db = test_db.of_scene() {
+      expect db.execute("update sighting set status = 'accepted'") fails error.Error {
+        status: 500,
+        ..,
+      }
+
+      expect db.execute("update site set max_distance_m = 1") fails error.Error { status: 500, .. }
+      expect db.execute("update site set max_height_difference_m = 3") fails error.Error {
+        status: 500,
+        ..,
+      }
+
+      expect db.execute("update site set name = 'Swamp'") fails error.Error { status: 500, .. }
+    }
+  })
+}
+
 // ## Every route at once
 // These find the routes by themselves, including any that's added later.
 

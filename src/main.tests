@@ -136,6 +136,24 @@ test "a token stops working when it's replaced or revoked" {
   })
 }
 
+test "no request ends the first admin's ADMIN_TOKEN" {
+  with_server(() => {
+    expect admin().post("/accounts/1/token", "").status() == 201
+    expect admin().delete("/accounts/1/token").status() == 204
+    expect admin().get("/accounts").status() == 200
+    expect with_token("eve", admin_token + "!").get("/accounts").status() == 401
+  })
+}
+
+test "revoking a token keeps its account, and leaves other tokens alone" {
+  with_server(() => {
+    (ann, bo) = (add_person("ann", :guest), add_person("bo", :guest))
+    expect admin().delete("/accounts/2/token").status() == 204
+    expect ann.get("/sites").status() == 401 and bo.get("/sites").status() == 200
+    expect admin().get("/accounts").json_at("items.1") == `{"id":2,"name":"ann","role":"guest"}`
+  })
+}
+
 // ## Sites and visits
 // The clock starts on 2027-03-01, at 09:00 UTC.
 
@@ -184,7 +202,11 @@ test "a visit can't be dated later than today in Borneo" {
     _ = admin().post("/sites", `{"name":"Ridge"}`)
     expect admin().post("/sites/1/visits", `{"day":"0227-03-01"}`).status() == 400
     expect admin().post("/sites/1/visits", `{"day":"2027-03-02"}`).status() == 400
-    wait(7h)
+    expect admin().post("/sites/1/visits", `{"day":"1899-12-31"}`).status() == 400
+    expect admin().post("/sites/1/visits", `{"day":"1900-01-01"}`).status() == 201
+    wait(6h + 55m)
+    expect admin().post("/sites/1/visits", `{"day":"2027-03-02"}`).status() == 400
+    wait(5m)
     expect admin().post("/sites/1/visits", `{"day":"2027-03-02"}`).status() == 201
   })
 }
@@ -247,6 +269,38 @@ test "a sighting needs an observer, a visit and values that are in range" {
     expect add_person("oki", :observer).post(path, body).status() == 201
     expect test_db.rows("select name from account join sighting on observer_id = account.id")
       == [["oki"]]
+  })
+}
+
+test "a height is from 0 to 120 m in whole centimeters, and a number is whole" {
+  with_server(() => {
+    (path, body) = ("{add_site()}/sightings", Seen { month: 1, number: 7 }.body())
+    for (height, status) in [
+      ("0", 201),
+      ("120", 201),
+      ("-0.01", 400),
+      ("120.01", 400),
+      ("9.999", 400),
+    ] {
+      expect admin().post(path, body.replace("10.00", height)).status() == status
+    }
+
+    expect admin().post(path, body.replace(`"number":7`, `"number":7.5`)).status() == 400
+  })
+}
+
+test "a sighting is shown just as it was entered, and isn't a rebuilding unless it says so" {
+  with_server(() => {
+    _ = add_site()
+    seen = `"visit":"2026-02-01","number":0,"location":{"latitude":1.2345678901234,"longitude":-179.5},"height_m":17.25,"decay":"very_old"`
+    observer = add_person("oki", :observer)
+    for ending in ["}", `,"was_rebuilt":true}`] {
+      _ = observer.post("/sites/1/sightings", `{` + seen + ending)
+    }
+
+    shown = observer.get("/sites/1/nests/1")
+    expect shown.json_at("sightings.0").ends_with(seen + `,"was_rebuilt":false,"observer_id":2}`)
+    expect shown.json_at("sightings.1").ends_with(seen + `,"was_rebuilt":true,"observer_id":2}`)
   })
 }
 
@@ -424,6 +478,18 @@ test "a sighting can be rejected, restored and moved" {
     }
 
     expect test_db.rows("select id from nest") == [["2"]]
+  })
+}
+
+test "a deleted nest's id isn't used again, and a repair is only in its own site's log" {
+  with_server(() => {
+    _ = add_site()
+    for (month, number) in [(1, 7), (2, 8)] { _ = enter(Seen { month, number }) }
+    _ = make_repair(`{"kind":"join","nest_id":1,"other_nest_id":2}`)
+    _ = make_repair(`{"kind":"cut","nest_id":1,"from_visit":"2026-02-01"}`)
+    expect placements() == "1 3"
+    expect admin().get("/sites/1/repairs").int_at("items.size") == 2
+    expect admin().get("{add_site("Swamp")}/repairs").int_at("items.size") == 0
   })
 }
 

@@ -106,6 +106,16 @@ test "crossed histories call for an exchange, even if the later visit was entere
   expect in_words(suggestions(all)[0].remedies[0].repair) == "exchange 1 2 at 20"
 }
 
+test "crossed histories that contradict nothing get no suggestion" {
+  all = [
+    sighting(1, 1, 10),
+    sighting(2, 2, 10, along: 20),
+    sighting(3, 1, 20, along: 20),
+    sighting(4, 2, 20),
+  ]
+  expect advice(all) == []
+}
+
 test "a join that would pass the quota isn't suggested" {
   size = each(Quota.sightings_per_nest.most - 1, Quota.sightings_per_nest.most)
   all = List.filled_by(size, id => sighting(id, 1, 100 + id)) + [sighting(999, 2, 999)]

@@ -223,7 +223,6 @@ pub fn conflict_of(all: [Sighting], at: Size, tolerance: Tolerance) -> Conflict?
       prove contradicts(all, at, index, tolerance)
       prove range_list(0, all.size).find_where(each => contradicts(all, at, each, tolerance))
         == some(index)
-      prove reason == reason_between(seen, other.seen, tolerance)
       return Conflict { reason, other_id: other.id }
     }
   }
@@ -271,10 +270,6 @@ proof fn accepting_the_next_keeps_the_outcome(all: [Sighting], at: Size, toleran
   claim settled(all.with_item_at(at, Sighting { ..all[at], status: :accepted }), tolerance)
     == settled(all, tolerance)
 
-  prove every other in 0..all.size {
-    if is_next(all, other, tolerance) { other == at }
-  }
-
   prove range_list(0, all.size).find_where(each => is_next(all, each, tolerance)) == some(at)
 }
 
@@ -289,7 +284,6 @@ pub fn settle(edit all: List<Sighting>, tolerance: Tolerance) {
   order = positions_by_priority(all)
   var done = 0
   while done < order.size {
-    invariant 0 <= done <= order.size
     invariant only_accepts_disputed(old all, all)
     invariant every tried in order[..done] { not could_be_accepted(all, tried, tolerance) }
     invariant if is_sound(old all, tolerance) { is_sound(all, tolerance) }
@@ -298,6 +292,8 @@ pub fn settle(edit all: List<Sighting>, tolerance: Tolerance) {
     at = order[done]
     done += 1
     if all[at].status != :disputed or conflict_of(all, at, tolerance) is not none { continue }
+
+    // None of those before it fits, so this is the one that `settled` would accept.
     prove is_next(all, at, tolerance)
     proof accepting_the_next_keeps_the_outcome(all, at, tolerance)
 

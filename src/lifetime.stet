@@ -128,18 +128,4 @@ pub fn of(nest: [Sighting], complete: [DayNumber]) -> Lifetime? {
 pub proof fn place_is_ignored(here: [Sighting], there: [Sighting], complete: [DayNumber]) {
   require secrecy.differ_only_in_place(here, there)
   claim of(here, complete) == of(there, complete)
-
-  prove every visit in complete {
-    is_before_all(here, visit) == is_before_all(there, visit)
-      and is_after_all(here, visit) == is_after_all(there, visit)
-  }
-
-  prove has_vanished(here, complete) == has_vanished(there, complete)
-
-  if of(here, complete) is some(a) and of(there, complete) is some(b) {
-    prove a.first_seen == b.first_seen
-    prove a.last_seen == b.last_seen
-    prove a.absent_after == b.absent_after
-    prove a.absent_before == b.absent_before
-  }
 }

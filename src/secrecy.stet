@@ -31,11 +31,6 @@ pub proof fn the_same_pairs_contradict(here: [Sighting], there: [Sighting], tole
   }
 
   claim every at in 0..here.size { fits(here, at, tolerance) == fits(there, at, tolerance) }
-
-  prove every nest: Int, after: Int, through: Int {
-    history.was_rebuilt_between(here, nest, after, through)
-      == history.was_rebuilt_between(there, nest, after, through)
-  }
 }
 
 pub proof fn conflicts_look_alike(
@@ -56,9 +51,6 @@ pub proof fn settling_looks_alike(here: [Sighting], there: [Sighting], tolerance
   decreases here.count(each => each.status == :disputed)
 
   the_same_pairs_contradict(here, there, tolerance)
-  prove every at in 0..here.size {
-    history.is_next(here, at, tolerance) == history.is_next(there, at, tolerance)
-  }
 
   next = range_list(0, here.size).find_where(each => history.is_next(here, each, tolerance))
   prove next

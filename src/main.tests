@@ -82,7 +82,8 @@ fn Seen.body(self) -> Text {
     .finish()
 }
 
-fn enter(seen: Seen) -> Reply { admin().post("/sites/1/sightings", seen.body()) }
+fn enter_at(site: Str, seen: Seen) -> Reply { admin().post("{site}/sightings", seen.body()) }
+fn enter(seen: Seen) -> Reply { enter_at("/sites/1", seen) }
 
 fn complete_visit(month: Int) {
   expect admin().patch("/sites/1/visits/{day_of(month)}", `{"is_complete":true}`).status() == 200
@@ -642,29 +643,34 @@ test "every route goes by the site's own limits, whether they're tighter or loos
   (distance, rise): (Int, Meters) = each((4, 0), (10, 1.25), (60, 12.5))
   with_server(() => {
     limits = json.object().put("max_distance_m", distance).put("max_height_difference_m", rise)
-    _ = add_site_as(limits.put("name", "Ridge").finish())
-    _ = enter(Seen { month: 1, number: 7, along: 0, height: 10 })
+    _ = add_site()  // This one has the usual limits.
+    site = add_site_as(limits.put("name", "Swamp").finish())
+    _ = enter_at(site, Seen { month: 1, number: 7, along: 0, height: 10 })
 
     at_limit = Seen { month: 2, number: 7, along: distance - 1, height: 10 + rise }
     too_far = Seen { ..at_limit, along: distance + 1 }
     too_high = Seen { ..at_limit, height: 10.01 + rise }
-    expect enter(too_far).text_at("conflict.reason") == "too_far"
-    expect enter(too_high).text_at("conflict.reason") == "height_differs"
+    expect enter_at(site, too_far).text_at("conflict.reason") == "too_far"
+    expect enter_at(site, too_high).text_at("conflict.reason") == "height_differs"
 
-    shown = [admin().get("/sites/1/nests/1").body, admin().get("/sites/1/nests").json_at("items.0")]
+    shown = [admin().get("{site}/nests/1").body, admin().get("{site}/nests").json_at("items.0")]
     for nest in shown {
       expect nest.contains("too_far") and nest.contains("height_differs")
     }
 
     // The same again as nests 2, 3 and 4, of which only the last can be joined to the first.
-    for at, seen in [too_far, too_high, at_limit] { _ = enter(Seen { ..seen, number: 8 + at }) }
-    (path, join) = ("/sites/1/suggestions", `{"kind":"join","nest_id":1,"other_nest_id":4}`)
+    for at, seen in [too_far, too_high, at_limit] {
+      _ = enter_at(site, Seen { ..seen, number: 8 + at })
+    }
+
+    (path, join) = ("{site}/suggestions", `{"kind":"join","nest_id":1,"other_nest_id":4}`)
     expect admin().get(path).int_at("items.size") == 2
     expect admin().get(path).json_at("items.1.remedies.0.repair") == join
-    expect make_repair(join.replace("4", "2")).text_at("code") == "too_far"
-    expect make_repair(join.replace("4", "3")).text_at("code") == "height_differs"
-    expect make_repair(join).status() == 201
-    expect enter(Seen { ..at_limit, month: 3 }).text_at("status") == "accepted"
+    expect admin().post("{site}/repairs", join.replace("4", "2")).text_at("code") == "too_far"
+    expect admin().post("{site}/repairs", join.replace("4", "3")).text_at("code")
+      == "height_differs"
+    expect admin().post("{site}/repairs", join).status() == 201
+    expect enter_at(site, Seen { ..at_limit, month: 3 }).text_at("status") == "accepted"
   })
 }
 

@@ -94,6 +94,11 @@ test "a sighting that was entered twice calls for a rejection, and another nest'
     == ["reject 2, move 2 to new"]
   expect advice([first, sighting(2, 1, 10, along: 90, status: :disputed)])
     == ["move 2 to new, reject 2"]
+  unlike = each(
+    sighting(2, 1, 10, :old, status: :disputed),
+    sighting(2, 1, 10, height: 20, status: :disputed),
+  )
+  expect advice([first, unlike]) == ["move 2 to new, reject 2"]
 }
 
 test "crossed histories call for an exchange, even if the later visit was entered first" {

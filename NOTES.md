@@ -12,6 +12,9 @@ SPEC.md is silent on these. Each has the answer that the program follows until t
   the site was given other limits. A reviewer can't override them.
 - **May guests see a rough location?** They see none. A nest whose sightings fell on both sides of a
   grid line would give its place away.
+- **May guests see that two sightings are too far apart?** Yes, as they see every dispute and its
+  reason. That says nothing of where either is. Hiding only the reason wouldn't hide it, since a guest
+  can rule out the other three from the days, heights and grades.
 
 ## Rules that must always hold
 1. Every sighting belongs to exactly one nest. None is ever lost, even if it contradicts the others.
@@ -19,7 +22,8 @@ SPEC.md is silent on these. Each has the answer that the program follows until t
 3. A nest's decay never runs backward unless rebuilding was recorded.
 4. A nest stays put: its accepted sightings agree on its location and height.
 5. Reconnecting histories never alters what an observer wrote down.
-6. A guest never sees an exact location.
+6. A guest never sees an exact location. All that the service tells a guest about place is whether
+   two sightings are within the site's distance limit of each other.
 7. A vanished nest's true lifetime lies between the shortest and the longest that are reported.
 
 ## Other rules
@@ -42,6 +46,7 @@ SPEC.md is silent on these. Each has the answer that the program follows until t
   nest isn't taken to be absent until after it.
 - Suggestions look at the earliest dispute of each nest, and give up to three remedies. They only
   pair a sighting with a nest that was overlooked on at most one complete visit in between.
+- A remedy isn't suggested if it would pass a quota.
 - Two crossed histories that contradict nothing get no suggestion, but can still be exchanged.
 - A height is from 0 to 120 m, with at most two decimal places. A nest's number is a whole number.
 - An account's role never changes, and an account is never deleted. To end its access, revoke its

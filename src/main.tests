@@ -464,6 +464,46 @@ test "an exchange swaps two histories, and alters no observation" {
   })
 }
 
+test "crossed histories can be exchanged when the rebuilding that explains one is disputed" {
+  with_server(() => {
+    path = "{add_site()}/suggestions"
+
+    // The numbers are swapped from February, when the lower nest was rebuilt.
+    for seen in [
+      Seen { month: 1, number: 7, height: 10, decay: :very_old },
+      Seen { month: 1, number: 8, height: 16, decay: :recent },
+      Seen { month: 2, number: 8, height: 10, decay: :fresh, was_rebuilt: true },
+      Seen { month: 2, number: 7, height: 16, decay: :recent },
+      Seen { month: 3, number: 8, height: 11, decay: :recent },
+      Seen { month: 3, number: 7, height: 16, decay: :old },
+    ] {
+      _ = enter(seen)
+    }
+
+    expect placements() == "1 2 2? 1? 2 1?"
+    exchange = `{"kind":"exchange","nest_id":1,"other_nest_id":2,"from_visit":"2026-02-01"}`
+    suggested = admin().get(path).json_at("items.0.remedies.0.repair")
+    expect make_repair(exchange).status() == 201
+    expect placements() == "1 2 1 2 1 2" and suggested == exchange
+  })
+}
+
+test "a rebuilding that later sightings rely on can be rejected once its correction is entered" {
+  with_server(() => {
+    _ = add_site()
+    _ = enter(Seen { month: 1, number: 7, decay: :very_old })
+    _ = enter(Seen { month: 2, number: 7, height: 12, was_rebuilt: true })
+    _ = enter(Seen { month: 3, number: 7, decay: :recent })
+
+    rejection = `{"kind":"reject","sighting_id":2}`
+    expect make_repair(rejection).text_at("code") == "decay_reversed"
+
+    _ = enter(Seen { month: 2, number: 7, height: 11, was_rebuilt: true })
+    expect make_repair(rejection).status() == 201
+    expect placements() == "1 1x 1 1"
+  })
+}
+
 test "a sighting can be rejected, restored and moved" {
   with_server(() => {
     _ = add_site()

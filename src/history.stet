@@ -317,3 +317,62 @@ fn positions_by_priority(all: [Sighting]) -> List<Int> {
 
   List.filled_by(all.size, at => at).sorted_by(at => (all[at].seen.day, all[at].id, at))
 }
+
+// ## True histories
+// Which sightings are disputed depends on the order that they came in, and on the nests that they
+// were in before. These lemmas show that neither matters once each is in a nest that it agrees
+// with.
+
+pub spec fn with_all_accepted(all: [Sighting]) -> [Sighting] {
+  all.map(each => if each.status == :disputed {
+    Sighting { ..each, status: :accepted }
+  } else {
+    each
+  })
+}
+
+// `after` is `before` with its disputes settled.
+pub proof fn true_histories_are_accepted(
+  before: [Sighting],
+  after: [Sighting],
+  tolerance: Tolerance,
+) {
+  require only_accepts_disputed(before, after), has_no_needless_dispute(after, tolerance)
+  require is_sound(with_all_accepted(before), tolerance)
+
+  claim after == with_all_accepted(before)
+
+  prove with_all_accepted(after) == with_all_accepted(before)
+  prove every at in 0..after.size { after[at].status != :disputed } by {
+    a_true_sighting_is_accepted(after, at, tolerance)
+  }
+}
+
+// Whether `all[at]` might only fit once `all[other]` is accepted. A rebuilding needs no excuse for
+// its own grade, so it can only wait for a later one.
+spec fn may_wait_for(all: [Sighting], at: Int, other: Int) -> Bool {
+  0 <= at < all.size
+    and 0 <= other < all.size
+    and all[other].status == :disputed
+    and all[other].seen.was_rebuilt
+    and (not all[at].seen.was_rebuilt or all[at].seen.day < all[other].seen.day)
+}
+
+proof fn a_true_sighting_is_accepted(all: [Sighting], at: Int, tolerance: Tolerance) {
+  require 0 <= at < all.size
+  require is_sound(with_all_accepted(all), tolerance), has_no_needless_dispute(all, tolerance)
+  claim all[at].status != :disputed
+  decreases range_list(0, all.size).count(each => may_wait_for(all, at, each))
+
+  if range_list(0, all.size).find_where(each => may_wait_for(all, at, each)) is some(other) {
+    a_true_sighting_is_accepted(all, other, tolerance)
+  } else {
+    a_true_sighting_fits(all, at, tolerance)
+  }
+}
+
+proof fn a_true_sighting_fits(all: [Sighting], at: Int, tolerance: Tolerance) {
+  require 0 <= at < all.size, is_sound(with_all_accepted(all), tolerance)
+  require every other in 0..all.size { not may_wait_for(all, at, other) }
+  claim if all[at].status == :disputed { fits(all, at, tolerance) }
+}

@@ -34,9 +34,10 @@ pub type Verdict = made | pointless | contradictory
 pub fn Model.repair(edit self, wanted: Repair, new_nest: Int) -> Verdict {
   var after = @sightings.map(each => repaired(each, wanted, new_nest))
   if shape(after) == shape(@sightings) { return :pointless }
-  if not samples.keeps_the_rules(after) { return :contradictory }
 
   samples.settle_slowly(edit after)
+  if not samples.keeps_the_rules(after) { return :contradictory }
+
   @sightings = after
   :made
 }

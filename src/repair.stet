@@ -88,9 +88,25 @@ pub fn apply(
     result == history.settled(reconnect(all, repair, new_nest), tolerance)
   }
 
+  // It's judged by that result, in which a refusal's conflict is a real one.
   claim fails
     == (mistake_in(repair, all) is not none
-      or not is_sound(reconnect(all, repair, new_nest), tolerance))
+      or not is_sound(history.settled(reconnect(all, repair, new_nest), tolerance), tolerance))
+
+  claim if fails :contradiction(id, conflict) {
+    outcome = history.settled(reconnect(all, repair, new_nest), tolerance)
+    any at in 0..outcome.size {
+      outcome[at].id == id
+        and outcome[at].status == :accepted
+        and history.first_conflict(outcome, at, tolerance) == some(conflict)
+    }
+  }
+
+  // A reviewer who has found the true histories is never refused, and no dispute is left.
+  claim if mistake_in(repair, all) is none
+      and is_sound(history.with_all_accepted(reconnect(all, repair, new_nest)), tolerance) {
+    succeeds and every sighting in result { sighting.status != :disputed }
+  }
 
   if mistake_in(repair, all) is some(refusal) { fail refusal }
   var repaired = reconnect(all, repair, new_nest)

@@ -73,13 +73,26 @@ pub fn keeps_the_rules(all: [Sighting]) -> Bool {
 pub fn settle_slowly(edit all: List<Sighting>) {
   loop {
     first = all
-        .filter(each => each.status == :disputed and keeps_the_rules(accepting(all, each.id)))
+        .filter(each => each.status == :disputed and would_fit(all, each))
         .min_by(each => (each.seen.day, each.id))
       else return
-    all = accepting(all, first.id)
+    all = all.map(each => if each.id == first.id { accepting(each) } else { each })
   }
 }
 
-fn accepting(all: [Sighting], id: Int) -> List<Sighting> {
-  all.map(each => if each.id == id { Sighting { ..each, status: :accepted } } else { each })
+// It's tried with one accepted sighting at a time, since midway through a repair those may
+// contradict each other.
+fn would_fit(all: [Sighting], disputed: Sighting) -> Bool {
+  accepted = all.filter(each => each.nest == disputed.nest and each.status == :accepted)
+  accepted.all(other => {
+    var pair = [other, accepting(disputed)].sorted_by(each => each.seen.day)
+    (since, until) = (pair[0].seen.day, pair[1].seen.day)
+    if accepted.any(each => each.seen.was_rebuilt and since < each.seen.day < until) {
+      pair[1].seen.was_rebuilt = true
+    }
+
+    keeps_the_rules(pair)
+  })
 }
+
+fn accepting(sighting: Sighting) -> Sighting { Sighting { ..sighting, status: :accepted } }

@@ -49,7 +49,8 @@ pub fn Repair.first_visit(self) -> Date? {
 // `new_nest` is an unused id, for a repair that needs one.
 //
 // A repair never costs a sighting its acceptance, unless it rejects that one. If accepted sightings
-// would contradict each other, it's refused, and the reviewer decides which to give up.
+// would still contradict each other once the disputes are settled, it's refused, and the reviewer
+// decides which to give up.
 pub fn apply(
   all: [Sighting],
   repair: Repair,
@@ -110,6 +111,16 @@ pub fn apply(
 
   if mistake_in(repair, all) is some(refusal) { fail refusal }
   var repaired = reconnect(all, repair, new_nest)
+
+  // Settling comes first, since a rebuilding that it accepts may explain a fresher grade.
+  history.settle(edit repaired, tolerance)
+  spec moved = reconnect(all, repair, new_nest)
+  prove if is_sound(history.with_all_accepted(moved), tolerance) {
+    repaired == history.with_all_accepted(moved)
+  } by {
+    history.true_histories_are_accepted(moved, repaired, tolerance)
+  }
+
   for at, sighting in repaired {
     if sighting.status == :accepted
         and history.conflict_of(repaired, at, tolerance) is some(conflict) {
@@ -117,7 +128,6 @@ pub fn apply(
     }
   }
 
-  history.settle(edit repaired, tolerance)
   repaired
 }
 
@@ -147,8 +157,12 @@ pub proof fn a_repair_looks_alike(
   (moved_here, moved_there) =
     (reconnect(here, repair, new_nest), reconnect(there, repair, new_nest))
   prove look_alike(moved_here, moved_there, tolerance)
-  secrecy.the_same_pairs_contradict(moved_here, moved_there, tolerance)
   secrecy.settling_looks_alike(moved_here, moved_there, tolerance)
+  secrecy.the_same_pairs_contradict(
+    history.settled(moved_here, tolerance),
+    history.settled(moved_there, tolerance),
+    tolerance,
+  )
 }
 
 spec fn destination(sighting: Sighting, repair: Repair, new_nest: Int) -> Int {

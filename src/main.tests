@@ -448,6 +448,21 @@ test "a number only leads to a rejected sighting if no other has it" {
   })
 }
 
+test "a sighting that's rejected and entered again stays on its side of a cut" {
+  with_server(() => {
+    path = "{add_site()}/lifetimes"
+    for month in 1..=4 { _ = enter(Seen { month, number: 7 }) }
+    for month in 1..=5 { complete_visit(month) }
+    _ = make_repair(`{"kind":"cut","nest_id":1,"from_visit":"2026-03-01"}`)
+    before = admin().get(path).body
+
+    // February's visit is nearer to March's than April's is.
+    _ = make_repair(`{"kind":"reject","sighting_id":3}`)
+    _ = enter(Seen { month: 3, number: 7, height: 11 })
+    expect placements() == "1 1 2x 2 2" and admin().get(path).body == before
+  })
+}
+
 test "an exchange swaps two histories, and alters no observation" {
   with_server(() => {
     _ = add_site()

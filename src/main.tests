@@ -986,6 +986,37 @@ test "the server agrees with a plain model, whatever is entered, marked and repa
   })
 }
 
+// Only another nest's sighting with the same visit and number could leave its nest in doubt.
+test "whatever was repaired, a correction goes to the nest of the sighting that it replaces" (
+  first: [Drawn; 10],
+  actions: [Action; 10],
+  corrected: Drawn,
+) {
+  set_time_limit(2m)
+  rejects_first = each(true, false)
+  with_server(() => {
+    for name in ["Ridge", "Swamp"] { _ = add_site(name) }
+    var site = Model {}
+    for drawn in first { enter_in_both(edit site, drawn) }
+    for action in actions { act_on_both(edit site, action) }
+
+    for wrong in copy site.sightings {
+      number = site.numbers.get(wrong.id) else panic("it was entered")
+      twins = site.sightings.filter(
+        each => each.seen.day == wrong.seen.day and site.numbers.get(each.id) == number
+      )
+      if twins.any(each => each.nest != wrong.nest) { continue }
+
+      rejection = Repair.reject(Chosen { sighting_id: wrong.id })
+      day = time.Date.from_day_number(wrong.seen.day).month - 1
+      if rejects_first { repair_both(edit site, rejection) }
+      enter_in_both(edit site, Drawn { ..corrected, nest: number, day })
+      if not rejects_first { repair_both(edit site, rejection) }
+      expect site.sightings.last()?.nest == wrong.nest
+    }
+  })
+}
+
 // ## The database's own rules
 
 test "the database refuses a write that would break a rule" {

@@ -35,7 +35,9 @@ SPEC.md is silent on these. Each has the answer that the program follows until t
 - A complete visit still takes sightings, so that a mistake can be put right.
 - A nest's number belongs to its site. A sighting goes to the nest that bore that number at the
   nearest visit, before or after, and on a tie to the one entered first. A rejected sighting only
-  counts if no other has the number.
+  counts if no other has the number, or if it's on the same visit and no other there has it. So a
+  correction with the same visit and number goes to the nest of the sighting that it replaces, unless
+  another nest has a sighting with those too.
 - Of two sightings that contradict each other, the one that was accepted first stays accepted. If
   both are disputed and either would fit, it's the one from the earlier visit, or entered earlier.
 - A cut or an exchange takes disputed and rejected sightings along with the accepted ones.

@@ -426,7 +426,7 @@ test "on a tie, a number leads to the sighting that was entered first" {
   })
 }
 
-test "a number only leads to a rejected sighting if no other has it" {
+test "a number only leads to another visit's rejected sighting if no other has it" {
   with_server(() => {
     _ = add_site()
     _ = enter(Seen { month: 1, number: 7 })
@@ -436,15 +436,26 @@ test "a number only leads to a rejected sighting if no other has it" {
 
     // The rejected one is nearer, and was entered first.
     _ = make_repair(`{"kind":"move","sighting_id":2}`)
-    _ = enter(Seen { month: 1, number: 7, height: 30 })
+    _ = enter(Seen { month: 2, number: 7, height: 30 })
     expect placements() == "1x 2 2?"
 
     // A disputed one counts as much as an accepted one.
     _ = make_repair(`{"kind":"move","sighting_id":2}`)
-    _ = enter(Seen { month: 3, number: 7 })
-    expect placements() == "1x 3 2 2?"
     _ = enter(Seen { month: 4, number: 7 })
+    expect placements() == "1x 3 2 2?"
+    _ = enter(Seen { month: 5, number: 7 })
     expect placements() == "1x 3 2 2? 2?"
+  })
+}
+
+test "on its own visit too, a number leads to a sighting that stands before a rejected one" {
+  with_server(() => {
+    _ = add_site()
+    for _ in 0..2 { _ = enter(Seen { month: 1, number: 7 }) }
+    _ = make_repair(`{"kind":"move","sighting_id":2}`)
+    _ = make_repair(`{"kind":"reject","sighting_id":1}`)
+    _ = enter(Seen { month: 1, number: 7 })
+    expect placements() == "1x 2 2?"
   })
 }
 

@@ -15,7 +15,9 @@ pub data Model {
 pub fn Model.nests(self) -> List<Int> { Set.of(@sightings.map(each => each.nest)).keys().sorted() }
 
 pub fn Model.nest_with_number(self, number: Int, day: Int) -> Int? {
-  bearers = @sightings.filter(each => @numbers.get(each.id) == number)
+  ever = @sightings.filter(each => @numbers.get(each.id) == number)
+  that_day = ever.filter(each => each.seen.day == day)
+  bearers = if that_day.is_empty() { ever } else { that_day }
   counted = bearers.filter(
     each => each.status != :rejected or bearers.all(other => other.status == :rejected)
   )

@@ -63,10 +63,12 @@ fn add_sighting(observer: Observer, edit tx: Tx, site_id: Int, new: NewSighting)
   })
 }
 
-// A number leads to the nest that bore it at the nearest visit, so it follows a repair.
+// A number leads to the nest that bore it at the nearest visit, so it follows a repair. A
+// rejected sighting comes last, except on this very visit, where the new one is likely its
+// correction.
 fn nest_with_number(edit tx: Tx, site: LockedSite, new: NewSighting) -> Int? {
   tx.one<Int>("""
     select nest_id from {site.sightings()} where number = {new.number}
-    order by status = 'rejected', abs(day - {new.visit}::date), id limit 1
+    order by day <> {new.visit}::date, status = 'rejected', abs(day - {new.visit}::date), id limit 1
     """)
 }

@@ -128,7 +128,7 @@ fn show_nest(caller: SignedIn, edit tx: Tx, site_id: Int, nest_id: Int) -> NestV
   view_nest(nest_id, stored, tolerance, access.role_of(caller))
 }
 
-// Each filter keeps the nests that have such a sighting.
+// Keeps the nests that have a sighting which matches every filter that's given.
 data Filter is http.Query { status: Status? = none, number: Int? = none }
 data NestKey is Row { id: Int }
 

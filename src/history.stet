@@ -342,7 +342,6 @@ pub proof fn true_histories_are_accepted(
 
   claim after == with_all_accepted(before)
 
-  prove with_all_accepted(after) == with_all_accepted(before)
   prove every at in 0..after.size { after[at].status != :disputed } by {
     a_true_sighting_is_accepted(after, at, tolerance)
   }

@@ -671,7 +671,7 @@ test "joining a renumbered nest turns two short lifetimes into one long one" {
     expect guest.get(path).json_at("items")
       == `[{"nest_id":1,"shortest_days":59,"longest_days":151,`
         + `"absent_before":"2026-01-01","first_seen":"2026-02-01","last_seen":"2026-04-01",`
-        + `"absent_after":"2026-06-01","was_rebuilt":false,"is_disputed":false}]`
+        + `"absent_after":"2026-06-01","was_rebuilt":false,"is_disputed":false,"has_gap":false}]`
     expect guest.get("/sites/2/lifetimes").status() == 404
   })
 }
@@ -686,7 +686,7 @@ test "a lifetime says if it's open-ended, spans a rebuilding or is disputed" {
     expect admin().get(path).json_at("items")
       == `[{"nest_id":1,"shortest_days":31,"longest_days":null,`
         + `"absent_before":null,"first_seen":"2026-01-01","last_seen":"2026-02-01",`
-        + `"absent_after":"2026-04-01","was_rebuilt":true,"is_disputed":true}]`
+        + `"absent_after":"2026-04-01","was_rebuilt":true,"is_disputed":true,"has_gap":false}]`
   })
 }
 
@@ -700,6 +700,61 @@ test "only an accepted rebuilding flags a lifetime, and a rejected sighting is n
 
     expect make_repair(`{"kind":"reject","sighting_id":2}`).status() == 201
     expect admin().get(path).contains(`"was_rebuilt":false,"is_disputed":false`)
+  })
+}
+
+// ## Numbers that come back
+
+// Adds the first site, with a complete visit in each month up to this one.
+fn add_site_until(last_month: Int) {
+  _ = admin().post("/sites", `{"name":"Ridge"}`)
+  for month in 1..=last_month {
+    _ = admin().post("/sites/1/visits", json.object().put("day", day_of(month)).finish())
+    complete_visit(month)
+  }
+}
+
+fn old_nest(month: Int, number: Int, along: Int = 0, height: Meters = 14) -> Seen {
+  Seen { month, number, decay: :old, along, height }
+}
+
+fn lifetimes(viewer: TestClient) -> List<Text> {
+  json.decode<Lives>(viewer.get("/sites/1/lifetimes").body).items.map(life => {
+    longest = life.longest_days else panic("January's visit came before it")
+    "{life.shortest_days} to {longest}" + if life.has_gap { " with a gap" } else { "" }
+  })
+}
+
+test "a number that's used again months later flags the lifetime, until the nest is cut" {
+  with_server(() => {
+    add_site_until(12)
+    _ = enter(Seen { month: 2, number: 7, height: 14 })
+    _ = enter(Seen { month: 11, number: 7, height: 14, along: 20 })
+    for rank in Role.all {
+      expect lifetimes(add_person(rank.name, rank)) == ["273 to 334 with a gap"]
+    }
+
+    cut = `{"kind":"cut","nest_id":1,"from_visit":"2026-11-01"}`
+    expect make_repair(cut).status() == 201
+    expect lifetimes(admin()) == ["0 to 59", "0 to 61"]
+  })
+}
+
+test "a gap closes when a visit is reopened, or has a sighting of any status" {
+  with_server(() => {
+    add_site_until(6)
+    for month in [2, 5] { _ = enter(old_nest(month, 7)) }
+    expect lifetimes(admin()) == ["89 to 151 with a gap"]
+
+    _ = admin().patch("/sites/1/visits/{day_of(4)}", `{"is_complete":false}`)
+    expect lifetimes(admin()) == ["89 to 151"]
+
+    complete_visit(4)
+    expect enter(old_nest(3, 7, height: 30)).text_at("status") == "disputed"
+    expect lifetimes(admin()) == ["89 to 151"]
+
+    expect make_repair(`{"kind":"reject","sighting_id":3}`).status() == 201
+    expect lifetimes(admin()) == ["89 to 151"]
   })
 }
 

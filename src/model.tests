@@ -82,6 +82,7 @@ pub data Life {
   longest_days: Int?,
   was_rebuilt: Bool,
   is_disputed: Bool,
+  has_gap: Bool,
 }
 
 pub Life is Json
@@ -102,5 +103,24 @@ fn Model.life_of(self, nest_id: Int) -> Life? {
     longest_days: built.map(day => fell - day),
     was_rebuilt: accepted.any(each => each.seen.was_rebuilt),
     is_disputed: accepted.size < counted.size,
+    has_gap: @end_of_gap(nest_id) is not none,
   }
+}
+
+// Walks through the days, counting the misses since the nest's last accepted sighting.
+pub fn Model.end_of_gap(self, nest_id: Int) -> Sighting? {
+  nest = @sightings.filter(each => each.nest == nest_id)
+  var misses = 0, has_begun = false
+  for day in Set.of(@is_complete.keys() + nest.map(each => Int(each.seen.day))).keys().sorted() {
+    that_day = nest.filter(each => each.seen.day == day)
+    if that_day.first_where(each => each.status == :accepted) is some(accepted) {
+      if has_begun and misses >= 2 { return accepted }
+      misses = 0
+      has_begun = true
+    } else if that_day.is_empty() and @is_complete.get(day) == true {
+      misses += 1
+    }
+  }
+
+  none
 }

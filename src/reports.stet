@@ -6,6 +6,7 @@ import server/db
 import server/http { Request }
 import server/verbs { Verbs }
 import ./access { Reviewer, SignedIn }
+import ./gap
 import ./history { Sighting }
 import ./lifetime { Lifetime }
 import ./records
@@ -49,6 +50,7 @@ data LifetimeView {
   absent_after: Date,
   was_rebuilt: Bool,
   is_disputed: Bool,
+  has_gap: Bool,
 }
 
 LifetimeView is Json { writes_null = true }
@@ -63,6 +65,8 @@ spec fn shows(shown: LifetimeView, life: Lifetime) -> Bool {
 }
 
 fn view_lifetime(nest: [Sighting], complete_days: [DayNumber]) -> LifetimeView? {
+  require complete_days.is_sorted()
+
   // The report has each vanished nest, with the bounds and days that were proved for it.
   claim (result is none) == (lifetime.of(nest, complete_days) is none)
   claim if result is some(shown) and lifetime.of(nest, complete_days) is some(life) {
@@ -73,6 +77,7 @@ fn view_lifetime(nest: [Sighting], complete_days: [DayNumber]) -> LifetimeView? 
   claim if result is some(shown) {
     shown.was_rebuilt == (any each in nest { each.status == :accepted and each.seen.was_rebuilt })
       and shown.is_disputed == (any each in nest { each.status == :disputed })
+      and shown.has_gap == gap.is_in(nest, complete_days)
   }
 
   life = try lifetime.of(nest, complete_days)
@@ -86,6 +91,7 @@ fn view_lifetime(nest: [Sighting], complete_days: [DayNumber]) -> LifetimeView? 
     absent_after: Date.from_day_number(life.absent_after),
     was_rebuilt: nest.any(sighting => sighting.status == :accepted and sighting.seen.was_rebuilt),
     is_disputed: nest.any(sighting => sighting.status == :disputed),
+    has_gap: gap.first_end(nest, complete_days) is not none,
   }
 }
 

@@ -725,6 +725,16 @@ fn lifetimes(viewer: TestClient) -> List<Text> {
   })
 }
 
+data Suspect is json.Json { problem: Text, nest_id: Int, sighting_id: Int }
+data Suspects is json.Json { items: List<Suspect> }
+
+fn suspects() -> List<Suspect> {
+  json.decode<Suspects>(admin().get("/sites/1/suggestions").body).items
+}
+
+// Each suggestion's problem, and the id of the sighting that it names.
+fn problems() -> List<Text> { suspects().map(each => "{each.problem} {each.sighting_id}") }
+
 test "a number that's used again months later flags the lifetime, until the nest is cut" {
   with_server(() => {
     add_site_until(12)
@@ -735,8 +745,12 @@ test "a number that's used again months later flags the lifetime, until the nest
     }
 
     cut = `{"kind":"cut","nest_id":1,"from_visit":"2026-11-01"}`
+    expect admin().get("/sites/1/suggestions").json_at("items")
+      == `[{"problem":"returned","nest_id":1,"sighting_id":2,"remedies":[{"repair":`
+        + cut
+        + `,"settles":0}]}]`
     expect make_repair(cut).status() == 201
-    expect lifetimes(admin()) == ["0 to 59", "0 to 61"]
+    expect lifetimes(admin()) == ["0 to 59", "0 to 61"] and problems() == []
   })
 }
 
@@ -747,7 +761,7 @@ test "a gap closes when a visit is reopened, or has a sighting of any status" {
     expect lifetimes(admin()) == ["89 to 151 with a gap"]
 
     _ = admin().patch("/sites/1/visits/{day_of(4)}", `{"is_complete":false}`)
-    expect lifetimes(admin()) == ["89 to 151"]
+    expect lifetimes(admin()) == ["89 to 151"] and problems() == []
 
     complete_visit(4)
     expect enter(old_nest(3, 7, height: 30)).text_at("status") == "disputed"
@@ -755,6 +769,33 @@ test "a gap closes when a visit is reopened, or has a sighting of any status" {
 
     expect make_repair(`{"kind":"reject","sighting_id":3}`).status() == 201
     expect lifetimes(admin()) == ["89 to 151"]
+  })
+}
+
+test "a gap that a renumbered nest would fill is suggested last, and the join closes it" {
+  with_server(() => {
+    add_site_until(7)
+    for (month, number) in [(2, 7), (3, 7), (4, 12), (5, 12), (6, 7)] {
+      _ = enter(old_nest(month, number))
+    }
+
+    expect problems() == ["renumbered 3", "returned 5"]
+
+    join = admin().get("/sites/1/suggestions").json_at("items.0.remedies.0.repair")
+    expect join == `{"kind":"join","nest_id":1,"other_nest_id":2}`
+    expect make_repair(join).status() == 201
+    expect problems() == [] and lifetimes(admin()) == ["120 to 181"]
+  })
+}
+
+test "gaps are suggested after disputes and by nest id, even in nests that still stand" {
+  with_server(() => {
+    add_site_until(6)
+    for (month, number) in [(3, 7), (1, 8), (4, 8), (6, 7), (6, 8), (6, 8)] {
+      _ = enter(old_nest(month, number, along: 100 * number))
+    }
+
+    expect problems() == ["disputed 6", "returned 4", "returned 3"] and lifetimes(admin()) == []
   })
 }
 

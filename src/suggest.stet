@@ -2,6 +2,7 @@
 // whether each works, as it will when a reviewer asks for it.
 import json { Json }
 import time { Date, DayNumber }
+import ./gap
 import ./history { Conflict, Observation, Sighting, Tolerance }
 import ./quotas { Quota }
 import ./repair { Chosen, Cut, Exchange, Join, Move, Repair }
@@ -13,8 +14,9 @@ pub data Survey {
   nests: List<List<Sighting>>,
 } where complete_days.is_sorted()
 
-// A sighting is suspect if it's disputed, or if it begins a nest where another has just vanished.
-pub type Problem = disputed | renumbered
+// A sighting is suspect if it's disputed, if it begins a nest where another has just vanished, or
+// if it ends a gap.
+pub type Problem = disputed | renumbered | returned
 pub Problem is Json
 
 // `settles` is how many fewer sightings would be disputed after the repair.
@@ -77,6 +79,7 @@ pub fn for_survey(survey: Survey) -> List<Suggestion> {
 
   survey.nests.filter_map(nest => for_dispute(survey, nest))
     + survey.nests.filter_map(nest => for_renumbering(survey, nest))
+    + survey.nests.filter_map(nest => for_return(survey, nest))
 }
 
 // Only a nest's earliest dispute is looked at, since the later ones often have the same cause.
@@ -168,6 +171,24 @@ fn for_renumbering(survey: Survey, nest: [Sighting]) -> Suggestion? {
 fn went_missing(nest: [Sighting], day: DayNumber) -> Bool {
   nest.any(each => each.status == :accepted and each.seen.day < day)
     and not nest.any(each => each.status == :accepted and each.seen.day == day)
+}
+
+fn for_return(survey: Survey, nest: [Sighting]) -> Suggestion? {
+  claim if result is some(suggestion) { is_sensible(survey, nest, suggestion) }
+
+  suspect = try gap.first_end(nest, survey.complete_days)
+  from_visit = Date.from_day_number(suspect.seen.day)
+
+  var trials = List<Trial>()
+  try_out(edit trials, survey, nest, [], :cut(Cut { nest_id: suspect.nest, from_visit }))
+  if trials.is_empty() { return none }
+  Suggestion {
+    problem: :returned,
+    nest_id: suspect.nest,
+    sighting_id: suspect.id,
+    conflict: none,
+    remedies: best_of(trials),
+  }
 }
 
 // ## Trying a repair

@@ -138,6 +138,37 @@ test "a new nest isn't suggested for a site that has no room for one" {
     == [if nests < most { "cut 1 at 20, reject 1" } else { "reject 1" }]
 }
 
+test "a nest with gaps calls for a cut at the earliest, which may settle a dispute too" {
+  all = [
+    sighting(1, 1, 0, :old),
+    sighting(2, 1, 30, :old, along: 20),
+    sighting(3, 1, 40, :old, along: 40, status: :disputed),
+    sighting(4, 1, 90, :old, along: 20),
+  ]
+  expect suggestions(all).filter(each => each.problem == :returned) == [
+    Suggestion {
+      problem: :returned,
+      nest_id: 1,
+      sighting_id: 2,
+      conflict: none,
+      remedies: [
+        Remedy {
+          repair: :cut(Cut { nest_id: 1, from_visit: Date.from_day_number(30) }),
+          settles: 1,
+        },
+      ],
+    },
+  ]
+}
+
+test "a gap gets no suggestion in a site that has no room for another nest" {
+  most = Quota.nests_per_site.most
+  nests = each(most - 1, most)
+  others = List.filled_by(nests - 1, n => sighting(2 + n, 2 + n, 10, status: :rejected))
+  expect advice(others + [sighting(0, 1, 10), sighting(1, 1, 40)])
+    == if nests < most { ["cut 1 at 40"] } else { [] }
+}
+
 test "a remedy settles as much as it says, when the disputes of two nests become rivals" {
   all = [
     sighting(0, 2, 0, :very_old),
@@ -152,8 +183,13 @@ test "a remedy settles as much as it says, when the disputes of two nests become
   }
 }
 
-test "every remedy works as promised, and following them ends all disputes" (drawn: List<Drawn>) {
+test "every remedy works as promised, and following them ends all disputes and gaps" (
+  drawn: List<Drawn>,
+) {
+  // The sightings are all before the second complete visit, or else spread over several.
+  spacing = each(1, 15)
   var all = from_drawn(drawn.first_items(20))
+  for edit each in all { each.seen.day *= spacing }
   history.settle(edit all, tolerance)
   var new_nest = 100
   while suggestions(all).first() is some(next) {
@@ -167,4 +203,7 @@ test "every remedy works as promised, and following them ends all disputes" (dra
   }
 
   expect count_disputed(all) == 0
+  for _, nest in all.group_by(each => each.nest) {
+    expect gap.first_end(nest, List.filled_by(10, n => n * 10)) is none
+  }
 }

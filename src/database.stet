@@ -136,5 +136,9 @@ pub Migrations is db.Schema {
         = (old.name, old.max_distance_m, old.max_height_difference_m)
         """,
     ),
+    db.step(
+      "add_was_slip",
+      "alter table sighting add column was_slip boolean not null default false",
+    ),
   ]
 }

@@ -24,7 +24,7 @@ import ./sites
 
 // What's saved is worked out from sightings that the transaction loaded after it locked their site.
 // At read committed, any that were loaded before that could be stale.
-claim before records.save(_, locked, before, _) inside db.change {
+claim before records.save(_, locked, before, _, _) inside db.change {
   (after access.lock_site(_, _, _) returned _ { records.of_nests called })
     and last records.of_nests(_, site_id, _) returned stored
     and site_id == locked.id
@@ -32,7 +32,7 @@ claim before records.save(_, locked, before, _) inside db.change {
 }
 
 // It keeps their observations, and keeps the rules under that site's own limits.
-claim before records.save(_, locked, before, after) inside db.change {
+claim before records.save(_, locked, before, after, _) inside db.change {
   history.has_same_observations(before, after) and any sites.find(_, site_id) returned site {
     site_id == locked.id
       and history.has_no_needless_dispute(after, site.tolerance())

@@ -799,6 +799,136 @@ test "gaps are suggested after disputes and by nest id, even in nests that still
   })
 }
 
+// ## Numbers that were a slip
+// Nest A has the id 1, and B has 2.
+
+fn marked_ids() -> List<Int> {
+  test_db.rows("select id from sighting where was_slip order by id")
+    .map(row => row[0]?.to_int() else panic("it's a number"))
+}
+
+fn close_neighbor(month: Int, number: Int) -> Seen {
+  old_nest(month, number, along: 10, height: 17)
+}
+
+// A is #7 and B is #8, but in March each is entered with the other's number.
+fn swap_close_neighbors() {
+  add_site_until(7)
+  for seen in [old_nest(2, 7), close_neighbor(2, 8), old_nest(3, 8), close_neighbor(3, 7)] {
+    _ = enter(seen)
+  }
+}
+
+fn exchange_from(month: Int, was_slip: Bool) -> Reply {
+  make_repair(json.encode(Repair.exchange(Exchange {
+    nest_id: 1,
+    other_nest_id: 2,
+    from_visit: date_of(month - 1),
+    was_slip,
+  })))
+}
+
+test "every role sees a slip's mark beside the number that was written, and the log has it too" {
+  with_server(() => {
+    swap_close_neighbors()
+    before = observations()
+    exchange =
+      `{"kind":"exchange","nest_id":1,"other_nest_id":2,"from_visit":"2026-03-01","was_slip":true}`
+    reply = make_repair(exchange)
+    expect reply.json_at("repair") == exchange and not reply.json_at("changes").contains("was_slip")
+    expect admin().get("/sites/1/repairs").json_at("items") == "[{reply.body}]"
+    expect marked_ids() == [3, 4] and observations() == before
+
+    for rank in Role.all {
+      viewer = add_person(rank.name, rank)
+      for (nest, written) in [(1, 8), (2, 7)] {
+        shown = viewer.get("/sites/1/nests/{nest}")
+        expect not shown.json_at("sightings.0").contains("was_slip")
+        expect shown.json_at("sightings.1.was_slip") == "true"
+          and shown.int_at("sightings.1.number") == written
+        expect viewer.get("/sites/1/nests").json_at("items.{nest - 1}") == shown.body
+      }
+    }
+  })
+}
+
+test "a move or an exchange that wasn't a slip takes away the marks of just those that it moves" {
+  ending = each("}", `,"was_slip":false}`)
+  with_server(() => {
+    swap_close_neighbors()
+    for seen in [old_nest(4, 7), close_neighbor(4, 8)] { _ = enter(seen) }
+    _ = exchange_from(3, was_slip: true)
+    expect marked_ids() == [3, 4, 5, 6]
+
+    exchange = `{"kind":"exchange","nest_id":1,"other_nest_id":2,"from_visit":"2026-04-01"`
+    expect make_repair(exchange + ending).json_at("repair") == exchange + "}"
+    expect marked_ids() == [3, 4]
+
+    move = `{"kind":"move","sighting_id":3`
+    expect make_repair(move + ending).json_at("repair") == move + "}"
+    expect marked_ids() == [4]
+  })
+}
+
+test "no other repair changes a mark, and nor does a dispute's being settled" {
+  with_server(() => {
+    _ = add_site()
+    for month in [1, 2, 2] { _ = enter(Seen { month, number: 7 }) }
+    for (body, expected) in [
+      (`{"kind":"move","sighting_id":2,"was_slip":true}`, "1 2 1"),
+      (`{"kind":"reject","sighting_id":2}`, "1 2x 1"),
+      (`{"kind":"join","nest_id":1,"other_nest_id":2}`, "1 1x 1"),
+      (`{"kind":"restore","sighting_id":2}`, "1 1? 1"),
+      (`{"kind":"cut","nest_id":1,"from_visit":"2026-02-01"}`, "1 3? 3"),
+      (`{"kind":"move","sighting_id":3}`, "1 3 4"),
+    ] {
+      expect make_repair(body).status() == 201 and placements() == expected and marked_ids() == [2]
+    }
+  })
+}
+
+test "only a move or an exchange takes was_slip, and only as true or false" {
+  with_server(() => {
+    _ = add_site()
+    for (month, number) in [(1, 7), (2, 7), (3, 8), (3, 8)] { _ = enter(Seen { month, number }) }
+    _ = make_repair(`{"kind":"reject","sighting_id":4}`)
+    before = test_db.rows("select * from sighting order by id")
+
+    for start in [
+      `{"kind":"cut","nest_id":1,"from_visit":"2026-02-01"`,
+      `{"kind":"join","nest_id":1,"other_nest_id":2`,
+      `{"kind":"reject","sighting_id":1`,
+      `{"kind":"restore","sighting_id":4`,
+    ] {
+      for value in ["true", "false", "null"] {
+        expect make_repair(start + `,"was_slip":` + value + "}").status() == 400
+      }
+    }
+
+    for value in [`"yes"`, "1", "null"] {
+      expect make_repair(`{"kind":"move","sighting_id":1,"was_slip":` + value + "}").status() == 400
+    }
+
+    expect test_db.rows("select * from sighting order by id") == before
+    expect admin().get("/sites/1/repairs").int_at("items.size") == 1
+  })
+}
+
+const repair_from_before_marks: Sql = """
+  insert into repair (site_id, reviewer_id, outcome)
+    values (1, 1, '\{"repair":\{"kind":"move","sighting_id":1,"to_nest_id":1},"changes":[]}')
+  """
+
+test "sightings and repairs that were stored before there were marks have none" {
+  old_steps = database.Migrations.steps[..13]  // those before add_was_slip
+  test_db.run(main, old_steps, inserts: [nest_with_249_sightings, repair_from_before_marks], () => {
+    shown = admin().get("/sites/1/nests/1")
+    expect shown.int_at("sightings.size") == 249 and not shown.contains("was_slip")
+    expect admin().get("/sites/1/repairs").json_at("items.0.repair")
+      == `{"kind":"move","sighting_id":1,"to_nest_id":1}`
+  })
+}
+
 // ## A site's tolerances
 
 test "every route goes by the site's own limits, whether they're tighter or looser than usual" {

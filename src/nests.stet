@@ -20,18 +20,21 @@ pub fn add_routes(edit router: http.Router<Text>) {
   router.query("GET /sites/:site_id/nests/:nest_id", show_nest)
 }
 
-data SightingView is Json {
+data SightingView {
   id: Int,
   status: Status,
   conflict: Conflict?,  // why it's disputed
   visit: Date,
   number: Int,
+  was_slip: Bool = false,
   location: Coordinates?,
   height_m: Height,
   decay: Decay,
   was_rebuilt: Bool,
   observer_id: Int,
 }
+
+SightingView is Json { omits_defaults = true }
 
 data NestView is Json { id: Int, sightings: List<SightingView> }
 
@@ -46,6 +49,7 @@ fn view_sighting(record: Record, conflict: Conflict?, viewer: Role) -> SightingV
     conflict,
     visit: record.day,
     number: record.number,
+    was_slip: record.was_slip,
     location: record.location.shown_to(viewer),
     height_m: record.height_m,
     decay: record.decay,

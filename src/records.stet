@@ -17,6 +17,10 @@ pub data Record {
   nest_id: Int,
   status: Status,
 
+  // The mark of a number that was written by mistake. It only affects where that number leads, so a
+  // Sighting doesn't have it, and the rules can't depend on it.
+  was_slip: Bool,
+
   // The rest is the observation, which never changes.
   day: Date,
   number: Int,  // what the observer called the nest
@@ -87,8 +91,8 @@ pub fn remove_empty_nests(edit tx: Tx, site: LockedSite, ids: [Int]) {
 }
 
 // Saves the nest and the status of each sighting whose place in `after` differs from `before`. The
-// lists have to hold the whole of each nest.
-pub fn save(edit tx: Tx, site: LockedSite, before: [Sighting], after: [Sighting]) {
+// lists have to hold the whole of each nest. Those that change nests get `mark`, unless it's none.
+pub fn save(edit tx: Tx, site: LockedSite, before: [Sighting], after: [Sighting], mark: Bool?) {
   require before.size == after.size
   claim if succeeds {
     every sighting in after { after.count(each => each.nest == sighting.nest) <= 250 }
@@ -100,8 +104,11 @@ pub fn save(edit tx: Tx, site: LockedSite, before: [Sighting], after: [Sighting]
 
   for at, sighting in after {
     if sighting == before[at] { continue }
+    new_mark = if sighting.nest == before[at].nest { none } else { mark }
     tx.must_change("""
-      update {site.sightings()} set nest_id = {sighting.nest}, status = {sighting.status}
+      update {site.sightings()}
+      set nest_id = {sighting.nest}, status = {sighting.status},
+        was_slip = coalesce({new_mark}, was_slip)
       where id = {sighting.id}
       """)
   }

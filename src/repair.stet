@@ -21,10 +21,12 @@ pub data Join { nest_id: Int, other_nest_id: Int }
 pub data Cut { nest_id: Int, from_visit: Date }
 
 // The two nests swap their sightings from that visit onward.
-pub data Exchange { nest_id: Int, other_nest_id: Int, from_visit: Date }
+pub data Exchange { nest_id: Int, other_nest_id: Int, from_visit: Date, was_slip: Bool = false }
+pub Exchange is Json { omits_defaults = true }
 
 // One sighting goes to another nest, or to a new one. That mends a mix-up that lasted one visit.
-pub data Move { sighting_id: Int, to_nest_id: Int? = none }
+pub data Move { sighting_id: Int, to_nest_id: Int? = none, was_slip: Bool = false }
+pub Move is Json { omits_defaults = true }
 
 pub data Chosen { sighting_id: Int }
 
@@ -42,6 +44,16 @@ pub fn Repair.first_visit(self) -> Date? {
     :cut(cut) => cut.from_visit
     :exchange(pair) => pair.from_visit
     :join(_) | :move(_) | :reject(_) | :restore(_) => none
+  }
+}
+
+// Whether the sightings that it puts in another nest are then marked as slips. With none, each
+// stays as it was.
+pub fn Repair.mark(self) -> Bool? {
+  match self {
+    :exchange(pair) => pair.was_slip
+    :move(move) => move.was_slip
+    :join(_) | :cut(_) | :reject(_) | :restore(_) => none
   }
 }
 
@@ -220,11 +232,11 @@ fn mistake_in(repair: Repair, all: [Sighting]) -> Refusal? {
       if not has_nest(all, nest_id) { return :not_found }
       spans(all, [nest_id], from_visit)
     }
-    :exchange(Exchange { nest_id, other_nest_id, from_visit }) => {
+    :exchange(Exchange { nest_id, other_nest_id, from_visit, .. }) => {
       if not has_nest(all, nest_id) or not has_nest(all, other_nest_id) { return :not_found }
       nest_id != other_nest_id and spans(all, [nest_id, other_nest_id], from_visit)
     }
-    :move(Move { sighting_id, to_nest_id }) => {
+    :move(Move { sighting_id, to_nest_id, .. }) => {
       moved = all.first_where(each => each.id == sighting_id) else return :not_found
       if to_nest_id is some(target) {
         if not has_nest(all, target) { return :not_found }

@@ -53,7 +53,7 @@ fn make_repair(
   before = records.to_sightings(records.of_nests(edit tx, site_id, nest_ids))
   new_nest = if wanted.needs_new_nest() { records.add_nest(edit tx, site) } else { repair.no_nest }
   after = repair.apply(before, wanted, new_nest, tolerance) catch refusal { fail explain(refusal) }
-  records.save(edit tx, site, before, after)
+  records.save(edit tx, site, before, after, wanted.mark())
   records.remove_empty_nests(edit tx, site, nest_ids)
 
   outcome = json.AsText(Outcome { repair: wanted, changes: changes_between(before, after) })

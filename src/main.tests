@@ -852,6 +852,100 @@ test "every role sees a slip's mark beside the number that was written, and the 
   })
 }
 
+test "after a slip the right numbers lead to the right nests, and otherwise they stay swapped" {
+  was_slip = each(true, false)
+  with_server(() => {
+    swap_close_neighbors()
+    _ = exchange_from(3, was_slip)
+    for month in 4..=6 { _ = enter(old_nest(month, 7)) }
+    _ = enter(close_neighbor(4, 8))
+
+    (long, short) = ("120 to 181", "59 to 120")
+    expect lifetimes(admin()) == if was_slip { [long, short] } else { [short, long] }
+    expect marked_ids() == if was_slip { [3, 4] } else { [] }
+  })
+}
+
+// B is 200 m from A. In March only B is seen, and it's entered with A's number.
+fn move_distant_slip() {
+  add_site_until(7)
+  for seen in [old_nest(2, 7), old_nest(2, 8, along: 200), old_nest(3, 7, along: 200)] {
+    _ = enter(seen)
+  }
+
+  expect placements() == "1 2 1?"
+  expect make_repair(`{"kind":"move","sighting_id":3,"to_nest_id":2,"was_slip":true}`).status()
+    == 201
+}
+
+test "a slip that was moved doesn't take its number along" {
+  with_server(() => {
+    move_distant_slip()
+    _ = enter(old_nest(4, 7))
+    expect placements() == "1 2 2 1" and marked_ids() == [3]
+  })
+}
+
+test "a slip's correction follows it and is marked, even if the slip was rejected first" {
+  rejects_first = each(true, false)
+  with_server(() => {
+    move_distant_slip()
+    rejection = `{"kind":"reject","sighting_id":3}`
+    if rejects_first { _ = make_repair(rejection) }
+    correction = enter(old_nest(3, 7, along: 200, height: 15))
+    expect correction.int_at("nest_id") == 2 and not correction.contains("was_slip")
+    if not rejects_first {
+      expect correction.text_at("conflict.reason") == "same_visit"
+      _ = make_repair(rejection)
+    }
+
+    _ = enter(old_nest(4, 7))
+    expect placements() == "1 2 2x 2 1" and marked_ids() == [3, 4]
+  })
+}
+
+test "a marked sighting leads a number that no other has, but doesn't mark another visit's" {
+  with_server(() => {
+    _ = add_site()
+    for (month, number) in [(1, 7), (2, 9)] { _ = enter(Seen { month, number }) }
+    _ = make_repair(`{"kind":"move","sighting_id":2,"to_nest_id":1,"was_slip":true}`)
+    _ = enter(Seen { month: 3, number: 9 })
+    expect placements() == "1 1 1" and marked_ids() == [2]
+  })
+}
+
+test "on its own visit, a marked sighting comes after one that stands, and ties with a rejected one" {
+  moved = each(1, 2)
+  with_server(() => {
+    _ = add_site()
+    for _ in 0..2 { _ = enter(Seen { month: 1, number: 7 }) }
+    _ = make_repair(json.encode(Repair.move(Move { sighting_id: moved, was_slip: true })))
+    expect enter(Seen { month: 1, number: 7 }).int_at("nest_id") == 1 and marked_ids() == [moved]
+
+    for sighting_id in [3 - moved, 3] {
+      _ = make_repair(json.encode(Repair.reject(Chosen { sighting_id })))
+    }
+
+    nest_id = enter(Seen { month: 1, number: 7 }).int_at("nest_id")
+    expect (nest_id, marked_ids()) == if moved == 1 { (2, [1, 4]) } else { (1, [2]) }
+  })
+}
+
+test "a correction that's entered while its slip is being moved is marked just if it follows it" {
+  with_server(() => {
+    _ = add_site()
+    for month in 1..=2 { _ = enter(Seen { month, number: 7 }) }
+    statuses = tasks.map_index(2, task => match task {
+      0 => make_repair(`{"kind":"move","sighting_id":2,"was_slip":true}`).status()
+      else => enter(Seen { month: 2, number: 7 }).status()
+    })
+
+    expect statuses == [201, 201]
+    expect (placements() == "1 2 2?" and marked_ids() == [2, 3])
+      or (placements() == "1 2 1" and marked_ids() == [2])
+  })
+}
+
 test "a move or an exchange that wasn't a slip takes away the marks of just those that it moves" {
   ending = each("}", `,"was_slip":false}`)
   with_server(() => {
@@ -862,7 +956,7 @@ test "a move or an exchange that wasn't a slip takes away the marks of just thos
 
     exchange = `{"kind":"exchange","nest_id":1,"other_nest_id":2,"from_visit":"2026-04-01"`
     expect make_repair(exchange + ending).json_at("repair") == exchange + "}"
-    expect marked_ids() == [3, 4]
+    expect marked_ids() == [3, 4] and enter(old_nest(5, 7)).int_at("nest_id") == 1
 
     move = `{"kind":"move","sighting_id":3`
     expect make_repair(move + ending).json_at("repair") == move + "}"
@@ -1122,8 +1216,8 @@ type Action =
   | use_other_site(Drawn)
   | join(Pick, Pick)
   | cut(Pick, SmallDay)
-  | exchange(Pick, Pick, SmallDay)
-  | move(Pick, Pick?)
+  | exchange(Pick, Pick, SmallDay, was_slip: Bool)
+  | move(Pick, Pick?, was_slip: Bool)
   | reject(Pick)
   | restore(Pick)
 
@@ -1146,8 +1240,8 @@ fn enter_in_both(edit site: Model, drawn: Drawn) {
   Drawn { nest: number, day, decay, along, up, was_rebuilt } = drawn
   (reply, visit) = (enter(as_seen(drawn)), date_of(day).day_number())
   (id, nest) = (reply.int_at("id"), reply.int_at("nest_id"))
-  if site.nest_with_number(number, visit) is some(expected) {
-    expect nest == expected
+  if site.leader(number, visit) is some(leader) {
+    expect nest == leader.nest
   } else {
     expect not site.nests().has(nest)
   }
@@ -1186,14 +1280,16 @@ fn act_on_both(edit site: Model, action: Action) {
       repair_both(edit site, :join(Join { nest_id: pick(nests, a), other_nest_id: pick(nests, b) }))
     :cut(a, day) =>
       repair_both(edit site, :cut(Cut { nest_id: pick(nests, a), from_visit: date_of(day) }))
-    :exchange(a, b, day) => repair_both(edit site, :exchange(Exchange {
+    :exchange(a, b, day, was_slip) => repair_both(edit site, :exchange(Exchange {
       nest_id: pick(nests, a),
       other_nest_id: pick(nests, b),
       from_visit: date_of(day),
+      was_slip,
     }))
-    :move(a, b) => repair_both(edit site, :move(Move {
+    :move(a, b, was_slip) => repair_both(edit site, :move(Move {
       sighting_id: pick(ids, a),
       to_nest_id: b.map(n => pick(nests, n)),
+      was_slip,
     }))
     :reject(a) => repair_both(edit site, :reject(Chosen { sighting_id: pick(ids, a) }))
     :restore(a) => repair_both(edit site, :restore(Chosen { sighting_id: pick(ids, a) }))
@@ -1218,6 +1314,7 @@ test "the server agrees with a plain model, whatever is entered, marked and repa
         test_db.rows("select id, nest_id, status from sighting where site_id = 1 order by id")
       expect stored.map(row => row.filter_map(cell => cell).join(" "))
         == site.sightings.map(each => "{each.id} {each.nest} {each.status}")
+      expect marked_ids() == site.marked.keys().sorted()
       expect json.decode<Lives>(admin().get("/sites/1/lifetimes").body).items == site.lifetimes()
     }
   })
@@ -1250,6 +1347,32 @@ test "whatever was repaired, a correction goes to the nest of the sighting that 
       enter_in_both(edit site, Drawn { ..corrected, nest: number, day })
       if not rejects_first { repair_both(edit site, rejection) }
       expect site.sightings.last()?.nest == wrong.nest
+    }
+  })
+}
+
+// This doesn't ask the model where a number leads.
+test "a marked sighting never draws its number from the nests where that stands, on another visit" (
+  first: [Drawn; 10],
+  slips: [Pick; 3],
+  actions: [Action; 6],
+  later: [Drawn; 8],
+) {
+  set_time_limit(2m)
+  with_server(() => {
+    for name in ["Ridge", "Swamp"] { _ = add_site(name) }
+    var site = Model {}
+    for drawn in first { enter_in_both(edit site, drawn) }
+    for slip in slips { act_on_both(edit site, :move(slip, none, true)) }
+    for action in actions { act_on_both(edit site, action) }
+
+    for drawn in later {
+      bearers = site.sightings.filter(each => site.numbers.get(each.id) == drawn.nest)
+      standing = bearers.filter(each => not site.is_rejected_or_marked(each))
+      that_day = bearers.filter(each => each.seen.day == date_of(drawn.day).day_number())
+      enter_in_both(edit site, drawn)
+      expect standing.is_empty()
+        or (standing + that_day).any(each => each.nest == site.sightings.last()?.nest)
     }
   })
 }

@@ -3,29 +3,41 @@
 import json { Json }
 import time { Date }
 import ./history { Sighting, Status }
-import ./repair { Repair }
+import ./repair { Exchange, Move, Repair }
 import ./samples
 
 pub data Model {
   sightings: List<Sighting> = [],       // in the order of entry
   numbers: Map<Int, Int> = Map(),       // by the sighting's id
+  marked: Set<Int> = Set(),             // the sightings' ids
   is_complete: Map<Int, Bool> = Map(),  // by the visit's day
 }
 
 pub fn Model.nests(self) -> List<Int> { Set.of(@sightings.map(each => each.nest)).keys().sorted() }
 
-pub fn Model.nest_with_number(self, number: Int, day: Int) -> Int? {
+pub fn Model.is_rejected_or_marked(self, sighting: Sighting) -> Bool {
+  sighting.status == :rejected or @marked.has(sighting.id)
+}
+
+// The sighting that leads a new one with this number to its nest.
+pub fn Model.leader(self, number: Int, day: Int) -> Sighting? {
   ever = @sightings.filter(each => @numbers.get(each.id) == number)
   that_day = ever.filter(each => each.seen.day == day)
   bearers = if that_day.is_empty() { ever } else { that_day }
   counted = bearers.filter(
-    each => each.status != :rejected or bearers.all(other => other.status == :rejected)
+    each => not @is_rejected_or_marked(each) or bearers.all(other => @is_rejected_or_marked(other))
   )
   gap = try counted.map(each => (each.seen.day - day).abs()).min()
-  counted.first_where(each => (each.seen.day - day).abs() == gap)?.nest
+  counted.first_where(each => (each.seen.day - day).abs() == gap)
 }
 
 pub fn Model.enter(edit self, sighting: Sighting, number: Int) {
+  if @leader(number, sighting.seen.day) is some(leader)
+      and @marked.has(leader.id)
+      and leader.seen.day == sighting.seen.day {
+    @marked.add(sighting.id)
+  }
+
   @sightings.push(Sighting { ..sighting, status: :disputed })
   @numbers[sighting.id] = number
   samples.settle_slowly(edit @sightings)
@@ -39,6 +51,16 @@ pub fn Model.repair(edit self, wanted: Repair, new_nest: Int) -> Verdict {
 
   samples.settle_slowly(edit after)
   if not samples.keeps_the_rules(after) { return :contradictory }
+
+  for at, sighting in after {
+    if sighting.nest == @sightings[at].nest { continue }
+    match wanted {
+      :move(Move { was_slip: true, .. }) | :exchange(Exchange { was_slip: true, .. }) =>
+        @marked.add(sighting.id)
+      :move(_) | :exchange(_) => @marked.retain(id => id != sighting.id)
+      else => {}
+    }
+  }
 
   @sightings = after
   :made

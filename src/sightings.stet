@@ -1,6 +1,7 @@
 // Observers enter what they saw. A sighting that contradicts its nest's history is kept, as
 // disputed, since it's the evidence that a reviewer needs.
 import json { Json }
+import sql { Row }
 import server/db { Tx }
 import server/http { Created }
 import server/row
@@ -34,12 +35,14 @@ fn add_sighting(observer: Observer, edit tx: Tx, site_id: Int, new: NewSighting)
   tolerance = sites.find(edit tx, site_id).tolerance()
   sites.require_visit(edit tx, site_id, new.visit)
 
-  nest_id = nest_with_number(edit tx, site, new) else records.add_nest(edit tx, site)
+  lead = follow_number(edit tx, site, new)
+  nest_id = lead?.nest_id else records.add_nest(edit tx, site)
+  was_slip = lead?.is_same_visit_slip else false
   id = row.required(tx.execute_one<Int>("""
     insert into {site.sightings()}
-      (site_id, nest_id, status, day, number, latitude, longitude, height_m, decay, was_rebuilt,
-        observer_id)
-    values ({site_id}, {nest_id}, {Status.disputed}, {new.visit}, {new.number},
+      (site_id, nest_id, status, was_slip, day, number, latitude, longitude, height_m, decay,
+        was_rebuilt, observer_id)
+    values ({site_id}, {nest_id}, {Status.disputed}, {was_slip}, {new.visit}, {new.number},
       {new.location.latitude}, {new.location.longitude}, {new.height_m}, {new.decay},
       {new.was_rebuilt}, {access.account_id(observer.caller)})
     returning id
@@ -63,12 +66,17 @@ fn add_sighting(observer: Observer, edit tx: Tx, site_id: Int, new: NewSighting)
   })
 }
 
-// A number leads to the nest that bore it at the nearest visit, so it follows a repair. A
-// rejected sighting comes last, except on this very visit, where the new one is likely its
-// correction.
-fn nest_with_number(edit tx: Tx, site: LockedSite, new: NewSighting) -> Int? {
-  tx.one<Int>("""
-    select nest_id from {site.sightings()} where number = {new.number}
-    order by day <> {new.visit}::date, status = 'rejected', abs(day - {new.visit}::date), id limit 1
+data Lead is Row { nest_id: Int, is_same_visit_slip: Bool }
+
+// A number leads to the nest that bore it at the nearest visit, so it follows a repair. A rejected
+// or marked sighting comes last, except on this very visit, where the new one is likely its
+// correction. That has the same wrong number as a marked one, so it's marked too.
+fn follow_number(edit tx: Tx, site: LockedSite, new: NewSighting) -> Lead? {
+  tx.one<Lead>("""
+    select nest_id, was_slip and day = {new.visit}::date as is_same_visit_slip
+    from {site.sightings()} where number = {new.number}
+    order by day <> {new.visit}::date, status = 'rejected' or was_slip,
+      abs(day - {new.visit}::date), id
+    limit 1
     """)
 }

@@ -1,6 +1,7 @@
 // Finds where a nest went unseen for so long that its number may have passed to another nest.
 import time { DayNumber }
 import ./history { Sighting }
+import ./secrecy
 
 spec fn is_unseen_on(nest: [Sighting], day: Int) -> Bool {
   every each in nest { each.seen.day != day }
@@ -44,22 +45,69 @@ pub fn first_end(nest: [Sighting], complete: [DayNumber]) -> Sighting? {
   }
 
   accepted = nest.filter(each => each.status == :accepted).sorted_by(each => each.seen.day)
-  for at in 1..accepted.size {
-    (since, until) = (accepted[at - 1].seen.day, accepted[at].seen.day)
-    from = complete.partition_point(visit => visit <= since)
-    to = complete.partition_point(visit => visit < until)
-    if from < to and has_two_misses(nest, complete[from..to]) { return accepted[at] }
+  prove every each in accepted { nest.has(each) and each.status == :accepted }
+  prove every each in nest {
+    if each.status == :accepted { accepted.has(each) }
+  }
+
+  for at, later in accepted {
+    invariant every passed in accepted[..at] { not is_end(nest, complete, passed) }
+
+    if at == 0 { continue }
+    earlier = accepted[at - 1]
+    prove has_none_accepted_between(nest, earlier.seen.day, later.seen.day)
+    if has_two_misses(nest, complete, earlier.seen.day, later.seen.day) {
+      prove is_end(nest, complete, later)
+      return later
+    }
+
+    prove not is_end(nest, complete, later)
   }
 
   none
 }
 
 // Searching from both ends passes over no more visits than the nest has sightings.
-fn has_two_misses(nest: [Sighting], visits: [DayNumber]) -> Bool {
-  visits.first_where(visit => is_missed(nest, visit))
-    != visits.last_where(visit => is_missed(nest, visit))
+fn has_two_misses(nest: [Sighting], complete: [DayNumber], since: Int, until: Int) -> Bool {
+  proved require complete.is_sorted()
+  claim result == was_missed_twice(nest, complete, since, until)
+
+  later = complete[complete.partition_point(visit => visit <= since)..]
+  between = later[..later.partition_point(visit => visit < until)]
+  first = between.first_where(visit => is_missed(nest, visit)) else return false
+  between.last_where(visit => is_missed(nest, visit)) != first
 }
 
 fn is_missed(nest: [Sighting], visit: DayNumber) -> Bool {
   nest.all(each => each.seen.day != visit)
+}
+
+// Wherever a nest went unseen on two complete visits in a row, and was accepted at some time before
+// and some time after, it has a gap. So a number that comes back can't lengthen a lifetime
+// unnoticed.
+pub proof fn a_long_absence_is_a_gap(
+  nest: [Sighting],
+  complete: [DayNumber],
+  first: DayNumber,
+  second: DayNumber,
+) {
+  require complete.has(first), complete.has(second), first < second
+  require every each in nest { each.seen.day < first or second < each.seen.day }
+  require any each in nest { each.status == :accepted and each.seen.day < first }
+  require any each in nest { each.status == :accepted and second < each.seen.day }
+
+  claim is_in(nest, complete)
+
+  accepted = nest.filter(each => each.status == :accepted)
+  if accepted.filter(each => each.seen.day < first).max_by(each => each.seen.day) is some(earlier)
+      and accepted.filter(each => second < each.seen.day).min_by(each => each.seen.day)
+        is some(later) {
+    prove has_none_accepted_between(nest, earlier.seen.day, later.seen.day)
+    prove is_end(nest, complete, later)
+  }
+}
+
+pub proof fn place_is_ignored(here: [Sighting], there: [Sighting], complete: [DayNumber]) {
+  require secrecy.differ_only_in_place(here, there)
+  claim is_in(here, complete) == is_in(there, complete)
 }

@@ -61,6 +61,17 @@ pub fn to_sightings(stored: [Record]) -> List<Sighting> {
   })
 }
 
+// No rule, lifetime or suggestion can depend on a mark, since they're only given these.
+pub proof fn marks_are_ignored(stored: [Record], remarked: [Record]) {
+  require stored.size == remarked.size and every at in 0..stored.size {
+    identical(remarked[at], Record { ..stored[at], was_slip: remarked[at].was_slip })
+  }
+
+  claim if to_sightings(stored) returns first and to_sightings(remarked) returns second {
+    first == second
+  }
+}
+
 // Returns the sightings of these nests, by visit and then as they were entered.
 pub fn of_nests(edit tx: Tx, site_id: Int, nest_ids: [Int]) -> List<Record> {
   tx.all<Record>(

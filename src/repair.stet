@@ -150,6 +150,29 @@ pub proof fn a_cut_is_sound(all: [Sighting], cut: Cut, new_nest: Int, tolerance:
   claim is_sound(reconnect(all, :cut(cut), new_nest), tolerance)
 }
 
+spec fn with_slip(repair: Repair, was_slip: Bool) -> Repair {
+  match repair {
+    :exchange(pair) => :exchange(Exchange { ..pair, was_slip })
+    :move(move) => :move(Move { ..move, was_slip })
+    else => repair
+  }
+}
+
+// Whether a repair is called a slip has no bearing on whether it's made, or on what's accepted.
+pub proof fn a_slip_is_repaired_alike(
+  all: [Sighting],
+  repair: Repair,
+  was_slip: Bool,
+  new_nest: Int,
+  tolerance: Tolerance,
+) {
+  claim if apply(all, repair, new_nest, tolerance) returns repaired {
+    apply(all, with_slip(repair, was_slip), new_nest, tolerance) == repaired
+  }
+
+  prove reconnect(all, with_slip(repair, was_slip), new_nest) == reconnect(all, repair, new_nest)
+}
+
 // A repair that's made in one of two such surveys is made in the other, and they still look alike.
 pub proof fn a_repair_looks_alike(
   here: [Sighting],

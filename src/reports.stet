@@ -100,11 +100,12 @@ pub proof fn a_lifetime_says_nothing_of_place(
   there: [Sighting],
   complete_days: [DayNumber],
 ) {
-  require secrecy.differ_only_in_place(here, there)
+  require secrecy.differ_only_in_place(here, there), complete_days.is_sorted()
 
   claim view_lifetime(here, complete_days) == view_lifetime(there, complete_days)
 
   lifetime.place_is_ignored(here, there, complete_days)
+  gap.place_is_ignored(here, there, complete_days)
 }
 
 fn list_lifetimes(_: SignedIn, request: Request, site_id: Int) -> Report<LifetimeView> {

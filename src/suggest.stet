@@ -175,6 +175,14 @@ fn went_missing(nest: [Sighting], day: DayNumber) -> Bool {
 
 fn for_return(survey: Survey, nest: [Sighting]) -> Suggestion? {
   claim if result is some(suggestion) { is_sensible(survey, nest, suggestion) }
+  claim if result is some(suggestion) {
+    gap.first_end(nest, survey.complete_days) is some(end)
+      and suggestion.sighting_id == end.id
+      and suggestion.remedies.size == 1
+      and suggestion.remedies[0].repair is :cut(cut)
+      and cut.nest_id == end.nest
+      and cut.from_visit.day_number() == end.seen.day
+  }
 
   suspect = try gap.first_end(nest, survey.complete_days)
   from_visit = Date.from_day_number(suspect.seen.day)
@@ -204,6 +212,7 @@ fn try_out(
   candidate: Repair,
 ) {
   claim every trial in trials { trial.remedy.repair == candidate or (old trials).has(trial) }
+  claim trials.size <= (old trials).size + 1
 
   if candidate.needs_new_nest() and survey.nests.size >= Quota.nests_per_site.most { return }
 

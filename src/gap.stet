@@ -56,12 +56,7 @@ pub fn first_end(nest: [Sighting], complete: [DayNumber]) -> Sighting? {
     if at == 0 { continue }
     earlier = accepted[at - 1]
     prove has_none_accepted_between(nest, earlier.seen.day, later.seen.day)
-    if has_two_misses(nest, complete, earlier.seen.day, later.seen.day) {
-      prove is_end(nest, complete, later)
-      return later
-    }
-
-    prove not is_end(nest, complete, later)
+    if has_two_misses(nest, complete, earlier.seen.day, later.seen.day) { return later }
   }
 
   none

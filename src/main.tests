@@ -964,6 +964,25 @@ test "a move or an exchange that wasn't a slip takes away the marks of just thos
   })
 }
 
+test "a mark doesn't change what's suggested, and isn't in it" {
+  was_slip = each(true, false)
+  with_server(() => {
+    _ = add_site()
+    for seen in [Seen { month: 1, number: 7 }, Seen { month: 2, number: 8, height: 20 }] {
+      _ = enter(seen)
+    }
+
+    _ = make_repair(`{"kind":"reject","sighting_id":2}`)
+    _ = make_repair(json.encode(Repair.move(Move { sighting_id: 2, to_nest_id: 1, was_slip })))
+    _ = make_repair(`{"kind":"restore","sighting_id":2}`)
+
+    // A move to a new nest would do what the cut does, apart from the mark.
+    expect admin().get("/sites/1/suggestions").json_at("items.0.remedies")
+      == `[{"repair":{"kind":"cut","nest_id":1,"from_visit":"2026-02-01"},"settles":1},`
+        + `{"repair":{"kind":"reject","sighting_id":2},"settles":1}]`
+  })
+}
+
 test "no other repair changes a mark, and nor does a dispute's being settled" {
   with_server(() => {
     _ = add_site()
@@ -1082,7 +1101,8 @@ test "nothing that a guest is sent depends on where a lone sighting is" {
 // Where a survey's sightings are, in meters along the trail. `near` is within the limit of `first`.
 data Layout { first: Int, near: Int, far: Int, neighbor: Int, longitude: F64 }
 
-// Makes each kind of repair, and leaves each kind of dispute and a rejected sighting.
+// Makes each kind of repair, and leaves each kind of dispute, a rejected sighting, a marked one and
+// a number that comes back.
 fn survey_with_disputes(layout: Layout) -> Reply {
   Layout { first, near, far, neighbor, longitude } = layout
   for seen in [
@@ -1108,12 +1128,16 @@ fn survey_with_disputes(layout: Layout) -> Reply {
     (`{"kind":"reject","sighting_id":4}`, 201),
     (`{"kind":"restore","sighting_id":4}`, 201),
     (`{"kind":"reject","sighting_id":9}`, 201),
-    (`{"kind":"move","sighting_id":8}`, 201),
+    (`{"kind":"move","sighting_id":8,"was_slip":true}`, 201),
   ] {
     expect make_repair(body).status() == status
   }
 
-  expect placements() == "1 1 1? 1? 1? 1? 2 5 2x 1"
+  for (month, along) in [(2, first), (5, near)] {
+    _ = enter(Seen { month, number: 10, along, longitude })
+  }
+
+  expect placements() == "1 1 1? 1? 1? 1? 2 5 2x 1 6 6"
   shown = admin().get("/sites/1/nests/1")
   for reason in ["same_visit", "too_far", "height_differs", "decay_reversed"] {
     expect shown.contains(reason)
@@ -1144,7 +1168,7 @@ test "a guest can't tell two surveys apart if the same sightings are within the 
       () => survey_with_disputes(here),
       () => survey_with_disputes(there),
     )
-    for month in [1, 6] { complete_visit(month) }
+    for month in [1, 3, 4, 6] { complete_visit(month) }
     worlds.also_get([1, 2, 5].map(id => "/sites/1/nests/{id}"))
     worlds.also_get(
       ["status=disputed", "number=8", "limit=1"].map(query => "/sites/1/nests?{query}")
@@ -1316,6 +1340,32 @@ test "the server agrees with a plain model, whatever is entered, marked and repa
         == site.sightings.map(each => "{each.id} {each.nest} {each.status}")
       expect marked_ids() == site.marked.keys().sorted()
       expect json.decode<Lives>(admin().get("/sites/1/lifetimes").body).items == site.lifetimes()
+    }
+  })
+}
+
+test "the gaps that are flagged and suggested are the plain model's, when most visits are complete" (
+  first: [Drawn; 6],
+  actions: [Action; 6],
+) {
+  set_time_limit(2m)
+  with_server(() => {
+    for name in ["Ridge", "Swamp"] { _ = add_site(name) }
+    var site = Model {}
+    for day in 0..=5 { act_on_both(edit site, :mark(day, true)) }
+
+    // They're all alike, so that few are disputed.
+    for drawn in first {
+      enter_in_both(edit site, Drawn { ..drawn, decay: :old, along: 0, up: 0 })
+    }
+
+    for action in actions {
+      act_on_both(edit site, action)
+      expect json.decode<Lives>(admin().get("/sites/1/lifetimes").body).items == site.lifetimes()
+      expect suspects()
+          .filter(each => each.problem == "returned")
+          .map(each => (each.nest_id, each.sighting_id))
+        == site.nests().filter_map(nest => site.end_of_gap(nest)).map(end => (end.nest, end.id))
     }
   })
 }

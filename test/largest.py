@@ -10,6 +10,7 @@ import harness
 # Site 1 has the most nests, and site 2 the longest. Site 3 has nests that any join would fill.
 # The later half of each nest of the first two is disputed, as it's too high.
 # Site 4 has room for one more visit, one more nest and two more sightings.
+# In site 5 each nest has a gap between every two sightings, and in site 6 only before its last.
 FILL = """
 insert into visit select site.id, date '2000-01-01' + n, true from site, generate_series(0, 4999) n
   where (site.id, n) <> (4, 4999);
@@ -30,6 +31,14 @@ insert into sighting (site_id, nest_id, status, day, number, latitude, longitude
     was_rebuilt, observer_id)
   select 4, 5601 + n % 4999, 'accepted', date '2000-01-01' + n / 4999, 1, -2.3, 113.9, 10, 'old', false, 1
   from generate_series(0, 49997) n;
+insert into nest (site_id) select 5 from generate_series(1, 4999);
+insert into nest (site_id) select 6 from generate_series(1, 200);
+insert into sighting (site_id, nest_id, status, day, number, latitude, longitude, height_m, decay,
+    was_rebuilt, observer_id)
+  select site_id, id, 'accepted', date '2000-01-01' + case when n < size - 1 then n * step else 4990 end,
+    id, -2.3, 113.9, 10, 'old', false, 1
+  from nest join (values (5, 10, 500), (6, 250, 2)) as shape (site_id, size, step) using (site_id),
+    generate_series(0, size - 1) n;
 analyze visit, nest, sighting;
 """
 
@@ -55,7 +64,7 @@ with harness.server() as client:
         status, reply = client.send("POST", path, body)
         assert status == 409 and reply["code"] == "over_quota" and quota in reply["error"], reply
 
-    for name in ["many", "long", "joinable", "nearly full"]:
+    for name in ["many", "long", "joinable", "nearly full", "many gaps", "late gaps"]:
         client.call("POST", "/sites", {"name": name})
     subprocess.run(["psql", "-q", "-v", "ON_ERROR_STOP=1", os.environ["DATABASE_URL"], "-c", FILL], check=True)
 
@@ -82,3 +91,21 @@ with harness.server() as client:
         assert remedy["settles"] == settles, remedy
         assert timed("POST", f"/sites/{site}/repairs", remedy["repair"])["changes"]
         assert len(timed("GET", f"/sites/{site}/repairs")["items"]) == 1
+
+    for site, nests, end in [(5, 4999, 500), (6, 200, 4990)]:
+        lifetimes = timed("GET", f"/sites/{site}/lifetimes")["items"]
+        assert [life["has_gap"] for life in lifetimes] == [True] * nests
+        suggestions = timed("GET", f"/sites/{site}/suggestions")["items"]
+        ids = [life["nest_id"] for life in lifetimes]
+        cuts = [{"kind": "cut", "nest_id": id, "from_visit": date(end)} for id in ids]
+        assert [each["remedies"] for each in suggestions] == [[{"repair": cut, "settles": 0}] for cut in cuts]
+
+        slip = {"kind": "exchange", "nest_id": ids[0], "other_nest_id": ids[1], "from_visit": date(1), "was_slip": True}
+        timed("POST", f"/sites/{site}/repairs", slip)
+        first, *later = timed("GET", f"/sites/{site}/nests")["items"][0]["sightings"]
+        assert "was_slip" not in first and all(each["was_slip"] for each in later)
+        timed("POST", f"/sites/{site}/repairs", cuts[0])
+
+    # That cut took the last of site 5's room for nests.
+    assert timed("GET", "/sites/5/suggestions")["items"] == []
+    assert sum(life["has_gap"] for life in timed("GET", "/sites/5/lifetimes")["items"]) == 4999

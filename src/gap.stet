@@ -78,8 +78,7 @@ fn is_missed(nest: [Sighting], visit: DayNumber) -> Bool {
 }
 
 // Wherever a nest went unseen on two complete visits in a row, and was accepted at some time before
-// and some time after, it has a gap. So a number that comes back can't lengthen a lifetime
-// unnoticed.
+// and some time after, it has a gap.
 pub proof fn a_long_absence_is_a_gap(
   nest: [Sighting],
   complete: [DayNumber],

@@ -1,24 +1,30 @@
 # Notes
 
 ## Open questions
-None.
+- Should a vouched sighting's readings be used to spot a double entry? They're "compared with no
+  other's", which is taken to be about what's accepted. So if a disputed sighting has a vouched one's
+  visit and grade, and is within the limits of it, rejecting the copy is still suggested first.
 
 ## Rules that must always hold
 1. Every sighting belongs to exactly one nest. None is ever lost, even if it contradicts the others.
-2. A nest has at most one accepted sighting per visit.
-3. A nest's decay never runs backward unless rebuilding was recorded.
+2. A nest has at most one sighting per visit that's accepted or vouched.
+3. The decay of a nest's accepted sightings only runs backward across a rebuilding that's accepted or
+   vouched.
 4. A nest stays put: its accepted sightings agree on its location and height.
 5. Reconnecting histories never alters what an observer wrote down.
 6. A guest never sees an exact location. All that the service tells a guest about place is whether
    two sightings are within the site's distance limit of each other.
 7. A vanished nest's true lifetime lies between the shortest and the longest that are reported, if its
    history and the complete visits are right.
-8. A lifetime is flagged `has_gap` exactly when its nest has a gap: two successive accepted sightings
-   with at least two complete visits between them that have no sighting in that nest, of any status.
+8. A lifetime is flagged `has_gap` exactly when its nest has a gap: two successive sightings, each
+   accepted or vouched, with at least two complete visits between them that have no sighting in that
+   nest, of any status.
 9. A mark (`was_slip`) alters nothing that an observer wrote down, and nothing about which sightings a
    nest accepts.
 10. A marked sighting never leads its number on another visit while a sighting that's neither marked
     nor rejected has that number.
+11. Only a reviewer's `vouch` makes a sighting vouched. It alters nothing that was observed, and costs
+    no other sighting its acceptance.
 
 ## Other rules
 - All accounts share one survey, and any of them may read every site.
@@ -26,7 +32,7 @@ None.
   rejected sightings count toward the quotas.
 - A guest sees no coordinates, not even rough ones, but does see that a dispute is `too_far`.
 - Two sightings of one nest may differ by 25 m on the ground and 5 m in height, unless the site was
-  given other limits. A reviewer can't override them, and the database needn't check distances.
+  given other limits. Only a vouched sighting is exempt, and the database needn't check distances.
 - A site's name and tolerances can't be changed, since its histories were accepted under them.
 - A visit has one day, which can't be before 1900, or after today in Borneo (UTC+8).
 - Any observer may complete or reopen a visit.
@@ -44,22 +50,34 @@ None.
   a repair in the log. A suggested repair never has it, and marks don't change what's suggested.
 - Of two sightings that contradict each other, the one that was accepted first stays accepted. If
   both are disputed and either would fit, it's the one from the earlier visit, or entered earlier.
-- A cut or an exchange takes disputed and rejected sightings along with the accepted ones.
+- A sighting of any other status can be vouched for. Its location, height and grade then contradict
+  nothing, however far off they are, but it holds its visit, and a rebuilding that it records counts.
+- Where there are several conflicts, one over a vouched sighting's visit is named first, as
+  `same_visit`. That goes for a disputed sighting, and for a repair that's refused.
+- A sighting stays vouched until it's rejected or restored. Once restored, it's checked like any
+  disputed one, so a rival on its visit that was entered earlier may be accepted in its place.
+- A cut or an exchange takes sightings of every status along.
 - A repair that would at most rename a nest is refused, as is a cut from a day with no visit.
 - A nest that a repair leaves empty is deleted, and its id isn't used again.
 - A nest has vanished when a later complete visit lacks it. Complete visits are trusted at both ends
   of its life.
 - A lifetime is the number of days from the date a nest was built to the date it fell, and spans any
   rebuilding. A rejected sighting counts for nothing in its bounds. A disputed one doesn't lengthen
-  the shortest lifetime, but the nest isn't taken to be absent until after it.
+  the shortest lifetime, but the nest isn't taken to be absent until after it. A vouched one counts as
+  an accepted one does, even in a nest that has none, and flags the lifetime `has_vouched`.
 - A gap doesn't change a lifetime's bounds, and a rebuilding doesn't excuse it. Its two visits needn't
   be in a row.
 - A lifetime isn't flagged for a repair that's suggested in another nest, or for a renumbering.
 - Suggestions look at the earliest dispute of each nest, and give up to three remedies. They only
   pair a sighting with a nest that was overlooked on at most one complete visit in between. Only the five
   closest such nests are tried, even if none of them would do and a sixth would.
-- A nest with a gap, vanished or not, gets one `returned` suggestion. It names the accepted sighting
-  that ends the earliest gap, and its one remedy is a cut from that visit. These come last, by nest id.
+- Nests are paired by their accepted sightings alone, so a complete visit on which one has only a
+  vouched sighting counts there as a visit that overlooked it.
+- A dispute's remedies include vouching for the disputed sighting, and for the one that its conflict
+  names, unless the two are over twice the site's distance limit apart. Among remedies that settle as
+  much, they come in that order, after those with another existing nest, and just before the cut.
+- A nest with a gap, vanished or not, gets one `returned` suggestion. It names the sighting that ends
+  the earliest gap, and its one remedy is a cut from that visit. These come last, by nest id.
 - A remedy isn't suggested if it would pass a quota. So a site with no room for another nest gets no
   `returned` suggestion, though its lifetimes are still flagged.
 - Two crossed histories that contradict nothing get no suggestion, but can still be exchanged.

@@ -140,5 +140,39 @@ pub Migrations is db.Schema {
       "add_was_slip",
       "alter table sighting add column was_slip boolean not null default false",
     ),
+    db.step(
+      "add_vouched",
+      """
+        alter table sighting
+          drop constraint sighting_status_check,
+          add constraint sighting_status_check
+            check (status in ('accepted', 'disputed', 'rejected', 'vouched')),
+          drop constraint one_accepted_per_visit,
+          add constraint one_accepted_per_visit
+            exclude (nest_id with =, day with =) where (status in ('accepted', 'vouched'))
+            deferrable initially deferred
+        """,
+    ),
+
+    // A vouched rebuilding begins a new stretch of a history, but only accepted grades are
+    // compared.
+    db_rules.always(
+      "decay_runs_forward_until_rebuilt",
+      "nest",
+      """
+        not exists (
+          select 1 from (
+            select confirmed.grade, lag(confirmed.grade)
+              over (partition by confirmed.stretch order by confirmed.day) as last_grade
+            from (
+              select day, status, sum(was_rebuilt::int) over (order by day) as stretch,
+                array_position(array['fresh', 'recent', 'old', 'very_old'], decay) as grade
+              from sighting
+              where nest_id = nest.id and status in ('accepted', 'vouched')) as confirmed
+            where confirmed.status = 'accepted') as steps
+          where steps.grade < steps.last_grade)
+        """,
+    ),
+    db_rules.drop("decay_runs_forward"),
   ]
 }

@@ -1492,6 +1492,57 @@ test "the database holds accepted heights to the site's own limit, which can't b
   })
 }
 
+// Returns the HTTP status that a request would fail with, if the database refuses the change.
+fn refusal_to_set(id: Int, status: Str) -> Int? {
+  with db.Pool = db.new_pool(), db.Db = test_db.of_scene() {
+    _ = db.execute("update sighting set status = {status} where id = {id}") catch error.Error(e) {
+      return e.status
+    }
+  }
+
+  none
+}
+
+test "the database lets one sighting hold a visit, whether it's accepted or vouched" {
+  (first, second) = (each("accepted", "vouched"), each("accepted", "vouched"))
+  with_server(() => {
+    _ = add_site()
+    for _ in 0..2 { _ = enter(Seen { month: 1, number: 7 }) }
+    expect refusal_to_set(1, first) is none and refusal_to_set(2, second) == 409
+    expect refusal_to_set(1, "rejected") is none and refusal_to_set(2, second) is none
+    expect refusal_to_set(1, "doubted") is not none
+  })
+}
+
+test "the database compares accepted readings across a vouched sighting, but not with it" {
+  decay = each(Decay.fresh, Decay.very_old)
+  with_server(() => {
+    _ = add_site()
+    _ = enter(Seen { month: 1, number: 7, decay: :old })
+    _ = enter(Seen { month: 2, number: 7, decay, height: 40 })
+    _ = enter(Seen { month: 3, number: 7, decay: :recent })
+    _ = enter(Seen { month: 3, number: 7, decay: :old, height: 40 })
+    _ = enter(Seen { month: 4, number: 7, decay: :old })
+    expect placements() == "1 1? 1? 1? 1" and refusal_to_set(2, "vouched") is none
+    for id in 2..=4 { expect refusal_to_set(id, "accepted") == 500 }
+  })
+}
+
+test "the database counts a vouched rebuilding from its own visit on, and won't let it be taken away" {
+  with_server(() => {
+    _ = add_site()
+    _ = enter(Seen { month: 1, number: 7, decay: :very_old })
+    _ = enter(Seen { month: 2, number: 7, decay: :old })
+    _ = enter(Seen { month: 3, number: 7, decay: :very_old, height: 40, was_rebuilt: true })
+    _ = enter(Seen { month: 4, number: 7, decay: :recent })
+    _ = enter(Seen { month: 5, number: 7, decay: :fresh })
+    expect refusal_to_set(4, "accepted") == 500
+    expect refusal_to_set(3, "vouched") is none and refusal_to_set(4, "accepted") is none
+    expect refusal_to_set(2, "accepted") == 500 and refusal_to_set(5, "accepted") == 500
+    expect refusal_to_set(3, "rejected") == 500 and refusal_to_set(3, "disputed") == 500
+  })
+}
+
 // ## Every route at once
 // These find the routes by themselves, including any that's added later.
 

@@ -21,13 +21,17 @@ pub data Observation {
   was_rebuilt: Bool,
 }
 
-// Only accepted sightings make up a history. A disputed one contradicts them, and waits for a
-// repair. A rejected one has been set aside by a reviewer.
-pub type Status = accepted | disputed | rejected
+// Accepted sightings agree with each other. A disputed one contradicts them, and waits for a
+// repair. A rejected one has been set aside by a reviewer. A vouched one is of its nest on a
+// reviewer's word, and its place, height and grade aren't trusted.
+pub type Status = accepted | disputed | rejected | vouched
 pub Status is Json
 pub Status is Row
 
 pub data Sighting { id: Int, nest: Int, status: Status, seen: Observation }
+
+// Only confirmed sightings make up a history.
+pub fn Sighting.is_confirmed(self) -> Bool { @status is :accepted | :vouched }
 
 // How far two sightings of one nest may differ.
 pub data Tolerance { distance: Centimeters, height: Centimeters }
@@ -35,13 +39,13 @@ pub data Tolerance { distance: Centimeters, height: Centimeters }
 // ## The rules
 // These are only for claims. A list may hold the sightings of several nests.
 
-pub spec fn is_accepted_in(sighting: Sighting, nest: Int) -> Bool {
-  sighting.status == :accepted and sighting.nest == nest
+pub spec fn is_confirmed_in(sighting: Sighting, nest: Int) -> Bool {
+  sighting.status is :accepted | :vouched and sighting.nest == nest
 }
 
 pub spec fn was_rebuilt_between(all: [Sighting], nest: Int, after: Int, through: Int) -> Bool {
   any witness in all {
-    is_accepted_in(witness, nest)
+    is_confirmed_in(witness, nest)
       and witness.seen.was_rebuilt
       and after < witness.seen.day <= through
   }
@@ -63,33 +67,39 @@ spec fn is_near(a: Point, b: Point, tolerance: Tolerance) -> Bool {
   a.squared_distance(b) <= tolerance.distance * tolerance.distance
 }
 
-spec fn agree(
+spec fn readings_agree(
   all: [Sighting],
   nest: Int,
   a: Observation,
   b: Observation,
   tolerance: Tolerance,
 ) -> Bool {
-  a.day != b.day
-    and is_near(a.point, b.point, tolerance)
+  is_near(a.point, b.point, tolerance)
     and -tolerance.height <= a.height - b.height <= tolerance.height
     and not runs_backward(all, nest, a, b)
     and not runs_backward(all, nest, b, a)
 }
 
-// A sighting is compared with all of its nest's accepted ones, and not just the last, or a history
+spec fn agree(all: [Sighting], a: Sighting, b: Sighting, tolerance: Tolerance) -> Bool {
+  a.seen.day != b.seen.day
+    and (a.status == :vouched
+      or b.status == :vouched
+      or readings_agree(all, a.nest, a.seen, b.seen, tolerance))
+}
+
+// A sighting is compared with all of its nest's confirmed ones, and not just the last, or a history
 // could drift from one tree to another in small steps.
 pub spec fn fits(all: [Sighting], at: Int, tolerance: Tolerance) -> Bool {
   0 <= at < all.size and every other in 0..all.size {
-    if other != at and is_accepted_in(all[other], all[at].nest) {
-      agree(all, all[at].nest, all[at].seen, all[other].seen, tolerance)
+    if other != at and is_confirmed_in(all[other], all[at].nest) {
+      agree(all, all[at], all[other], tolerance)
     }
   }
 }
 
 pub spec fn is_sound(all: [Sighting], tolerance: Tolerance) -> Bool {
   every at in 0..all.size {
-    if all[at].status == :accepted { fits(all, at, tolerance) }
+    if all[at].status is :accepted | :vouched { fits(all, at, tolerance) }
   }
 }
 
@@ -113,11 +123,16 @@ pub proof fn sound_histories_keep_the_rules(
   b: Size,
 ) {
   require is_sound(all, tolerance), a < all.size, b < all.size, a != b
-  require all[a].status == :accepted, is_accepted_in(all[b], all[a].nest)
+  require all[a].status is :accepted | :vouched, is_confirmed_in(all[b], all[a].nest)
 
   claim all[a].seen.day != all[b].seen.day
-  claim if all[a].seen.day < all[b].seen.day and Int(all[b].seen.decay) < Int(all[a].seen.decay) {
-    was_rebuilt_between(all, all[a].nest, all[a].seen.day, all[b].seen.day)
+  claim if all[a].status == :accepted and all[b].status == :accepted {
+    (first, second) = (all[a].seen, all[b].seen)
+    is_near(first.point, second.point, tolerance)
+      and first.height - second.height <= tolerance.height
+      and if first.day < second.day and Int(second.decay) < Int(first.decay) {
+        was_rebuilt_between(all, all[a].nest, first.day, second.day)
+      }
   }
 }
 
@@ -126,7 +141,7 @@ pub proof fn sound_histories_keep_the_rules(
 pub type Reason = same_visit | too_far | height_differs | decay_reversed
 pub Reason is Json
 
-// Why a sighting doesn't fit, and the accepted sighting that it contradicts.
+// Why a sighting doesn't fit, and the confirmed sighting that it contradicts.
 pub data Conflict { reason: Reason, other_id: Int }
 pub Conflict is Json
 
@@ -153,7 +168,7 @@ fn stretch_around(all: [Sighting], nest: Int, day: DayNumber) -> Stretch {
 
   var start = Int.min_value(), end = Int.max_value()
   for other in all {
-    if other.status != :accepted or other.nest != nest or not other.seen.was_rebuilt { continue }
+    if not other.is_confirmed() or other.nest != nest or not other.seen.was_rebuilt { continue }
     if other.seen.day <= day {
       start = max(start, other.seen.day)
     } else {
@@ -183,8 +198,18 @@ pub spec fn contradicts(all: [Sighting], at: Int, other: Int, tolerance: Toleran
   0 <= at < all.size
     and 0 <= other < all.size
     and other != at
-    and is_accepted_in(all[other], all[at].nest)
-    and not agree(all, all[at].nest, all[at].seen, all[other].seen, tolerance)
+    and is_confirmed_in(all[other], all[at].nest)
+    and not agree(all, all[at], all[other], tolerance)
+}
+
+// Whether `all[other]` holds the visit of `all[at]`, and one of them is vouched.
+pub spec fn contests_vouched_visit(all: [Sighting], at: Int, other: Int) -> Bool {
+  0 <= at < all.size
+    and 0 <= other < all.size
+    and other != at
+    and is_confirmed_in(all[other], all[at].nest)
+    and all[other].seen.day == all[at].seen.day
+    and (all[at].status == :vouched or all[other].status == :vouched)
 }
 
 // Why two sightings disagree, given that they do.
@@ -199,21 +224,48 @@ spec fn reason_between(a: Observation, b: Observation, tolerance: Tolerance) -> 
 }
 
 pub spec fn first_conflict(all: [Sighting], at: Int, tolerance: Tolerance) -> Conflict? {
-  other = range_list(0, all.size).find_where(each => contradicts(all, at, each, tolerance))
-    else return none
+  positions = range_list(0, all.size)
+  if positions.find_where(each => contests_vouched_visit(all, at, each)) is some(rival) {
+    return Conflict { reason: :same_visit, other_id: all[rival].id }
+  }
+
+  other = positions.find_where(each => contradicts(all, at, each, tolerance)) else return none
   Conflict {
     reason: reason_between(all[at].seen, all[other].seen, tolerance),
     other_id: all[other].id,
   }
 }
 
-// Returns the first conflict between `all[at]` and the other accepted sightings of its nest.
+fn rival_for_vouched_visit(all: [Sighting], at: Size) -> Int? {
+  require at < all.size
+  claim result == range_list(0, all.size).find_where(each => contests_vouched_visit(all, at, each))
+
+  Sighting { nest, status, seen, .. } = all[at]
+  for index, other in all {
+    invariant every earlier in 0..index { not contests_vouched_visit(all, at, earlier) }
+
+    if other.seen.day != seen.day or other.nest != nest or index == at { continue }
+    if other.status == :vouched or (status == :vouched and other.is_confirmed()) { return index }
+  }
+
+  none
+}
+
+// Returns the first conflict between `all[at]` and the other confirmed sightings of its nest. One
+// over a vouched sighting's visit goes before any other, since its double would have its bad
+// reading.
 pub fn conflict_of(all: [Sighting], at: Size, tolerance: Tolerance) -> Conflict? {
   require at < all.size
   claim (result is none) == fits(all, at, tolerance)
   claim result == first_conflict(all, at, tolerance)
 
-  Sighting { nest, seen, .. } = all[at]
+  if rival_for_vouched_visit(all, at) is some(rival) {
+    return Conflict { reason: :same_visit, other_id: all[rival].id }
+  }
+
+  Sighting { nest, status, seen, .. } = all[at]
+  if status == :vouched { return none }
+
   stretch = stretch_around(all, nest, seen.day)
   for index, other in all {
     invariant every earlier in 0..index { not contradicts(all, at, earlier, tolerance) }

@@ -34,6 +34,30 @@ test "rebuilding excuses a fresher grade from that visit on, and not before it" 
   expect reason_for_last([worn, rebuilt, sighting(3, 1, 20, :old)]) == :decay_reversed
 }
 
+test "a vouched sighting's readings contradict nothing, on either side of it" {
+  odd = sighting(1, 1, 20, each(Decay.all), along: 9_000, height: 100, status: :vouched)
+  plain = sighting(2, 1, each(10, 30), :recent, status: each(Status.accepted, Status.vouched))
+  expect reason_for_last([odd, plain]) is none and reason_for_last([plain, odd]) is none
+}
+
+test "a vouched sighting holds its visit, and that conflict is named before any other" {
+  (first, vouched) = (sighting(1, 1, 10), sighting(2, 1, 20, height: 40, status: :vouched))
+  again = sighting(3, 1, 20, height: each(10, 40), status: each(Status.all))
+  expect conflict_of([first, vouched, again], 2, tolerance)
+    == Conflict { reason: :same_visit, other_id: 2 }
+  expect reason_for_last([again, vouched])
+    == if again.status is :accepted | :vouched { some(Reason.same_visit) } else { none }
+  expect reason_for_last([vouched, Sighting { ..again, nest: 2 }]) is none
+}
+
+test "a vouched sighting excuses a fresher grade only if it records a rebuilding" {
+  (worn, odd) = (sighting(1, 1, 10, :very_old), sighting(2, 1, 30, :old, status: :vouched))
+  rebuilt = sighting(2, 1, 30, :old, was_rebuilt: true, status: :vouched)
+  expect reason_for_last([worn, odd, sighting(3, 1, 40, :old)]) == :decay_reversed
+  expect reason_for_last([worn, rebuilt, sighting(3, 1, 40, :fresh)]) is none
+  expect reason_for_last([worn, rebuilt, sighting(3, 1, 20, :old)]) == :decay_reversed
+}
+
 test "a rebuilding that's entered late settles the disputes after it" {
   var all: List<Sighting> = [
     sighting(1, 1, 10, :very_old),
@@ -80,6 +104,18 @@ test "settling keeps the rules, and leaves only what would break them" (drawn: L
 
 test "settling is the same as accepting the first that fits, over and over" (drawn: List<Drawn>) {
   var all = from_drawn(drawn), expected = from_drawn(drawn)
+  settle(edit all, tolerance)
+  samples.settle_slowly(edit expected)
+  expect all == expected
+}
+
+test "settling around vouched sightings is the plain model's too" (
+  vouched: [Drawn; 3],
+  drawn: List<Drawn>,
+) {
+  var all = from_drawn(vouched[..] + drawn)
+  for at in 0..vouched.size { all[at].status = :vouched }
+  var expected = copy all
   settle(edit all, tolerance)
   samples.settle_slowly(edit expected)
   expect all == expected

@@ -16,13 +16,14 @@ fn move(sighting_id: Int, to_nest_id: Int?) -> Repair { :move(Move { sighting_id
 fn reject(sighting_id: Int) -> Repair { :reject(Chosen { sighting_id }) }
 fn restore(sighting_id: Int) -> Repair { :restore(Chosen { sighting_id }) }
 
-// Each sighting's nest, with ? if it's disputed and x if it's rejected.
+// Each sighting's nest, with ? if it's disputed, x if it's rejected and v if it's vouched.
 fn after(all: [Sighting], repair: Repair) -> Text {
   apply(all, repair, new_nest, tolerance)
     .map(each => match each.status {
       :accepted => "{each.nest}"
       :disputed => "{each.nest}?"
       :rejected => "{each.nest}x"
+      :vouched => "{each.nest}v"
     })
     .join(" ")
 }

@@ -54,15 +54,20 @@ pub fn from_drawn(drawn: [Drawn]) -> List<Sighting> {
 pub fn keeps_the_rules(all: [Sighting]) -> Bool {
   for first in all {
     walk = all
-      .filter(each => each.nest == first.nest and each.status == :accepted)
-      .map(each => each.seen)
-      .sorted_by(seen => seen.day)
-    for at in 1..walk.size {
-      if walk[at].day == walk[at - 1].day { return false }
-      if Int(walk[at].decay) < Int(walk[at - 1].decay) and not walk[at].was_rebuilt { return false }
-      for earlier in walk[..at] {
-        if earlier.point.squared_distance(walk[at].point).isqrt() > 2_500 { return false }
-        if (earlier.height - walk[at].height).abs() > 500 { return false }
+      .filter(each => each.nest == first.nest and each.status is :accepted | :vouched)
+      .sorted_by(each => each.seen.day)
+    var grade = Decay.fresh
+    for at, sighting in walk {
+      seen = sighting.seen
+      if at > 0 and seen.day == walk[at - 1].seen.day { return false }
+      if seen.was_rebuilt { grade = :fresh }
+      if sighting.status == :vouched { continue }
+
+      if Int(seen.decay) < Int(grade) { return false }
+      grade = seen.decay
+      for earlier in walk[..at].filter(each => each.status == :accepted) {
+        if earlier.seen.point.squared_distance(seen.point).isqrt() > 2_500 { return false }
+        if (earlier.seen.height - seen.height).abs() > 500 { return false }
       }
     }
   }
@@ -80,14 +85,14 @@ pub fn settle_slowly(edit all: List<Sighting>) {
   }
 }
 
-// It's tried with one accepted sighting at a time, since midway through a repair those may
-// contradict each other.
+// It's tried with one accepted or vouched sighting at a time, since midway through a repair those
+// may contradict each other.
 fn would_fit(all: [Sighting], disputed: Sighting) -> Bool {
-  accepted = all.filter(each => each.nest == disputed.nest and each.status == :accepted)
-  accepted.all(other => {
+  walk = all.filter(each => each.nest == disputed.nest and each.status is :accepted | :vouched)
+  walk.all(other => {
     var pair = [other, accepting(disputed)].sorted_by(each => each.seen.day)
     (since, until) = (pair[0].seen.day, pair[1].seen.day)
-    if accepted.any(each => each.seen.was_rebuilt and since < each.seen.day < until) {
+    if walk.any(each => each.seen.was_rebuilt and since < each.seen.day < until) {
       pair[1].seen.was_rebuilt = true
     }
 

@@ -7,9 +7,9 @@ spec fn is_unseen_on(nest: [Sighting], day: Int) -> Bool {
   every each in nest { each.seen.day != day }
 }
 
-spec fn has_none_accepted_between(nest: [Sighting], since: Int, until: Int) -> Bool {
+spec fn has_none_confirmed_between(nest: [Sighting], since: Int, until: Int) -> Bool {
   every each in nest {
-    not (each.status == :accepted and since < each.seen.day < until)
+    not (each.status is :accepted | :vouched and since < each.seen.day < until)
   }
 }
 
@@ -19,12 +19,12 @@ spec fn was_missed_twice(nest: [Sighting], complete: [DayNumber], since: Int, un
   }
 }
 
-// A gap lies between two successive accepted sightings, if two complete visits between them have no
-// sighting in the nest, of any status.
+// A gap lies between two successive confirmed sightings, if two complete visits between them have
+// no sighting in the nest, of any status.
 pub spec fn is_end(nest: [Sighting], complete: [DayNumber], later: Sighting) -> Bool {
-  later.status == :accepted and any earlier in nest {
-    earlier.status == :accepted
-      and has_none_accepted_between(nest, earlier.seen.day, later.seen.day)
+  later.status is :accepted | :vouched and any earlier in nest {
+    earlier.status is :accepted | :vouched
+      and has_none_confirmed_between(nest, earlier.seen.day, later.seen.day)
       and was_missed_twice(nest, complete, earlier.seen.day, later.seen.day)
   }
 }
@@ -44,18 +44,18 @@ pub fn first_end(nest: [Sighting], complete: [DayNumber]) -> Sighting? {
     }
   }
 
-  accepted = nest.filter(each => each.status == :accepted).sorted_by(each => each.seen.day)
-  prove every each in accepted { nest.has(each) and each.status == :accepted }
+  confirmed = nest.filter(each => each.is_confirmed()).sorted_by(each => each.seen.day)
+  prove every each in confirmed { nest.has(each) and each.status is :accepted | :vouched }
   prove every each in nest {
-    if each.status == :accepted { accepted.has(each) }
+    if each.status is :accepted | :vouched { confirmed.has(each) }
   }
 
-  for at, later in accepted {
-    invariant every passed in accepted[..at] { not is_end(nest, complete, passed) }
+  for at, later in confirmed {
+    invariant every passed in confirmed[..at] { not is_end(nest, complete, passed) }
 
     if at == 0 { continue }
-    earlier = accepted[at - 1]
-    prove has_none_accepted_between(nest, earlier.seen.day, later.seen.day)
+    earlier = confirmed[at - 1]
+    prove has_none_confirmed_between(nest, earlier.seen.day, later.seen.day)
     if has_two_misses(nest, complete, earlier.seen.day, later.seen.day) { return later }
   }
 
@@ -77,8 +77,8 @@ fn is_missed(nest: [Sighting], visit: DayNumber) -> Bool {
   nest.all(each => each.seen.day != visit)
 }
 
-// Wherever a nest went unseen on two complete visits in a row, and was accepted at some time before
-// and some time after, it has a gap.
+// Wherever a nest went unseen on two complete visits in a row, and was confirmed at some time
+// before and some time after, it has a gap.
 pub proof fn a_long_absence_is_a_gap(
   nest: [Sighting],
   complete: [DayNumber],
@@ -87,16 +87,21 @@ pub proof fn a_long_absence_is_a_gap(
 ) {
   require complete.has(first), complete.has(second), first < second
   require every each in nest { each.seen.day < first or second < each.seen.day }
-  require any each in nest { each.status == :accepted and each.seen.day < first }
-  require any each in nest { each.status == :accepted and second < each.seen.day }
+  require any each in nest {
+    each.status is :accepted | :vouched and each.seen.day < first
+  }
+
+  require any each in nest {
+    each.status is :accepted | :vouched and second < each.seen.day
+  }
 
   claim is_in(nest, complete)
 
-  accepted = nest.filter(each => each.status == :accepted)
-  if accepted.filter(each => each.seen.day < first).max_by(each => each.seen.day) is some(earlier)
-      and accepted.filter(each => second < each.seen.day).min_by(each => each.seen.day)
+  confirmed = nest.filter(each => each.status is :accepted | :vouched)
+  if confirmed.filter(each => each.seen.day < first).max_by(each => each.seen.day) is some(earlier)
+      and confirmed.filter(each => second < each.seen.day).min_by(each => each.seen.day)
         is some(later) {
-    prove has_none_accepted_between(nest, earlier.seen.day, later.seen.day)
+    prove has_none_confirmed_between(nest, earlier.seen.day, later.seen.day)
     prove is_end(nest, complete, later)
   }
 }

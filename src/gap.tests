@@ -27,6 +27,14 @@ test "a disputed or rejected sighting fills its own visit, but can't begin, end 
   expect end_of([first, sighting(2, 1, 25, status: status), sighting(3, 1, 40)]) == 3
 }
 
+test "a vouched sighting begins, ends and divides a gap, as an accepted one does" {
+  status = each(Status.accepted, Status.vouched)
+  (first, last) = (sighting(1, 1, 10, status: status), sighting(3, 1, 40, status: status))
+  expect end_of([first, sighting(2, 1, 40, status: :vouched)]) == 2
+  expect end_of([sighting(2, 1, 10, status: :vouched), last]) == 3
+  expect end_of([first, sighting(2, 1, 25, status: :vouched), last]) is none
+}
+
 test "a rebuilding doesn't excuse a gap" {
   expect end_of([sighting(1, 1, 10, :old), sighting(2, 1, 40, was_rebuilt: true)]) == 2
 }

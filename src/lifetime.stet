@@ -17,11 +17,11 @@ pub data Lifetime {
 }
 
 // Whether a nest could have been built on one day and fallen on the other. It stood at each of its
-// accepted sightings. A complete visit can only have overlooked it between two sightings, of which
+// confirmed sightings. A complete visit can only have overlooked it between two sightings, of which
 // the disputed ones may yet prove to be its own.
 spec fn could_have_stood(nest: [Sighting], complete: [DayNumber], built: Int, fell: Int) -> Bool {
   (every sighting in nest {
-    if sighting.status == :accepted { built <= sighting.seen.day <= fell }
+    if sighting.status is :accepted | :vouched { built <= sighting.seen.day <= fell }
   })
     and every visit in complete {
       if built < visit < fell {
@@ -40,7 +40,7 @@ spec fn is_after_all(nest: [Sighting], visit: Int) -> Bool {
 }
 
 spec fn has_vanished(nest: [Sighting], complete: [DayNumber]) -> Bool {
-  (any sighting in nest { sighting.status == :accepted })
+  (any sighting in nest { sighting.status is :accepted | :vouched })
     and any visit in complete { is_after_all(nest, visit) }
 }
 
@@ -72,13 +72,15 @@ pub fn of(nest: [Sighting], complete: [DayNumber]) -> Lifetime? {
   // The days that are reported are the ones that the bounds come from.
   claim if result is some(life) {
     (any sighting in nest {
-      sighting.status == :accepted and sighting.seen.day == life.first_seen
+      sighting.status is :accepted | :vouched and sighting.seen.day == life.first_seen
     })
       and (any sighting in nest {
-        sighting.status == :accepted and sighting.seen.day == life.last_seen
+        sighting.status is :accepted | :vouched and sighting.seen.day == life.last_seen
       })
       and (every sighting in nest {
-        if sighting.status == :accepted { life.first_seen <= sighting.seen.day <= life.last_seen }
+        if sighting.status is :accepted | :vouched {
+          life.first_seen <= sighting.seen.day <= life.last_seen
+        }
       })
       and life.shortest_days == life.last_seen - life.first_seen
   }
@@ -95,7 +97,7 @@ pub fn of(nest: [Sighting], complete: [DayNumber]) -> Lifetime? {
       }
   }
 
-  certain = nest.filter(sighting => sighting.status == :accepted).map(sighting => sighting.seen.day)
+  certain = nest.filter(sighting => sighting.is_confirmed()).map(sighting => sighting.seen.day)
   possible =
     nest.filter(sighting => sighting.status != :rejected).map(sighting => sighting.seen.day)
   (first_seen, last_seen) = (try certain.min(), try certain.max())

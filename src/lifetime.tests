@@ -37,3 +37,13 @@ test "a disputed sighting widens the bounds, and a rejected one doesn't count" {
   expect bounds([first, sighting(2, 1, 40, status: :disputed)], complete) is none
   expect bounds([first, sighting(2, 1, 30, status: :rejected)], complete) == some((0, some(20)))
 }
+
+test "a vouched sighting counts as an accepted one does, even in a nest that has none" {
+  (first, last) = (sighting(1, 1, 20), sighting(2, 1, 30))
+  (vouched_first, vouched_last) =
+    (Sighting { ..first, status: :vouched }, Sighting { ..last, status: :vouched })
+  complete: List<DayNumber> = [10, 20, 30, 40]
+  expect of([each(first, vouched_first), each(last, vouched_last)], complete)
+    == of([first, last], complete)
+  expect bounds([vouched_last], complete) == some((0, some(20)))
+}

@@ -671,7 +671,8 @@ test "joining a renumbered nest turns two short lifetimes into one long one" {
     expect guest.get(path).json_at("items")
       == `[{"nest_id":1,"shortest_days":59,"longest_days":151,`
         + `"absent_before":"2026-01-01","first_seen":"2026-02-01","last_seen":"2026-04-01",`
-        + `"absent_after":"2026-06-01","was_rebuilt":false,"is_disputed":false,"has_gap":false}]`
+        + `"absent_after":"2026-06-01","was_rebuilt":false,"is_disputed":false,"has_gap":false,`
+        + `"has_vouched":false}]`
     expect guest.get("/sites/2/lifetimes").status() == 404
   })
 }
@@ -686,7 +687,8 @@ test "a lifetime says if it's open-ended, spans a rebuilding or is disputed" {
     expect admin().get(path).json_at("items")
       == `[{"nest_id":1,"shortest_days":31,"longest_days":null,`
         + `"absent_before":null,"first_seen":"2026-01-01","last_seen":"2026-02-01",`
-        + `"absent_after":"2026-04-01","was_rebuilt":true,"is_disputed":true,"has_gap":false}]`
+        + `"absent_after":"2026-04-01","was_rebuilt":true,"is_disputed":true,"has_gap":false,`
+        + `"has_vouched":false}]`
   })
 }
 

@@ -51,6 +51,7 @@ data LifetimeView {
   was_rebuilt: Bool,
   is_disputed: Bool,
   has_gap: Bool,
+  has_vouched: Bool,
 }
 
 LifetimeView is Json { writes_null = true }
@@ -75,9 +76,12 @@ fn view_lifetime(nest: [Sighting], complete_days: [DayNumber]) -> LifetimeView? 
 
   // An analyst may leave a flagged nest out, so a flag mustn't be missing or needless.
   claim if result is some(shown) {
-    shown.was_rebuilt == (any each in nest { each.status == :accepted and each.seen.was_rebuilt })
+    shown.was_rebuilt == (any each in nest {
+      each.status is :accepted | :vouched and each.seen.was_rebuilt
+    })
       and shown.is_disputed == (any each in nest { each.status == :disputed })
       and shown.has_gap == gap.is_in(nest, complete_days)
+      and shown.has_vouched == (any each in nest { each.status == :vouched })
   }
 
   life = try lifetime.of(nest, complete_days)
@@ -89,9 +93,10 @@ fn view_lifetime(nest: [Sighting], complete_days: [DayNumber]) -> LifetimeView? 
     first_seen: Date.from_day_number(life.first_seen),
     last_seen: Date.from_day_number(life.last_seen),
     absent_after: Date.from_day_number(life.absent_after),
-    was_rebuilt: nest.any(sighting => sighting.status == :accepted and sighting.seen.was_rebuilt),
+    was_rebuilt: nest.any(sighting => sighting.is_confirmed() and sighting.seen.was_rebuilt),
     is_disputed: nest.any(sighting => sighting.status == :disputed),
     has_gap: gap.first_end(nest, complete_days) is not none,
+    has_vouched: nest.any(sighting => sighting.status == :vouched),
   }
 }
 

@@ -1014,6 +1014,7 @@ test "only a move or an exchange takes was_slip, and only as true or false" {
       `{"kind":"join","nest_id":1,"other_nest_id":2`,
       `{"kind":"reject","sighting_id":1`,
       `{"kind":"restore","sighting_id":4`,
+      `{"kind":"vouch","sighting_id":1`,
     ] {
       for value in ["true", "false", "null"] {
         expect make_repair(start + `,"was_slip":` + value + "}").status() == 400
@@ -1246,6 +1247,7 @@ type Action =
   | move(Pick, Pick?, was_slip: Bool)
   | reject(Pick)
   | restore(Pick)
+  | vouch(Pick)
 
 fn date_of(day: SmallDay) -> time.Date { time.Date { year: 2026, month: day + 1, day: 1 } }
 
@@ -1319,6 +1321,7 @@ fn act_on_both(edit site: Model, action: Action) {
     }))
     :reject(a) => repair_both(edit site, :reject(Chosen { sighting_id: pick(ids, a) }))
     :restore(a) => repair_both(edit site, :restore(Chosen { sighting_id: pick(ids, a) }))
+    :vouch(a) => repair_both(edit site, :vouch(Chosen { sighting_id: pick(ids, a) }))
   }
 }
 
@@ -1578,6 +1581,8 @@ fn set_up_team(name: Str) -> Customer {
 
   join = reviewer.get("{site}/suggestions").json_at("items.1.remedies.0.repair")
   expect reviewer.post("{site}/repairs", join).text_at("repair.kind") == "join"
+  vouch = Repair.vouch(Chosen { sighting_id: filed[0].int_at("id") })
+  expect reviewer.post("{site}/repairs", json.encode(vouch)).status() == 201
 
   Customer {
     people: [reviewer, observer, guest],

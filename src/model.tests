@@ -85,10 +85,11 @@ fn repaired(sighting: Sighting, wanted: Repair, new_nest: Int) -> Sighting {
       nest: move.to_nest_id else new_nest,
     }
     :reject(chosen) if id == chosen.sighting_id => Sighting { ..sighting, status: :rejected }
-    :restore(chosen) if id == chosen.sighting_id and status == :rejected => Sighting {
+    :restore(chosen) if id == chosen.sighting_id and status != :accepted => Sighting {
       ..sighting,
       status: :disputed,
     }
+    :vouch(chosen) if id == chosen.sighting_id => Sighting { ..sighting, status: :vouched }
     else => sighting
   }
 }
@@ -105,6 +106,7 @@ pub data Life {
   was_rebuilt: Bool,
   is_disputed: Bool,
   has_gap: Bool,
+  has_vouched: Bool,
 }
 
 pub Life is Json
@@ -115,28 +117,29 @@ fn Model.life_of(self, nest_id: Int) -> Life? {
   counted = @sightings
     .filter(each => each.nest == nest_id and each.status != :rejected)
     .sorted_by(each => each.seen.day)
-  accepted = counted.filter(each => each.status == :accepted)
+  sure = counted.filter(each => each.status != :disputed)
   visits = @is_complete.keys().filter(day => @is_complete.get(day) == true).sorted()
   fell = try visits.first_where(day => counted.all(each => each.seen.day < day))
   built = visits.last_where(day => counted.all(each => day < each.seen.day))
   Life {
     nest_id,
-    shortest_days: (try accepted.last()).seen.day - accepted[0].seen.day,
+    shortest_days: (try sure.last()).seen.day - sure[0].seen.day,
     longest_days: built.map(day => fell - day),
-    was_rebuilt: accepted.any(each => each.seen.was_rebuilt),
-    is_disputed: accepted.size < counted.size,
+    was_rebuilt: sure.any(each => each.seen.was_rebuilt),
+    is_disputed: sure.size < counted.size,
     has_gap: @end_of_gap(nest_id) is not none,
+    has_vouched: counted.any(each => each.status == :vouched),
   }
 }
 
-// Walks through the days, counting the misses since the nest's last accepted sighting.
+// Walks through the days, counting the misses since the nest's last accepted or vouched sighting.
 pub fn Model.end_of_gap(self, nest_id: Int) -> Sighting? {
   nest = @sightings.filter(each => each.nest == nest_id)
   var misses = 0, has_begun = false
   for day in Set.of(@is_complete.keys() + nest.map(each => Int(each.seen.day))).keys().sorted() {
     that_day = nest.filter(each => each.seen.day == day)
-    if that_day.first_where(each => each.status == :accepted) is some(accepted) {
-      if has_begun and misses >= 2 { return accepted }
+    if that_day.first_where(each => each.status is :accepted | :vouched) is some(sure) {
+      if has_begun and misses >= 2 { return sure }
       misses = 0
       has_begun = true
     } else if that_day.is_empty() and @is_complete.get(day) == true {

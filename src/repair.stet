@@ -1,7 +1,7 @@
 // The repairs that a reviewer can make, and what each does to a list of sightings.
 import json { Json }
 import time { Date }
-import ./history { Conflict, Sighting, Tolerance, is_sound }
+import ./history { Conflict, Sighting, Status, Tolerance, is_sound }
 import ./secrecy { look_alike }
 
 pub type Repair =
@@ -11,6 +11,7 @@ pub type Repair =
   | move(Move)
   | reject(Chosen)
   | restore(Chosen)
+  | vouch(Chosen)
 
 pub Repair is Json { tag = :member("kind") }
 
@@ -43,7 +44,7 @@ pub fn Repair.first_visit(self) -> Date? {
   match self {
     :cut(cut) => cut.from_visit
     :exchange(pair) => pair.from_visit
-    :join(_) | :move(_) | :reject(_) | :restore(_) => none
+    :join(_) | :move(_) | :reject(_) | :restore(_) | :vouch(_) => none
   }
 }
 
@@ -53,16 +54,16 @@ pub fn Repair.mark(self) -> Bool? {
   match self {
     :exchange(pair) => pair.was_slip
     :move(move) => move.was_slip
-    :join(_) | :cut(_) | :reject(_) | :restore(_) => none
+    :join(_) | :cut(_) | :reject(_) | :restore(_) | :vouch(_) => none
   }
 }
 
 // Returns `all` after the repair. It has to hold the whole of each nest that the repair touches.
 // `new_nest` is an unused id, for a repair that needs one.
 //
-// A repair never costs a sighting its acceptance, unless it rejects that one. If accepted sightings
-// would still contradict each other once the disputes are settled, it's refused, and the reviewer
-// decides which to give up.
+// A repair never costs a sighting its acceptance, unless it rejects or vouches for that one. If
+// confirmed sightings would still contradict each other once the disputes are settled, it's
+// refused, and the reviewer decides which to give up.
 pub fn apply(
   all: [Sighting],
   repair: Repair,
@@ -82,13 +83,15 @@ pub fn apply(
     }
   }
 
-  // A sighting is only rejected or restored by name.
+  // A sighting is only rejected, restored or vouched for by name.
   claim if succeeds {
     every at in 0..all.size {
       if repair == :reject(Chosen { sighting_id: all[at].id }) {
         result[at].status == :rejected
       } else if repair == :restore(Chosen { sighting_id: all[at].id }) {
-        result[at].status != :rejected
+        result[at].status is :accepted | :disputed
+      } else if repair == :vouch(Chosen { sighting_id: all[at].id }) {
+        result[at].status == :vouched
       } else {
         result[at].status == all[at].status
           or (all[at].status == :disputed and result[at].status == :accepted)
@@ -110,7 +113,7 @@ pub fn apply(
     outcome = history.settled(reconnect(all, repair, new_nest), tolerance)
     any at in 0..outcome.size {
       outcome[at].id == id
-        and outcome[at].status == :accepted
+        and outcome[at].status is :accepted | :vouched
         and history.first_conflict(outcome, at, tolerance) == some(conflict)
     }
   }
@@ -133,14 +136,18 @@ pub fn apply(
     history.true_histories_are_accepted(moved, repaired, tolerance)
   }
 
-  for at, sighting in repaired {
-    if sighting.status == :accepted
-        and history.conflict_of(repaired, at, tolerance) is some(conflict) {
+  // A conflict over a vouched sighting's visit is named before any other.
+  refuse_conflicts(repaired, :vouched, tolerance)
+  refuse_conflicts(repaired, :accepted, tolerance)
+  repaired
+}
+
+fn refuse_conflicts(all: [Sighting], status: Status, tolerance: Tolerance) {
+  for at, sighting in all {
+    if sighting.status == status and history.conflict_of(all, at, tolerance) is some(conflict) {
       fail Refusal.contradiction(sighting.id, conflict)
     }
   }
-
-  repaired
 }
 
 // A reviewer can always cut a history in two. Neither half can contradict itself.
@@ -223,7 +230,7 @@ fn reconnect(all: [Sighting], repair: Repair, new_nest: Int) -> List<Sighting> {
 fn reconnect_one(sighting: Sighting, repair: Repair, new_nest: Int) -> Sighting {
   // `apply` is judged by this result even when it refuses, so it has claims of its own.
   claim result.nest == destination(sighting, repair, new_nest) and result.seen == sighting.seen
-  claim repair is :reject(_) | :restore(_) or result.status == sighting.status
+  claim repair is :reject(_) | :restore(_) | :vouch(_) or result.status == sighting.status
 
   var nest = sighting.nest, status = sighting.status
   match repair {
@@ -239,6 +246,7 @@ fn reconnect_one(sighting: Sighting, repair: Repair, new_nest: Int) -> Sighting 
     :move(move) => if sighting.id == move.sighting_id { nest = move.to_nest_id else new_nest }
     :reject(chosen) => if sighting.id == chosen.sighting_id { status = :rejected }
     :restore(chosen) => if sighting.id == chosen.sighting_id { status = :disputed }
+    :vouch(chosen) => if sighting.id == chosen.sighting_id { status = :vouched }
   }
 
   Sighting { ..sighting, nest, status }
@@ -274,7 +282,11 @@ fn mistake_in(repair: Repair, all: [Sighting]) -> Refusal? {
     }
     :restore(Chosen { sighting_id }) => {
       chosen = all.first_where(each => each.id == sighting_id) else return :not_found
-      chosen.status == :rejected
+      chosen.status is :rejected | :vouched
+    }
+    :vouch(Chosen { sighting_id }) => {
+      chosen = all.first_where(each => each.id == sighting_id) else return :not_found
+      chosen.status != :vouched
     }
   }
 

@@ -15,6 +15,7 @@ fn exchange(nest_id: Int, other_nest_id: Int, day: time.DayNumber) -> Repair {
 fn move(sighting_id: Int, to_nest_id: Int?) -> Repair { :move(Move { sighting_id, to_nest_id }) }
 fn reject(sighting_id: Int) -> Repair { :reject(Chosen { sighting_id }) }
 fn restore(sighting_id: Int) -> Repair { :restore(Chosen { sighting_id }) }
+fn vouch(sighting_id: Int) -> Repair { :vouch(Chosen { sighting_id }) }
 
 // Each sighting's nest, with ? if it's disputed, x if it's rejected and v if it's vouched.
 fn after(all: [Sighting], repair: Repair) -> Text {
@@ -91,6 +92,40 @@ test "a rebuilding can't be taken from under the sightings that rely on it" {
   expect after(all, each(reject(2), move(2, none))) fails :contradiction(_, _)
 }
 
+test "a sighting of any other status can be vouched for, however far off it is" {
+  status = each(Status.disputed, Status.rejected)
+  all = [sighting(1, 1, 10, :old), sighting(2, 1, 20, along: 9_000, height: 99, status: status)]
+  expect after(all, vouch(2)) == "1 1v"
+  expect after(all, vouch(1)) == if status == :disputed { "1v 1" } else { "1v 1x" }
+  expect after(apply(all, vouch(2), new_nest, tolerance), vouch(2)) fails :changes_nothing
+}
+
+test "a sighting stays vouched wherever it goes, until it's rejected or restored" {
+  all = [sighting(1, 1, 10), sighting(2, 1, 20, height: 40, status: :vouched), sighting(3, 2, 5)]
+  expect after(all, join(2, 1)) == "2 2v 2"
+  expect after(all, each(cut(1, 20), move(2, none))) == "1 99v 2"
+  expect after(all, each(exchange(1, 2, 20), move(2, 2))) == "1 2v 2"
+  expect after(all, reject(2)) == "1 1x 2" and after(all, restore(2)) == "1 1? 2"
+  expect after(all[1..], restore(2)) == "1 2"
+}
+
+test "a restored sighting gives up its visit to a rival that was entered earlier" {
+  all = [sighting(1, 1, 10, status: :disputed), sighting(2, 1, 10, status: :vouched)]
+  expect after(all, restore(2)) == "1 1?"
+}
+
+test "a repair that would share a vouched sighting's visit gets same_visit, whatever else is wrong" {
+  all = [
+    sighting(1, 1, 10),
+    sighting(2, 1, 20, status: :vouched),
+    sighting(3, 2, 20, height: each(10, 40), status: each(Status.accepted, Status.vouched)),
+  ]
+  expect after(all, each(join(1, 2), join(2, 1), move(3, 1), move(2, 2))) fails :contradiction(
+    2,
+    Conflict { reason: :same_visit, other_id: 3 },
+  )
+}
+
 test "a repair can only name what's there" {
   repair = each(
     join(1, 7),
@@ -101,6 +136,7 @@ test "a repair can only name what's there" {
     move(1, 7),
     reject(7),
     restore(7),
+    vouch(7),
   )
   expect after([sighting(1, 1, 10), sighting(2, 1, 20)], repair) fails :not_found
 }
@@ -114,6 +150,7 @@ type Step =
   | move(SmallId, SmallNest?)
   | reject(SmallId)
   | restore(SmallId)
+  | vouch(SmallId)
 
 test "any run of repairs keeps the rules and the observations" (
   drawn: List<Drawn>,
@@ -129,6 +166,7 @@ test "any run of repairs keeps the rules and the observations" (
       :move(id, nest) => move(id, nest)
       :reject(id) => reject(id)
       :restore(id) => restore(id)
+      :vouch(id) => vouch(id)
     }
 
     all = apply(all, repair, new_nest + count, tolerance) catch refusal {

@@ -75,7 +75,9 @@ fn nests_touched(edit tx: Tx, site: LockedSite, wanted: Repair) -> List<Int> {
       source = nest_of(edit tx, site, move.sighting_id)
       if move.to_nest_id is some(target) { [source, target] } else { [source] }
     }
-    :reject(chosen) | :restore(chosen) => [nest_of(edit tx, site, chosen.sighting_id)]
+    :reject(chosen) | :restore(chosen) | :vouch(chosen) => [
+      nest_of(edit tx, site, chosen.sighting_id),
+    ]
   }
 }
 

@@ -16,6 +16,7 @@ fn in_words(made: Repair) -> Text {
     :move(move) => "move {move.sighting_id} to {move.to_nest_id.map(id => "{id}") else "new"}"
     :reject(chosen) => "reject {chosen.sighting_id}"
     :restore(chosen) => "restore {chosen.sighting_id}"
+    :vouch(chosen) => "vouch {chosen.sighting_id}"
   }
 }
 

@@ -91,10 +91,12 @@ fn complete_visit(month: Int) {
 
 fn make_repair(body: Str) -> Reply { admin().post("/sites/1/repairs", body) }
 
-// Each sighting's nest in the order of entry, with ? if it's disputed and x if it's rejected.
+// Each sighting's nest in the order of entry, with ? if it's disputed, x if it's rejected and v if
+// it's vouched.
 fn placements() -> Text {
   test_db.rows("""
-    select nest_id || case status when 'accepted' then '' when 'disputed' then '?' else 'x' end
+    select nest_id || case status
+      when 'accepted' then '' when 'disputed' then '?' when 'vouched' then 'v' else 'x' end
     from sighting order by id
     """)
     .map(row => row[0] else panic("it's never null"))
@@ -723,7 +725,9 @@ fn old_nest(month: Int, number: Int, along: Int = 0, height: Meters = 14) -> See
 fn lifetimes(viewer: TestClient) -> List<Text> {
   json.decode<Lives>(viewer.get("/sites/1/lifetimes").body).items.map(life => {
     longest = life.longest_days else panic("January's visit came before it")
-    "{life.shortest_days} to {longest}" + if life.has_gap { " with a gap" } else { "" }
+    "{life.shortest_days} to {longest}"
+      + (if life.has_gap { " with a gap" } else { "" })
+      + (if life.has_vouched { ", vouched" } else { "" })
   })
 }
 
@@ -1045,6 +1049,161 @@ test "sightings and repairs that were stored before there were marks have none" 
   })
 }
 
+// ## Vouching
+
+fn vouch(sighting_id: Int) -> Reply {
+  make_repair(json.encode(Repair.vouch(Chosen { sighting_id })))
+}
+
+fn reject(sighting_id: Int) -> Reply {
+  make_repair(json.encode(Repair.reject(Chosen { sighting_id })))
+}
+
+fn restore(sighting_id: Int) -> Reply {
+  make_repair(json.encode(Repair.restore(Chosen { sighting_id })))
+}
+
+fn refusal_of(reply: Reply) -> Text { "{reply.status()} {reply.text_at("code")}" }
+
+test "a vouched sighting holds its visit until it's rejected" {
+  with_server(() => {
+    add_site_until(4)
+    for month in 2..=3 { _ = enter(old_nest(month, 7)) }
+    expect vouch(2).status() == 201 and refusal_of(vouch(2)) == "409 changes_nothing"
+
+    expect enter(old_nest(3, 7)).json_at("conflict") == `{"reason":"same_visit","other_id":2}`
+    expect refusal_of(vouch(3)) == "409 same_visit"
+
+    _ = enter(old_nest(3, 12))
+    expect refusal_of(make_repair(`{"kind":"join","nest_id":1,"other_nest_id":2}`))
+      == "409 same_visit"
+    expect placements() == "1 1v 1? 2"
+
+    expect reject(2).status() == 201 and placements() == "1 1x 1 2"
+    expect lifetimes(admin())[0] == "28 to 90"
+  })
+}
+
+test "a vouched rebuilding counts, and can't be taken from under the sightings that rely on it" {
+  with_server(() => {
+    add_site_until(5)
+    _ = enter(Seen { ..old_nest(2, 7), decay: :very_old })
+    _ = enter(Seen { ..old_nest(3, 7, height: 30), decay: :fresh, was_rebuilt: true })
+    _ = enter(Seen { ..old_nest(4, 7), decay: :recent })
+    expect placements() == "1 1? 1?"
+
+    expect vouch(2).status() == 201 and placements() == "1 1v 1"
+    expect lifetimes(admin()) == ["59 to 120, vouched"]
+    expect admin().get("/sites/1/lifetimes").json_at("items.0.was_rebuilt") == "true"
+
+    for reply in [reject(2), restore(2)] { expect refusal_of(reply) == "409 decay_reversed" }
+    expect placements() == "1 1v 1"
+  })
+}
+
+test "a vouched sighting can end a gap, and has a lifetime of its own after the cut" {
+  with_server(() => {
+    add_site_until(7)
+    for seen in [old_nest(2, 7), old_nest(6, 7, height: 30)] { _ = enter(seen) }
+    expect lifetimes(admin()) == ["0 to 181"]
+
+    _ = vouch(2)
+    expect lifetimes(admin()) == ["120 to 181 with a gap, vouched"] and problems() == ["returned 2"]
+
+    cut = admin().get("/sites/1/suggestions").json_at("items.0.remedies.0.repair")
+    expect make_repair(cut).status() == 201 and placements() == "1 2v"
+    expect lifetimes(admin()) == ["0 to 59", "0 to 61, vouched"]
+  })
+}
+
+test "vouching for a bad reading lets a renumbered nest be found and joined" {
+  with_server(() => {
+    add_site_until(6)
+    for seen in [old_nest(2, 7), old_nest(3, 7, height: 9.5)] { _ = enter(seen) }
+    for month in 4..=5 { _ = enter(old_nest(month, 12, height: 15)) }
+    join = `{"kind":"join","nest_id":1,"other_nest_id":2}`
+    expect problems() == [] and refusal_of(make_repair(join)) == "409 height_differs"
+
+    _ = vouch(2)
+    expect problems() == ["renumbered 3"]
+    expect admin().get("/sites/1/suggestions").json_at("items.0.remedies.0.repair") == join
+    expect make_repair(join).status() == 201 and lifetimes(admin()) == ["89 to 151, vouched"]
+  })
+}
+
+test "only a reviewer vouches, which is logged, and which a guest sees without coordinates" {
+  with_server(() => {
+    add_site_until(5)
+    for month in 2..=4 { _ = enter(old_nest(month, 7)) }
+    _ = reject(3)
+    expect lifetimes(admin()) == ["28 to 90"]
+
+    (guest, observer) = (add_person("gus", :guest), add_person("oki", :observer))
+    (reviewer, before) = (add_person("rini", :reviewer), observations())
+    (path, body) = ("/sites/1/repairs", `{"kind":"vouch","sighting_id":3}`)
+    for person in [guest, observer] { expect person.post(path, body).status() == 403 }
+    expect reviewer.post(path, body.replace("}", `,"was_slip":true}`)).status() == 400
+    expect reviewer.post("{add_site("Swamp")}/repairs", body).status() == 404
+    expect test_db.rows("select id from repair").size == 1 and placements() == "1 1 1x"
+    expect guest.get("/sites/1/nests?status=vouched").int_at("items.size") == 0
+
+    expect reviewer.post(path, body).status() == 201 and observations() == before
+    expect lifetimes(guest) == ["59 to 120, vouched"]
+    log = reviewer.get(path)
+    expect log.json_at("items.1.repair") == body
+      and log.json_at("items.1.changes")
+        == `[{"sighting_id":3,"before":{"nest_id":1,"status":"rejected"},"after":{"nest_id":1,"status":"vouched"}}]`
+
+    start = `{"id":3,"status":"vouched","visit":"2026-04-01","number":7,`
+    location = `"location":{"latitude":-2.31642,"longitude":113.90817},`
+    end = `"height_m":14.00,"decay":"old","was_rebuilt":false,"observer_id":1}`
+    for (viewer, shown) in [(guest, start + end), (observer, start + location + end)] {
+      expect viewer.get("/sites/1/nests?status=vouched").json_at("items.0.sightings.2") == shown
+    }
+  })
+}
+
+test "a vouched sighting leads its number as an accepted one does, and keeps any mark" {
+  was_slip = each(true, false)
+  with_server(() => {
+    _ = add_site()
+    for month in [1, 3] { _ = enter(Seen { month, number: 7 }) }
+    _ = make_repair(json.encode(Repair.move(Move { sighting_id: 2, was_slip })))
+    for reply in [reject(2), vouch(2)] { expect reply.status() == 201 }
+
+    _ = enter(Seen { month: 4, number: 7 })
+    expect (placements(), marked_ids()) == if was_slip { ("1 2v 1", [2]) } else { ("1 2v 2", []) }
+  })
+}
+
+test "of two vouches for one visit, one is made, while an observer is entering a third sighting" {
+  with_server(() => {
+    _ = add_site()
+    _ = enter(Seen { month: 1, number: 7 })
+    for height in [20, 30] {
+      _ = enter(Seen { month: 2, number: 7, height: Meters(height) })
+    }
+
+    statuses = tasks.map_index(3, task => match task {
+      0 => vouch(2).status()
+      1 => vouch(3).status()
+      else => enter(Seen { month: 2, number: 7 }).status()
+    })
+
+    expect (statuses == [201, 409, 201] and placements() == "1 1v 1? 1?")
+      or (statuses == [409, 201, 201] and placements() == "1 1? 1v 1?")
+      or (statuses == [409, 409, 201] and placements() == "1 1? 1? 1")
+  })
+}
+
+test "a sighting that was stored before there was vouching can be vouched for" {
+  old_steps = database.Migrations.steps[..14]  // those before add_vouched
+  test_db.run(main, old_steps, inserts: [nest_with_249_sightings, repair_from_before_marks], () => {
+    expect vouch(249).status() == 201 and refusal_of(vouch(1)) == "409 same_visit"
+    expect admin().get("/sites/1/repairs").int_at("items.size") == 2
+  })
+}
+
 // ## A site's tolerances
 
 test "every route goes by the site's own limits, whether they're tighter or looser than usual" {
@@ -1104,8 +1263,8 @@ test "nothing that a guest is sent depends on where a lone sighting is" {
 // Where a survey's sightings are, in meters along the trail. `near` is within the limit of `first`.
 data Layout { first: Int, near: Int, far: Int, neighbor: Int, longitude: F64 }
 
-// Makes each kind of repair, and leaves each kind of dispute, a rejected sighting, a marked one and
-// a number that comes back.
+// Makes each kind of repair, and leaves each kind of dispute, a rejected sighting, a marked one, a
+// vouched one and a number that comes back.
 fn survey_with_disputes(layout: Layout) -> Reply {
   Layout { first, near, far, neighbor, longitude } = layout
   for seen in [
@@ -1140,7 +1299,11 @@ fn survey_with_disputes(layout: Layout) -> Reply {
     _ = enter(Seen { month, number: 10, along, longitude })
   }
 
-  expect placements() == "1 1 1? 1? 1? 1? 2 5 2x 1 6 6"
+  _ = enter(Seen { month: 2, number: 11, along: far, longitude })
+  _ = enter(Seen { month: 3, number: 11, along: neighbor, longitude })
+  expect vouch(14).status() == 201
+
+  expect placements() == "1 1 1? 1? 1? 1? 2 5 2x 1 6 6 7 7v"
   shown = admin().get("/sites/1/nests/1")
   for reason in ["same_visit", "too_far", "height_differs", "decay_reversed"] {
     expect shown.contains(reason)
@@ -1172,9 +1335,11 @@ test "a guest can't tell two surveys apart if the same sightings are within the 
       () => survey_with_disputes(there),
     )
     for month in [1, 3, 4, 6] { complete_visit(month) }
-    worlds.also_get([1, 2, 5].map(id => "/sites/1/nests/{id}"))
+    worlds.also_get([1, 2, 5, 7].map(id => "/sites/1/nests/{id}"))
     worlds.also_get(
-      ["status=disputed", "number=8", "limit=1"].map(query => "/sites/1/nests?{query}")
+      ["status=disputed", "status=vouched", "number=8", "limit=1"].map(
+        query => "/sites/1/nests?{query}"
+      )
     )
   })
 }

@@ -18,6 +18,7 @@ import ./repair { Chosen, Cut, Exchange, Join, Move, Repair }
 import ./role { Role }
 import ./samples { Drawn, SmallDay }
 import ./sites { Meters }
+import ./suggest { Remedy }
 
 with scenarios
 
@@ -971,10 +972,10 @@ test "a move or an exchange that wasn't a slip takes away the marks of just thos
 }
 
 test "a mark doesn't change what's suggested, and isn't in it" {
-  was_slip = each(true, false)
+  (was_slip, along) = (each(true, false), each(0, 60))
   with_server(() => {
     _ = add_site()
-    for seen in [Seen { month: 1, number: 7 }, Seen { month: 2, number: 8, height: 20 }] {
+    for seen in [Seen { month: 1, number: 7 }, Seen { month: 2, number: 8, along, height: 20 }] {
       _ = enter(seen)
     }
 
@@ -983,9 +984,12 @@ test "a mark doesn't change what's suggested, and isn't in it" {
     _ = make_repair(`{"kind":"restore","sighting_id":2}`)
 
     // A move to a new nest would do what the cut does, apart from the mark.
+    cut = `{"repair":{"kind":"cut","nest_id":1,"from_visit":"2026-02-01"},"settles":1}`
+    rejection = `{"repair":{"kind":"reject","sighting_id":2},"settles":1}`
+    vouches = `{"repair":{"kind":"vouch","sighting_id":2},"settles":1},`
+      + `{"repair":{"kind":"vouch","sighting_id":1},"settles":1}`
     expect admin().get("/sites/1/suggestions").json_at("items.0.remedies")
-      == `[{"repair":{"kind":"cut","nest_id":1,"from_visit":"2026-02-01"},"settles":1},`
-        + `{"repair":{"kind":"reject","sighting_id":2},"settles":1}]`
+      == if along == 0 { "[{vouches},{cut}]" } else { "[{cut},{rejection}]" }
   })
 }
 
@@ -1064,6 +1068,84 @@ fn restore(sighting_id: Int) -> Reply {
 }
 
 fn refusal_of(reply: Reply) -> Text { "{reply.status()} {reply.text_at("code")}" }
+
+data Advice is json.Json { remedies: List<Remedy> }
+
+// The first suggestion's remedies, each with what it settles.
+fn remedies() -> List<Text> {
+  json.decode<Advice>(admin().get("/sites/1/suggestions").json_at("items.0")).remedies
+    .map(remedy => {
+      words = match remedy.repair {
+        :vouch(chosen) => "vouch {chosen.sighting_id}"
+        :reject(chosen) => "reject {chosen.sighting_id}"
+        :cut(cut) => "cut from {cut.from_visit}"
+        :move(Move { sighting_id, to_nest_id: none, .. }) => "move {sighting_id} to new"
+        else => json.encode(remedy.repair)
+      }
+
+      "{words} ({remedy.settles})"
+    })
+}
+
+test "a bad first height is vouched for, and is disputed once it's restored" {
+  with_server(() => {
+    add_site_until(8)
+    for month in 2..=7 {
+      _ = enter(old_nest(month, 7, height: if month == 2 { 41 } else { 14 }))
+    }
+
+    expect lifetimes(admin()) == ["0 to 212"] and problems() == ["disputed 2"]
+    expect remedies() == ["vouch 1 (5)", "cut from 2026-03-01 (5)", "vouch 2 (1)"]
+
+    expect vouch(1).status() == 201 and placements() == "1v 1 1 1 1 1" and problems() == []
+    shown = admin().get("/sites/1/nests/1")
+    expect shown.json_at("sightings.0.height_m") == "41.00" and not shown.contains("conflict")
+    expect lifetimes(admin()) == ["150 to 212, vouched"]
+    expect admin().get("/sites/1/lifetimes").json_at("items.0.is_disputed") == "false"
+
+    expect restore(1).status() == 201 and placements() == "1? 1 1 1 1 1"
+    expect admin().get("/sites/1/nests/1").text_at("sightings.0.conflict.reason")
+      == "height_differs"
+    expect lifetimes(admin()) == ["122 to 212"]
+    expect admin().get("/sites/1/lifetimes").json_at("items.0.is_disputed") == "true"
+  })
+}
+
+test "a grade that was too far gone is vouched for, though it's the later ones that are disputed" {
+  with_server(() => {
+    add_site_until(8)
+    grades: List<Decay> = [:fresh, :very_old, :recent, :old, :old, :very_old]
+    for at, decay in grades { _ = enter(Seen { ..old_nest(2 + at, 7), decay }) }
+    expect remedies() == ["vouch 2 (3)", "cut from 2026-04-01 (3)", "vouch 3 (1)"]
+
+    expect vouch(2).status() == 201 and placements() == "1 1v 1 1 1 1"
+    expect lifetimes(admin()) == ["150 to 212, vouched"]
+  })
+}
+
+test "a position that drifted can be vouched for, which is only suggested if it's near" {
+  along = each(30, 60)
+  with_server(() => {
+    add_site_until(6)
+    for seen in [old_nest(2, 7), old_nest(3, 7), old_nest(4, 7, along)] { _ = enter(seen) }
+    offered: List<Text> = ["vouch 3 (1)", "cut from 2026-04-01 (1)", "reject 3 (1)"]
+    expect remedies() == offered.last_items(if along == 30 { 3 } else { 2 })
+    expect lifetimes(admin()) == ["28 to 120"]
+
+    expect vouch(3).status() == 201 and lifetimes(admin()) == ["59 to 120, vouched"]
+  })
+}
+
+test "a nest that's twice in the same new place calls for a cut before a vouch" {
+  with_server(() => {
+    add_site_until(6)
+    for month in 2..=5 {
+      _ = enter(old_nest(month, 7, along: if month < 4 { 0 } else { 30 }))
+    }
+
+    expect remedies() == ["cut from 2026-04-01 (2)", "vouch 3 (1)", "move 3 to new (1)"]
+  })
+}
 
 test "a vouched sighting holds its visit until it's rejected" {
   with_server(() => {

@@ -117,6 +117,12 @@ fn for_dispute(survey: Survey, nest: [Sighting]) -> Suggestion? {
     }))
   }
 
+  // Either of the two may have the bad reading.
+  if may_have_drifted(suspect.seen, rival.seen, survey.tolerance) {
+    try_out(edit trials, survey, nest, [], :vouch(Chosen { sighting_id: suspect.id }))
+    try_out(edit trials, survey, nest, [], :vouch(Chosen { sighting_id: rival.id }))
+  }
+
   try_out(edit trials, survey, nest, [], :cut(Cut { nest_id: suspect.nest, from_visit }))
   try_out(edit trials, survey, nest, [], :move(Move { sighting_id: suspect.id }))
   try_out(edit trials, survey, nest, [], rejection)
@@ -140,6 +146,10 @@ fn is_duplicate(a: Observation, b: Observation, tolerance: Tolerance) -> Bool {
     and a.decay == b.decay
     and tolerance.allows_distance(a, b)
     and tolerance.allows_heights(a, b)
+}
+
+fn may_have_drifted(a: Observation, b: Observation, tolerance: Tolerance) -> Bool {
+  a.point.squared_distance(b.point) <= (2 * tolerance.distance).pow(2)
 }
 
 fn for_renumbering(survey: Survey, nest: [Sighting]) -> Suggestion? {

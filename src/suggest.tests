@@ -45,24 +45,38 @@ test "nests that are still standing don't crowd out the one that vanished" {
   expect advice(all) == ["join 1 2"]
 }
 
-test "a number that passed to a new nest calls for a cut" {
+test "a number that passed to a new nest calls for a cut, unless its one sighting was misjudged" {
+  along = each(0, 60)
   all = [
-    sighting(1, 1, 10, :very_old),
+    sighting(1, 1, 10, :very_old, along),
     sighting(2, 1, 20, status: :disputed),
     sighting(3, 1, 30, status: :disputed),
   ]
-  expect advice(all) == ["cut 1 at 20, move 2 to new, reject 2"]
+  expect advice(all) == [
+    if along == 0 {
+      "vouch 1, cut 1 at 20, vouch 2"
+    } else {
+      "cut 1 at 20, move 2 to new, reject 2"
+    },
+  ]
 }
 
 test "a mix-up that lasted one visit calls for a move" {
+  along = each(0, 60)
   all = [
-    sighting(1, 1, 10),
+    sighting(1, 1, 10, along: along),
     sighting(2, 1, 20, height: 20, status: :disputed),
-    sighting(3, 1, 30),
+    sighting(3, 1, 30, along: along),
     sighting(4, 2, 10, height: 20),
     sighting(5, 2, 30, height: 20),
   ]
-  expect advice(all) == ["move 2 to 2, move 2 to new, reject 2"]
+  expect advice(all) == [
+    if along == 0 {
+      "move 2 to 2, vouch 2, move 2 to new"
+    } else {
+      "move 2 to 2, move 2 to new, reject 2"
+    },
+  ]
 }
 
 test "a sighting is paired with a nest that was overlooked once in between, but not twice" {
@@ -87,6 +101,56 @@ test "a nest gets up to three remedies, for its earliest dispute alone" {
     sighting(4, 1, 40),
   ] + List.filled_by(4, n => sighting(5 + n, 2 + n, 10, along: 9 - n, height: 20))
   expect advice(all) == ["move 3 to 5, move 3 to 4, move 3 to 3"]
+}
+
+test "a vouch is only suggested for sightings within twice the site's own distance limit" {
+  (first, second) = (sighting(1, 1, 10), sighting(2, 1, 20, along: 40, status: :disputed))
+  distance = each(1_990, 2_010)
+  limits = Tolerance { distance, height: 500 }
+  found = for_survey(Survey { tolerance: limits, complete_days: [], nests: [[first, second]] })
+  expect found[0].remedies.map(remedy => in_words(remedy.repair))
+    == if distance > 2_000 {
+      ["vouch 2", "vouch 1", "cut 1 at 20"]
+    } else {
+      ["cut 1 at 20", "reject 2"]
+    }
+}
+
+test "at a site that allows no distance, a vouch is suggested for two sightings in one spot" {
+  nest: List<Sighting> = [sighting(1, 1, 10), sighting(2, 1, 20, height: 20, status: :disputed)]
+  limits = Tolerance { distance: 0, height: 500 }
+  found = for_survey(Survey { tolerance: limits, complete_days: [], nests: [nest] })
+  expect in_words(found[0].remedies[0].repair) == "vouch 2"
+}
+
+test "a vouch isn't suggested if it would settle other disputes, but not the earliest" {
+  all = [
+    sighting(1, 1, 10, height: 10),
+    sighting(2, 1, 20, height: 14),
+    sighting(3, 1, 30, height: 30, status: :disputed),
+    sighting(4, 1, 40, height: 17, status: :disputed),
+    sighting(5, 1, 50, height: 17, status: :disputed),
+  ]
+  expect advice(all) == ["vouch 3, cut 1 at 30, move 3 to new"]
+}
+
+test "nests aren't matched by their vouched sightings" {
+  (vouched, later) = (sighting(1, 1, 10, status: :vouched), sighting(2, 2, 20))
+  expect advice([vouched, later]) == []
+  expect advice([sighting(1, 1, 10), Sighting { ..later, status: :vouched }]) == []
+
+  disputed = [later, sighting(3, 2, 20, height: 20, status: :disputed)]
+  expect advice(disputed + [sighting(1, 1, 10, height: 20, status: :vouched)])
+    == ["move 3 to new, reject 3"]
+}
+
+test "a vouched sighting that was entered twice calls for a rejection of the other" {
+  all = [
+    sighting(1, 1, 10),
+    sighting(2, 1, 20, height: 40, status: :vouched),
+    sighting(3, 1, 20, height: 40, status: :disputed),
+  ]
+  expect advice(all) == ["reject 3, move 3 to new"]
 }
 
 test "a sighting that was entered twice calls for a rejection, and another nest's doesn't" {
@@ -131,12 +195,17 @@ test "a join that would pass the quota isn't suggested" {
 test "a new nest isn't suggested for a site that has no room for one" {
   most = Quota.nests_per_site.most
   nests = each(most - 1, most)
-  disputed = [sighting(0, 1, 10, :old), sighting(1, 1, 20, status: :disputed)]
+  along = each(0, 60)
+  disputed = [sighting(0, 1, 10, :old), sighting(1, 1, 20, along: along, status: :disputed)]
 
   // The other nests have only a rejected sighting, so nothing is suggested for them.
   others = List.filled_by(nests - 1, n => sighting(2 + n, 2 + n, 10, status: :rejected))
   expect advice(others + disputed)
-    == [if nests < most { "cut 1 at 20, reject 1" } else { "reject 1" }]
+    == if along == 0 {
+      [if nests < most { "vouch 1, vouch 0, cut 1 at 20" } else { "vouch 1, vouch 0, reject 1" }]
+    } else {
+      [if nests < most { "cut 1 at 20, reject 1" } else { "reject 1" }]
+    }
 }
 
 test "a nest with gaps calls for a cut at the earliest, which may settle a dispute too" {
@@ -192,6 +261,14 @@ test "every remedy works as promised, and following them ends all disputes and g
   var all = from_drawn(drawn.first_items(20))
   for edit each in all { each.seen.day *= spacing }
   history.settle(edit all, tolerance)
+
+  // None of them has been vouched for, or some have.
+  for sighting_id in 0..each(0, 4) {
+    all = repair.apply(all, :vouch(Chosen { sighting_id }), repair.no_nest, tolerance) catch _ {
+      continue
+    }
+  }
+
   var new_nest = 100
   while suggestions(all).first() is some(next) {
     for remedy in suggestions(all).flat_map(each => each.remedies) {

@@ -11,6 +11,7 @@ import harness
 # The later half of each nest of the first two is disputed, as it's too high.
 # Site 4 has room for one more visit, one more nest and two more sightings.
 # In site 5 each nest has a gap between every two sightings, and in site 6 only before its last.
+# In site 7 each nest's first height is wrong, so the rest are disputed, but for a vouched tenth.
 FILL = """
 insert into visit select site.id, date '2000-01-01' + n, true from site, generate_series(0, 4999) n
   where (site.id, n) <> (4, 4999);
@@ -39,6 +40,12 @@ insert into sighting (site_id, nest_id, status, day, number, latitude, longitude
     id, -2.3, 113.9, 10, 'old', false, 1
   from nest join (values (5, 10, 500), (6, 250, 2)) as shape (site_id, size, step) using (site_id),
     generate_series(0, size - 1) n;
+insert into nest (site_id) select 7 from generate_series(1, 200);
+insert into sighting (site_id, nest_id, status, day, number, latitude, longitude, height_m, decay,
+    was_rebuilt, observer_id)
+  select 7, id, case when n = 0 then 'accepted' when n % 10 = 9 then 'vouched' else 'disputed' end,
+    date '2000-01-01' + n, id, -2.3, 113.9, case when n = 0 then 40 else 10 end, 'old', true, 1
+  from nest, generate_series(0, 249) n where site_id = 7;
 analyze visit, nest, sighting;
 """
 
@@ -64,7 +71,7 @@ with harness.server() as client:
         status, reply = client.send("POST", path, body)
         assert status == 409 and reply["code"] == "over_quota" and quota in reply["error"], reply
 
-    for name in ["many", "long", "joinable", "nearly full", "many gaps", "late gaps"]:
+    for name in ["many", "long", "joinable", "nearly full", "many gaps", "late gaps", "bad readings"]:
         client.call("POST", "/sites", {"name": name})
     subprocess.run(["psql", "-q", "-v", "ON_ERROR_STOP=1", os.environ["DATABASE_URL"], "-c", FILL], check=True)
 
@@ -109,3 +116,12 @@ with harness.server() as client:
     # That cut took the last of site 5's room for nests.
     assert timed("GET", "/sites/5/suggestions")["items"] == []
     assert sum(life["has_gap"] for life in timed("GET", "/sites/5/lifetimes")["items"]) == 4999
+
+    assert [life["has_vouched"] for life in timed("GET", "/sites/7/lifetimes")["items"]] == [True] * 200
+    first = timed("GET", "/sites/7/nests?status=vouched")["items"][0]["sightings"][0]["id"]
+    suggestions = timed("GET", "/sites/7/suggestions")["items"]
+    assert [each["remedies"][0]["settles"] for each in suggestions] == [224] * 200
+    vouch = {"kind": "vouch", "sighting_id": first}
+    assert vouch in [remedy["repair"] for remedy in suggestions[0]["remedies"]]
+    assert len(timed("POST", "/sites/7/repairs", vouch)["changes"]) == 225
+    assert len(timed("POST", "/sites/7/repairs", {"kind": "restore", "sighting_id": first})["changes"]) == 1

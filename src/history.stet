@@ -31,7 +31,7 @@ pub Status is Row
 pub data Sighting { id: Int, nest: Int, status: Status, seen: Observation }
 
 // Only confirmed sightings make up a history.
-pub fn Sighting.is_confirmed(self) -> Bool { @status is :accepted | :vouched }
+pub inline fn Sighting.is_confirmed(self) -> Bool { @status is :accepted | :vouched }
 
 // How far two sightings of one nest may differ.
 pub data Tolerance { distance: Centimeters, height: Centimeters }
@@ -223,6 +223,10 @@ spec fn reason_between(a: Observation, b: Observation, tolerance: Tolerance) -> 
   }
 }
 
+spec fn conflict_between(a: Sighting, b: Sighting, tolerance: Tolerance) -> Conflict {
+  Conflict { reason: reason_between(a.seen, b.seen, tolerance), other_id: b.id }
+}
+
 pub spec fn first_conflict(all: [Sighting], at: Int, tolerance: Tolerance) -> Conflict? {
   positions = range_list(0, all.size)
   if positions.find_where(each => contests_vouched_visit(all, at, each)) is some(rival) {
@@ -230,10 +234,46 @@ pub spec fn first_conflict(all: [Sighting], at: Int, tolerance: Tolerance) -> Co
   }
 
   other = positions.find_where(each => contradicts(all, at, each, tolerance)) else return none
-  Conflict {
-    reason: reason_between(all[at].seen, all[other].seen, tolerance),
-    other_id: all[other].id,
+  conflict_between(all[at], all[other], tolerance)
+}
+
+// Returns the first conflict between `all[at]` and the other confirmed sightings of its nest. One
+// over a vouched sighting's visit goes before any other, since a second entry of that sighting
+// would repeat its bad reading.
+pub fn conflict_of(all: [Sighting], at: Size, tolerance: Tolerance) -> Conflict? {
+  require at < all.size
+  claim (result is none) == fits(all, at, tolerance)
+  claim result == first_conflict(all, at, tolerance)
+
+  conflict = try first_contradiction(all, at, tolerance)
+  rival = rival_for_vouched_visit(all, at) else return conflict
+  Conflict { reason: :same_visit, other_id: all[rival].id }
+}
+
+fn first_contradiction(all: [Sighting], at: Size, tolerance: Tolerance) -> Conflict? {
+  require at < all.size
+  claim (result is none) == fits(all, at, tolerance)
+  claim result
+    == range_list(0, all.size)
+      .find_where(each => contradicts(all, at, each, tolerance))
+      .map(other => conflict_between(all[at], all[other], tolerance))
+
+  Sighting { nest, status, seen, .. } = all[at]
+  stretch = stretch_around(all, nest, seen.day)
+  for index, other in all {
+    invariant every earlier in 0..index { not contradicts(all, at, earlier, tolerance) }
+
+    if index == at or not other.is_confirmed() or other.nest != nest { continue }
+    if (status == :vouched or other.status == :vouched) and other.seen.day != seen.day { continue }
+    if disagreement(seen, stretch, other.seen, tolerance) is some(reason) {
+      prove contradicts(all, at, index, tolerance)
+      prove range_list(0, all.size).find_where(each => contradicts(all, at, each, tolerance))
+        == some(index)
+      return Conflict { reason, other_id: other.id }
+    }
   }
+
+  none
 }
 
 fn rival_for_vouched_visit(all: [Sighting], at: Size) -> Int? {
@@ -246,37 +286,6 @@ fn rival_for_vouched_visit(all: [Sighting], at: Size) -> Int? {
 
     if other.seen.day != seen.day or other.nest != nest or index == at { continue }
     if other.status == :vouched or (status == :vouched and other.is_confirmed()) { return index }
-  }
-
-  none
-}
-
-// Returns the first conflict between `all[at]` and the other confirmed sightings of its nest. One
-// over a vouched sighting's visit goes before any other, since its double would have its bad
-// reading.
-pub fn conflict_of(all: [Sighting], at: Size, tolerance: Tolerance) -> Conflict? {
-  require at < all.size
-  claim (result is none) == fits(all, at, tolerance)
-  claim result == first_conflict(all, at, tolerance)
-
-  if rival_for_vouched_visit(all, at) is some(rival) {
-    return Conflict { reason: :same_visit, other_id: all[rival].id }
-  }
-
-  Sighting { nest, status, seen, .. } = all[at]
-  if status == :vouched { return none }
-
-  stretch = stretch_around(all, nest, seen.day)
-  for index, other in all {
-    invariant every earlier in 0..index { not contradicts(all, at, earlier, tolerance) }
-
-    if index == at or other.status != :accepted or other.nest != nest { continue }
-    if disagreement(seen, stretch, other.seen, tolerance) is some(reason) {
-      prove contradicts(all, at, index, tolerance)
-      prove range_list(0, all.size).find_where(each => contradicts(all, at, each, tolerance))
-        == some(index)
-      return Conflict { reason, other_id: other.id }
-    }
   }
 
   none
@@ -343,7 +352,9 @@ pub fn settle(edit all: List<Sighting>, tolerance: Tolerance) {
 
     at = order[done]
     done += 1
-    if all[at].status != :disputed or conflict_of(all, at, tolerance) is not none { continue }
+    if all[at].status != :disputed or first_contradiction(all, at, tolerance) is not none {
+      continue
+    }
 
     // None of those before it fits, so this is the one that `settled` would accept.
     prove is_next(all, at, tolerance)

@@ -14,6 +14,7 @@ import ./database
 import ./history
 import ./nests
 import ./records
+import ./repair
 import ./reports
 import ./review
 import ./role { Role }
@@ -39,6 +40,17 @@ claim before records.save(_, locked, before, after, _) inside db.change {
       and if history.is_sound(before, site.tolerance()) {
         history.is_sound(after, site.tolerance())
       }
+  }
+}
+
+// A sighting only becomes vouched by a repair that vouches for it.
+claim before records.save(_, _, before, after, _) inside db.change {
+  before.size == after.size and every at in 0..after.size {
+    if after[at].status == :vouched and before[at].status != :vouched {
+      any repair.apply(_, made, _, _) returned _ {
+        made is :vouch(chosen) and chosen.sighting_id == after[at].id
+      }
+    }
   }
 }
 

@@ -118,6 +118,16 @@ pub fn apply(
     }
   }
 
+  // If a vouched sighting would share its visit, that's the reason that's given.
+  claim if fails :contradiction(_, conflict) {
+    outcome = history.settled(reconnect(all, repair, new_nest), tolerance)
+    every at in 0..outcome.size, other in 0..outcome.size {
+      if outcome[at].status == :vouched and history.contests_vouched_visit(outcome, at, other) {
+        conflict.reason == :same_visit
+      }
+    }
+  }
+
   // A reviewer who has found the true histories is never refused, and no dispute is left.
   claim if mistake_in(repair, all) is none
       and is_sound(history.with_all_accepted(reconnect(all, repair, new_nest)), tolerance) {
@@ -155,6 +165,19 @@ pub proof fn a_cut_is_sound(all: [Sighting], cut: Cut, new_nest: Int, tolerance:
   require is_sound(all, tolerance), not has_nest(all, new_nest)
 
   claim is_sound(reconnect(all, :cut(cut), new_nest), tolerance)
+}
+
+// No reading keeps a reviewer from vouching for a sighting, so long as no other holds its visit.
+pub proof fn a_vouch_is_sound(all: [Sighting], at: Size, tolerance: Tolerance) {
+  require is_sound(all, tolerance), at < all.size
+  require every other in 0..all.size {
+    other == at
+      or (all[other].id != all[at].id
+        and not (history.is_confirmed_in(all[other], all[at].nest)
+          and all[other].seen.day == all[at].seen.day))
+  }
+
+  claim is_sound(reconnect(all, :vouch(Chosen { sighting_id: all[at].id }), no_nest), tolerance)
 }
 
 spec fn with_slip(repair: Repair, was_slip: Bool) -> Repair {

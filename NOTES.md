@@ -1,9 +1,9 @@
 # Notes
 
 ## Open questions
-- Should a vouched sighting's readings be used to spot a double entry? They're "compared with no
-  other's", which is taken to be about what's accepted. So if a disputed sighting has a vouched one's
-  visit and grade, and is within the limits of it, rejecting the copy is still suggested first.
+- Should a guest be able to search by place? The ticket doesn't say who may, and guests can list nests.
+  But a few dozen searches would pin a nest down to the centimeter, which breaks rule 6, so a guest's
+  search gets 403. A rougher search for guests would need that rule to change.
 
 ## Rules that must always hold
 1. Every sighting belongs to exactly one nest. None is ever lost, even if it contradicts the others.
@@ -25,6 +25,8 @@
     nor rejected has that number.
 11. Only a reviewer's `vouch` makes a sighting vouched. It alters nothing that was observed, and costs
     no other sighting its acceptance.
+12. Taken together, the pages of a search by place list each matching nest once, and no other.
+13. A search changes nothing, and the filter by place has no effect on a request that doesn't use it.
 
 ## Other rules
 - All accounts share one survey, and any of them may read every site.
@@ -54,6 +56,8 @@
   nothing, however far off they are, but it holds its visit, and a rebuilding that it records counts.
 - Where there are several conflicts, one over a vouched sighting's visit is named first, as
   `same_visit`. That goes for a disputed sighting, and for a repair that's refused.
+- A vouched sighting's readings are still used to spot a double entry. If a disputed sighting has its
+  visit and grade, and is within the limits of it, rejecting the copy is suggested first.
 - A sighting stays vouched until it's rejected or restored. Once restored, it's checked like any
   disputed one, so a rival on its visit that was entered earlier may be accepted in its place.
 - A cut or an exchange takes sightings of every status along.
@@ -81,7 +85,15 @@
 - A remedy isn't suggested if it would pass a quota. So a site with no room for another nest gets no
   `returned` suggestion, though its lifetimes are still flagged.
 - Two crossed histories that contradict nothing get no suggestion, but can still be exchanged.
-- Given both `status` and `number`, the list of nests looks for one sighting that has both.
+- Given several of `status`, `number` and a place, the list of nests looks for one sighting that
+  matches them all.
+- A search by place finds a sighting of any status, at most `within_m` from the point. That's from 0 to
+  1,000 m, with at most two decimal places, and is the site's distance limit if it's left out.
+- A blank `latitude`, `longitude` or `within_m` isn't a number, so it gets 400, though a blank `status`
+  or `number` filters nothing.
+- A guest's search gets 400 or 404 where anyone's would, and otherwise 403, whatever it would have found.
+- Each page of a list shows the site as it is then. So a repair between two pages can move a sighting
+  to a nest that the list has passed.
 - A height is from 0 to 120 m, with at most two decimal places. A nest's number is a whole number.
 - An account's role never changes, and an account is never deleted. To end its access, revoke its
   token. The first admin's ADMIN_TOKEN can only be changed in the settings.

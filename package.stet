@@ -13,7 +13,8 @@ limits src/main.stet
   // has claims about.
   only src/records, src/sightings may use src/access.LockedSite.sightings
 
-  // A place reaches a reply only as coordinates, as a verdict of the rules, or in a suggestion.
-  only src/nests may use src/place.Location.shown_to
+  // A place reaches a reply only as coordinates, as a search's result, as a verdict of the rules, or
+  // in a suggestion.
+  only src/nests may use src/place.Location.shown_to, src/place.Location.circle_for
   only src/history, src/suggest, src/secrecy may use src/place.Point.squared_distance
   only src/reports may use src/suggest.stet

@@ -66,6 +66,7 @@ data Seen {
   along: Int = 0,
   height: Meters = 10,
   was_rebuilt: Bool = false,
+  latitude: F64 = -2.31642,  // the trailhead's
   longitude: F64 = 113.90817,
 }
 
@@ -74,7 +75,7 @@ fn Seen.body(self) -> Text {
     .put("visit", day_of(@month))
     .put("number", @number)
     .put("location", Coordinates {
-      latitude: -2.31642 + F64(@along) / 111_195.08,
+      latitude: @latitude + F64(@along) / 111_195.08,
       longitude: @longitude,
     })
     .put("height_m", @height)
@@ -363,6 +364,183 @@ test "nests are paged, and found by status or number" {
       expect found.int_at("items.size") == 1 and found.int_at("items.0.id") == 2
       expect found.int_at("items.0.sightings.size") == 2
     }
+  })
+}
+
+// ## Searching by place
+
+// P and Q are 111 m apart.
+const at_p: Str = "latitude=-2.3&longitude=113.9"
+const at_q: Str = "latitude=-2.301&longitude=113.9"
+
+fn seen_at(number: Int, latitude: F64, longitude: F64 = 113.9, month: Int = 1) -> Seen {
+  Seen { ..old_nest(month, number), latitude, longitude }
+}
+
+// They're 0, 22.2, 33.4 and 31.4 m from P.
+fn enter_four_near_p(site: Str) {
+  for seen in [
+    seen_at(1, -2.3),
+    seen_at(2, -2.3002),
+    seen_at(3, -2.3003),
+    seen_at(4, -2.3002, 113.9002),
+  ] {
+    expect enter_at(site, seen).status() == 201
+  }
+}
+
+data Identified is json.Json { id: Int }
+data ListedNest is json.Json { id: Int, sightings: List<Identified> }
+data NestPage is json.Json { items: List<ListedNest>, next: Text? }
+
+// Follows a list of nests to its end.
+fn pages_of(viewer: TestClient, query: Str, site: Str = "/sites/1") -> List<List<ListedNest>> {
+  var pages = List<List<ListedNest>>(), after = ""
+  loop {
+    page = json.decode<NestPage>(viewer.get("{site}/nests?{query}{after}").body)
+    pages.push(page.items)
+    after = "&after={page.next else return pages}"
+  }
+}
+
+fn nests_found(viewer: TestClient, query: Str, site: Str = "/sites/1") -> List<Int> {
+  pages_of(viewer, query, site).flat_map(page => page.map(nest => nest.id))
+}
+
+// Each nest's id, with those of its sightings.
+fn histories_found(viewer: TestClient, query: Str) -> List<(Int, List<Int>)> {
+  pages_of(viewer, query)
+    .flat_map(page => page.map(nest => (nest.id, nest.sightings.map(each => each.id))))
+}
+
+test "a search finds the nests within a distance of a point" {
+  with_server(() => {
+    enter_four_near_p(add_site())
+    observer = add_person("oki", :observer)
+    expect nests_found(observer, at_p) == [1, 2]
+    expect nests_found(observer, "{at_p}&within_m=0") == [1]
+    expect nests_found(observer, "{at_p}&within_m=32") == [1, 2, 4]
+    expect nests_found(observer, "{at_p}&within_m=34") == [1, 2, 3, 4]
+    expect observer.get("/sites/1/nests?{at_q}&within_m=1000").body
+      == observer.get("/sites/1/nests").body
+    expect observer.get("/sites/1/nests?latitude=2.3&longitude=113.9").body == `{"items":[]}`
+  })
+}
+
+test "a search keeps to its site, and goes by that site's limit unless it gives a distance" {
+  with_server(() => {
+    enter_four_near_p(add_site())
+    swamp = add_site_as(`{"name":"Swamp","max_distance_m":40}`)
+    enter_four_near_p(swamp)
+    observer = add_person("oki", :observer)
+    expect nests_found(observer, at_p, swamp) == [5, 6, 7, 8]
+    expect nests_found(observer, "{at_p}&within_m=25", swamp) == [5, 6]
+  })
+}
+
+test "a search finds a nest by a sighting of any status, and shows its whole history" {
+  with_server(() => {
+    _ = add_site()
+    for (month, latitude) in [(1, -2.3), (2, -2.3), (3, -2.301)] {
+      _ = enter(seen_at(7, latitude, month: month))
+    }
+
+    expect placements() == "1 1 1?"
+
+    observer = add_person("oki", :observer)
+    for query in [at_p, at_q, "{at_q}&status=disputed"] {
+      expect histories_found(observer, query) == [(1, [1, 2, 3])]
+    }
+
+    expect nests_found(observer, "{at_q}&status=accepted") == []
+    expect vouch(3).status() == 201
+    expect histories_found(observer, at_q) == [(1, [1, 2, 3])]
+    expect reject(3).status() == 201
+    expect histories_found(observer, at_q) == [(1, [1, 2, 3])]
+    expect make_repair(`{"kind":"move","sighting_id":3}`).status() == 201
+    expect histories_found(observer, at_q) == [(2, [3])]
+  })
+}
+
+test "one sighting has to have both the number and the place" {
+  with_server(() => {
+    _ = add_site()
+    _ = enter(seen_at(7, -2.3))
+    _ = enter(seen_at(12, -2.3002, month: 2))
+    expect make_repair(`{"kind":"join","nest_id":1,"other_nest_id":2}`).status() == 201
+
+    observer = add_person("oki", :observer)
+    expect histories_found(observer, "{at_p}&within_m=10&number=7") == [(1, [1, 2])]
+    expect nests_found(observer, "{at_p}&within_m=10&number=12") == []
+    expect histories_found(observer, "{at_p}&within_m=23&number=12") == [(1, [1, 2])]
+  })
+}
+
+test "a search's pages are full, though other nests come between those that match" {
+  with_server(() => {
+    _ = add_site()
+    for number in 1..=120 {
+      _ = enter(seen_at(number, if number % 2 == 1 { -2.3 } else { -2.301 }))
+    }
+
+    observer = add_person("oki", :observer)
+    expect pages_of(observer, "{at_p}&limit=25").map(page => page.size) == [25, 25, 10]
+    expect nests_found(observer, "{at_p}&limit=25") == List.filled_by(60, n => 2 * n + 1)
+  })
+}
+
+test "a search reaches across the equator, the date line and a pole" {
+  with_server(() => {
+    _ = add_site()
+    for seen in [seen_at(1, 0.0001, 110.0), seen_at(2, 0.0, 179.9999), seen_at(3, 89.9999, 0.0)] {
+      _ = enter(seen)
+    }
+
+    observer = add_person("oki", :observer)
+    for (point, nest) in [
+      ("latitude=-0.0001&longitude=110", 1),
+      ("latitude=0&longitude=-179.9999", 2),
+      ("latitude=89.9999&longitude=180", 3),
+    ] {
+      expect nests_found(observer, point) == [nest]
+      expect nests_found(observer, "{point}&within_m=22") == []
+    }
+  })
+}
+
+test "a search needs a site, a whole point, and numbers that are in range" {
+  with_server(() => {
+    path = "{add_site()}/nests"
+    for viewer in [add_person("oki", :observer), add_person("gus", :guest)] {
+      for query in [
+        "latitude=-2.3", "longitude=113.9", "within_m=10", "latitude=-2.3&within_m=10",
+        "latitude=91&longitude=113.9", "latitude=-2.3&longitude=-180.1",
+        "latitude=NaN&longitude=113.9", "latitude=-2.3&longitude=inf",
+        "latitude=-2.3&longitude=east", "latitude=&longitude=",
+      ] {
+        expect viewer.get("{path}?{query}").status() == 400
+      }
+
+      for within in ["-1", "1000.01", "2.345", "NaN", ""] {
+        expect viewer.get("{path}?{at_p}&within_m={within}").status() == 400
+      }
+
+      expect viewer.get("/sites/2/nests?{at_p}").status() == 404
+      expect viewer.get("{path}?status=&number=").status() == 200
+    }
+  })
+}
+
+test "only a guest is refused a search, whether or not it would find a nest" {
+  rank = each(Role.all)
+  with_server(() => {
+    enter_four_near_p(add_site())
+    viewer = add_person("pat", rank)
+    for query in [at_p, at_q, "{at_p}&within_m=1000", "{at_p}&number=1"] {
+      expect viewer.get("/sites/1/nests?{query}").status() == if rank == :guest { 403 } else { 200 }
+    }
+
+    expect nests_found(viewer, "number=1") == [1]
   })
 }
 
@@ -1338,7 +1516,7 @@ test "nothing that a guest is sent depends on where a lone sighting is" {
       () => enter(Seen { month: 1, number: 7, along: 4_000, longitude: 114.2 }),
     )
     complete_visit(2)
-    worlds.also_get(["/sites/1/nests/1"])
+    worlds.also_get(["/sites/1/nests/1", "/sites/1/nests?latitude=-2.31642&longitude=113.90817"])
   })
 }
 
@@ -1419,9 +1597,10 @@ test "a guest can't tell two surveys apart if the same sightings are within the 
     for month in [1, 3, 4, 6] { complete_visit(month) }
     worlds.also_get([1, 2, 5, 7].map(id => "/sites/1/nests/{id}"))
     worlds.also_get(
-      ["status=disputed", "status=vouched", "number=8", "limit=1"].map(
-        query => "/sites/1/nests?{query}"
-      )
+      [
+        "status=disputed", "status=vouched", "number=8", "limit=1",
+        "latitude=-2.31642&longitude=113.90817&within_m=30",
+      ].map(query => "/sites/1/nests?{query}")
     )
   })
 }

@@ -9,11 +9,11 @@ import server/owned
 import server/verbs { Verbs }
 import ./access { SignedIn }
 import ./history { Conflict, Decay, Status, Tolerance }
-import ./place { Coordinates, Location }
+import ./place { Circle, Coordinates, Latitude, Location, Longitude }
 import ./records { Height, Record }
 import ./role { Role }
 import ./secrecy
-import ./sites
+import ./sites { Allowance }
 
 pub fn add_routes(edit router: http.Router<Text>) {
   router.query("GET /sites/:site_id/nests", list_nests)
@@ -136,11 +136,37 @@ fn show_nest(caller: SignedIn, edit tx: Tx, site_id: Int, nest_id: Int) -> NestV
 data Filter is http.Query { status: Status? = none, number: Int? = none }
 data NestKey is Row { id: Int }
 
+// The filter by place. Blanks are refused, or a form sent with no position would list every nest.
+data Near { latitude: Latitude? = none, longitude: Longitude? = none, within_m: Allowance? = none }
+Near is http.Query { null_is_none = false }
+
+// Returns none if the request doesn't search by place.
+fn Near.circle(self, tolerance: Tolerance, viewer: Role) -> Circle? {
+  if @latitude is none and @longitude is none and @within_m is none { return none }
+
+  center = Location(Coordinates {
+    latitude: error.check_field("latitude", @latitude, "is needed to search by place"),
+    longitude: error.check_field("longitude", @longitude, "is needed to search by place"),
+  })
+
+  radius_cm = @within_m?.units else tolerance.distance
+  some(
+    center.circle_for(viewer, radius_cm) else fail error.forbidden("a guest can't search by place")
+  )
+}
+
+data Spot is Row { nest_id: Int, location: Location }
+
+fn nests_in(circle: Circle, spots: [Spot]) -> Set<Int> {
+  Set.of(spots.filter(spot => circle.has(spot.location)).map(spot => spot.nest_id))
+}
+
 fn list_nests(
   caller: SignedIn,
   edit tx: Tx,
   site_id: Int,
   filter: Filter,
+  near: Near,
   paging: owned.Wanted<50>,
 ) -> Page<NestView> {
   claim if succeeds and caller.role == Int(Role.guest) {
@@ -151,6 +177,12 @@ fn list_nests(
   var matching = access.sightings(site_id)
   if filter.status is some(status) { matching = matching.where("status = {status}") }
   if filter.number is some(number) { matching = matching.where("number = {number}") }
+
+  // Distances aren't worked out in SQL, so that they round just as they do for the site's limit.
+  if near.circle(tolerance, access.role_of(caller)) is some(circle) {
+    spots = tx.all<Spot>("select nest_id, latitude, longitude from {matching}")
+    matching = matching.where("nest_id = any({nests_in(circle, spots).keys()})")
+  }
 
   keys: sql.Rows<NestKey> = "select distinct nest_id as id from {matching}"
   page = tx.page<NestKey>(keys, "id", paging.page())

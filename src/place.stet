@@ -1,5 +1,5 @@
 // Where a nest is. A Location has no JSON form, so a reply can only get at its coordinates through
-// `shown_to`, which gives a guest nothing.
+// `shown_to`, which gives a guest nothing. Nor can a guest have a Circle to search.
 import json { Json }
 import sql { Row }
 import ./role { Role }
@@ -56,4 +56,23 @@ fn axis(share_of_radius: F64) -> Axis {
 pub fn Point.squared_distance(self, other: Point) -> Int {
   (dx, dy, dz) = (@x - other.x, @y - other.y, @z - other.z)
   dx * dx + dy * dy + dz * dz
+}
+
+// ## Searching
+
+// The places that are at most `radius_cm` from a point.
+pub check Circle { center: Point, radius_cm: Int }
+
+// A guest gets none, since a few dozen searches would narrow a nest down to its exact location.
+pub fn Location.circle_for(self, viewer: Role, radius_cm: Int) -> Circle? {
+  claim (result is none) == (viewer == :guest)
+
+  match viewer {
+    :guest => none
+    :observer | :reviewer | :admin => Circle { center: @point(), radius_cm }
+  }
+}
+
+pub fn Circle.has(self, location: Location) -> Bool {
+  @center.squared_distance(location.point()) <= @radius_cm * @radius_cm
 }

@@ -26,7 +26,7 @@ pub fn add_routes(edit router: http.Router<Text>) {
 pub type Meters = Decimal(2)
 
 type Name = Text where 1 <= it.char_count() <= 100
-type Allowance = Meters where 0 <= it <= 1_000
+pub type Allowance = Meters where 0 <= it <= 1_000
 
 data NewSite is Json {
   name: Name,

@@ -11,12 +11,12 @@ import server/request_search
 import server/scenarios { Reply, TestClient, anonymous, as_user, becomes_true, wait }
 import server/test_db
 import server/two_worlds
-import ./history { Decay }
+import ./history { Decay, Status }
 import ./model { Life, Model }
 import ./place { Coordinates }
 import ./repair { Chosen, Cut, Exchange, Join, Move, Repair }
 import ./role { Role }
-import ./samples { Drawn, SmallDay }
+import ./samples { Drawn, SmallDay, SmallNest, Step }
 import ./sites { Meters }
 import ./suggest { Remedy }
 
@@ -70,14 +70,15 @@ data Seen {
   longitude: F64 = 113.90817,
 }
 
+fn Seen.location(self) -> Coordinates {
+  Coordinates { latitude: @latitude + F64(@along) / 111_195.08, longitude: @longitude }
+}
+
 fn Seen.body(self) -> Text {
   json.object()
     .put("visit", day_of(@month))
     .put("number", @number)
-    .put("location", Coordinates {
-      latitude: @latitude + F64(@along) / 111_195.08,
-      longitude: @longitude,
-    })
+    .put("location", @location())
     .put("height_m", @height)
     .put("decay", @decay)
     .put("was_rebuilt", @was_rebuilt)
@@ -489,6 +490,19 @@ test "a search's pages are full, though other nests come between those that matc
   })
 }
 
+test "a search lists each nest once, while others are entered and joined between its pages" {
+  with_server(() => {
+    _ = add_site()
+    for number in 1..=4 { _ = enter(seen_at(number, -2.3, month: number)) }
+
+    observer = add_person("oki", :observer)
+    next = observer.get("/sites/1/nests?{at_p}&limit=2").text_at("next")
+    expect make_repair(`{"kind":"join","nest_id":1,"other_nest_id":2}`).status() == 201
+    for number in [1, 5] { _ = enter(seen_at(number, -2.3, month: 5)) }
+    expect nests_found(observer, "{at_p}&after={next}") == [3, 4, 5]
+  })
+}
+
 test "a search reaches across the equator, the date line and a pole" {
   with_server(() => {
     _ = add_site()
@@ -505,6 +519,26 @@ test "a search reaches across the equator, the date line and a pole" {
       expect nests_found(observer, point) == [nest]
       expect nests_found(observer, "{point}&within_m=22") == []
     }
+  })
+}
+
+test "a search and the site's limit agree to the centimeter" {
+  with_server(() => {
+    observer = add_person("oki", :observer)
+    var verdicts = Set<Bool>()
+    for limit in ["22.22", "22.23", "22.24", "22.25", "22.26"] {
+      site = add_site_as("\{\"name\":\"{limit}\",\"max_distance_m\":{limit}}")
+      _ = enter_at(site, seen_at(1, -2.3))
+      is_near = enter_at(site, seen_at(1, -2.3002, month: 2)).text_at("status") == "accepted"
+      verdicts.add(is_near)
+
+      _ = enter_at(site, seen_at(2, -2.3002))
+      for query in [at_p, "{at_p}&within_m={limit}"] {
+        expect nests_found(observer, query, site).size == if is_near { 2 } else { 1 }
+      }
+    }
+
+    expect verdicts.size == 2
   })
 }
 
@@ -1798,6 +1832,47 @@ test "the gaps that are flagged and suggested are the plain model's, when most v
           .map(each => (each.nest_id, each.sighting_id))
         == site.nests().filter_map(nest => site.end_of_gap(nest)).map(end => (end.nest, end.id))
     }
+  })
+}
+
+// Sightings are in steps of 15 m, and a radius in steps of 14 m, so that rounding decides nothing.
+type Reach = Int where 0 <= it <= 3
+type PageSize = Int where 1 <= it <= 3
+data Search { along: Step, reach: Reach?, status: Status?, number: SmallNest?, limit: PageSize }
+
+fn search_both(site: Model, viewer: TestClient, search: Search) {
+  Search { along, reach, status, number, limit } = search
+  Coordinates { latitude, longitude } = Seen { month: 1, number: 1, along: along * 15 }.location()
+  var query = "latitude={latitude}&longitude={longitude}&limit={limit}"
+  if reach is some(steps) { query.add("&within_m={steps * 14}") }
+  if status is some(wanted) { query.add("&status={wanted}") }
+  if number is some(wanted) { query.add("&number={wanted}") }
+
+  center = samples.sighting(id: 0, nest: 0, day: 0, along: along * 15).seen.point
+  expected = site.search(center, reach.map(steps => steps * 1_400) else 2_500, status, number)
+  expect histories_found(viewer, query) == expected.map(nest => {
+    history = site.sightings.filter(each => each.nest == nest).sorted_by(each => each.seen.day)
+    (nest, history.map(each => each.id))
+  })
+}
+
+test "a search's pages have the plain model's nests once each, and it changes nothing" (
+  first: [Drawn; 8],
+  actions: [Action; 8],
+  searches: [Search; 12],
+) {
+  set_time_limit(2m)
+  with_server(() => {
+    for name in ["Ridge", "Swamp"] { _ = add_site(name) }
+    var site = Model {}
+    for action in first.map(drawn => Action.enter(drawn)) + actions[..] {
+      act_on_both(edit site, action)
+    }
+
+    observer = add_person("oki", :observer)
+    before = observer.get("/sites/1/nests").body
+    for search in searches { search_both(site, observer, search) }
+    expect observer.get("/sites/1/nests").body == before
   })
 }
 

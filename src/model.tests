@@ -3,6 +3,7 @@
 import json { Json }
 import time { Date }
 import ./history { Sighting, Status }
+import ./place { Point }
 import ./repair { Exchange, Move, Repair }
 import ./samples
 
@@ -14,6 +15,22 @@ pub data Model {
 }
 
 pub fn Model.nests(self) -> List<Int> { Set.of(@sightings.map(each => each.nest)).keys().sorted() }
+
+// The nests that have one sighting which matches all of these.
+pub fn Model.search(
+  self,
+  center: Point,
+  within_cm: Int,
+  status: Status?,
+  number: Int?,
+) -> List<Int> {
+  @nests().filter(nest => @sightings.any(each => {
+    each.nest == nest
+      and F64(each.seen.point.squared_distance(center)).sqrt() <= F64(within_cm)
+      and (status is none or status == each.status)
+      and (number is none or number == @numbers.get(each.id))
+  }))
+}
 
 pub fn Model.is_rejected_or_marked(self, sighting: Sighting) -> Bool {
   sighting.status == :rejected or @marked.has(sighting.id)

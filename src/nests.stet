@@ -178,13 +178,14 @@ fn list_nests(
   if filter.status is some(status) { matching = matching.where("status = {status}") }
   if filter.number is some(number) { matching = matching.where("number = {number}") }
 
-  // Distances aren't worked out in SQL, so that they round just as they do for the site's limit.
-  if near.circle(tolerance, access.role_of(caller)) is some(circle) {
+  keys: sql.Rows<NestKey> = if near.circle(tolerance, access.role_of(caller)) is some(circle) {
+    // Distances aren't worked out in SQL, so that they round just as they do for the site's limit.
     spots = tx.all<Spot>("select nest_id, latitude, longitude from {matching}")
-    matching = matching.where("nest_id = any({nests_in(circle, spots).keys()})")
+    "select id from unnest({nests_in(circle, spots).keys()}::bigint[]) as id"
+  } else {
+    "select distinct nest_id as id from {matching}"
   }
 
-  keys: sql.Rows<NestKey> = "select distinct nest_id as id from {matching}"
   page = tx.page<NestKey>(keys, "id", paging.page())
   stored = records.of_nests(edit tx, site_id, page.items.map(key => key.id))
   items = page.items.map(key => {

@@ -37,7 +37,7 @@ class Client:
         page = self.call("GET", path)
         items = page["items"]
         while page.get("next"):
-            page = self.call("GET", f"{path}?after={page['next']}")
+            page = self.call("GET", f"{path}{'&' if '?' in path else '?'}after={page['next']}")
             items += page["items"]
         return items
 

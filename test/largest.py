@@ -12,6 +12,7 @@ import harness
 # Site 4 has room for one more visit, one more nest and two more sightings.
 # In site 5 each nest has a gap between every two sightings, and in site 6 only before its last.
 # In site 7 each nest's first height is wrong, so the rest are disputed, but for a vouched tenth.
+# Site 8 alone is spread out. Its nests are 11 m apart along a trail, and no two sightings coincide.
 FILL = """
 insert into visit select site.id, date '2000-01-01' + n, true from site, generate_series(0, 4999) n
   where (site.id, n) <> (4, 4999);
@@ -46,6 +47,13 @@ insert into sighting (site_id, nest_id, status, day, number, latitude, longitude
   select 7, id, case when n = 0 then 'accepted' when n % 10 = 9 then 'vouched' else 'disputed' end,
     date '2000-01-01' + n, id, -2.3, 113.9, case when n = 0 then 40 else 10 end, 'old', true, 1
   from nest, generate_series(0, 249) n where site_id = 7;
+insert into nest (site_id) select 8 from generate_series(1, 5000);
+insert into sighting (site_id, nest_id, status, day, number, latitude, longitude, height_m, decay,
+    was_rebuilt, observer_id)
+  select 8, id, 'accepted', date '2000-01-01' + n, number, -2.3 + number * 1e-4, 113.9 + n * 1e-6, 10,
+    'old', false, 1
+  from (select id, row_number() over (order by id) as number from nest where site_id = 8) as numbered,
+    generate_series(0, 9) n;
 analyze visit, nest, sighting;
 """
 
@@ -71,7 +79,7 @@ with harness.server() as client:
         status, reply = client.send("POST", path, body)
         assert status == 409 and reply["code"] == "over_quota" and quota in reply["error"], reply
 
-    for name in ["many", "long", "joinable", "nearly full", "many gaps", "late gaps", "bad readings"]:
+    for name in ["many", "long", "joinable", "nearly full", "many gaps", "late gaps", "bad readings", "trail"]:
         client.call("POST", "/sites", {"name": name})
     subprocess.run(["psql", "-q", "-v", "ON_ERROR_STOP=1", os.environ["DATABASE_URL"], "-c", FILL], check=True)
 
@@ -80,6 +88,22 @@ with harness.server() as client:
     over_quota("/sites/1/repairs", {"kind": "cut", "nest_id": 1, "from_visit": date(5)}, "nests_per_site")
     last = timed("GET", "/sites/2/nests/5001")["sightings"][-1]["id"]
     over_quota("/sites/2/repairs", {"kind": "move", "sighting_id": last, "to_nest_id": 5002}, "sightings_per_nest")
+
+    # Each of these searches finds every sighting of its site.
+    everywhere = "latitude=-2.3&longitude=113.9&within_m=1000"
+    for site in range(1, 8):
+        assert timed("GET", f"/sites/{site}/nests?{everywhere}") == timed("GET", f"/sites/{site}/nests")
+    assert timed("GET", "/sites/1/nests?latitude=2.3&longitude=113.9")["items"] == []
+
+    # Postgres plans a statement afresh only the first few times that a connection sends it.
+    start = time.monotonic()
+    for _ in range(40):
+        assert len(client.call("GET", f"/sites/4/nests?{everywhere}&number=1")["items"]) == 50
+    assert (time.monotonic() - start) / 40 < 1, "a search should take under a second"
+
+    middle = "/sites/8/nests?latitude=-2.05&longitude=113.9"
+    for nests, reach in [(timed("GET", middle)["items"], 2), (client.all_pages(f"{middle}&within_m=1000"), 89)]:
+        assert [nest["sightings"][0]["number"] for nest in nests] == list(range(2500 - reach, 2501 + reach))
 
     timed("POST", "/sites/4/visits", {"day": date(4999)})
     over_quota("/sites/4/visits", {"day": date(5000)}, "visits_per_site")

@@ -63,7 +63,7 @@ spec fn runs_backward(
     and not was_rebuilt_between(all, nest, earlier.day, later.day)
 }
 
-spec fn is_near(a: Point, b: Point, tolerance: Tolerance) -> Bool {
+pub spec fn is_near(a: Point, b: Point, tolerance: Tolerance) -> Bool {
   a.squared_distance(b) <= tolerance.distance * tolerance.distance
 }
 

@@ -140,8 +140,37 @@ data NestKey is Row { id: Int }
 data Near { latitude: Latitude? = none, longitude: Longitude? = none, within_m: Allowance? = none }
 Near is http.Query { null_is_none = false }
 
+spec fn is_left_out(near: Near) -> Bool {
+  near.latitude is none and near.longitude is none and near.within_m is none
+}
+
 // Returns none if the request doesn't search by place.
 fn Near.circle(self, tolerance: Tolerance, viewer: Role) -> Circle? {
+  claim succeeds
+    == (is_left_out(self)
+      or (@latitude is not none and @longitude is not none and viewer != :guest))
+  claim if succeeds { (result is none) == is_left_out(self) }
+
+  // It measures as the site's limit does.
+  claim if succeeds
+      and result is some(circle)
+      and @latitude is some(latitude)
+      and @longitude is some(longitude) {
+    limit = if @within_m is some(meters) {
+      Tolerance { ..tolerance, distance: meters.units }
+    } else {
+      tolerance
+    }
+
+    every location: Location {
+      circle.has(location) == history.is_near(
+        Location(Coordinates { latitude, longitude }).point(),
+        location.point(),
+        limit,
+      )
+    }
+  }
+
   if @latitude is none and @longitude is none and @within_m is none { return none }
 
   center = Location(Coordinates {
@@ -158,7 +187,20 @@ fn Near.circle(self, tolerance: Tolerance, viewer: Role) -> Circle? {
 data Spot is Row { nest_id: Int, location: Location }
 
 fn nests_in(circle: Circle, spots: [Spot]) -> Set<Int> {
-  Set.of(spots.filter(spot => circle.has(spot.location)).map(spot => spot.nest_id))
+  claim every spot in spots {
+    if circle.has(spot.location) { result.has(spot.nest_id) }
+  }
+
+  claim every id in result {
+    any spot in spots { spot.nest_id == id and circle.has(spot.location) }
+  }
+
+  var found = Set<Int>()
+  for spot in spots {
+    if circle.has(spot.location) { found.add(spot.nest_id) }
+  }
+
+  found
 }
 
 fn list_nests(
@@ -172,6 +214,10 @@ fn list_nests(
   claim if succeeds and caller.role == Int(Role.guest) {
     every nest in result.items { has_no_location(nest) }
   }
+
+  // Which nests a search finds would give their locations away too.
+  claim if caller.role == Int(Role.guest) and not is_left_out(near) { fails }
+  claim if caller.role == Int(Role.guest) or is_left_out(near) { nests_in never called }
 
   tolerance = sites.find(edit tx, site_id).tolerance()
   var matching = access.sightings(site_id)

@@ -85,12 +85,8 @@
 - A remedy isn't suggested if it would pass a quota. So a site with no room for another nest gets no
   `returned` suggestion, though its lifetimes are still flagged.
 - Two crossed histories that contradict nothing get no suggestion, but can still be exchanged.
-- Given several of `status`, `number` and a place, the list of nests looks for one sighting that
-  matches them all.
-- A search by place finds a sighting of any status, at most `within_m` from the point. That's from 0 to
-  1,000 m, with at most two decimal places, and is the site's distance limit if it's left out.
-- A blank `latitude`, `longitude` or `within_m` isn't a number, so it gets 400, though a blank `status`
-  or `number` filters nothing.
+- Given both `status` and `number`, the list of nests looks for one sighting that has both. A blank
+  one filters nothing, unlike a blank `latitude`, `longitude` or `within_m`, which gets 400.
 - A guest's search gets 400 or 404 where anyone's would, and otherwise 403, whatever it would have found.
 - Each page of a list shows the site as it is then. So a repair between two pages can move a sighting
   to a nest that the list has passed.

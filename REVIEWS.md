@@ -77,3 +77,79 @@ of them, so having the suggestions reviewed doesn't catch them.
 - Killing the server during 500 uploads, and sending them all again by key. Each was stored once.
 - Six sites of 49,000 to 50,000 sightings, in other shapes than test/largest.py's. Suggestions took up to
   3.4 s, and any other single request under 0.2 s. 500 uploads, 100 at a time, were all taken.
+
+## 2027-01-09, second review, of 9925227
+
+Two more bugs, both small. I found no lost data, leaked location or panic. The code hasn't changed since
+the review above, so its two bugs stand. The examples have the same defaults as its do.
+
+### Bugs
+
+**1. README.md's way to mark an earlier slip can fail, and can leave a false nest behind.**
+
+It says "To mark one that was repaired earlier, move it to a new nest, and then back with `was_slip`".
+A suggested repair never has the mark, so a reviewer who posts one as it is relies on this. Each refusal
+below follows the rules for repairs, but README.md makes no exception for them.
+
+- Input: in February, #7 is seen, and #8 is `recent` and 200 m north. In March #8's nest is entered as #7.
+  Post the first remedy, which moves it to #8's. In April #8 is `recent`, and so is disputed. Then move
+  March's to a new nest, and back with `was_slip`.
+- Right: March's is in #8's nest and marked, and nothing else has changed.
+- Seen: the first move is made, and April's is accepted. The move back gets 409 `decay_reversed`. March's
+  is left in a nest of its own, with a lifetime of 0 to 59 days. The dispute is gone, nothing is flagged
+  and nothing is suggested. If March's was entered a second time instead, it's 409 `same_visit`.
+- A sighting that's alone in its nest can't take the first step. #7 is seen in February. In March a new
+  nest 200 m north is entered as #7, and then the real #7 is. Post the first remedy, which moves the
+  stray to a new nest. Moving it to a new nest again gets 409 `changes_nothing`, so it stays unmarked, and
+  April's and May's real #7 go to the stray's nest.
+- Nor can a rebuilding that a later sighting relies on. That gets 409 `decay_reversed`.
+
+**2. Rejecting the copy of a vouched rebuilding isn't always suggested first.** This is rare.
+
+- Input: #7 is seen in February. In March it's `fresh`, rebuilt and 30 m high. Vouch for that, and enter it
+  again. #8 is 30 m high, `old` in February and `recent` in April. Get the suggestions.
+- Right: the copy's first remedy rejects it. NOTES.md says "If a disputed sighting has its visit and grade,
+  and is within the limits of it, rejecting the copy is suggested first". (The ticket on vouching put the
+  remedy that settles most first, so the owner may have meant that to win.)
+- Seen: the first remedy moves the copy to #8's nest, and the rejection is second. Once it's posted, one
+  observation counts as a rebuilding of both nests, and nothing more is suggested.
+
+### For the owner to decide
+
+These aren't counted as bugs. I saw each one, and each could hurt a user.
+
+- **A slip to an unused number captures the nest that later gets it.** #7 is seen in February, and is entered
+  as #12 in March, which is moved back with `was_slip`. A new nest, 15 m north and 16 m high, is the real #12
+  from April to June. All of it goes to #7's nest. There's one lifetime of 120 to 181 days, with no flag or
+  suggestion, where there should be 28 to 90 and 61 to 122. README.md gives the rule, but not this result.
+- **A double entry can become a nest.** #7, and #8 200 m north, are seen in February. In March #8's nest is
+  entered as #7, twice. The first remedies move one entry to #8's nest, and cut the copy off as a third nest,
+  of 0 to 59 days, with no flag. Likewise if #7 is 20 m north in March, and is entered again at 28 m: the
+  conflict is `too_far` from February's, and the first remedy gives the copy a nest.
+- **A join is suggested while a visit is still being entered.** #7 is `fresh` in February. On March's open
+  visit, #12 is entered first, `recent` and 15 m north, and joining it to #7 is suggested. If that's posted,
+  the first remedy for the real #7, also `recent`, rejects it. Two nests end as one, with no flag.
+- **A remedy is still made when its dispute is over.** March's #7 is entered at 16 m and then at 14 m. One
+  reviewer rejects the 16 m. Another posts the first remedy from a list that was fetched before that, which
+  rejects the 14 m. The lifetime goes from 28 to 90 days to 0 to 59, with no flag.
+- **An exchange that's made twice undoes itself,** if the two nests are within the limits of each other.
+  Both calls get 201. An `idempotency-key` only prevents that for a day, which README.md doesn't say: a
+  retry after 23 hours changed nothing, and one after 25 swapped the histories back.
+- **A full nest seems to vanish.** With daily visits, its 251st sighting gets 409 `over_quota`. Once that
+  visit is complete, the nest is reported to have lasted 249 to 251 days, with no flag.
+
+### What I tried, and found right
+
+- 1,500 sites with two nests whose true histories were known, and one of six kinds of mix-up, entered
+  forward, backward or shuffled. First remedies recovered 1,411, including all whose nests were 200 m
+  apart. In each of the other 89, a vouch for the neighbor's sighting came first, as README.md warns.
+- Upgrading 40 random sites from a build before marks and vouching (0e40233). Histories, logs and lifetimes
+  were the same. Then the old build writing beside the new, and two new copies writing at once. The
+  log accounted for every change of nest.
+- Cutting the database's connections 90 times during 1,600 uploads to two copies, with retries by key.
+  Each was stored once.
+- One key used by another account, at another site, after a refusal, and after its token was replaced or
+  revoked. A page's `next` used on other lists. Repeated and encoded filters, as a guest too. Exponents and
+  tiny values in coordinates and heights.
+- A database of 40 sites with 49,000 sightings each, before and after `analyze`. Searches took under 0.1 s,
+  lifetimes under 0.2 s, and suggestions under 2 s.

@@ -1291,7 +1291,7 @@ fn remedies() -> List<Text> {
         :vouch(chosen) => "vouch {chosen.sighting_id}"
         :reject(chosen) => "reject {chosen.sighting_id}"
         :cut(cut) => "cut from {cut.from_visit}"
-        :move(Move { sighting_id, to_nest_id: none, .. }) => "move {sighting_id} to new"
+        :move(move) => "move {move.sighting_id} to {move.to_nest_id.map(id => "{id}") else "new"}"
         else => json.encode(remedy.repair)
       }
 
@@ -1495,6 +1495,51 @@ test "a sighting that was stored before there was vouching can be vouched for" {
   test_db.run(main, old_steps, inserts: [nest_with_249_sightings, repair_from_before_marks], () => {
     expect vouch(249).status() == 201 and refusal_of(vouch(1)) == "409 same_visit"
     expect admin().get("/sites/1/repairs").int_at("items.size") == 2
+  })
+}
+
+// ## Two entries on one visit
+// Nest A has the id 1, and B has 2. March's entries are sightings 3 and 4.
+
+fn see_close_neighbors_in_february() {
+  add_site_until(4)
+  for seen in [old_nest(2, 7), close_neighbor(2, 8)] { _ = enter(seen) }
+}
+
+fn first_remedy() -> Text {
+  admin().get("/sites/1/suggestions").json_at("items.0.remedies.0.repair")
+}
+
+test "a close neighbor that was entered under a nest's number is moved, whichever came first" {
+  is_neighbor_first = each(true, false)
+  with_server(() => {
+    see_close_neighbors_in_february()
+    (a, b) = (old_nest(3, 7), close_neighbor(3, 7))
+    for seen in if is_neighbor_first { [b, a] } else { [a, b] } { _ = enter(seen) }
+
+    (wrong, right) = if is_neighbor_first { (3, 4) } else { (4, 3) }
+    expect remedies() == ["move {wrong} to 2 (1)", "reject 4 (1)", "move {right} to 2 (1)"]
+    expect make_repair(first_remedy()).status() == 201
+    expect placements() == if is_neighbor_first { "1 2 2 1" } else { "1 2 1 2" }
+    expect lifetimes(admin()) == ["28 to 90", "28 to 90"] and problems() == []
+  })
+}
+
+test "a true double entry is rejected before either entry is moved to a close neighbor" {
+  with_server(() => {
+    see_close_neighbors_in_february()
+    for _ in 0..2 { _ = enter(old_nest(3, 7)) }
+    expect remedies() == ["reject 4 (1)", "move 4 to 2 (1)", "move 3 to 2 (1)"]
+  })
+}
+
+test "a vouched sighting that holds the visit isn't offered for a move" {
+  with_server(() => {
+    see_close_neighbors_in_february()
+    _ = enter(close_neighbor(3, 7))
+    expect vouch(3).status() == 201
+    _ = enter(old_nest(3, 7))
+    expect remedies() == ["reject 4 (1)", "move 4 to 2 (1)", "move 4 to new (1)"]
   })
 }
 

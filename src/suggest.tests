@@ -166,6 +166,63 @@ test "a sighting that was entered twice calls for a rejection, and another nest'
   expect advice([first, unlike]) == ["move 2 to new, reject 2"]
 }
 
+// A place in a grove, where most nests are within the limits of each other, but not all.
+type Pace = Int where 0 <= it <= 6
+data Spot { along: Pace, up: Pace }
+
+fn Spot.sighting(self, id: Int, nest: Int, day: Int) -> Sighting {
+  sighting(id, nest, day, along: 5 * @along, height: 10 + @up, status: :disputed)
+}
+
+// Each spot has a nest, which is seen on day 10. The entries are for day 20, in the first nest.
+fn grove(spots: [Spot], entries: [Spot]) -> List<Sighting> {
+  var all = List.filled_by(spots.size, at => spots[at].sighting(at + 1, at + 1, 10))
+  for at, spot in entries { all.push(spot.sighting(101 + at, 1, 20)) }
+  history.settle(edit all, tolerance)
+  all
+}
+
+test "with exact readings, the first remedy undoes any neighbor's entry under a nest's number" (
+  drawn: [Spot; 8],
+) {
+  spots = Set.of(drawn).keys()
+  for at in 1..spots.size {
+    for entries in [[spots[0], spots[at]], [spots[at], spots[0]]] {
+      all = grove(spots, entries)
+      repaired = repair.apply(all, suggestions(all)[0].remedies[0].repair, 100, tolerance)
+      for each in repaired {
+        expect each.status == :accepted
+        expect Observation { ..each.seen, day: 10 } == all[each.nest - 1].seen
+      }
+    }
+  }
+}
+
+test "the remedies for two entries on a visit go by closest match, and then rejection first" (
+  others: [Spot; 3],
+  holder: Spot,
+  second: Spot,
+) {
+  is_vouched = each(false, true)
+  var all = grove([second] + others[..], [holder, second])
+  if all[4].status != :accepted { return }
+  if is_vouched { all[4].status = :vouched }
+
+  // Each is a remedy and the two sightings that it takes for one nest, in the order for ties.
+  var pairs: List<(Text, Sighting, Sighting)> = [("reject 102", all[5], all[4])]
+  for moved in if is_vouched { all[5..] } else { all[4..].reversed() } {
+    for nest in all[1..4] { pairs.push(("move {moved.id} to {nest.nest}", moved, nest)) }
+  }
+
+  ranked = pairs
+    .filter(((_, a, b)) => {
+      tolerance.allows_distance(a.seen, b.seen) and tolerance.allows_heights(a.seen, b.seen)
+    })
+    .sorted_by(((_, a, b)) => mismatch(a.seen, b.seen))
+    .map(((words, _, _)) => words)
+  expect advice(all)[0] == (ranked + ["move 102 to new"]).first_items(3).join(", ")
+}
+
 test "crossed histories call for an exchange, even if the later visit was entered first" {
   all = [
     sighting(1, 1, 20, height: 20),

@@ -56,8 +56,6 @@
   nothing, however far off they are, but it holds its visit, and a rebuilding that it records counts.
 - Where there are several conflicts, one over a vouched sighting's visit is named first, as
   `same_visit`. That goes for a disputed sighting, and for a repair that's refused.
-- A vouched sighting's readings are still used to spot a double entry. If a disputed sighting has its
-  visit and grade, and is within the limits of it, rejecting the copy is suggested first.
 - A sighting stays vouched until it's rejected or restored. Once restored, it's checked like any
   disputed one, so a rival on its visit that was entered earlier may be accepted in its place.
 - A cut or an exchange takes sightings of every status along.
@@ -77,6 +75,14 @@
   closest such nests are tried, even if none of them would do and a sixth would.
 - Nests are paired by their accepted sightings alone, so a complete visit on which one has only a
   vouched sighting counts there as a visit that overlooked it.
+- A `same_visit` dispute's remedies include moving the sighting that holds the visit, if it's accepted,
+  to each of the five nests closest to it.
+- A disputed sighting is taken for a copy if it has the visit and grade of the one that its conflict
+  names, and is within the limits of it. A vouched sighting's readings are used for that too.
+- A remedy that settles more comes first, even before the rejection of a copy. Among those that settle
+  as much, that rejection and the moves to existing nests go by closest match, in which a meter of
+  height counts as five on the ground. A move compares the moved sighting with that nest, and the
+  rejection compares the two entries. Ties go to the rejection, and then to moving the disputed one.
 - A dispute's remedies include vouching for the disputed sighting, and for the one that its conflict
   names, unless the two are over twice the site's distance limit apart. Among remedies that settle as
   much, they come in that order, after those with another existing nest, and just before the cut.

@@ -94,27 +94,33 @@ fn for_dispute(survey: Survey, nest: [Sighting]) -> Suggestion? {
     nest.first_where(each => each.id == conflict.other_id) else panic("a conflict is within a nest")
   from_visit = Date.from_day_number(max(suspect.seen.day, rival.seen.day))
 
-  // Of two remedies that settle as much, the one that's tried first is the likelier.
+  // Of two remedies that settle as much, the likelier is the closer match, and then the one that's
+  // tried first.
   var trials = List<Trial>()
   rejection = Repair.reject(Chosen { sighting_id: suspect.id })
   if is_duplicate(suspect.seen, rival.seen, survey.tolerance) {
-    try_out(edit trials, survey, nest, [], rejection)
+    try_out(edit trials, survey, nest, [], rejection, mismatch_of(suspect.seen, rival.seen))
   }
 
-  for index in neighbors(survey, suspect, _ => true) {
+  for (mismatch, index) in neighbors(survey, suspect, _ => true) {
     invariant every trial in trials { is_timely(survey, trial.remedy.repair, suspect.seen.day) }
 
     other = survey.nests[index]
-    try_out(edit trials, survey, nest, other, :move(Move {
-      sighting_id: suspect.id,
-      to_nest_id: other[0].nest,
-    }))
+    move = Move { sighting_id: suspect.id, to_nest_id: other[0].nest }
+    exchange = Exchange { nest_id: suspect.nest, other_nest_id: other[0].nest, from_visit }
+    try_out(edit trials, survey, nest, other, :move(move), mismatch)
+    try_out(edit trials, survey, nest, other, :exchange(exchange), mismatch)
+  }
 
-    try_out(edit trials, survey, nest, other, :exchange(Exchange {
-      nest_id: suspect.nest,
-      other_nest_id: other[0].nest,
-      from_visit,
-    }))
+  // The sighting that holds the visit may be a neighbor's, which just happened to be entered first.
+  if rival.seen.day == suspect.seen.day and rival.status == :accepted {
+    for (mismatch, index) in neighbors(survey, rival, _ => true) {
+      invariant every trial in trials { is_timely(survey, trial.remedy.repair, suspect.seen.day) }
+
+      other = survey.nests[index]
+      move = Move { sighting_id: rival.id, to_nest_id: other[0].nest }
+      try_out(edit trials, survey, nest, other, :move(move), mismatch)
+    }
   }
 
   // Either of the two may have the bad reading.
@@ -131,7 +137,7 @@ fn for_dispute(survey: Survey, nest: [Sighting]) -> Suggestion? {
     trial => trial.remedy.settles > 0
       and not trial.after.any(each => each.id == suspect.id and each.status == :disputed)
   )
-  trials.sort_by(trial => -trial.remedy.settles)
+  trials.sort_by(trial => (-trial.remedy.settles, trial.mismatch))
   Suggestion {
     problem: :disputed,
     nest_id: suspect.nest,
@@ -158,7 +164,7 @@ fn for_renumbering(survey: Survey, nest: [Sighting]) -> Suggestion? {
   first = try nest.filter(each => each.status == :accepted).min_by(each => each.seen.day)
 
   var trials = List<Trial>()
-  for index in neighbors(survey, first, other => went_missing(other, first.seen.day)) {
+  for (_, index) in neighbors(survey, first, other => went_missing(other, first.seen.day)) {
     invariant every trial in trials { is_timely(survey, trial.remedy.repair, first.seen.day) }
 
     other = survey.nests[index]
@@ -211,15 +217,17 @@ fn for_return(survey: Survey, nest: [Sighting]) -> Suggestion? {
 
 // ## Trying a repair
 
-data Trial { remedy: Remedy, after: List<Sighting> }
+data Trial { remedy: Remedy, mismatch: Int, after: List<Sighting> }
 
-// Adds a trial unless the repair would be refused, or does just what an earlier one did.
+// Adds a trial unless the repair would be refused, or does just what an earlier one did. A repair
+// that doesn't rest on two sightings being alike counts as the worst of matches.
 fn try_out(
   edit trials: List<Trial>,
   survey: Survey,
   nest: [Sighting],
   other: [Sighting],
   candidate: Repair,
+  mismatch: Int = Int.max_value(),
 ) {
   claim every trial in trials { trial.remedy.repair == candidate or (old trials).has(trial) }
   claim trials.size <= (old trials).size + 1
@@ -238,7 +246,7 @@ fn try_out(
   if is_too_long or trials.any(trial => trial.after == after) { return }
 
   settles = count_disputed(before) - count_disputed(after)
-  trials.push(Trial { remedy: Remedy { repair: candidate, settles }, after })
+  trials.push(Trial { remedy: Remedy { repair: candidate, settles }, mismatch, after })
 }
 
 fn count_disputed(all: [Sighting]) -> Int { all.count(each => each.status == :disputed) }
@@ -249,12 +257,16 @@ fn best_of(trials: [Trial]) -> List<Remedy> {
 
 // ## Finding the nests that a sighting could be of
 
-// Returns the positions of the other nests that were seen at about the same place and time as
-// `suspect`, with the closest match first.
-fn neighbors(survey: Survey, suspect: Sighting, is_wanted: fn([Sighting]) -> Bool) -> List<Int> {
-  claim every index in result {
-    0 <= index < survey.nests.size
-      and was_seen_around(survey, survey.nests[index], suspect.seen.day)
+// Returns the mismatch and the position of each other nest that was seen at about the same place
+// and time as `suspect`, with the closest match first.
+fn neighbors(
+  survey: Survey,
+  suspect: Sighting,
+  is_wanted: fn([Sighting]) -> Bool,
+) -> List<(Int, Int)> {
+  claim every pair in result {
+    0 <= pair.1 < survey.nests.size
+      and was_seen_around(survey, survey.nests[pair.1], suspect.seen.day)
   }
 
   // These are the second complete visits before and after the suspect's.
@@ -277,10 +289,10 @@ fn neighbors(survey: Survey, suspect: Sighting, is_wanted: fn([Sighting]) -> Boo
     is_close = since <= nearest.day <= until
       and survey.tolerance.allows_distance(nearest, suspect.seen)
       and survey.tolerance.allows_heights(nearest, suspect.seen)
-    if is_close and is_wanted(other) { found.push((mismatch(nearest, suspect.seen), index)) }
+    if is_close and is_wanted(other) { found.push((mismatch_of(nearest, suspect.seen), index)) }
   }
 
-  found.sorted().first_items(most_neighbors).map(((_, index)) => index)
+  found.sorted().first_items(most_neighbors)
 }
 
 // A nest's sighting on the day itself is left out, since that may be the other half of a mix-up.
@@ -300,6 +312,6 @@ fn nearest_in_time(nest: [Sighting], day: DayNumber) -> Observation? {
 }
 
 // Under a canopy, a height is measured about five times as well as a position.
-fn mismatch(a: Observation, b: Observation) -> Int {
+fn mismatch_of(a: Observation, b: Observation) -> Int {
   a.point.squared_distance(b.point) + (5 * (a.height - b.height)).pow(2)
 }

@@ -1,4 +1,4 @@
-import ./history { Decay }
+import ./history { Decay, Status }
 import ./samples { Drawn, from_drawn, sighting, tolerance }
 
 // Every tenth day has a complete visit.
@@ -218,9 +218,24 @@ test "the remedies for two entries on a visit go by closest match, and then reje
     .filter(((_, a, b)) => {
       tolerance.allows_distance(a.seen, b.seen) and tolerance.allows_heights(a.seen, b.seen)
     })
-    .sorted_by(((_, a, b)) => mismatch(a.seen, b.seen))
+    .sorted_by(((_, a, b)) => mismatch_of(a.seen, b.seen))
     .map(((words, _, _)) => words)
   expect advice(all)[0] == (ranked + ["move 102 to new"]).first_items(3).join(", ")
+}
+
+test "a move that settles more comes before the rejection of an exact copy" {
+  all = [
+    sighting(1, 1, 20, was_rebuilt: true, status: each(Status.accepted, Status.vouched)),
+    sighting(2, 1, 20, was_rebuilt: true, status: :disputed),
+    sighting(3, 2, 10, :old, along: 20),
+    sighting(4, 2, 30, :recent, along: 20, status: :disputed),
+  ]
+  expect suggestions(all)[0].remedies.map(remedy => (in_words(remedy.repair), remedy.settles))
+    == if all[0].status == :accepted {
+      [("move 2 to 2", 2), ("move 1 to 2", 2), ("reject 2", 1)]
+    } else {
+      [("move 2 to 2", 2), ("reject 2", 1), ("move 2 to new", 1)]
+    }
 }
 
 test "crossed histories call for an exchange, even if the later visit was entered first" {

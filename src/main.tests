@@ -1123,13 +1123,20 @@ test "a slip's correction follows it and is marked, even if the slip was rejecte
   })
 }
 
-test "a marked sighting leads a number that no other has, but doesn't mark another visit's" {
+test "a slip to an unused number doesn't capture the nest that later gets it" {
   with_server(() => {
-    _ = add_site()
-    for (month, number) in [(1, 7), (2, 9)] { _ = enter(Seen { month, number }) }
+    add_site_until(7)
+    for seen in [old_nest(2, 7), old_nest(3, 12)] { _ = enter(seen) }
     _ = make_repair(`{"kind":"move","sighting_id":2,"to_nest_id":1,"was_slip":true}`)
-    _ = enter(Seen { month: 3, number: 9 })
-    expect placements() == "1 1 1" and marked_ids() == [2]
+    for month in 4..=6 { _ = enter(old_nest(month, 12, along: 15, height: 16)) }
+    expect placements() == "1 1 3 3 3" and marked_ids() == [2]
+    expect lifetimes(admin()) == ["28 to 90", "61 to 122"]
+    expect problems() == ["renumbered 3"]
+      and first_remedy() == `{"kind":"join","nest_id":1,"other_nest_id":3}`
+
+    // On its own visit it still leads its correction.
+    _ = enter(old_nest(3, 12, height: 15))
+    expect placements() == "1 1 3 3 3 1?" and marked_ids() == [2, 6]
   })
 }
 

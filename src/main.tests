@@ -1985,6 +1985,34 @@ test "a marked sighting never draws its number from the nests where that stands,
   })
 }
 
+// There are few sightings, so that a number often has none but marked ones.
+test "only an unmarked sighting, or one on the same visit, leads a new one to its nest" (
+  first: [Drawn; 4],
+  slips: [Pick; 3],
+  actions: [Action; 4],
+  later: [Drawn; 6],
+) {
+  set_time_limit(2m)
+  with_server(() => {
+    for name in ["Ridge", "Swamp"] { _ = add_site(name) }
+    var site = Model {}
+    for drawn in first { enter_in_both(edit site, drawn) }
+    for slip in slips { act_on_both(edit site, :move(slip, none, true)) }
+    for action in actions { act_on_both(edit site, action) }
+
+    for drawn in later {
+      (nests, day) = (site.nests(), date_of(drawn.day).day_number())
+      leaders = site.sightings.filter(
+        each => site.numbers.get(each.id) == drawn.nest
+          and (each.seen.day == day or not site.marked.has(each.id))
+      )
+      enter_in_both(edit site, drawn)
+      nest = site.sightings[site.sightings.size - 1].nest
+      expect if nests.has(nest) { leaders.any(each => each.nest == nest) } else { leaders == [] }
+    }
+  })
+}
+
 // ## The database's own rules
 
 test "the database refuses a write that would break a rule" {

@@ -40,7 +40,12 @@ pub fn Model.is_rejected_or_marked(self, sighting: Sighting) -> Bool {
 pub fn Model.leader(self, number: Int, day: Int) -> Sighting? {
   ever = @sightings.filter(each => @numbers.get(each.id) == number)
   that_day = ever.filter(each => each.seen.day == day)
-  bearers = if that_day.is_empty() { ever } else { that_day }
+  bearers = if that_day.is_empty() {
+    ever.filter(each => not @marked.has(each.id))
+  } else {
+    that_day
+  }
+
   counted = bearers.filter(
     each => not @is_rejected_or_marked(each) or bearers.all(other => @is_rejected_or_marked(other))
   )

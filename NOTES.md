@@ -21,8 +21,7 @@
    nest, of any status.
 9. A mark (`was_slip`) alters nothing that an observer wrote down, and nothing about which sightings a
    nest accepts.
-10. A marked sighting never leads its number on another visit while a sighting that's neither marked
-    nor rejected has that number.
+10. A marked sighting never decides where a sighting from another visit goes.
 11. Only a reviewer's `vouch` makes a sighting vouched. It alters nothing that was observed, and costs
     no other sighting its acceptance.
 12. Taken together, the pages of a search by place list each matching nest once, and no other.
@@ -40,10 +39,11 @@
 - Any observer may complete or reopen a visit.
 - A complete visit still takes sightings, so that a mistake can be put right.
 - A nest's number belongs to its site. A sighting goes to the nest that bore that number at the
-  nearest visit, before or after, and on a tie to the one entered first. A rejected or marked
-  sighting only counts if all that have the number are rejected or marked, or if it's on the same
-  visit and all there that have it are. So a correction with the same visit and number goes to the
-  nest of the sighting that it replaces, unless another nest has a sighting with those too.
+  nearest visit, before or after, and on a tie to the one entered first. A rejected sighting on another
+  visit only counts if all that have the number are rejected or marked, and a marked one never does. On
+  the same visit, either counts if all there that have the number are rejected or marked. So a
+  correction with the same visit and number goes to the nest of the sighting that it replaces, unless
+  another nest has a sighting with those too. If none counts, a new nest begins.
 - A move or an exchange with `was_slip` true marks each sighting that it puts in another nest, whatever
   its status. Without that, it takes their marks away. No other repair changes a mark, or takes the
   field.

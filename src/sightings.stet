@@ -37,7 +37,7 @@ fn add_sighting(observer: Observer, edit tx: Tx, site_id: Int, new: NewSighting)
 
   lead = follow_number(edit tx, site, new)
   nest_id = lead?.nest_id else records.add_nest(edit tx, site)
-  was_slip = lead?.is_same_visit_slip else false
+  was_slip = lead?.was_slip else false
   id = row.required(tx.execute_one<Int>("""
     insert into {site.sightings()}
       (site_id, nest_id, status, was_slip, day, number, latitude, longitude, height_m, decay,
@@ -66,15 +66,15 @@ fn add_sighting(observer: Observer, edit tx: Tx, site_id: Int, new: NewSighting)
   })
 }
 
-data Lead is Row { nest_id: Int, is_same_visit_slip: Bool }
+data Lead is Row { nest_id: Int, was_slip: Bool }
 
 // A number leads to the nest that bore it at the nearest visit, so it follows a repair. A rejected
-// or marked sighting comes last, except on this very visit, where the new one is likely its
-// correction. That has the same wrong number as a marked one, so it's marked too.
+// sighting comes last and a marked one doesn't count, except on this very visit, where the new one
+// is likely its correction. That has the same wrong number as a marked one, so it's marked too.
 fn follow_number(edit tx: Tx, site: LockedSite, new: NewSighting) -> Lead? {
   tx.one<Lead>("""
-    select nest_id, was_slip and day = {new.visit}::date as is_same_visit_slip
-    from {site.sightings()} where number = {new.number}
+    select nest_id, was_slip from {site.sightings()}
+    where number = {new.number} and (day = {new.visit}::date or not was_slip)
     order by day <> {new.visit}::date, status = 'rejected' or was_slip,
       abs(day - {new.visit}::date), id
     limit 1

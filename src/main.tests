@@ -1272,6 +1272,91 @@ test "sightings and repairs that were stored before there were marks have none" 
   })
 }
 
+// ## Marking an earlier slip
+
+// `kind` is "mark" or "unmark".
+fn marking(kind: Str, sighting_id: Int) -> Text {
+  json.object().put("kind", kind).put("sighting_id", sighting_id).finish()
+}
+
+test "a slip that was moved earlier can be marked, though it's the cause of a later dispute" {
+  with_server(() => {
+    add_site_until(5)
+    distant = Seen { ..old_nest(2, 8, along: 200), decay: :recent }
+    for seen in [old_nest(2, 7), distant, old_nest(3, 7, along: 200)] { _ = enter(seen) }
+    _ = make_repair(`{"kind":"move","sighting_id":3,"to_nest_id":2}`)
+    _ = enter(Seen { ..distant, month: 4 })
+    expect placements() == "1 2 2 2?"
+
+    reply = make_repair(marking("mark", 3))
+    expect reply.status() == 201 and placements() == "1 2 2 2?"
+    expect admin().get("/sites/1/nests/2").json_at("sightings.1.was_slip") == "true"
+    expect test_db.rows("select id from nest").size == 2
+    expect reply.json_at("repair") == marking("mark", 3) and reply.json_at("changes") == "[]"
+    expect admin().get("/sites/1/repairs").json_at("items.1") == reply.body
+
+    _ = enter(old_nest(4, 7))
+    expect placements() == "1 2 2 2? 1" and lifetimes(admin())[0] == "59 to 120"
+  })
+}
+
+test "a stray that's alone in its nest can be marked, and leads its number again once unmarked" {
+  is_unmarked = each(false, true)
+  with_server(() => {
+    add_site_until(6)
+    for seen in [old_nest(2, 7), old_nest(3, 7, along: 200), old_nest(3, 7)] { _ = enter(seen) }
+    _ = make_repair(`{"kind":"move","sighting_id":2}`)
+    expect make_repair(marking("mark", 2)).status() == 201
+
+    if is_unmarked {
+      expect make_repair(marking("unmark", 2)).json_at("changes") == "[]"
+      expect not admin().get("/sites/1/nests/2").contains("was_slip")
+      _ = enter(old_nest(4, 7))
+      expect placements() == "1 2 1 2?"
+    } else {
+      for month in 4..=5 { _ = enter(old_nest(month, 7)) }
+      expect placements() == "1 2 1 1 1" and lifetimes(admin()) == ["89 to 151", "0 to 59"]
+    }
+  })
+}
+
+test "only a reviewer marks or unmarks, on the sighting's own site, and a refusal isn't logged" {
+  with_server(() => {
+    (path, elsewhere) = ("{add_site()}/repairs", "{add_site("Swamp")}/repairs")
+    _ = enter(old_nest(2, 7))
+    (observer, reviewer) = (add_person("oki", :observer), add_person("rini", :reviewer))
+    expect refusal_of(reviewer.post(path, marking("unmark", 1))) == "409 changes_nothing"
+
+    for logged, kind in ["mark", "unmark"] {
+      (body, marks) = (marking(kind, 1), marked_ids())
+      expect observer.post(path, body).status() == 403
+      expect reviewer.post(elsewhere, body).status() == 404
+      expect reviewer.post(path, marking(kind, 2)).status() == 404
+      for value in ["true", "false", "null"] {
+        expect reviewer.post(path, body.replace("}", `,"was_slip":` + value + "}")).status() == 400
+      }
+
+      expect marked_ids() == marks and reviewer.post(path, body).status() == 201
+      expect refusal_of(reviewer.post(path, body)) == "409 changes_nothing"
+      expect test_db.rows("select id from repair").size == logged + 1
+    }
+  })
+}
+
+test "a sighting of any status can be marked and unmarked, and keeps that status" {
+  with_server(() => {
+    _ = add_site()
+    for month in [1, 2, 3, 3] { _ = enter(old_nest(month, 7)) }
+    expect reject(1).status() == 201 and vouch(2).status() == 201
+    for id in 1..=4 {
+      expect make_repair(marking("mark", id)).status() == 201 and marked_ids() == [id]
+      expect placements() == "1x 1v 1 1?"
+      expect make_repair(marking("unmark", id)).status() == 201 and marked_ids() == []
+      expect placements() == "1x 1v 1 1?"
+    }
+  })
+}
+
 // ## Vouching
 
 fn vouch(sighting_id: Int) -> Reply {

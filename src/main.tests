@@ -11,7 +11,7 @@ import server/request_search
 import server/scenarios { Reply, TestClient, anonymous, as_user, becomes_true, wait }
 import server/test_db
 import server/two_worlds
-import ./history { Decay, Status }
+import ./history { Decay, Sighting, Status }
 import ./model { Life, Model }
 import ./place { Coordinates }
 import ./repair { Chosen, Cut, Exchange, Join, Move, Repair }
@@ -2094,6 +2094,44 @@ test "only an unmarked sighting, or one on the same visit, leads a new one to it
       enter_in_both(edit site, drawn)
       nest = site.sightings[site.sightings.size - 1].nest
       expect if nests.has(nest) { leaders.any(each => each.nest == nest) } else { leaders == [] }
+    }
+  })
+}
+
+// All that's stored and reported of the first site, but for its marks.
+fn survey_without_marks() -> (List<List<Text?>>, List<Text>) {
+  stored = test_db.rows("select (to_jsonb(sighting) - 'was_slip')::text from sighting order by id")
+    + test_db.rows("select id from nest order by id")
+  (stored, ["lifetimes", "suggestions"].map(report => admin().get("/sites/1/{report}").body))
+}
+
+test "whatever was repaired, any sighting's mark can be changed, and nothing else changes" (
+  first: [Drawn; 8],
+  actions: [Action; 8],
+) {
+  set_time_limit(2m)
+  with_server(() => {
+    for name in ["Ridge", "Swamp"] { _ = add_site(name) }
+    var site = Model {}
+    for day in [0, 2, 3, 5] { act_on_both(edit site, :mark(day, true)) }
+    for drawn in first { enter_in_both(edit site, drawn) }
+    for action in actions { act_on_both(edit site, action) }
+
+    before = survey_without_marks()
+    for Sighting { id, .. } in site.sightings {
+      for _ in 0..2 {
+        marks = marked_ids()
+        reply = make_repair(marking(if marks.has(id) { "unmark" } else { "mark" }, id))
+        expect reply.status() == 201 and reply.json_at("changes") == "[]"
+        expect marked_ids()
+          == if marks.has(id) {
+            marks.filter(other => other != id)
+          } else {
+            (marks + [id]).sorted()
+          }
+
+        expect survey_without_marks() == before
+      }
     }
   })
 }

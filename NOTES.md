@@ -20,7 +20,7 @@
    accepted or vouched, with at least two complete visits between them that have no sighting in that
    nest, of any status.
 9. A mark (`was_slip`) alters nothing that an observer wrote down, and nothing about which sightings a
-   nest accepts.
+   nest accepts. Marking or unmarking changes no observation, nest, status, lifetime or suggestion.
 10. A marked sighting never decides where a sighting from another visit goes.
 11. Only a reviewer's `vouch` makes a sighting vouched. It alters nothing that was observed, and costs
     no other sighting its acceptance.
@@ -45,8 +45,8 @@
   correction with the same visit and number goes to the nest of the sighting that it replaces, unless
   another nest has a sighting with those too. If none counts, a new nest begins.
 - A move or an exchange with `was_slip` true marks each sighting that it puts in another nest, whatever
-  its status. Without that, it takes their marks away. No other repair changes a mark, or takes the
-  field.
+  its status. Without that, it takes their marks away. No other repair takes the field, and only `mark`
+  and `unmark` also change a mark. Those change no other sighting's, even a correction's that followed it.
 - A new sighting is marked if a marked one on the same visit led it to its nest.
 - `was_slip` is shown only where it's true: on a sighting in its nest's history, to every role, and on
   a repair in the log. A suggested repair never has it, and marks don't change what's suggested.

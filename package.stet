@@ -9,8 +9,8 @@ limits src/main.stet
   only src/access may use server/tables
   nobody may use db.unchecked
 
-  // src/sightings adds a sighting. Any change to one belongs in records.save, which src/main.stet
-  // has claims about.
+  // src/sightings adds a sighting. Any change to its nest or status belongs in records.save, which
+  // src/main.stet has claims about.
   only src/records, src/sightings may use src/access.LockedSite.sightings
 
   // A place reaches a reply only as coordinates, as a search's result, as a verdict of the rules, or

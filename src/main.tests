@@ -1212,7 +1212,7 @@ test "a mark doesn't change what's suggested, and isn't in it" {
   })
 }
 
-test "no other repair changes a mark, and nor does a dispute's being settled" {
+test "a mark outlasts a rejection, a join, a restoration, a cut and its dispute's being settled" {
   with_server(() => {
     _ = add_site()
     for month in [1, 2, 2] { _ = enter(Seen { month, number: 7 }) }
@@ -1354,6 +1354,21 @@ test "a sighting of any status can be marked and unmarked, and keeps that status
       expect make_repair(marking("unmark", id)).status() == 201 and marked_ids() == []
       expect placements() == "1x 1v 1 1?"
     }
+  })
+}
+
+test "of two reviewers who mark a slip at once, one does, while an observer is entering its number" {
+  with_server(() => {
+    _ = add_site()
+    _ = enter(old_nest(2, 7))
+    statuses = tasks.map_index(3, task => match task {
+      0 | 1 => make_repair(marking("mark", 1)).status()
+      else => enter(old_nest(2, 7)).status()
+    })
+
+    expect statuses == [201, 409, 201] or statuses == [409, 201, 201]
+    expect placements() == "1 1?" and test_db.rows("select id from repair").size == 1
+    expect marked_ids() == [1] or marked_ids() == [1, 2]
   })
 }
 
@@ -1722,6 +1737,8 @@ fn survey_with_disputes(layout: Layout) -> Reply {
     (`{"kind":"restore","sighting_id":4}`, 201),
     (`{"kind":"reject","sighting_id":9}`, 201),
     (`{"kind":"move","sighting_id":8,"was_slip":true}`, 201),
+    (`{"kind":"mark","sighting_id":3}`, 201),
+    (`{"kind":"unmark","sighting_id":3}`, 201),
   ] {
     expect make_repair(body).status() == status
   }
@@ -1836,7 +1853,7 @@ type Pick = Int where 0 <= it <= 11
 
 type Action =
   | enter(Drawn)
-  | mark(SmallDay, Bool)
+  | set_complete(SmallDay, Bool)
   | use_other_site(Drawn)
   | join(Pick, Pick)
   | cut(Pick, SmallDay)
@@ -1845,6 +1862,8 @@ type Action =
   | reject(Pick)
   | restore(Pick)
   | vouch(Pick)
+  | mark(Pick)
+  | unmark(Pick)
 
 fn date_of(day: SmallDay) -> time.Date { time.Date { year: 2026, month: day + 1, day: 1 } }
 
@@ -1890,7 +1909,7 @@ fn act_on_both(edit site: Model, action: Action) {
   (nests, ids) = (site.nests(), site.sightings.map(each => each.id))
   match action {
     :enter(drawn) => enter_in_both(edit site, drawn)
-    :mark(day, is_complete) => {
+    :set_complete(day, is_complete) => {
       _ = admin().patch(
         "/sites/1/visits/{date_of(day)}",
         json.object().put("is_complete", is_complete).finish(),
@@ -1919,6 +1938,8 @@ fn act_on_both(edit site: Model, action: Action) {
     :reject(a) => repair_both(edit site, :reject(Chosen { sighting_id: pick(ids, a) }))
     :restore(a) => repair_both(edit site, :restore(Chosen { sighting_id: pick(ids, a) }))
     :vouch(a) => repair_both(edit site, :vouch(Chosen { sighting_id: pick(ids, a) }))
+    :mark(a) => repair_both(edit site, :mark(Chosen { sighting_id: pick(ids, a) }))
+    :unmark(a) => repair_both(edit site, :unmark(Chosen { sighting_id: pick(ids, a) }))
   }
 }
 
@@ -1926,7 +1947,7 @@ fn pick(ids: [Int], n: Pick) -> Int { ids[n % ids.size] }
 
 data Lives is json.Json { items: List<Life> }
 
-test "the server agrees with a plain model, whatever is entered, marked and repaired" (
+test "the server agrees with a plain model, whatever is entered, completed and repaired" (
   first: [Drawn; 6],
   actions: [Action; 24],
 ) {
@@ -1954,7 +1975,7 @@ test "the gaps that are flagged and suggested are the plain model's, when most v
   with_server(() => {
     for name in ["Ridge", "Swamp"] { _ = add_site(name) }
     var site = Model {}
-    for day in 0..=5 { act_on_both(edit site, :mark(day, true)) }
+    for day in 0..=5 { act_on_both(edit site, :set_complete(day, true)) }
 
     // They're all alike, so that few are disputed.
     for drawn in first {
@@ -2113,7 +2134,7 @@ test "whatever was repaired, any sighting's mark can be changed, and nothing els
   with_server(() => {
     for name in ["Ridge", "Swamp"] { _ = add_site(name) }
     var site = Model {}
-    for day in [0, 2, 3, 5] { act_on_both(edit site, :mark(day, true)) }
+    for day in [0, 2, 3, 5] { act_on_both(edit site, :set_complete(day, true)) }
     for drawn in first { enter_in_both(edit site, drawn) }
     for action in actions { act_on_both(edit site, action) }
 
@@ -2276,6 +2297,8 @@ fn set_up_team(name: Str) -> Customer {
   for made in [
     Repair.reject(Chosen { sighting_id }),
     Repair.restore(Chosen { sighting_id }),
+    Repair.mark(Chosen { sighting_id }),
+    Repair.unmark(Chosen { sighting_id }),
     Repair.move(Move { sighting_id, to_nest_id: nest_id }),
     Repair.exchange(Exchange { nest_id, other_nest_id, from_visit }),
     Repair.cut(Cut { nest_id, from_visit }),

@@ -68,6 +68,13 @@ pub fn Model.enter(edit self, sighting: Sighting, number: Int) {
 pub type Verdict = made | pointless | contradictory
 
 pub fn Model.repair(edit self, wanted: Repair, new_nest: Int) -> Verdict {
+  if wanted is :mark(chosen) | :unmark(chosen) {
+    if @marked.has(chosen.sighting_id) == (wanted is :mark(_)) { return :pointless }
+    @marked.retain(id => id != chosen.sighting_id)
+    if wanted is :mark(_) { @marked.add(chosen.sighting_id) }
+    return :made
+  }
+
   var after = @sightings.map(each => repaired(each, wanted, new_nest))
   if shape(after) == shape(@sightings) { return :pointless }
 

@@ -1,4 +1,4 @@
-// Sightings as they're stored, and the one way that a stored sighting changes.
+// Sightings as they're stored, and the only ways that a stored sighting changes.
 import sql { Row }
 import time { Date }
 import server/db { Tx }
@@ -123,4 +123,11 @@ pub fn save(edit tx: Tx, site: LockedSite, before: [Sighting], after: [Sighting]
       where id = {sighting.id}
       """)
   }
+}
+
+// Returns false if the sighting was so already.
+pub fn set_mark(edit tx: Tx, site: LockedSite, id: Int, was_slip: Bool) -> Bool {
+  tx.execute_and_count(
+    "update {site.sightings()} set was_slip = {was_slip} where id = {id} and was_slip <> {was_slip}"
+  ) == 1
 }

@@ -53,8 +53,12 @@ fn make_repair(
   before = records.to_sightings(records.of_nests(edit tx, site_id, nest_ids))
   new_nest = if wanted.needs_new_nest() { records.add_nest(edit tx, site) } else { repair.no_nest }
   after = repair.apply(before, wanted, new_nest, tolerance) catch refusal { fail explain(refusal) }
-  records.save(edit tx, site, before, after, wanted.mark())
+  records.save(edit tx, site, before, after, wanted.mark_for_moved())
   records.remove_empty_nests(edit tx, site, nest_ids)
+  if wanted is :mark(chosen) | :unmark(chosen) {
+    has_changed = records.set_mark(edit tx, site, chosen.sighting_id, was_slip: wanted is :mark(_))
+    if not has_changed { fail explain(:changes_nothing) }
+  }
 
   outcome = json.AsText(Outcome { repair: wanted, changes: changes_between(before, after) })
   Created(
@@ -75,7 +79,7 @@ fn nests_touched(edit tx: Tx, site: LockedSite, wanted: Repair) -> List<Int> {
       source = nest_of(edit tx, site, move.sighting_id)
       if move.to_nest_id is some(target) { [source, target] } else { [source] }
     }
-    :reject(chosen) | :restore(chosen) | :vouch(chosen) => [
+    :reject(chosen) | :restore(chosen) | :vouch(chosen) | :mark(chosen) | :unmark(chosen) => [
       nest_of(edit tx, site, chosen.sighting_id),
     ]
   }

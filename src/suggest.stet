@@ -56,7 +56,7 @@ spec fn is_timely(survey: Survey, made: Repair, day: Int) -> Bool {
     :join(join) => join.nest_id
     :exchange(pair) => pair.other_nest_id
     :move(move) => move.to_nest_id
-    :cut(_) | :reject(_) | :restore(_) | :vouch(_) => none
+    :cut(_) | :reject(_) | :restore(_) | :vouch(_) | :mark(_) | :unmark(_) => none
   }
 
   if partner is some(id) {

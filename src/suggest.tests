@@ -17,6 +17,7 @@ fn in_words(made: Repair) -> Text {
     :reject(chosen) => "reject {chosen.sighting_id}"
     :restore(chosen) => "restore {chosen.sighting_id}"
     :vouch(chosen) => "vouch {chosen.sighting_id}"
+    :mark(_) | :unmark(_) => panic("they're never suggested")
   }
 }
 

@@ -1650,6 +1650,45 @@ test "a vouched sighting that holds the visit isn't offered for a move" {
   })
 }
 
+// ## Uneven visits
+
+fn add_site_with_uneven_visits() {
+  _ = admin().post("/sites", `{"name":"Ridge"}`)
+  for day in [
+    "2025-12-01", "2026-01-01", "2026-04-01", "2026-04-08", "2026-04-15", "2026-04-22",
+    "2026-08-01",
+  ] {
+    _ = admin().post("/sites/1/visits", json.object().put("day", day).finish())
+    _ = admin().patch("/sites/1/visits/{day}", `{"is_complete":true}`)
+  }
+}
+
+fn enter_in_april(day: Int, number: Int) {
+  body = old_nest(4, number).body().replace("04-01", "04-{day.zero_pad(2)}")
+  expect admin().post("/sites/1/sightings", body).status() == 201
+}
+
+test "a nest that was seen on the visit before is offered for a join, though a later one is nearer" {
+  with_server(() => {
+    add_site_with_uneven_visits()
+    _ = enter(old_nest(1, 7))
+    for (day, number) in [(22, 7), (1, 12), (8, 12), (15, 12)] { enter_in_april(day, number) }
+    expect problems() == ["renumbered 3", "returned 2"]
+    expect first_remedy() == `{"kind":"join","nest_id":1,"other_nest_id":2}`
+
+    expect make_repair(first_remedy()).status() == 201 and lifetimes(admin()) == ["111 to 243"]
+  })
+}
+
+test "a nest that was seen on the visit before is offered for a move, though a later one is nearer" {
+  with_server(() => {
+    add_site_with_uneven_visits()
+    for seen in [old_nest(1, 7), old_nest(1, 8, along: 200)] { _ = enter(seen) }
+    for (day, number) in [(22, 7), (1, 8)] { enter_in_april(day, number) }
+    expect remedies() == ["move 4 to 1 (1)", "cut from 2026-04-01 (1)", "reject 4 (1)"]
+  })
+}
+
 // ## A site's tolerances
 
 test "every route goes by the site's own limits, whether they're tighter or looser than usual" {

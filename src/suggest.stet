@@ -44,9 +44,32 @@ spec fn has_two_between(days: [DayNumber], a: Int, b: Int) -> Bool {
 }
 
 // A nest may have been overlooked on one complete visit in between, but not on two.
+spec fn is_around(survey: Survey, sighting: Sighting, day: Int) -> Bool {
+  sighting.status == :accepted
+    and sighting.seen.day != day
+    and not has_two_between(survey.complete_days, sighting.seen.day, day)
+}
+
 spec fn was_seen_around(survey: Survey, nest: [Sighting], day: Int) -> Bool {
-  nest.size > 0 and any each in nest {
-    each.status == :accepted and not has_two_between(survey.complete_days, each.seen.day, day)
+  nest.size > 0 and any each in nest { is_around(survey, each, day) }
+}
+
+spec fn is_nearest_around(survey: Survey, nest: [Sighting], sighting: Sighting, day: Int) -> Bool {
+  is_around(survey, sighting, day) and every other in nest {
+    if is_around(survey, other, day) {
+      (sighting.seen.day - day).abs() <= (other.seen.day - day).abs()
+    }
+  }
+}
+
+// If two of the nest's sightings are equally near in time, this asks that both be within the
+// limits.
+spec fn is_match(survey: Survey, nest: [Sighting], seen: Observation) -> Bool {
+  was_seen_around(survey, nest, seen.day) and every each in nest {
+    if is_nearest_around(survey, nest, each, seen.day) {
+      history.is_near(each.seen.point, seen.point, survey.tolerance)
+        and (each.seen.height - seen.height).abs() <= survey.tolerance.height
+    }
   }
 }
 
@@ -267,6 +290,15 @@ fn neighbors(
   claim every pair in result {
     0 <= pair.1 < survey.nests.size
       and was_seen_around(survey, survey.nests[pair.1], suspect.seen.day)
+  }
+
+  // A nest that matches is only left out if five others are in.
+  claim result.size == 5 or every index, other in survey.nests {
+    if is_match(survey, other, suspect.seen)
+        and other[0].nest != suspect.nest
+        and is_wanted(other) {
+      any pair in result { pair.1 == index }
+    }
   }
 
   // These are the second complete visits before and after the suspect's.

@@ -94,6 +94,35 @@ test "a sighting is paired with a nest that was overlooked once in between, but 
   expect advice(all)[0].contains("move 2 to 2") == (other_day != day and between <= 1)
 }
 
+type Interval = Int where 1 <= it <= 120
+type VisitNumber = Int where 0 <= it <= 8
+data Visit { days_after_last: Interval, is_complete: Bool, saw_other_nest: Bool }
+
+test "whether a nest is offered depends on the complete visits in between, however they're spaced" (
+  visits: [Visit; 9],
+  at: VisitNumber,
+) {
+  days = List.filled_by(9, n => visits[..n + 1].sum(visit => Int(visit.days_after_last)))
+  complete = List.filled_by(9, n => n).filter(n => visits[n].is_complete)
+  seen_on = List.filled_by(9, n => n).filter(n => visits[n].saw_other_nest and n != at)
+  if seen_on.is_empty() { return }
+
+  // Either of the visit's two entries may be the other nest's.
+  wrong = each(11, 12)
+  entries = [(11, Status.accepted), (12, Status.disputed)].map(((id, status)) => {
+    sighting(id, 1, days[at], height: if id == wrong { 20 } else { 10 }, status: status)
+  })
+
+  found = for_survey(Survey {
+    tolerance,
+    complete_days: complete.map(n => days[n]),
+    nests: [entries, seen_on.map(n => sighting(n, 2, days[n], height: 20))],
+  })
+
+  expect found[0].remedies.any(remedy => in_words(remedy.repair) == "move {wrong} to 2")
+    == seen_on.any(n => complete.count(visit => min(n, at) < visit < max(n, at)) <= 1)
+}
+
 test "a nest gets up to three remedies, for its earliest dispute alone" {
   all: List<Sighting> = [
     sighting(1, 1, 10),

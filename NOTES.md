@@ -26,6 +26,8 @@
     no other sighting its acceptance.
 12. Taken together, the pages of a search by place list each matching nest once, and no other.
 13. A search changes nothing, and the filter by place has no effect on a request that doesn't use it.
+14. Whether a nest was seen near enough in time to be matched depends on the complete visits in between,
+    and never on the number of days.
 
 ## Other rules
 - All accounts share one survey, and any of them may read every site.
@@ -70,9 +72,11 @@
 - A gap doesn't change a lifetime's bounds, and a rebuilding doesn't excuse it. Its two visits needn't
   be in a row.
 - A lifetime isn't flagged for a repair that's suggested in another nest, or for a renumbering.
-- Suggestions look at the earliest dispute of each nest, and give up to three remedies. They only
-  pair a sighting with a nest that was overlooked on at most one complete visit in between. Only the five
-  closest such nests are tried, even if none of them would do and a sixth would.
+- Suggestions look at the earliest dispute of each nest, and give up to three remedies.
+- A nest is matched by its accepted sighting that's nearest in days, among those on another visit than
+  the suspect's with at most one complete visit in between, and on a tie by the earlier. That has to be
+  within the site's limits of the suspect. Only the five closest such nests are tried, even if none of
+  them would do and a sixth would.
 - Nests are paired by their accepted sightings alone, so a complete visit on which one has only a
   vouched sighting counts there as a visit that overlooked it.
 - A `same_visit` dispute's remedies include moving the sighting that holds the visit, if it's accepted,

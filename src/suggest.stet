@@ -307,7 +307,7 @@ fn neighbors(
   until = days.get(days.partition_point(each => each <= day) + 1) else Int.max_value()
 
   prove every other: DayNumber {
-    if since <= other <= until { not has_two_between(days, other, day) }
+    (since <= other <= until) == not has_two_between(days, other, day)
   }
 
   var found = List<(Int, Int)>()
@@ -316,10 +316,17 @@ fn neighbors(
       0 <= pair.1 < survey.nests.size and was_seen_around(survey, survey.nests[pair.1], day)
     }
 
+    invariant every at, passed in survey.nests[..index] {
+      if is_match(survey, passed, suspect.seen)
+          and passed[0].nest != suspect.nest
+          and is_wanted(passed) {
+        any pair in found { pair.1 == at }
+      }
+    }
+
     if other[0].nest == suspect.nest { continue }
-    nearest = nearest_in_time(other, day) else continue
-    is_close = since <= nearest.day <= until
-      and survey.tolerance.allows_distance(nearest, suspect.seen)
+    nearest = nearest_in_time(other, day, since, until) else continue
+    is_close = survey.tolerance.allows_distance(nearest, suspect.seen)
       and survey.tolerance.allows_heights(nearest, suspect.seen)
     if is_close and is_wanted(other) { found.push((mismatch_of(nearest, suspect.seen), index)) }
   }
@@ -328,14 +335,23 @@ fn neighbors(
 }
 
 // A nest's sighting on the day itself is left out, since that may be the other half of a mix-up.
-fn nearest_in_time(nest: [Sighting], day: DayNumber) -> Observation? {
+fn nearest_in_time(nest: [Sighting], day: DayNumber, since: Int, until: Int) -> Observation? {
   claim if result is some(seen) {
-    any each in nest { each.status == :accepted and each.seen == seen }
+    seen.day != day
+      and since <= seen.day <= until
+      and any each in nest { each.status == :accepted and each.seen == seen }
+  }
+
+  claim every each in nest {
+    if each.status == :accepted and each.seen.day != day and since <= each.seen.day <= until {
+      result is some(seen) and (seen.day - day).abs() <= (each.seen.day - day).abs()
+    }
   }
 
   var nearest: Observation? = none
   for each in nest {
     if each.status != :accepted or each.seen.day == day { continue }
+    if each.seen.day < since or each.seen.day > until { continue }
     if nearest is some(best) and (best.day - day).abs() <= (each.seen.day - day).abs() { continue }
     nearest = each.seen
   }

@@ -123,6 +123,22 @@ test "whether a nest is offered depends on the complete visits in between, howev
     == seen_on.any(n => complete.count(visit => min(n, at) < visit < max(n, at)) <= 1)
 }
 
+test "a nest is matched by its nearest sighting that's near enough in visits, or on a tie the earlier" {
+  // Nest 2 is a closer match than nest 3 by one of its sightings, but not by the other. Day 61 is
+  // past two complete visits.
+  (close_day, other_day, is_first) =
+    each((45, 55, true), (55, 45, false), (45, 53, true), (53, 45, false), (30, 61, true))
+  all = [
+    sighting(1, 1, 49, height: 30),
+    sighting(2, 1, 49, status: :disputed),
+    sighting(3, 2, close_day),
+    sighting(4, 2, other_day, along: 20),
+    sighting(5, 3, 40, along: 10),
+  ].sorted_by(each => each.seen.day)
+  expect advice(all)[0]
+    .starts_with(if is_first { "move 2 to 2, move 2 to 3" } else { "move 2 to 3, move 2 to 2" })
+}
+
 test "a nest gets up to three remedies, for its earliest dispute alone" {
   all: List<Sighting> = [
     sighting(1, 1, 10),

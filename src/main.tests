@@ -92,6 +92,10 @@ fn complete_visit(month: Int) {
   expect admin().patch("/sites/1/visits/{day_of(month)}", `{"is_complete":true}`).status() == 200
 }
 
+fn reopen_visit(month: Int) {
+  expect admin().patch("/sites/1/visits/{day_of(month)}", `{"is_complete":false}`).status() == 200
+}
+
 fn make_repair(body: Str) -> Reply { admin().post("/sites/1/repairs", body) }
 
 // Each sighting's nest in the order of entry, with ? if it's disputed, x if it's rejected and v if
@@ -867,6 +871,27 @@ test "only complete visits keep two nests from being paired, in whatever order t
   })
 }
 
+test "a join isn't suggested until the new nest's first visit, or a later one, is complete" {
+  with_server(() => {
+    add_site_until(4)
+    for month in 3..=4 { reopen_visit(month) }
+    _ = enter(Seen { ..old_nest(2, 7), decay: :fresh })
+    _ = enter(Seen { ..old_nest(3, 12, along: 15), decay: :recent })
+    expect problems() == []
+
+    join = `{"kind":"join","nest_id":1,"other_nest_id":2}`
+    complete_visit(4)
+    expect problems() == ["renumbered 2"] and first_remedy() == join
+    reopen_visit(4)
+    expect problems() == []
+    complete_visit(3)
+    expect problems() == ["renumbered 2"] and first_remedy() == join
+
+    expect enter(Seen { ..old_nest(3, 7), decay: :recent }).text_at("status") == "accepted"
+    expect problems() == []
+  })
+}
+
 // ## Lifetimes
 
 test "joining a renumbered nest turns two short lifetimes into one long one" {
@@ -979,7 +1004,7 @@ test "a gap closes when a visit is reopened, or has a sighting of any status" {
     for month in [2, 5] { _ = enter(old_nest(month, 7)) }
     expect lifetimes(admin()) == ["89 to 151 with a gap"]
 
-    _ = admin().patch("/sites/1/visits/{day_of(4)}", `{"is_complete":false}`)
+    reopen_visit(4)
     expect lifetimes(admin()) == ["89 to 151"] and problems() == []
 
     complete_visit(4)

@@ -87,10 +87,20 @@ spec fn is_timely(survey: Survey, made: Repair, day: Int) -> Bool {
   }
 }
 
+// A join takes a nest for missing from that day's visit, when it may just not be entered yet.
+spec fn is_premature(survey: Survey, made: Repair, day: Int) -> Bool {
+  made is :join(_) and every visit in survey.complete_days { visit < day }
+}
+
+spec fn may_suggest(survey: Survey, made: Repair, day: Int) -> Bool {
+  is_timely(survey, made, day) and not is_premature(survey, made, day)
+}
+
 spec fn is_sensible(survey: Survey, nest: [Sighting], suggestion: Suggestion) -> Bool {
   suggestion.remedies.size <= 3 and any suspect in nest {
-    suspect.id == suggestion.sighting_id
-      and every remedy in suggestion.remedies { is_timely(survey, remedy.repair, suspect.seen.day) }
+    suspect.id == suggestion.sighting_id and every remedy in suggestion.remedies {
+      may_suggest(survey, remedy.repair, suspect.seen.day)
+    }
   }
 }
 
@@ -126,7 +136,7 @@ fn for_dispute(survey: Survey, nest: [Sighting]) -> Suggestion? {
   }
 
   for (mismatch, index) in neighbors(survey, suspect, _ => true) {
-    invariant every trial in trials { is_timely(survey, trial.remedy.repair, suspect.seen.day) }
+    invariant every trial in trials { may_suggest(survey, trial.remedy.repair, suspect.seen.day) }
 
     other = survey.nests[index]
     move = Move { sighting_id: suspect.id, to_nest_id: other[0].nest }
@@ -138,7 +148,7 @@ fn for_dispute(survey: Survey, nest: [Sighting]) -> Suggestion? {
   // The sighting that holds the visit may be a neighbor's, which just happened to be entered first.
   if rival.seen.day == suspect.seen.day and rival.status == :accepted {
     for (mismatch, index) in neighbors(survey, rival, _ => true) {
-      invariant every trial in trials { is_timely(survey, trial.remedy.repair, suspect.seen.day) }
+      invariant every trial in trials { may_suggest(survey, trial.remedy.repair, suspect.seen.day) }
 
       other = survey.nests[index]
       move = Move { sighting_id: rival.id, to_nest_id: other[0].nest }
@@ -188,7 +198,7 @@ fn for_renumbering(survey: Survey, nest: [Sighting]) -> Suggestion? {
 
   var trials = List<Trial>()
   for (_, index) in neighbors(survey, first, other => went_missing(other, first.seen.day)) {
-    invariant every trial in trials { is_timely(survey, trial.remedy.repair, first.seen.day) }
+    invariant every trial in trials { may_suggest(survey, trial.remedy.repair, first.seen.day) }
 
     other = survey.nests[index]
     try_out(edit trials, survey, nest, other, :join(Join {

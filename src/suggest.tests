@@ -37,6 +37,23 @@ test "a new nest is matched with those that have just vanished, closest first" {
   ]) == []
 }
 
+test "a renumbering waits just until the first accepted sighting's visit, or a later one, is complete" (
+  is_complete: [Bool; 5],
+) {
+  // The new nest's first sighting may not be accepted.
+  status = each(Status.accepted, Status.rejected, Status.vouched)
+  nests: List<List<Sighting>> = [
+    [sighting(1, 1, 10)],
+    [sighting(2, 2, 20, status: status), sighting(3, 2, 30), sighting(4, 2, 40)],
+  ]
+  days: List<DayNumber> = [10, 20, 30, 40, 50]
+  complete_days = days.filter(day => is_complete[day / 10 - 1])
+  first_day = if status == :accepted { 20 } else { 30 }
+  expect for_survey(Survey { tolerance, complete_days, nests })
+      .any(each => each.problem == :renumbered)
+    == complete_days.any(day => day >= first_day)
+}
+
 test "nests that are still standing don't crowd out the one that vanished" {
   var all: List<Sighting> = [sighting(0, 1, 10, along: 20), sighting(1, 2, 20)]
   for nest in 3..10 {

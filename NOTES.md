@@ -90,6 +90,8 @@
 - A dispute's remedies include vouching for the disputed sighting, and for the one that its conflict
   names, unless the two are over twice the site's distance limit apart. Among remedies that settle as
   much, they come in that order, after those with another existing nest, and just before the cut.
+- A renumbering is only suggested once the visit of the new nest's first accepted sighting, or a later
+  visit, is complete. A reviewer may still join sooner.
 - A nest with a gap, vanished or not, gets one `returned` suggestion. It names the sighting that ends
   the earliest gap, and its one remedy is a cut from that visit. These come last, by nest id.
 - A remedy isn't suggested if it would pass a quota. So a site with no room for another nest gets no

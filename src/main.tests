@@ -842,6 +842,7 @@ test "a reviewer untangles a site by posting the repairs that are suggested" {
       _ = enter(Seen { month, number, height: Meters(height) })
     }
 
+    complete_visit(3)
     expect add_person("oki", :observer).get(path).status() == 403
     expect placements() == "1 2 1? 2? 3"
     first = admin().get(path)
@@ -889,6 +890,15 @@ test "a join isn't suggested until the new nest's first visit, or a later one, i
 
     expect enter(Seen { ..old_nest(3, 7), decay: :recent }).text_at("status") == "accepted"
     expect problems() == []
+  })
+}
+
+test "a reviewer can join two nests before any visit is complete" {
+  with_server(() => {
+    _ = add_site()
+    for (month, number) in [(2, 7), (3, 12)] { _ = enter(old_nest(month, number)) }
+    expect problems() == []
+    expect make_repair(`{"kind":"join","nest_id":1,"other_nest_id":2}`).status() == 201
   })
 }
 
@@ -1740,6 +1750,7 @@ test "every route goes by the site's own limits, whether they're tighter or loos
       _ = enter_at(site, Seen { ..seen, number: 8 + at })
     }
 
+    _ = admin().patch("{site}/visits/{day_of(2)}", `{"is_complete":true}`)
     (path, join) = ("{site}/suggestions", `{"kind":"join","nest_id":1,"other_nest_id":4}`)
     expect admin().get(path).int_at("items.size") == 2
     expect admin().get(path).json_at("items.1.remedies.0.repair") == join

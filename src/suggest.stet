@@ -196,6 +196,10 @@ fn for_renumbering(survey: Survey, nest: [Sighting]) -> Suggestion? {
 
   first = try nest.filter(each => each.status == :accepted).min_by(each => each.seen.day)
 
+  // Until its visit or a later one is complete, a nest that seems missing may just not be entered.
+  last_complete = try survey.complete_days.last()
+  if last_complete < first.seen.day { return none }
+
   var trials = List<Trial>()
   for (_, index) in neighbors(survey, first, other => went_missing(other, first.seen.day)) {
     invariant every trial in trials { may_suggest(survey, trial.remedy.repair, first.seen.day) }

@@ -323,7 +323,7 @@ test "crossed histories that contradict nothing get no suggestion" {
 
 test "a join that would pass the quota isn't suggested" {
   size = each(Quota.sightings_per_nest.most - 1, Quota.sightings_per_nest.most)
-  all = List.filled_by(size, id => sighting(id, 1, 100 + id)) + [sighting(999, 2, 999)]
+  all = List.filled_by(size, id => sighting(id, 1, id - size)) + [sighting(999, 2, 0)]
   expect advice(all).is_empty() == (size == Quota.sightings_per_nest.most)
 }
 

@@ -93,7 +93,9 @@ spec fn is_premature(survey: Survey, made: Repair, day: Int) -> Bool {
 }
 
 spec fn may_suggest(survey: Survey, made: Repair, day: Int) -> Bool {
-  is_timely(survey, made, day) and not is_premature(survey, made, day)
+  is_timely(survey, made, day)
+    and not is_premature(survey, made, day)
+    and made is not :mark(_) | :unmark(_)
 }
 
 spec fn is_sensible(survey: Survey, nest: [Sighting], suggestion: Suggestion) -> Bool {

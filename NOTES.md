@@ -1,9 +1,7 @@
 # Notes
 
 ## Open questions
-- Should a guest be able to search by place? The ticket doesn't say who may, and guests can list nests.
-  But a few dozen searches would pin a nest down to the centimeter, which breaks rule 6, so a guest's
-  search gets 403. A rougher search for guests would need that rule to change.
+None.
 
 ## Rules that must always hold
 1. Every sighting belongs to exactly one nest. None is ever lost, even if it contradicts the others.
@@ -99,7 +97,8 @@
 - Two crossed histories that contradict nothing get no suggestion, but can still be exchanged.
 - Given both `status` and `number`, the list of nests looks for one sighting that has both. A blank
   one filters nothing, unlike a blank `latitude`, `longitude` or `within_m`, which gets 400.
-- A guest's search gets 400 or 404 where anyone's would, and otherwise 403, whatever it would have found.
+- A guest may not search by place. A well-formed search gets 403, or 404 if there's no such site. A
+  malformed one may get 400 or 403, so long as place doesn't decide which.
 - Each page of a list shows the site as it is then. So a repair between two pages can move a sighting
   to a nest that the list has passed.
 - A height is from 0 to 120 m, with at most two decimal places. A nest's number is a whole number.

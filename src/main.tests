@@ -582,6 +582,18 @@ test "only a guest is refused a search, whether or not it would find a nest" {
   })
 }
 
+test "place doesn't decide how a guest's malformed search is refused" {
+  with_server(() => {
+    enter_four_near_p(add_site())
+    guest = add_person("gus", :guest)
+    for mistake in ["after=x", "limit=x", "number=x", "status=x", "within_m=x"] {
+      (near, far) =
+        (guest.get("/sites/1/nests?{at_p}&{mistake}"), guest.get("/sites/1/nests?{at_q}&{mistake}"))
+      expect near.status() is 400 | 403 and (near.status(), near.body) == (far.status(), far.body)
+    }
+  })
+}
+
 // ## Repairs
 
 fn observations() -> List<List<Text?>> {

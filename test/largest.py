@@ -13,6 +13,8 @@ import harness
 # In site 5 each nest has a gap between every two sightings, and in site 6 only before its last.
 # In site 7 each nest's first height is wrong, so the rest are disputed, but for a vouched tenth.
 # Site 8 alone is spread out. Its nests are 11 m apart along a trail, and no two sightings coincide.
+# Site 9 has the most nests and site 10 the longest, each with two entries on its last visit. Half of the
+# other nests lack that visit, so either entry can be moved to those.
 FILL = """
 insert into visit select site.id, date '2000-01-01' + n, true from site, generate_series(0, 4999) n
   where (site.id, n) <> (4, 4999);
@@ -54,6 +56,15 @@ insert into sighting (site_id, nest_id, status, day, number, latitude, longitude
     'old', false, 1
   from (select id, row_number() over (order by id) as number from nest where site_id = 8) as numbered,
     generate_series(0, 9) n;
+insert into nest (site_id) select 9 from generate_series(1, 5000);
+insert into nest (site_id) select 10 from generate_series(1, 200);
+insert into sighting (site_id, nest_id, status, day, number, latitude, longitude, height_m, decay,
+    was_rebuilt, observer_id)
+  select site_id, id, case when n = size - 1 then 'disputed' else 'accepted' end,
+    date '2000-01-01' + case when n < size - 2 then n else size - 2 + (id % 2)::int end,
+    id, -2.3, 113.9, 10, 'old', false, 1
+  from nest join (values (9, 10), (10, 249)) as shape (site_id, size) using (site_id),
+    generate_series(0, size - 1) n;
 analyze visit, nest, sighting;
 """
 
@@ -79,7 +90,10 @@ with harness.server() as client:
         status, reply = client.send("POST", path, body)
         assert status == 409 and reply["code"] == "over_quota" and quota in reply["error"], reply
 
-    for name in ["many", "long", "joinable", "nearly full", "many gaps", "late gaps", "bad readings", "trail"]:
+    for name in [
+        "many", "long", "joinable", "nearly full", "many gaps", "late gaps", "bad readings", "trail",
+        "many doubles", "long doubles",
+    ]:
         client.call("POST", "/sites", {"name": name})
     subprocess.run(["psql", "-q", "-v", "ON_ERROR_STOP=1", os.environ["DATABASE_URL"], "-c", FILL], check=True)
 
@@ -149,3 +163,12 @@ with harness.server() as client:
     assert vouch in [remedy["repair"] for remedy in suggestions[0]["remedies"]]
     assert len(timed("POST", "/sites/7/repairs", vouch)["changes"]) == 225
     assert len(timed("POST", "/sites/7/repairs", {"kind": "restore", "sighting_id": first})["changes"]) == 1
+
+    for site, nests in [(9, 5000), (10, 200)]:
+        suggestions = timed("GET", f"/sites/{site}/suggestions")["items"]
+        assert [each["conflict"]["reason"] for each in suggestions] == ["same_visit"] * nests
+        for each in suggestions:
+            assert [remedy["repair"]["kind"] for remedy in each["remedies"]] == ["reject", "move", "move"], each
+        for kind in ["mark", "unmark"]:
+            marking = {"kind": kind, "sighting_id": suggestions[0]["sighting_id"]}
+            assert timed("POST", f"/sites/{site}/repairs", marking)["changes"] == []

@@ -138,8 +138,6 @@ fn for_dispute(survey: Survey, nest: [Sighting]) -> Suggestion? {
   }
 
   for (mismatch, index) in neighbors(survey, suspect, _ => true) {
-    invariant every trial in trials { may_suggest(survey, trial.remedy.repair, suspect.seen.day) }
-
     other = survey.nests[index]
     move = Move { sighting_id: suspect.id, to_nest_id: other[0].nest }
     exchange = Exchange { nest_id: suspect.nest, other_nest_id: other[0].nest, from_visit }

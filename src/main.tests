@@ -1,7 +1,6 @@
 // These tests run the real server beside an empty database, on a simulated network and clock.
 import error
 import json
-import keys { FakeKeys }
 import sql
 import tasks
 import time
@@ -18,97 +17,16 @@ import ./repair { Chosen, Cut, Exchange, Join, Move, Repair }
 import ./role { Role }
 import ./samples { Drawn, SmallDay, SmallNest, Step }
 import ./sites { Meters }
-import ./suggest { Remedy }
-
-with scenarios
-
-const admin_token: Str = "the admin's token for tests"
-
-// The test database accepts any client, so its password is empty.
-with Keys, KeyChecks =
-  FakeKeys.with_keys([("DATABASE_URL", "".bytes), ("ADMIN_TOKEN", admin_token.bytes)])
-
-fn with_server(scene: fn()) { test_db.run(main, database.Migrations.steps, scene) }
-
-fn with_token(name: Str, token: Str) -> TestClient {
-  as_user(name).with_header("authorization", "Bearer {token}")
+import ./scenes/helpers {
+  ListedNest, Lives, Seen, Suspect, add_person, add_site, add_site_as, add_site_until,
+  add_site_with_uneven_visits, admin, admin_token, close_neighbor, complete_visit, date_of, day_of,
+  enter, enter_at, first_remedy, histories_found, lifetimes, make_repair, marked_ids, marking,
+  nest_with_249_sightings, nests_found, observations, old_nest, pages_of, placements, problems,
+  refusal_of, reject, remedies, reopen_visit, restore, suspects, vouch, with_server, with_stored,
+  with_token,
 }
 
-fn admin() -> TestClient { with_token("admin", admin_token) }
-
-fn add_person(name: Str, rank: Role) -> TestClient {
-  body = json.object().put("name", name).put("role", rank).finish()
-  id = admin().post("/accounts", body).int_at("id")
-  with_token(name, admin().post("/accounts/{id}/token", "").text_at("token"))
-}
-
-// Visits are on the first of each month in 2026.
-fn day_of(month: Int) -> Text { "2026-{month.zero_pad(2)}-01" }
-
-// Adds a site that was visited from January to June, and returns its path.
-fn add_site(name: Str = "Ridge") -> Text { add_site_as(json.object().put("name", name).finish()) }
-
-fn add_site_as(body: Str) -> Text {
-  path = "/sites/{admin().post("/sites", body).int_at("id")}"
-  for month in 1..=6 {
-    expect admin().post("{path}/visits", json.object().put("day", day_of(month)).finish()).status()
-      == 201
-  }
-
-  path
-}
-
-// `along` is the distance north of the trailhead. It and the height are in meters.
-data Seen {
-  month: Int,
-  number: Int,
-  decay: Decay = :fresh,
-  along: Int = 0,
-  height: Meters = 10,
-  was_rebuilt: Bool = false,
-  latitude: F64 = -2.31642,  // the trailhead's
-  longitude: F64 = 113.90817,
-}
-
-fn Seen.location(self) -> Coordinates {
-  Coordinates { latitude: @latitude + F64(@along) / 111_195.08, longitude: @longitude }
-}
-
-fn Seen.body(self) -> Text {
-  json.object()
-    .put("visit", day_of(@month))
-    .put("number", @number)
-    .put("location", @location())
-    .put("height_m", @height)
-    .put("decay", @decay)
-    .put("was_rebuilt", @was_rebuilt)
-    .finish()
-}
-
-fn enter_at(site: Str, seen: Seen) -> Reply { admin().post("{site}/sightings", seen.body()) }
-fn enter(seen: Seen) -> Reply { enter_at("/sites/1", seen) }
-
-fn complete_visit(month: Int) {
-  expect admin().patch("/sites/1/visits/{day_of(month)}", `{"is_complete":true}`).status() == 200
-}
-
-fn reopen_visit(month: Int) {
-  expect admin().patch("/sites/1/visits/{day_of(month)}", `{"is_complete":false}`).status() == 200
-}
-
-fn make_repair(body: Str) -> Reply { admin().post("/sites/1/repairs", body) }
-
-// Each sighting's nest in the order of entry, with ? if it's disputed, x if it's rejected and v if
-// it's vouched.
-fn placements() -> Text {
-  test_db.rows("""
-    select nest_id || case status
-      when 'accepted' then '' when 'disputed' then '?' when 'vouched' then 'v' else 'x' end
-    from sighting order by id
-    """)
-    .map(row => row[0] else panic("it's never null"))
-    .join(" ")
-}
+with scenarios, Keys, KeyChecks = helpers.server_keys()
 
 // ## Accounts
 
@@ -394,30 +312,6 @@ fn enter_four_near_p(site: Str) {
   }
 }
 
-data Identified is json.Json { id: Int }
-data ListedNest is json.Json { id: Int, sightings: List<Identified> }
-data NestPage is json.Json { items: List<ListedNest>, next: Text? }
-
-// Follows a list of nests to its end.
-fn pages_of(viewer: TestClient, query: Str, site: Str = "/sites/1") -> List<List<ListedNest>> {
-  var pages = List<List<ListedNest>>(), after = ""
-  loop {
-    page = json.decode<NestPage>(viewer.get("{site}/nests?{query}{after}").body)
-    pages.push(page.items)
-    after = "&after={page.next else return pages}"
-  }
-}
-
-fn nests_found(viewer: TestClient, query: Str, site: Str = "/sites/1") -> List<Int> {
-  pages_of(viewer, query, site).flat_map(page => page.map(nest => nest.id))
-}
-
-// Each nest's id, with those of its sightings.
-fn histories_found(viewer: TestClient, query: Str) -> List<(Int, List<Int>)> {
-  pages_of(viewer, query)
-    .flat_map(page => page.map(nest => (nest.id, nest.sightings.map(each => each.id))))
-}
-
 test "a search finds the nests within a distance of a point" {
   with_server(() => {
     enter_four_near_p(add_site())
@@ -595,13 +489,6 @@ test "place doesn't decide how a guest's malformed search is refused" {
 }
 
 // ## Repairs
-
-fn observations() -> List<List<Text?>> {
-  test_db.rows("""
-    select id, day, number, latitude, longitude, height_m, decay, was_rebuilt, observer_id
-    from sighting order by id
-    """)
-}
 
 test "a join leaves one nest, which both numbers then lead to" {
   with_server(() => {
@@ -969,38 +856,6 @@ test "only an accepted rebuilding flags a lifetime, and a rejected sighting is n
 
 // ## Numbers that come back
 
-// Adds the first site, with a complete visit in each month up to this one.
-fn add_site_until(last_month: Int) {
-  _ = admin().post("/sites", `{"name":"Ridge"}`)
-  for month in 1..=last_month {
-    _ = admin().post("/sites/1/visits", json.object().put("day", day_of(month)).finish())
-    complete_visit(month)
-  }
-}
-
-fn old_nest(month: Int, number: Int, along: Int = 0, height: Meters = 14) -> Seen {
-  Seen { month, number, decay: :old, along, height }
-}
-
-fn lifetimes(viewer: TestClient) -> List<Text> {
-  json.decode<Lives>(viewer.get("/sites/1/lifetimes").body).items.map(life => {
-    longest = life.longest_days else panic("January's visit came before it")
-    "{life.shortest_days} to {longest}"
-      + (if life.has_gap { " with a gap" } else { "" })
-      + (if life.has_vouched { ", vouched" } else { "" })
-  })
-}
-
-data Suspect is json.Json { problem: Text, nest_id: Int, sighting_id: Int }
-data Suspects is json.Json { items: List<Suspect> }
-
-fn suspects() -> List<Suspect> {
-  json.decode<Suspects>(admin().get("/sites/1/suggestions").body).items
-}
-
-// Each suggestion's problem, and the id of the sighting that it names.
-fn problems() -> List<Text> { suspects().map(each => "{each.problem} {each.sighting_id}") }
-
 test "a number that's used again months later flags the lifetime, until the nest is cut" {
   with_server(() => {
     add_site_until(12)
@@ -1067,15 +922,6 @@ test "gaps are suggested after disputes and by nest id, even in nests that still
 
 // ## Numbers that were a slip
 // Nest A has the id 1, and B has 2.
-
-fn marked_ids() -> List<Int> {
-  test_db.rows("select id from sighting where was_slip order by id")
-    .map(row => row[0]?.to_int() else panic("it's a number"))
-}
-
-fn close_neighbor(month: Int, number: Int) -> Seen {
-  old_nest(month, number, along: 10, height: 17)
-}
 
 // A is #7 and B is #8, but in March each is entered with the other's number.
 fn swap_close_neighbors() {
@@ -1311,7 +1157,7 @@ const repair_from_before_marks: Sql = """
 
 test "sightings and repairs that were stored before there were marks have none" {
   old_steps = database.Migrations.steps[..13]  // those before add_was_slip
-  test_db.run(main, old_steps, inserts: [nest_with_249_sightings, repair_from_before_marks], () => {
+  with_stored(old_steps, [nest_with_249_sightings, repair_from_before_marks], () => {
     shown = admin().get("/sites/1/nests/1")
     expect shown.int_at("sightings.size") == 249 and not shown.contains("was_slip")
     expect admin().get("/sites/1/repairs").json_at("items.0.repair")
@@ -1320,11 +1166,6 @@ test "sightings and repairs that were stored before there were marks have none" 
 }
 
 // ## Marking an earlier slip
-
-// `kind` is "mark" or "unmark".
-fn marking(kind: Str, sighting_id: Int) -> Text {
-  json.object().put("kind", kind).put("sighting_id", sighting_id).finish()
-}
 
 test "a slip that was moved earlier can be marked, though it's the cause of a later dispute" {
   with_server(() => {
@@ -1420,38 +1261,6 @@ test "of two reviewers who mark a slip at once, one does, while an observer is e
 }
 
 // ## Vouching
-
-fn vouch(sighting_id: Int) -> Reply {
-  make_repair(json.encode(Repair.vouch(Chosen { sighting_id })))
-}
-
-fn reject(sighting_id: Int) -> Reply {
-  make_repair(json.encode(Repair.reject(Chosen { sighting_id })))
-}
-
-fn restore(sighting_id: Int) -> Reply {
-  make_repair(json.encode(Repair.restore(Chosen { sighting_id })))
-}
-
-fn refusal_of(reply: Reply) -> Text { "{reply.status()} {reply.text_at("code")}" }
-
-data Advice is json.Json { remedies: List<Remedy> }
-
-// The first suggestion's remedies, each with what it settles.
-fn remedies() -> List<Text> {
-  json.decode<Advice>(admin().get("/sites/1/suggestions").json_at("items.0")).remedies
-    .map(remedy => {
-      words = match remedy.repair {
-        :vouch(chosen) => "vouch {chosen.sighting_id}"
-        :reject(chosen) => "reject {chosen.sighting_id}"
-        :cut(cut) => "cut from {cut.from_visit}"
-        :move(move) => "move {move.sighting_id} to {move.to_nest_id.map(id => "{id}") else "new"}"
-        else => json.encode(remedy.repair)
-      }
-
-      "{words} ({remedy.settles})"
-    })
-}
 
 test "a bad first height is vouched for, and is disputed once it's restored" {
   with_server(() => {
@@ -1646,7 +1455,7 @@ test "of two vouches for one visit, one is made, while an observer is entering a
 
 test "a sighting that was stored before there was vouching can be vouched for" {
   old_steps = database.Migrations.steps[..14]  // those before add_vouched
-  test_db.run(main, old_steps, inserts: [nest_with_249_sightings, repair_from_before_marks], () => {
+  with_stored(old_steps, [nest_with_249_sightings, repair_from_before_marks], () => {
     expect vouch(249).status() == 201 and refusal_of(vouch(1)) == "409 same_visit"
     expect admin().get("/sites/1/repairs").int_at("items.size") == 2
   })
@@ -1658,10 +1467,6 @@ test "a sighting that was stored before there was vouching can be vouched for" {
 fn see_close_neighbors_in_february() {
   add_site_until(4)
   for seen in [old_nest(2, 7), close_neighbor(2, 8)] { _ = enter(seen) }
-}
-
-fn first_remedy() -> Text {
-  admin().get("/sites/1/suggestions").json_at("items.0.remedies.0.repair")
 }
 
 test "a close neighbor that was entered under a nest's number is moved, whichever came first" {
@@ -1698,17 +1503,6 @@ test "a vouched sighting that holds the visit isn't offered for a move" {
 }
 
 // ## Uneven visits
-
-fn add_site_with_uneven_visits() {
-  _ = admin().post("/sites", `{"name":"Ridge"}`)
-  for day in [
-    "2025-12-01", "2026-01-01", "2026-04-01", "2026-04-08", "2026-04-15", "2026-04-22",
-    "2026-08-01",
-  ] {
-    _ = admin().post("/sites/1/visits", json.object().put("day", day).finish())
-    _ = admin().patch("/sites/1/visits/{day}", `{"is_complete":true}`)
-  }
-}
 
 fn enter_in_april(day: Int, number: Int) {
   body = old_nest(4, number).body().replace("04-01", "04-{day.zero_pad(2)}")
@@ -1901,18 +1695,8 @@ test "a guest does learn whether two sightings of a nest are within the distance
 // ## Quotas
 // test/largest.py tries the quotas of a whole site.
 
-const nest_with_249_sightings: Sql = """
-  insert into site (name, max_distance_m, max_height_difference_m) values ('Ridge', 25, 5);
-  insert into visit (site_id, day) values (1, '2026-01-01');
-  with added as (insert into nest (site_id) values (1))
-  insert into sighting (site_id, nest_id, status, day, number, latitude, longitude, height_m, decay,
-      was_rebuilt, observer_id)
-    select 1, 1, 'rejected', '2026-01-01', 7, -2.3, 113.9, 10, 'old', false, 1
-    from generate_series(1, 249)
-  """
-
 test "a nest takes its 250th sighting, and neither observers nor a repair can add another" {
-  test_db.run(main, database.Migrations.steps, inserts: [nest_with_249_sightings], () => {
+  with_stored(database.Migrations.steps, [nest_with_249_sightings], () => {
     replies = tasks.map_index(3, _ => enter(Seen { month: 1, number: 7 }))
     expect replies.count(reply => reply.status() == 201) == 1
     expect replies.count(reply => reply.contains("over_quota")) == 2
@@ -1951,8 +1735,6 @@ type Action =
   | vouch(Pick)
   | mark(Pick)
   | unmark(Pick)
-
-fn date_of(day: SmallDay) -> time.Date { time.Date { year: 2026, month: day + 1, day: 1 } }
 
 // What's drawn as the nest is the number that the observer gave it.
 fn as_seen(drawn: Drawn) -> Seen {
@@ -2031,8 +1813,6 @@ fn act_on_both(edit site: Model, action: Action) {
 }
 
 fn pick(ids: [Int], n: Pick) -> Int { ids[n % ids.size] }
-
-data Lives is json.Json { items: List<Life> }
 
 test "the server agrees with a plain model, whatever is entered, completed and repaired" (
   first: [Drawn; 6],

@@ -1,0 +1,269 @@
+// What the scenes in this folder share. A scene runs the real server beside an empty database, on a
+// simulated network and clock, which starts on 2027-03-01 at 09:00 UTC.
+import json
+import keys { FakeKeys }
+import sql
+import time
+import server/db { Schema }
+import server/scenarios { Reply, TestClient, as_user }
+import server/test_db
+import ../database
+import ../history { Decay }
+import ../main
+import ../model { Life }
+import ../place { Coordinates }
+import ../repair { Chosen, Repair }
+import ../role { Role }
+import ../samples { SmallDay }
+import ../sites { Meters }
+import ../suggest { Remedy }
+
+// ## The server and its callers
+
+pub const admin_token: Str = "the admin's token for tests"
+
+// The test database accepts any client, so its password is empty.
+pub fn server_keys() -> FakeKeys {
+  FakeKeys.with_keys([("DATABASE_URL", "".bytes), ("ADMIN_TOKEN", admin_token.bytes)])
+}
+
+pub fn with_server(scene: fn()) { with_stored(database.Migrations.steps, [], scene) }
+
+// Starts the server on a database that has had these steps, and then these inserts.
+pub fn with_stored(steps: [db.Step], inserts: [Sql], scene: fn()) {
+  test_db.run(main.main, steps, inserts: inserts, scene)
+}
+
+pub fn with_token(name: Str, token: Str) -> TestClient {
+  as_user(name).with_header("authorization", "Bearer {token}")
+}
+
+pub fn admin() -> TestClient { with_token("admin", admin_token) }
+
+pub fn add_person(name: Str, rank: Role) -> TestClient {
+  body = json.object().put("name", name).put("role", rank).finish()
+  id = admin().post("/accounts", body).int_at("id")
+  with_token(name, admin().post("/accounts/{id}/token", "").text_at("token"))
+}
+
+pub fn refusal_of(reply: Reply) -> Text { "{reply.status()} {reply.text_at("code")}" }
+
+// ## Sites and visits
+
+// Visits are on the first of each month in 2026.
+pub fn day_of(month: Int) -> Text { "2026-{month.zero_pad(2)}-01" }
+
+pub fn date_of(day: SmallDay) -> time.Date { time.Date { year: 2026, month: day + 1, day: 1 } }
+
+// Adds a site that was visited from January to June, and returns its path.
+pub fn add_site(name: Str = "Ridge") -> Text {
+  add_site_as(json.object().put("name", name).finish())
+}
+
+pub fn add_site_as(body: Str) -> Text {
+  path = "/sites/{admin().post("/sites", body).int_at("id")}"
+  for month in 1..=6 {
+    expect admin().post("{path}/visits", json.object().put("day", day_of(month)).finish()).status()
+      == 201
+  }
+
+  path
+}
+
+// Adds the first site, with a complete visit in each month up to this one.
+pub fn add_site_until(last_month: Int) {
+  _ = admin().post("/sites", `{"name":"Ridge"}`)
+  for month in 1..=last_month {
+    _ = admin().post("/sites/1/visits", json.object().put("day", day_of(month)).finish())
+    complete_visit(month)
+  }
+}
+
+pub fn add_site_with_uneven_visits() {
+  _ = admin().post("/sites", `{"name":"Ridge"}`)
+  for day in [
+    "2025-12-01", "2026-01-01", "2026-04-01", "2026-04-08", "2026-04-15", "2026-04-22",
+    "2026-08-01",
+  ] {
+    _ = admin().post("/sites/1/visits", json.object().put("day", day).finish())
+    _ = admin().patch("/sites/1/visits/{day}", `{"is_complete":true}`)
+  }
+}
+
+pub fn complete_visit(month: Int) {
+  expect admin().patch("/sites/1/visits/{day_of(month)}", `{"is_complete":true}`).status() == 200
+}
+
+pub fn reopen_visit(month: Int) {
+  expect admin().patch("/sites/1/visits/{day_of(month)}", `{"is_complete":false}`).status() == 200
+}
+
+// ## Sightings
+
+// `along` is the distance north of the trailhead. It and the height are in meters.
+pub data Seen {
+  month: Int,
+  number: Int,
+  decay: Decay = :fresh,
+  along: Int = 0,
+  height: Meters = 10,
+  was_rebuilt: Bool = false,
+  latitude: F64 = -2.31642,  // the trailhead's
+  longitude: F64 = 113.90817,
+}
+
+pub fn Seen.location(self) -> Coordinates {
+  Coordinates { latitude: @latitude + F64(@along) / 111_195.08, longitude: @longitude }
+}
+
+pub fn Seen.body(self) -> Text {
+  json.object()
+    .put("visit", day_of(@month))
+    .put("number", @number)
+    .put("location", @location())
+    .put("height_m", @height)
+    .put("decay", @decay)
+    .put("was_rebuilt", @was_rebuilt)
+    .finish()
+}
+
+pub fn old_nest(month: Int, number: Int, along: Int = 0, height: Meters = 14) -> Seen {
+  Seen { month, number, decay: :old, along, height }
+}
+
+pub fn close_neighbor(month: Int, number: Int) -> Seen {
+  old_nest(month, number, along: 10, height: 17)
+}
+
+pub fn enter_at(site: Str, seen: Seen) -> Reply { admin().post("{site}/sightings", seen.body()) }
+
+pub fn enter(seen: Seen) -> Reply { enter_at("/sites/1", seen) }
+
+// ## Repairs
+
+pub fn make_repair(body: Str) -> Reply { admin().post("/sites/1/repairs", body) }
+
+// `kind` is "mark" or "unmark".
+pub fn marking(kind: Str, sighting_id: Int) -> Text {
+  json.object().put("kind", kind).put("sighting_id", sighting_id).finish()
+}
+
+pub fn vouch(sighting_id: Int) -> Reply {
+  make_repair(json.encode(Repair.vouch(Chosen { sighting_id })))
+}
+
+pub fn reject(sighting_id: Int) -> Reply {
+  make_repair(json.encode(Repair.reject(Chosen { sighting_id })))
+}
+
+pub fn restore(sighting_id: Int) -> Reply {
+  make_repair(json.encode(Repair.restore(Chosen { sighting_id })))
+}
+
+// ## Lists and reports
+
+data Identified is json.Json { id: Int }
+
+pub data ListedNest is json.Json { id: Int, sightings: List<Identified> }
+
+data NestPage is json.Json { items: List<ListedNest>, next: Text? }
+
+// Follows a list of nests to its end.
+pub fn pages_of(viewer: TestClient, query: Str, site: Str = "/sites/1") -> List<List<ListedNest>> {
+  var pages = List<List<ListedNest>>(), after = ""
+  loop {
+    page = json.decode<NestPage>(viewer.get("{site}/nests?{query}{after}").body)
+    pages.push(page.items)
+    after = "&after={page.next else return pages}"
+  }
+}
+
+pub fn nests_found(viewer: TestClient, query: Str, site: Str = "/sites/1") -> List<Int> {
+  pages_of(viewer, query, site).flat_map(page => page.map(nest => nest.id))
+}
+
+// Each nest's id, with those of its sightings.
+pub fn histories_found(viewer: TestClient, query: Str) -> List<(Int, List<Int>)> {
+  pages_of(viewer, query)
+    .flat_map(page => page.map(nest => (nest.id, nest.sightings.map(each => each.id))))
+}
+
+pub data Lives is json.Json { items: List<Life> }
+
+pub fn lifetimes(viewer: TestClient) -> List<Text> {
+  json.decode<Lives>(viewer.get("/sites/1/lifetimes").body).items.map(life => {
+    longest = life.longest_days else panic("January's visit came before it")
+    "{life.shortest_days} to {longest}"
+      + (if life.has_gap { " with a gap" } else { "" })
+      + (if life.has_vouched { ", vouched" } else { "" })
+  })
+}
+
+pub data Suspect is json.Json { problem: Text, nest_id: Int, sighting_id: Int }
+
+data Suspects is json.Json { items: List<Suspect> }
+
+pub fn suspects() -> List<Suspect> {
+  json.decode<Suspects>(admin().get("/sites/1/suggestions").body).items
+}
+
+// Each suggestion's problem, and the id of the sighting that it names.
+pub fn problems() -> List<Text> { suspects().map(each => "{each.problem} {each.sighting_id}") }
+
+pub fn first_remedy() -> Text {
+  admin().get("/sites/1/suggestions").json_at("items.0.remedies.0.repair")
+}
+
+data Advice is json.Json { remedies: List<Remedy> }
+
+// The first suggestion's remedies, each with what it settles.
+pub fn remedies() -> List<Text> {
+  json.decode<Advice>(admin().get("/sites/1/suggestions").json_at("items.0")).remedies
+    .map(remedy => {
+      words = match remedy.repair {
+        :vouch(chosen) => "vouch {chosen.sighting_id}"
+        :reject(chosen) => "reject {chosen.sighting_id}"
+        :cut(cut) => "cut from {cut.from_visit}"
+        :move(move) => "move {move.sighting_id} to {move.to_nest_id.map(id => "{id}") else "new"}"
+        else => json.encode(remedy.repair)
+      }
+
+      "{words} ({remedy.settles})"
+    })
+}
+
+// ## What's stored
+
+// Each sighting's nest in the order of entry, with ? if it's disputed, x if it's rejected and v if
+// it's vouched.
+pub fn placements() -> Text {
+  test_db.rows("""
+    select nest_id || case status
+      when 'accepted' then '' when 'disputed' then '?' when 'vouched' then 'v' else 'x' end
+    from sighting order by id
+    """)
+    .map(row => row[0] else panic("it's never null"))
+    .join(" ")
+}
+
+pub fn marked_ids() -> List<Int> {
+  test_db.rows("select id from sighting where was_slip order by id")
+    .map(row => row[0]?.to_int() else panic("it's a number"))
+}
+
+pub fn observations() -> List<List<Text?>> {
+  test_db.rows("""
+    select id, day, number, latitude, longitude, height_m, decay, was_rebuilt, observer_id
+    from sighting order by id
+    """)
+}
+
+pub const nest_with_249_sightings: Sql = """
+  insert into site (name, max_distance_m, max_height_difference_m) values ('Ridge', 25, 5);
+  insert into visit (site_id, day) values (1, '2026-01-01');
+  with added as (insert into nest (site_id) values (1))
+  insert into sighting (site_id, nest_id, status, day, number, latitude, longitude, height_m, decay,
+      was_rebuilt, observer_id)
+    select 1, 1, 'rejected', '2026-01-01', 7, -2.3, 113.9, 10, 'old', false, 1
+    from generate_series(1, 249)
+  """

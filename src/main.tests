@@ -18,11 +18,10 @@ import ./role { Role }
 import ./samples { Drawn, SmallDay, SmallNest, Step }
 import ./sites { Meters }
 import ./scenes/helpers {
-  ListedNest, Lives, Seen, Suspect, add_person, add_site, add_site_as, add_site_until,
-  add_site_with_uneven_visits, admin, admin_token, close_neighbor, complete_visit, date_of, day_of,
-  enter, enter_at, first_remedy, histories_found, lifetimes, make_repair, marked_ids, marking,
+  ListedNest, Lives, Seen, Suspect, add_person, add_site, admin, admin_token, close_neighbor,
+  date_of, enter, first_remedy, histories_found, lifetimes, make_repair, marked_ids, marking,
   nest_with_249_sightings, nests_found, observations, old_nest, pages_of, placements, problems,
-  refusal_of, reject, remedies, reopen_visit, restore, suspects, vouch, with_server, with_stored,
+  refusal_of, reject, remedies, restore, set_complete, suspects, vouch, with_server, with_stored,
   with_token,
 }
 
@@ -102,7 +101,7 @@ test "a reviewer adds a site, with its own tolerances or the usual ones" {
 test "a site has one visit a day, which can be completed and reopened" {
   with_server(() => {
     (observer, guest) = (add_person("oki", :observer), add_person("gus", :guest))
-    _ = admin().post("/sites", `{"name":"Ridge"}`)
+    _ = add_site(:no_visits)
     for day in ["2026-02-01", "2026-01-01"] {
       expect observer.post("/sites/1/visits", json.object().put("day", day).finish()).status()
         == 201
@@ -127,7 +126,7 @@ test "a site has one visit a day, which can be completed and reopened" {
 
 test "a visit can't be dated later than today in Borneo" {
   with_server(() => {
-    _ = admin().post("/sites", `{"name":"Ridge"}`)
+    _ = add_site(:no_visits)
     expect admin().post("/sites/1/visits", `{"day":"0227-03-01"}`).status() == 400
     expect admin().post("/sites/1/visits", `{"day":"2027-03-02"}`).status() == 400
     expect admin().post("/sites/1/visits", `{"day":"1899-12-31"}`).status() == 400
@@ -169,16 +168,9 @@ test "each site has its own numbers and tolerances" {
   with_server(() => {
     _ = add_site()
     _ = enter(Seen { month: 1, number: 7 })
-    _ = admin().post("/sites", `{"name":"Swamp","max_distance_m":5}`)
-    for day in [`{"day":"2026-01-01"}`, `{"day":"2026-02-01"}`] {
-      _ = admin().post("/sites/2/visits", day)
-    }
-
-    expect admin().post("/sites/2/sightings", Seen { month: 1, number: 7 }.body()).int_at("nest_id")
-      == 2
-    expect admin()
-        .post("/sites/2/sightings", Seen { month: 2, number: 7, along: 6 }.body())
-        .text_at("conflict.reason")
+    swamp = add_site(name: "Swamp", max_distance_m: 5)
+    expect enter(Seen { month: 1, number: 7 }, swamp).int_at("nest_id") == 2
+    expect enter(Seen { month: 2, number: 7, along: 6 }, swamp).text_at("conflict.reason")
       == "too_far"
   })
 }
@@ -269,7 +261,7 @@ test "a nest is shown in the order of its visits, and to a guest without its loc
     expect guest.get(path).json_at("items.0.sightings.0") == start + end
 
     expect guest.get("{path}/2").status() == 404
-    expect guest.get("{add_site("Swamp")}/nests/1").status() == 404
+    expect guest.get("{add_site(name: "Swamp")}/nests/1").status() == 404
   })
 }
 
@@ -308,7 +300,7 @@ fn enter_four_near_p(site: Str) {
     seen_at(3, -2.3003),
     seen_at(4, -2.3002, 113.9002),
   ] {
-    expect enter_at(site, seen).status() == 201
+    expect enter(seen, site).status() == 201
   }
 }
 
@@ -329,7 +321,7 @@ test "a search finds the nests within a distance of a point" {
 test "a search keeps to its site, and goes by that site's limit unless it gives a distance" {
   with_server(() => {
     enter_four_near_p(add_site())
-    swamp = add_site_as(`{"name":"Swamp","max_distance_m":40}`)
+    swamp = add_site(name: "Swamp", max_distance_m: 40)
     enter_four_near_p(swamp)
     observer = add_person("oki", :observer)
     expect nests_found(observer, at_p, swamp) == [5, 6, 7, 8]
@@ -424,13 +416,14 @@ test "a search and the site's limit agree to the centimeter" {
   with_server(() => {
     observer = add_person("oki", :observer)
     var verdicts = Set<Bool>()
-    for limit in ["22.22", "22.23", "22.24", "22.25", "22.26"] {
-      site = add_site_as("\{\"name\":\"{limit}\",\"max_distance_m\":{limit}}")
-      _ = enter_at(site, seen_at(1, -2.3))
-      is_near = enter_at(site, seen_at(1, -2.3002, month: 2)).text_at("status") == "accepted"
+    limits: List<Meters> = [22.22, 22.23, 22.24, 22.25, 22.26]
+    for limit in limits {
+      site = add_site(name: "{limit}", max_distance_m: limit)
+      _ = enter(seen_at(1, -2.3), site)
+      is_near = enter(seen_at(1, -2.3002, month: 2), site).text_at("status") == "accepted"
       verdicts.add(is_near)
 
-      _ = enter_at(site, seen_at(2, -2.3002))
+      _ = enter(seen_at(2, -2.3002), site)
       for query in [at_p, "{at_p}&within_m={limit}"] {
         expect nests_found(observer, query, site).size == if is_near { 2 } else { 1 }
       }
@@ -538,8 +531,7 @@ test "on a tie, a number leads to the sighting that was entered first" {
     for month in months { _ = enter(Seen { month, number: 7 }) }
     _ = make_repair(json.encode(Repair.move(Move { sighting_id: moved })))
 
-    between = Seen { month: 4, number: 7 }.body().replace("04-01", "04-16")
-    _ = admin().post("/sites/1/sightings", between)
+    _ = enter(Seen { month: 4, day: 16, number: 7 })
     expect placements() == if moved == 1 { "2 1 2" } else { "1 2 1" }
   })
 }
@@ -581,7 +573,7 @@ test "a sighting that's rejected and entered again stays on its side of a cut" {
   with_server(() => {
     path = "{add_site()}/lifetimes"
     for month in 1..=4 { _ = enter(Seen { month, number: 7 }) }
-    for month in 1..=5 { complete_visit(month) }
+    for month in 1..=5 { set_complete(date_of(month), true) }
     _ = make_repair(`{"kind":"cut","nest_id":1,"from_visit":"2026-03-01"}`)
     before = admin().get(path).body
 
@@ -674,7 +666,7 @@ test "a deleted nest's id isn't used again, and a repair is only in its own site
     _ = make_repair(`{"kind":"cut","nest_id":1,"from_visit":"2026-02-01"}`)
     expect placements() == "1 3"
     expect admin().get("/sites/1/repairs").int_at("items.size") == 2
-    expect admin().get("{add_site("Swamp")}/repairs").int_at("items.size") == 0
+    expect admin().get("{add_site(name: "Swamp")}/repairs").int_at("items.size") == 0
   })
 }
 
@@ -683,8 +675,7 @@ test "a repair that's refused says why, and leaves no trace" {
     _ = add_site()
     _ = enter(Seen { month: 1, number: 7, decay: :old })
     _ = enter(Seen { month: 2, number: 8 })
-    _ = admin()
-      .post("{add_site("Swamp")}/sightings", Seen { month: 3, number: 9, decay: :old }.body())
+    _ = enter(Seen { month: 3, number: 9, decay: :old }, add_site(name: "Swamp"))
 
     expect make_repair(`{"kind":"join","nest_id":1,"other_nest_id":2}`).body
       == `{"error":"sightings 1 and 2 would contradict each other","code":"decay_reversed"}`
@@ -741,7 +732,7 @@ test "a reviewer untangles a site by posting the repairs that are suggested" {
       _ = enter(Seen { month, number, height: Meters(height) })
     }
 
-    complete_visit(3)
+    set_complete(date_of(3), true)
     expect add_person("oki", :observer).get(path).status() == 403
     expect placements() == "1 2 1? 2? 3"
     first = admin().get(path)
@@ -763,28 +754,28 @@ test "only complete visits keep two nests from being paired, in whatever order t
   with_server(() => {
     path = "{add_site()}/suggestions"
     for (month, number) in [(1, 7), (6, 8)] { _ = enter(Seen { month, number }) }
-    for month in [6, 4, 1] { complete_visit(month) }
+    for month in [6, 4, 1] { set_complete(date_of(month), true) }
     expect admin().get(path).text_at("items.0.problem") == "renumbered"
 
-    complete_visit(2)
+    set_complete(date_of(2), true)
     expect admin().get(path).body == `{"items":[]}`
   })
 }
 
 test "a join isn't suggested until the new nest's first visit, or a later one, is complete" {
   with_server(() => {
-    add_site_until(4)
-    for month in 3..=4 { reopen_visit(month) }
+    _ = add_site(:complete_until(4))
+    for month in 3..=4 { set_complete(date_of(month), false) }
     _ = enter(Seen { ..old_nest(2, 7), decay: :fresh })
     _ = enter(Seen { ..old_nest(3, 12, along: 15), decay: :recent })
     expect problems() == []
 
     join = `{"kind":"join","nest_id":1,"other_nest_id":2}`
-    complete_visit(4)
+    set_complete(date_of(4), true)
     expect problems() == ["renumbered 2"] and first_remedy() == join
-    reopen_visit(4)
+    set_complete(date_of(4), false)
     expect problems() == []
-    complete_visit(3)
+    set_complete(date_of(3), true)
     expect problems() == ["renumbered 2"] and first_remedy() == join
 
     expect enter(Seen { ..old_nest(3, 7), decay: :recent }).text_at("status") == "accepted"
@@ -810,7 +801,7 @@ test "joining a renumbered nest turns two short lifetimes into one long one" {
     expect guest.get(path).body == `{"items":[]}`
 
     // May's visit is left incomplete, so it says nothing about a nest that it didn't find.
-    for month in [1, 2, 3, 4, 6] { complete_visit(month) }
+    for month in [1, 2, 3, 4, 6] { set_complete(date_of(month), true) }
     split = guest.get(path)
     expect split.int_at("items.0.shortest_days") == 28
       and split.int_at("items.0.longest_days") == 90
@@ -832,7 +823,7 @@ test "a lifetime says if it's open-ended, spans a rebuilding or is disputed" {
     _ = enter(Seen { month: 1, number: 7, decay: :old })
     _ = enter(Seen { month: 2, number: 7, was_rebuilt: true })
     _ = enter(Seen { month: 3, number: 7, height: 30 })
-    for month in 1..=4 { complete_visit(month) }
+    for month in 1..=4 { set_complete(date_of(month), true) }
     expect admin().get(path).json_at("items")
       == `[{"nest_id":1,"shortest_days":31,"longest_days":null,`
         + `"absent_before":null,"first_seen":"2026-01-01","last_seen":"2026-02-01",`
@@ -846,7 +837,7 @@ test "only an accepted rebuilding flags a lifetime, and a rejected sighting is n
     path = "{add_site()}/lifetimes"
     _ = enter(Seen { month: 1, number: 7 })
     _ = enter(Seen { month: 2, number: 7, height: 30, was_rebuilt: true })
-    complete_visit(3)
+    set_complete(date_of(3), true)
     expect admin().get(path).contains(`"was_rebuilt":false,"is_disputed":true`)
 
     expect make_repair(`{"kind":"reject","sighting_id":2}`).status() == 201
@@ -858,7 +849,7 @@ test "only an accepted rebuilding flags a lifetime, and a rejected sighting is n
 
 test "a number that's used again months later flags the lifetime, until the nest is cut" {
   with_server(() => {
-    add_site_until(12)
+    _ = add_site(:complete_until(12))
     _ = enter(Seen { month: 2, number: 7, height: 14 })
     _ = enter(Seen { month: 11, number: 7, height: 14, along: 20 })
     for rank in Role.all {
@@ -877,14 +868,14 @@ test "a number that's used again months later flags the lifetime, until the nest
 
 test "a gap closes when a visit is reopened, or has a sighting of any status" {
   with_server(() => {
-    add_site_until(6)
+    _ = add_site(:complete_until(6))
     for month in [2, 5] { _ = enter(old_nest(month, 7)) }
     expect lifetimes(admin()) == ["89 to 151 with a gap"]
 
-    reopen_visit(4)
+    set_complete(date_of(4), false)
     expect lifetimes(admin()) == ["89 to 151"] and problems() == []
 
-    complete_visit(4)
+    set_complete(date_of(4), true)
     expect enter(old_nest(3, 7, height: 30)).text_at("status") == "disputed"
     expect lifetimes(admin()) == ["89 to 151"]
 
@@ -895,7 +886,7 @@ test "a gap closes when a visit is reopened, or has a sighting of any status" {
 
 test "a gap that a renumbered nest would fill is suggested last, and the join closes it" {
   with_server(() => {
-    add_site_until(7)
+    _ = add_site(:complete_until(7))
     for (month, number) in [(2, 7), (3, 7), (4, 12), (5, 12), (6, 7)] {
       _ = enter(old_nest(month, number))
     }
@@ -911,7 +902,7 @@ test "a gap that a renumbered nest would fill is suggested last, and the join cl
 
 test "gaps are suggested after disputes and by nest id, even in nests that still stand" {
   with_server(() => {
-    add_site_until(6)
+    _ = add_site(:complete_until(6))
     for (month, number) in [(3, 7), (1, 8), (4, 8), (6, 7), (6, 8), (6, 8)] {
       _ = enter(old_nest(month, number, along: 100 * number))
     }
@@ -925,7 +916,7 @@ test "gaps are suggested after disputes and by nest id, even in nests that still
 
 // A is #7 and B is #8, but in March each is entered with the other's number.
 fn swap_close_neighbors() {
-  add_site_until(7)
+  _ = add_site(:complete_until(7))
   for seen in [old_nest(2, 7), close_neighbor(2, 8), old_nest(3, 8), close_neighbor(3, 7)] {
     _ = enter(seen)
   }
@@ -935,7 +926,7 @@ fn exchange_from(month: Int, was_slip: Bool) -> Reply {
   make_repair(json.encode(Repair.exchange(Exchange {
     nest_id: 1,
     other_nest_id: 2,
-    from_visit: date_of(month - 1),
+    from_visit: date_of(month),
     was_slip,
   })))
 }
@@ -980,7 +971,7 @@ test "after a slip the right numbers lead to the right nests, and otherwise they
 
 // B is 200 m from A. In March only B is seen, and it's entered with A's number.
 fn move_distant_slip() {
-  add_site_until(7)
+  _ = add_site(:complete_until(7))
   for seen in [old_nest(2, 7), old_nest(2, 8, along: 200), old_nest(3, 7, along: 200)] {
     _ = enter(seen)
   }
@@ -1018,7 +1009,7 @@ test "a slip's correction follows it and is marked, even if the slip was rejecte
 
 test "a slip to an unused number doesn't capture the nest that later gets it" {
   with_server(() => {
-    add_site_until(7)
+    _ = add_site(:complete_until(7))
     for seen in [old_nest(2, 7), old_nest(3, 12)] { _ = enter(seen) }
     _ = make_repair(`{"kind":"move","sighting_id":2,"to_nest_id":1,"was_slip":true}`)
     for month in 4..=6 { _ = enter(old_nest(month, 12, along: 15, height: 16)) }
@@ -1169,7 +1160,7 @@ test "sightings and repairs that were stored before there were marks have none" 
 
 test "a slip that was moved earlier can be marked, though it's the cause of a later dispute" {
   with_server(() => {
-    add_site_until(5)
+    _ = add_site(:complete_until(5))
     distant = Seen { ..old_nest(2, 8, along: 200), decay: :recent }
     for seen in [old_nest(2, 7), distant, old_nest(3, 7, along: 200)] { _ = enter(seen) }
     _ = make_repair(`{"kind":"move","sighting_id":3,"to_nest_id":2}`)
@@ -1191,7 +1182,7 @@ test "a slip that was moved earlier can be marked, though it's the cause of a la
 test "a stray that's alone in its nest can be marked, and leads its number again once unmarked" {
   is_unmarked = each(false, true)
   with_server(() => {
-    add_site_until(6)
+    _ = add_site(:complete_until(6))
     for seen in [old_nest(2, 7), old_nest(3, 7, along: 200), old_nest(3, 7)] { _ = enter(seen) }
     _ = make_repair(`{"kind":"move","sighting_id":2}`)
     expect make_repair(marking("mark", 2)).status() == 201
@@ -1210,7 +1201,7 @@ test "a stray that's alone in its nest can be marked, and leads its number again
 
 test "only a reviewer marks or unmarks, on the sighting's own site, and a refusal isn't logged" {
   with_server(() => {
-    (path, elsewhere) = ("{add_site()}/repairs", "{add_site("Swamp")}/repairs")
+    (path, elsewhere) = ("{add_site()}/repairs", "{add_site(name: "Swamp")}/repairs")
     _ = enter(old_nest(2, 7))
     (observer, reviewer) = (add_person("oki", :observer), add_person("rini", :reviewer))
     expect refusal_of(reviewer.post(path, marking("unmark", 1))) == "409 changes_nothing"
@@ -1264,7 +1255,7 @@ test "of two reviewers who mark a slip at once, one does, while an observer is e
 
 test "a bad first height is vouched for, and is disputed once it's restored" {
   with_server(() => {
-    add_site_until(8)
+    _ = add_site(:complete_until(8))
     for month in 2..=7 {
       _ = enter(old_nest(month, 7, height: if month == 2 { 41 } else { 14 }))
     }
@@ -1288,7 +1279,7 @@ test "a bad first height is vouched for, and is disputed once it's restored" {
 
 test "a grade that was too far gone is vouched for, though it's the later ones that are disputed" {
   with_server(() => {
-    add_site_until(8)
+    _ = add_site(:complete_until(8))
     grades: List<Decay> = [:fresh, :very_old, :recent, :old, :old, :very_old]
     for at, decay in grades { _ = enter(Seen { ..old_nest(2 + at, 7), decay }) }
     expect remedies() == ["vouch 2 (3)", "cut from 2026-04-01 (3)", "vouch 3 (1)"]
@@ -1301,7 +1292,7 @@ test "a grade that was too far gone is vouched for, though it's the later ones t
 test "a position that drifted can be vouched for, which is only suggested if it's near" {
   along = each(30, 60)
   with_server(() => {
-    add_site_until(6)
+    _ = add_site(:complete_until(6))
     for seen in [old_nest(2, 7), old_nest(3, 7), old_nest(4, 7, along)] { _ = enter(seen) }
     offered: List<Text> = ["vouch 3 (1)", "cut from 2026-04-01 (1)", "reject 3 (1)"]
     expect remedies() == offered.last_items(if along == 30 { 3 } else { 2 })
@@ -1313,7 +1304,7 @@ test "a position that drifted can be vouched for, which is only suggested if it'
 
 test "a nest that's twice in the same new place calls for a cut before a vouch" {
   with_server(() => {
-    add_site_until(6)
+    _ = add_site(:complete_until(6))
     for month in 2..=5 {
       _ = enter(old_nest(month, 7, along: if month < 4 { 0 } else { 30 }))
     }
@@ -1324,7 +1315,7 @@ test "a nest that's twice in the same new place calls for a cut before a vouch" 
 
 test "a vouched sighting holds its visit until it's rejected" {
   with_server(() => {
-    add_site_until(4)
+    _ = add_site(:complete_until(4))
     for month in 2..=3 { _ = enter(old_nest(month, 7)) }
     expect vouch(2).status() == 201 and refusal_of(vouch(2)) == "409 changes_nothing"
 
@@ -1343,7 +1334,7 @@ test "a vouched sighting holds its visit until it's rejected" {
 
 test "a vouched rebuilding counts, and can't be taken from under the sightings that rely on it" {
   with_server(() => {
-    add_site_until(5)
+    _ = add_site(:complete_until(5))
     _ = enter(Seen { ..old_nest(2, 7), decay: :very_old })
     _ = enter(Seen { ..old_nest(3, 7, height: 30), decay: :fresh, was_rebuilt: true })
     _ = enter(Seen { ..old_nest(4, 7), decay: :recent })
@@ -1360,7 +1351,7 @@ test "a vouched rebuilding counts, and can't be taken from under the sightings t
 
 test "a vouched sighting can end a gap, and has a lifetime of its own after the cut" {
   with_server(() => {
-    add_site_until(7)
+    _ = add_site(:complete_until(7))
     for seen in [old_nest(2, 7), old_nest(6, 7, height: 30)] { _ = enter(seen) }
     expect lifetimes(admin()) == ["0 to 181"]
 
@@ -1375,7 +1366,7 @@ test "a vouched sighting can end a gap, and has a lifetime of its own after the 
 
 test "vouching for a bad reading lets a renumbered nest be found and joined" {
   with_server(() => {
-    add_site_until(6)
+    _ = add_site(:complete_until(6))
     for seen in [old_nest(2, 7), old_nest(3, 7, height: 9.5)] { _ = enter(seen) }
     for month in 4..=5 { _ = enter(old_nest(month, 12, height: 15)) }
     join = `{"kind":"join","nest_id":1,"other_nest_id":2}`
@@ -1390,7 +1381,7 @@ test "vouching for a bad reading lets a renumbered nest be found and joined" {
 
 test "only a reviewer vouches, which is logged, and which a guest sees without coordinates" {
   with_server(() => {
-    add_site_until(5)
+    _ = add_site(:complete_until(5))
     for month in 2..=4 { _ = enter(old_nest(month, 7)) }
     _ = reject(3)
     expect lifetimes(admin()) == ["28 to 90"]
@@ -1400,7 +1391,7 @@ test "only a reviewer vouches, which is logged, and which a guest sees without c
     (path, body) = ("/sites/1/repairs", `{"kind":"vouch","sighting_id":3}`)
     for person in [guest, observer] { expect person.post(path, body).status() == 403 }
     expect reviewer.post(path, body.replace("}", `,"was_slip":true}`)).status() == 400
-    expect reviewer.post("{add_site("Swamp")}/repairs", body).status() == 404
+    expect reviewer.post("{add_site(name: "Swamp")}/repairs", body).status() == 404
     expect test_db.rows("select id from repair").size == 1 and placements() == "1 1 1x"
     expect guest.get("/sites/1/nests?status=vouched").int_at("items.size") == 0
 
@@ -1465,7 +1456,7 @@ test "a sighting that was stored before there was vouching can be vouched for" {
 // Nest A has the id 1, and B has 2. March's entries are sightings 3 and 4.
 
 fn see_close_neighbors_in_february() {
-  add_site_until(4)
+  _ = add_site(:complete_until(4))
   for seen in [old_nest(2, 7), close_neighbor(2, 8)] { _ = enter(seen) }
 }
 
@@ -1504,16 +1495,20 @@ test "a vouched sighting that holds the visit isn't offered for a move" {
 
 // ## Uneven visits
 
-fn enter_in_april(day: Int, number: Int) {
-  body = old_nest(4, number).body().replace("04-01", "04-{day.zero_pad(2)}")
-  expect admin().post("/sites/1/sightings", body).status() == 201
+fn uneven_visits() -> List<time.Date> {
+  [time.Date { year: 2025, month: 12, day: 1 }, date_of(1)]
+    + [1, 8, 15, 22].map(day => date_of(4, day))
+    + [date_of(8)]
 }
 
 test "a nest that was seen on the visit before is offered for a join, though a later one is nearer" {
   with_server(() => {
-    add_site_with_uneven_visits()
+    _ = add_site(:complete_on(uneven_visits()))
     _ = enter(old_nest(1, 7))
-    for (day, number) in [(22, 7), (1, 12), (8, 12), (15, 12)] { enter_in_april(day, number) }
+    for (day, number) in [(22, 7), (1, 12), (8, 12), (15, 12)] {
+      expect enter(Seen { ..old_nest(4, number), day }).status() == 201
+    }
+
     expect problems() == ["renumbered 3", "returned 2"]
     expect first_remedy() == `{"kind":"join","nest_id":1,"other_nest_id":2}`
 
@@ -1523,9 +1518,12 @@ test "a nest that was seen on the visit before is offered for a join, though a l
 
 test "a nest that was seen on the visit before is offered for a move, though a later one is nearer" {
   with_server(() => {
-    add_site_with_uneven_visits()
+    _ = add_site(:complete_on(uneven_visits()))
     for seen in [old_nest(1, 7), old_nest(1, 8, along: 200)] { _ = enter(seen) }
-    for (day, number) in [(22, 7), (1, 8)] { enter_in_april(day, number) }
+    for (day, number) in [(22, 7), (1, 8)] {
+      expect enter(Seen { ..old_nest(4, number), day }).status() == 201
+    }
+
     expect remedies() == ["move 4 to 1 (1)", "cut from 2026-04-01 (1)", "reject 4 (1)"]
   })
 }
@@ -1535,16 +1533,15 @@ test "a nest that was seen on the visit before is offered for a move, though a l
 test "every route goes by the site's own limits, whether they're tighter or looser than usual" {
   (distance, rise): (Int, Meters) = each((4, 0), (10, 1.25), (60, 12.5))
   with_server(() => {
-    limits = json.object().put("max_distance_m", distance).put("max_height_difference_m", rise)
     _ = add_site()  // This one has the usual limits.
-    site = add_site_as(limits.put("name", "Swamp").finish())
-    _ = enter_at(site, Seen { month: 1, number: 7, along: 0, height: 10 })
+    site = add_site(name: "Swamp", max_distance_m: Meters(distance), max_height_difference_m: rise)
+    _ = enter(Seen { month: 1, number: 7, along: 0, height: 10 }, site)
 
     at_limit = Seen { month: 2, number: 7, along: distance - 1, height: 10 + rise }
     too_far = Seen { ..at_limit, along: distance + 1 }
     too_high = Seen { ..at_limit, height: 10.01 + rise }
-    expect enter_at(site, too_far).text_at("conflict.reason") == "too_far"
-    expect enter_at(site, too_high).text_at("conflict.reason") == "height_differs"
+    expect enter(too_far, site).text_at("conflict.reason") == "too_far"
+    expect enter(too_high, site).text_at("conflict.reason") == "height_differs"
 
     shown = [admin().get("{site}/nests/1").body, admin().get("{site}/nests").json_at("items.0")]
     for nest in shown {
@@ -1553,10 +1550,10 @@ test "every route goes by the site's own limits, whether they're tighter or loos
 
     // The same again as nests 2, 3 and 4, of which only the last can be joined to the first.
     for at, seen in [too_far, too_high, at_limit] {
-      _ = enter_at(site, Seen { ..seen, number: 8 + at })
+      _ = enter(Seen { ..seen, number: 8 + at }, site)
     }
 
-    _ = admin().patch("{site}/visits/{day_of(2)}", `{"is_complete":true}`)
+    set_complete(date_of(2), true, site)
     (path, join) = ("{site}/suggestions", `{"kind":"join","nest_id":1,"other_nest_id":4}`)
     expect admin().get(path).int_at("items.size") == 2
     expect admin().get(path).json_at("items.1.remedies.0.repair") == join
@@ -1564,7 +1561,7 @@ test "every route goes by the site's own limits, whether they're tighter or loos
     expect admin().post("{site}/repairs", join.replace("4", "3")).text_at("code")
       == "height_differs"
     expect admin().post("{site}/repairs", join).status() == 201
-    expect enter_at(site, Seen { ..at_limit, month: 3 }).text_at("status") == "accepted"
+    expect enter(Seen { ..at_limit, month: 3 }, site).text_at("status") == "accepted"
   })
 }
 
@@ -1582,7 +1579,7 @@ test "nothing that a guest is sent depends on where a lone sighting is" {
       () => enter(Seen { month: 1, number: 7 }),
       () => enter(Seen { month: 1, number: 7, along: 4_000, longitude: 114.2 }),
     )
-    complete_visit(2)
+    set_complete(date_of(2), true)
     worlds.also_get(["/sites/1/nests/1", "/sites/1/nests?latitude=-2.31642&longitude=113.90817"])
   })
 }
@@ -1663,7 +1660,7 @@ test "a guest can't tell two surveys apart if the same sightings are within the 
       () => survey_with_disputes(here),
       () => survey_with_disputes(there),
     )
-    for month in [1, 3, 4, 6] { complete_visit(month) }
+    for month in [1, 3, 4, 6] { set_complete(date_of(month), true) }
     worlds.also_get([1, 2, 5, 7].map(id => "/sites/1/nests/{id}"))
     worlds.also_get(
       [
@@ -1736,6 +1733,9 @@ type Action =
   | mark(Pick)
   | unmark(Pick)
 
+// What's drawn as a day stands for a month, from January.
+fn visit_of(day: SmallDay) -> time.Date { date_of(day + 1) }
+
 // What's drawn as the nest is the number that the observer gave it.
 fn as_seen(drawn: Drawn) -> Seen {
   Drawn { nest, day, decay, along, up, was_rebuilt } = drawn
@@ -1751,7 +1751,7 @@ fn as_seen(drawn: Drawn) -> Seen {
 
 fn enter_in_both(edit site: Model, drawn: Drawn) {
   Drawn { nest: number, day, decay, along, up, was_rebuilt } = drawn
-  (reply, visit) = (enter(as_seen(drawn)), date_of(day).day_number())
+  (reply, visit) = (enter(as_seen(drawn)), visit_of(day).day_number())
   (id, nest) = (reply.int_at("id"), reply.int_at("nest_id"))
   if site.leader(number, visit) is some(leader) {
     expect nest == leader.nest
@@ -1779,24 +1779,21 @@ fn act_on_both(edit site: Model, action: Action) {
   match action {
     :enter(drawn) => enter_in_both(edit site, drawn)
     :set_complete(day, is_complete) => {
-      _ = admin().patch(
-        "/sites/1/visits/{date_of(day)}",
-        json.object().put("is_complete", is_complete).finish(),
-      )
-      site.is_complete[date_of(day).day_number()] = is_complete
+      set_complete(visit_of(day), is_complete)
+      site.is_complete[visit_of(day).day_number()] = is_complete
     }
     :use_other_site(drawn) => {
-      expect admin().post("/sites/2/sightings", as_seen(drawn).body()).status() == 201
-      _ = admin().patch("/sites/2/visits/{date_of(drawn.day)}", `{"is_complete":true}`)
+      expect enter(as_seen(drawn), "/sites/2").status() == 201
+      set_complete(visit_of(drawn.day), true, "/sites/2")
     }
     :join(a, b) =>
       repair_both(edit site, :join(Join { nest_id: pick(nests, a), other_nest_id: pick(nests, b) }))
     :cut(a, day) =>
-      repair_both(edit site, :cut(Cut { nest_id: pick(nests, a), from_visit: date_of(day) }))
+      repair_both(edit site, :cut(Cut { nest_id: pick(nests, a), from_visit: visit_of(day) }))
     :exchange(a, b, day, was_slip) => repair_both(edit site, :exchange(Exchange {
       nest_id: pick(nests, a),
       other_nest_id: pick(nests, b),
-      from_visit: date_of(day),
+      from_visit: visit_of(day),
       was_slip,
     }))
     :move(a, b, was_slip) => repair_both(edit site, :move(Move {
@@ -1820,7 +1817,7 @@ test "the server agrees with a plain model, whatever is entered, completed and r
 ) {
   set_time_limit(2m)
   with_server(() => {
-    for name in ["Ridge", "Swamp"] { _ = add_site(name) }
+    for name in ["Ridge", "Swamp"] { _ = add_site(name: name) }
     var site = Model {}
     for action in first.map(drawn => Action.enter(drawn)) + actions[..] {
       act_on_both(edit site, action)
@@ -1840,7 +1837,7 @@ test "the gaps that are flagged and suggested are the plain model's, when most v
 ) {
   set_time_limit(2m)
   with_server(() => {
-    for name in ["Ridge", "Swamp"] { _ = add_site(name) }
+    for name in ["Ridge", "Swamp"] { _ = add_site(name: name) }
     var site = Model {}
     for day in 0..=5 { act_on_both(edit site, :set_complete(day, true)) }
 
@@ -1888,7 +1885,7 @@ test "a search's pages have the plain model's nests once each, and it changes no
 ) {
   set_time_limit(2m)
   with_server(() => {
-    for name in ["Ridge", "Swamp"] { _ = add_site(name) }
+    for name in ["Ridge", "Swamp"] { _ = add_site(name: name) }
     var site = Model {}
     for action in first.map(drawn => Action.enter(drawn)) + actions[..] {
       act_on_both(edit site, action)
@@ -1910,7 +1907,7 @@ test "whatever was repaired, a correction goes to the nest of the sighting that 
   set_time_limit(2m)
   rejects_first = each(true, false)
   with_server(() => {
-    for name in ["Ridge", "Swamp"] { _ = add_site(name) }
+    for name in ["Ridge", "Swamp"] { _ = add_site(name: name) }
     var site = Model {}
     for drawn in first { enter_in_both(edit site, drawn) }
     for action in actions { act_on_both(edit site, action) }
@@ -1941,7 +1938,7 @@ test "a marked sighting never draws its number from the nests where that stands,
 ) {
   set_time_limit(2m)
   with_server(() => {
-    for name in ["Ridge", "Swamp"] { _ = add_site(name) }
+    for name in ["Ridge", "Swamp"] { _ = add_site(name: name) }
     var site = Model {}
     for drawn in first { enter_in_both(edit site, drawn) }
     for slip in slips { act_on_both(edit site, :move(slip, none, true)) }
@@ -1950,7 +1947,7 @@ test "a marked sighting never draws its number from the nests where that stands,
     for drawn in later {
       bearers = site.sightings.filter(each => site.numbers.get(each.id) == drawn.nest)
       standing = bearers.filter(each => not site.is_rejected_or_marked(each))
-      that_day = bearers.filter(each => each.seen.day == date_of(drawn.day).day_number())
+      that_day = bearers.filter(each => each.seen.day == visit_of(drawn.day).day_number())
       enter_in_both(edit site, drawn)
       expect standing.is_empty()
         or (standing + that_day).any(each => each.nest == site.sightings.last()?.nest)
@@ -1967,14 +1964,14 @@ test "only an unmarked sighting, or one on the same visit, leads a new one to it
 ) {
   set_time_limit(2m)
   with_server(() => {
-    for name in ["Ridge", "Swamp"] { _ = add_site(name) }
+    for name in ["Ridge", "Swamp"] { _ = add_site(name: name) }
     var site = Model {}
     for drawn in first { enter_in_both(edit site, drawn) }
     for slip in slips { act_on_both(edit site, :move(slip, none, true)) }
     for action in actions { act_on_both(edit site, action) }
 
     for drawn in later {
-      (nests, day) = (site.nests(), date_of(drawn.day).day_number())
+      (nests, day) = (site.nests(), visit_of(drawn.day).day_number())
       leaders = site.sightings.filter(
         each => site.numbers.get(each.id) == drawn.nest
           and (each.seen.day == day or not site.marked.has(each.id))
@@ -1999,7 +1996,7 @@ test "whatever was repaired, any sighting's mark can be changed, and nothing els
 ) {
   set_time_limit(2m)
   with_server(() => {
-    for name in ["Ridge", "Swamp"] { _ = add_site(name) }
+    for name in ["Ridge", "Swamp"] { _ = add_site(name: name) }
     var site = Model {}
     for day in [0, 2, 3, 5] { act_on_both(edit site, :set_complete(day, true)) }
     for drawn in first { enter_in_both(edit site, drawn) }
@@ -2066,7 +2063,7 @@ test "the database refuses a write that would break a rule" {
 
 test "the database holds accepted heights to the site's own limit, which can't be changed" {
   with_server(() => {
-    _ = add_site_as(`{"name":"Ridge","max_height_difference_m":2}`)
+    _ = add_site(max_height_difference_m: 2)
     _ = enter(Seen { month: 1, number: 7, height: 10 })
     _ = enter(Seen { month: 2, number: 7, height: 12 })
     _ = enter(Seen { month: 3, number: 7, height: 9.99 })
@@ -2150,17 +2147,17 @@ fn set_up_team(name: Str) -> Customer {
 
   site = "/sites/{reviewer.post("/sites", json.object().put("name", name).finish()).int_at("id")}"
   for month in 1..=3 {
-    _ = observer.post("{site}/visits", json.object().put("day", day_of(month)).finish())
+    _ = observer.post("{site}/visits", json.object().put("day", date_of(month)).finish())
   }
 
-  _ = observer.patch("{site}/visits/{day_of(3)}", `{"is_complete":true}`)
+  _ = observer.patch("{site}/visits/{date_of(3)}", `{"is_complete":true}`)
   filed = [(1, 7), (1, 8), (2, 7), (2, 8), (2, 8)].map(((month, number)) => {
     observer.post("{site}/sightings", Seen { month, number }.body())
   })
 
   // One repair of each kind.
   (nest_id, other_nest_id) = (filed[0].int_at("nest_id"), filed[1].int_at("nest_id"))
-  (sighting_id, from_visit) = (filed[4].int_at("id"), time.Date { year: 2026, month: 2, day: 1 })
+  (sighting_id, from_visit) = (filed[4].int_at("id"), date_of(2))
   for made in [
     Repair.reject(Chosen { sighting_id }),
     Repair.restore(Chosen { sighting_id }),

@@ -1,9 +1,9 @@
 // What the scenes in this folder share. A scene runs the real server beside an empty database, on a
 // simulated network and clock, which starts on 2027-03-01 at 09:00 UTC.
-import json
+import json { Json }
 import keys { FakeKeys }
 import sql
-import time
+import time { Date }
 import server/db { Schema }
 import server/scenarios { Reply, TestClient, as_user }
 import server/test_db
@@ -14,7 +14,6 @@ import ../model { Life }
 import ../place { Coordinates }
 import ../repair { Chosen, Repair }
 import ../role { Role }
-import ../samples { SmallDay }
 import ../sites { Meters }
 import ../suggest { Remedy }
 
@@ -50,52 +49,43 @@ pub fn refusal_of(reply: Reply) -> Text { "{reply.status()} {reply.text_at("code
 
 // ## Sites and visits
 
-// Visits are on the first of each month in 2026.
-pub fn day_of(month: Int) -> Text { "2026-{month.zero_pad(2)}-01" }
+// The helpers use this site unless they're given another.
+const first_site: Str = "/sites/1"
 
-pub fn date_of(day: SmallDay) -> time.Date { time.Date { year: 2026, month: day + 1, day: 1 } }
+// Visits are on the first of each month of 2026, unless a test says otherwise.
+pub fn date_of(month: Int, day: Int = 1) -> Date { Date { year: 2026, month, day } }
 
-// Adds a site that was visited from January to June, and returns its path.
-pub fn add_site(name: Str = "Ridge") -> Text {
-  add_site_as(json.object().put("name", name).finish())
-}
+// A site's visits. The first two are monthly, from January to the month that's given.
+pub type Calendar = open_until(Int) | complete_until(Int) | complete_on(List<Date>) | no_visits
 
-pub fn add_site_as(body: Str) -> Text {
-  path = "/sites/{admin().post("/sites", body).int_at("id")}"
-  for month in 1..=6 {
-    expect admin().post("{path}/visits", json.object().put("day", day_of(month)).finish()).status()
-      == 201
+data NewSite is Json { name: Text, max_distance_m: Meters?, max_height_difference_m: Meters? }
+
+// Returns the site's path.
+pub fn add_site(
+  visits: Calendar = :open_until(6),
+  name: Str = "Ridge",
+  max_distance_m: Meters? = none,
+  max_height_difference_m: Meters? = none,
+) -> Text {
+  body = json.encode(NewSite { name, max_distance_m, max_height_difference_m })
+  site = "/sites/{admin().post("/sites", body).int_at("id")}"
+  days: List<Date> = match visits {
+    :open_until(month) | :complete_until(month) => List.filled_by(month, at => date_of(at + 1))
+    :complete_on(given) => given
+    :no_visits => []
   }
 
-  path
-}
-
-// Adds the first site, with a complete visit in each month up to this one.
-pub fn add_site_until(last_month: Int) {
-  _ = admin().post("/sites", `{"name":"Ridge"}`)
-  for month in 1..=last_month {
-    _ = admin().post("/sites/1/visits", json.object().put("day", day_of(month)).finish())
-    complete_visit(month)
+  for day in days {
+    expect admin().post("{site}/visits", json.object().put("day", day).finish()).status() == 201
+    if visits is not :open_until(_) { set_complete(day, true, site) }
   }
+
+  site
 }
 
-pub fn add_site_with_uneven_visits() {
-  _ = admin().post("/sites", `{"name":"Ridge"}`)
-  for day in [
-    "2025-12-01", "2026-01-01", "2026-04-01", "2026-04-08", "2026-04-15", "2026-04-22",
-    "2026-08-01",
-  ] {
-    _ = admin().post("/sites/1/visits", json.object().put("day", day).finish())
-    _ = admin().patch("/sites/1/visits/{day}", `{"is_complete":true}`)
-  }
-}
-
-pub fn complete_visit(month: Int) {
-  expect admin().patch("/sites/1/visits/{day_of(month)}", `{"is_complete":true}`).status() == 200
-}
-
-pub fn reopen_visit(month: Int) {
-  expect admin().patch("/sites/1/visits/{day_of(month)}", `{"is_complete":false}`).status() == 200
+pub fn set_complete(day: Date, is_complete: Bool, site: Str = first_site) {
+  body = json.object().put("is_complete", is_complete).finish()
+  expect admin().patch("{site}/visits/{day}", body).status() == 200
 }
 
 // ## Sightings
@@ -103,6 +93,7 @@ pub fn reopen_visit(month: Int) {
 // `along` is the distance north of the trailhead. It and the height are in meters.
 pub data Seen {
   month: Int,
+  day: Int = 1,
   number: Int,
   decay: Decay = :fresh,
   along: Int = 0,
@@ -118,7 +109,7 @@ pub fn Seen.location(self) -> Coordinates {
 
 pub fn Seen.body(self) -> Text {
   json.object()
-    .put("visit", day_of(@month))
+    .put("visit", date_of(@month, @day))
     .put("number", @number)
     .put("location", @location())
     .put("height_m", @height)
@@ -135,9 +126,9 @@ pub fn close_neighbor(month: Int, number: Int) -> Seen {
   old_nest(month, number, along: 10, height: 17)
 }
 
-pub fn enter_at(site: Str, seen: Seen) -> Reply { admin().post("{site}/sightings", seen.body()) }
-
-pub fn enter(seen: Seen) -> Reply { enter_at("/sites/1", seen) }
+pub fn enter(seen: Seen, site: Str = first_site) -> Reply {
+  admin().post("{site}/sightings", seen.body())
+}
 
 // ## Repairs
 
@@ -162,14 +153,14 @@ pub fn restore(sighting_id: Int) -> Reply {
 
 // ## Lists and reports
 
-data Identified is json.Json { id: Int }
+data Identified is Json { id: Int }
 
-pub data ListedNest is json.Json { id: Int, sightings: List<Identified> }
+pub data ListedNest is Json { id: Int, sightings: List<Identified> }
 
-data NestPage is json.Json { items: List<ListedNest>, next: Text? }
+data NestPage is Json { items: List<ListedNest>, next: Text? }
 
 // Follows a list of nests to its end.
-pub fn pages_of(viewer: TestClient, query: Str, site: Str = "/sites/1") -> List<List<ListedNest>> {
+pub fn pages_of(viewer: TestClient, query: Str, site: Str = first_site) -> List<List<ListedNest>> {
   var pages = List<List<ListedNest>>(), after = ""
   loop {
     page = json.decode<NestPage>(viewer.get("{site}/nests?{query}{after}").body)
@@ -178,7 +169,7 @@ pub fn pages_of(viewer: TestClient, query: Str, site: Str = "/sites/1") -> List<
   }
 }
 
-pub fn nests_found(viewer: TestClient, query: Str, site: Str = "/sites/1") -> List<Int> {
+pub fn nests_found(viewer: TestClient, query: Str, site: Str = first_site) -> List<Int> {
   pages_of(viewer, query, site).flat_map(page => page.map(nest => nest.id))
 }
 
@@ -188,7 +179,7 @@ pub fn histories_found(viewer: TestClient, query: Str) -> List<(Int, List<Int>)>
     .flat_map(page => page.map(nest => (nest.id, nest.sightings.map(each => each.id))))
 }
 
-pub data Lives is json.Json { items: List<Life> }
+pub data Lives is Json { items: List<Life> }
 
 pub fn lifetimes(viewer: TestClient) -> List<Text> {
   json.decode<Lives>(viewer.get("/sites/1/lifetimes").body).items.map(life => {
@@ -199,9 +190,9 @@ pub fn lifetimes(viewer: TestClient) -> List<Text> {
   })
 }
 
-pub data Suspect is json.Json { problem: Text, nest_id: Int, sighting_id: Int }
+pub data Suspect is Json { problem: Text, nest_id: Int, sighting_id: Int }
 
-data Suspects is json.Json { items: List<Suspect> }
+data Suspects is Json { items: List<Suspect> }
 
 pub fn suspects() -> List<Suspect> {
   json.decode<Suspects>(admin().get("/sites/1/suggestions").body).items
@@ -214,7 +205,7 @@ pub fn first_remedy() -> Text {
   admin().get("/sites/1/suggestions").json_at("items.0.remedies.0.repair")
 }
 
-data Advice is json.Json { remedies: List<Remedy> }
+data Advice is Json { remedies: List<Remedy> }
 
 // The first suggestion's remedies, each with what it settles.
 pub fn remedies() -> List<Text> {

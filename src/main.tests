@@ -19,10 +19,10 @@ import ./samples { Drawn, SmallDay, SmallNest, Step }
 import ./sites { Meters }
 import ./scenes/helpers {
   ListedNest, Lives, Seen, Suspect, add_person, add_site, admin, admin_token, close_neighbor,
-  date_of, enter, first_remedy, histories_found, lifetimes, make_repair, marked_ids, marking,
-  nest_with_249_sightings, nests_found, observations, old_nest, pages_of, placements, problems,
-  refusal_of, reject, remedies, restore, set_complete, suspects, vouch, with_server, with_stored,
-  with_token,
+  date_of, enter, first_remedy, histories_found, lifetimes, make_repair, marked_ids, cut, exchange,
+  join, mark, move, unmark, nest_with_249_sightings, nests_found, observations, old_nest, pages_of,
+  placements, problems, refusal_of, reject, remedies, restore, set_complete, suspects, vouch,
+  with_server, with_stored, with_token, with_was_slip,
 }
 
 with scenarios, Keys, KeyChecks = helpers.server_keys()
@@ -344,11 +344,11 @@ test "a search finds a nest by a sighting of any status, and shows its whole his
     }
 
     expect nests_found(observer, "{at_q}&status=accepted") == []
-    expect vouch(3).status() == 201
+    expect make_repair(vouch(3)).status() == 201
     expect histories_found(observer, at_q) == [(1, [1, 2, 3])]
-    expect reject(3).status() == 201
+    expect make_repair(reject(3)).status() == 201
     expect histories_found(observer, at_q) == [(1, [1, 2, 3])]
-    expect make_repair(`{"kind":"move","sighting_id":3}`).status() == 201
+    expect make_repair(move(3)).status() == 201
     expect histories_found(observer, at_q) == [(2, [3])]
   })
 }
@@ -358,7 +358,7 @@ test "one sighting has to have both the number and the place" {
     _ = add_site()
     _ = enter(seen_at(7, -2.3))
     _ = enter(seen_at(12, -2.3002, month: 2))
-    expect make_repair(`{"kind":"join","nest_id":1,"other_nest_id":2}`).status() == 201
+    expect make_repair(join(1, 2)).status() == 201
 
     observer = add_person("oki", :observer)
     expect histories_found(observer, "{at_p}&within_m=10&number=7") == [(1, [1, 2])]
@@ -387,7 +387,7 @@ test "a search lists each nest once, while others are entered and joined between
 
     observer = add_person("oki", :observer)
     next = observer.get("/sites/1/nests?{at_p}&limit=2").text_at("next")
-    expect make_repair(`{"kind":"join","nest_id":1,"other_nest_id":2}`).status() == 201
+    expect make_repair(join(1, 2)).status() == 201
     for number in [1, 5] { _ = enter(seen_at(number, -2.3, month: 5)) }
     expect nests_found(observer, "{at_p}&after={next}") == [3, 4, 5]
   })
@@ -489,20 +489,19 @@ test "a join leaves one nest, which both numbers then lead to" {
     _ = enter(Seen { month: 1, number: 7 })
     _ = enter(Seen { month: 2, number: 8, decay: :recent })
 
-    (reviewer, join) =
-      (add_person("rini", :reviewer), `{"kind":"join","nest_id":1,"other_nest_id":2}`)
+    (reviewer, body) = (add_person("rini", :reviewer), join(1, 2))
     for rank in [Role.guest, Role.observer] {
-      expect add_person(rank.name, rank).post("/sites/1/repairs", join).status() == 403
+      expect add_person(rank.name, rank).post("/sites/1/repairs", body).status() == 403
     }
 
-    reply = reviewer.post("/sites/1/repairs", join)
+    reply = reviewer.post("/sites/1/repairs", body)
     expect reply.status() == 201
       and reply.int_at("reviewer_id") == 2
-      and reply.json_at("repair") == join
+      and reply.json_at("repair") == body
     expect reply.json_at("changes")
       == `[{"sighting_id":2,"before":{"nest_id":2,"status":"accepted"},"after":{"nest_id":1,"status":"accepted"}}]`
     expect reviewer.get("/sites/1/repairs").json_at("items") == "[{reply.body}]"
-    expect reviewer.get("/sites/1/nests/2").status() == 404 and make_repair(join).status() == 404
+    expect reviewer.get("/sites/1/nests/2").status() == 404 and make_repair(body).status() == 404
 
     _ = enter(Seen { month: 3, number: 8, decay: :old })
     _ = enter(Seen { month: 4, number: 7, decay: :old })
@@ -515,7 +514,7 @@ test "after a cut, a number leads to the nest that bore it at the time" {
     _ = add_site()
     _ = enter(Seen { month: 2, number: 7, decay: :very_old })
     _ = enter(Seen { month: 3, number: 7 })
-    expect make_repair(`{"kind":"cut","nest_id":1,"from_visit":"2026-03-01"}`).status() == 201
+    expect make_repair(cut(1, from_month: 3)).status() == 201
     _ = enter(Seen { month: 4, number: 7, decay: :recent })
     _ = enter(Seen { month: 1, number: 7, decay: :old })
     expect placements() == "1 2 2 1"
@@ -529,7 +528,7 @@ test "on a tie, a number leads to the sighting that was entered first" {
   with_server(() => {
     _ = admin().post("{add_site()}/visits", `{"day":"2026-04-16"}`)
     for month in months { _ = enter(Seen { month, number: 7 }) }
-    _ = make_repair(json.encode(Repair.move(Move { sighting_id: moved })))
+    _ = make_repair(move(moved))
 
     _ = enter(Seen { month: 4, day: 16, number: 7 })
     expect placements() == if moved == 1 { "2 1 2" } else { "1 2 1" }
@@ -540,17 +539,17 @@ test "a number only leads to another visit's rejected sighting if no other has i
   with_server(() => {
     _ = add_site()
     _ = enter(Seen { month: 1, number: 7 })
-    _ = make_repair(`{"kind":"reject","sighting_id":1}`)
+    _ = make_repair(reject(1))
     _ = enter(Seen { month: 6, number: 7 })
     expect placements() == "1x 1"
 
     // The rejected one is nearer, and was entered first.
-    _ = make_repair(`{"kind":"move","sighting_id":2}`)
+    _ = make_repair(move(2))
     _ = enter(Seen { month: 2, number: 7, height: 30 })
     expect placements() == "1x 2 2?"
 
     // A disputed one counts as much as an accepted one.
-    _ = make_repair(`{"kind":"move","sighting_id":2}`)
+    _ = make_repair(move(2))
     _ = enter(Seen { month: 4, number: 7 })
     expect placements() == "1x 3 2 2?"
     _ = enter(Seen { month: 5, number: 7 })
@@ -562,8 +561,8 @@ test "on its own visit too, a number leads to a sighting that stands before a re
   with_server(() => {
     _ = add_site()
     for _ in 0..2 { _ = enter(Seen { month: 1, number: 7 }) }
-    _ = make_repair(`{"kind":"move","sighting_id":2}`)
-    _ = make_repair(`{"kind":"reject","sighting_id":1}`)
+    _ = make_repair(move(2))
+    _ = make_repair(reject(1))
     _ = enter(Seen { month: 1, number: 7 })
     expect placements() == "1x 2 2?"
   })
@@ -574,11 +573,11 @@ test "a sighting that's rejected and entered again stays on its side of a cut" {
     path = "{add_site()}/lifetimes"
     for month in 1..=4 { _ = enter(Seen { month, number: 7 }) }
     for month in 1..=5 { set_complete(date_of(month), true) }
-    _ = make_repair(`{"kind":"cut","nest_id":1,"from_visit":"2026-03-01"}`)
+    _ = make_repair(cut(1, from_month: 3))
     before = admin().get(path).body
 
     // February's visit is nearer to March's than April's is.
-    _ = make_repair(`{"kind":"reject","sighting_id":3}`)
+    _ = make_repair(reject(3))
     _ = enter(Seen { month: 3, number: 7, height: 11 })
     expect placements() == "1 1 2x 2 2" and admin().get(path).body == before
   })
@@ -593,16 +592,14 @@ test "an exchange swaps two histories, and alters no observation" {
     }
 
     before = observations()
-    expect make_repair(
-      `{"kind":"exchange","nest_id":1,"other_nest_id":2,"from_visit":"2026-02-01"}`
-    ).status() == 201
+    expect make_repair(exchange(1, 2, from_month: 2)).status() == 201
     expect placements() == "1 2 2 1 2 1" and observations() == before
   })
 }
 
 test "crossed histories can be exchanged when the rebuilding that explains one is disputed" {
   with_server(() => {
-    path = "{add_site()}/suggestions"
+    _ = add_site()
 
     // The numbers are swapped from February, when the lower nest was rebuilt.
     for seen in [
@@ -617,10 +614,8 @@ test "crossed histories can be exchanged when the rebuilding that explains one i
     }
 
     expect placements() == "1 2 2? 1? 2 1?"
-    exchange = `{"kind":"exchange","nest_id":1,"other_nest_id":2,"from_visit":"2026-02-01"}`
-    suggested = admin().get(path).json_at("items.0.remedies.0.repair")
-    expect make_repair(exchange).status() == 201
-    expect placements() == "1 2 1 2 1 2" and suggested == exchange
+    expect first_remedy() == exchange(1, 2, from_month: 2)
+    expect make_repair(first_remedy()).status() == 201 and placements() == "1 2 1 2 1 2"
   })
 }
 
@@ -631,11 +626,10 @@ test "a rebuilding that later sightings rely on can be rejected once its correct
     _ = enter(Seen { month: 2, number: 7, height: 12, was_rebuilt: true })
     _ = enter(Seen { month: 3, number: 7, decay: :recent })
 
-    rejection = `{"kind":"reject","sighting_id":2}`
-    expect make_repair(rejection).text_at("code") == "decay_reversed"
+    expect make_repair(reject(2)).text_at("code") == "decay_reversed"
 
     _ = enter(Seen { month: 2, number: 7, height: 11, was_rebuilt: true })
-    expect make_repair(rejection).status() == 201
+    expect make_repair(reject(2)).status() == 201
     expect placements() == "1 1x 1 1"
   })
 }
@@ -645,11 +639,11 @@ test "a sighting can be rejected, restored and moved" {
     _ = add_site()
     for _ in 0..2 { _ = enter(Seen { month: 1, number: 7 }) }
     for (body, expected) in [
-      (`{"kind":"reject","sighting_id":1}`, "1x 1"),
-      (`{"kind":"restore","sighting_id":1}`, "1? 1"),
-      (`{"kind":"move","sighting_id":1}`, "2 1"),
-      (`{"kind":"reject","sighting_id":2}`, "2 1x"),
-      (`{"kind":"move","sighting_id":2,"to_nest_id":2}`, "2 2x"),
+      (reject(1), "1x 1"),
+      (restore(1), "1? 1"),
+      (move(1), "2 1"),
+      (reject(2), "2 1x"),
+      (move(2, to: 2), "2 2x"),
     ] {
       expect make_repair(body).status() == 201 and placements() == expected
     }
@@ -662,8 +656,8 @@ test "a deleted nest's id isn't used again, and a repair is only in its own site
   with_server(() => {
     _ = add_site()
     for (month, number) in [(1, 7), (2, 8)] { _ = enter(Seen { month, number }) }
-    _ = make_repair(`{"kind":"join","nest_id":1,"other_nest_id":2}`)
-    _ = make_repair(`{"kind":"cut","nest_id":1,"from_visit":"2026-02-01"}`)
+    _ = make_repair(join(1, 2))
+    _ = make_repair(cut(1, from_month: 2))
     expect placements() == "1 3"
     expect admin().get("/sites/1/repairs").int_at("items.size") == 2
     expect admin().get("{add_site(name: "Swamp")}/repairs").int_at("items.size") == 0
@@ -677,18 +671,17 @@ test "a repair that's refused says why, and leaves no trace" {
     _ = enter(Seen { month: 2, number: 8 })
     _ = enter(Seen { month: 3, number: 9, decay: :old }, add_site(name: "Swamp"))
 
-    expect make_repair(`{"kind":"join","nest_id":1,"other_nest_id":2}`).body
+    expect make_repair(join(1, 2)).body
       == `{"error":"sightings 1 and 2 would contradict each other","code":"decay_reversed"}`
-    expect make_repair(`{"kind":"cut","nest_id":1,"from_visit":"2026-02-01"}`).text_at("code")
-      == "changes_nothing"
+    expect make_repair(cut(1, from_month: 2)).text_at("code") == "changes_nothing"
     expect make_repair(`{"kind":"cut","nest_id":1,"from_visit":"2026-02-02"}`).text_at("code")
       == "no_such_visit"
     expect make_repair(`{"kind":"glue","nest_id":1}`).status() == 400
 
     // The third nest and sighting are another site's.
-    expect make_repair(`{"kind":"join","nest_id":1,"other_nest_id":3}`).status() == 404
-    expect make_repair(`{"kind":"move","sighting_id":1,"to_nest_id":3}`).status() == 404
-    expect make_repair(`{"kind":"reject","sighting_id":3}`).status() == 404
+    expect make_repair(join(1, 3)).status() == 404
+    expect make_repair(move(1, to: 3)).status() == 404
+    expect make_repair(reject(3)).status() == 404
 
     expect placements() == "1 2 3" and test_db.rows("select id from nest").size == 3
     expect admin().get("/sites/1/repairs").int_at("items.size") == 0
@@ -700,8 +693,8 @@ test "of two joins that can't both be right, one is made, while an observer is e
     _ = add_site()
     for (month, number) in [(1, 7), (2, 8), (2, 9)] { _ = enter(Seen { month, number }) }
     statuses = tasks.map_index(3, task => match task {
-      0 => make_repair(`{"kind":"join","nest_id":1,"other_nest_id":2}`).status()
-      1 => make_repair(`{"kind":"join","nest_id":1,"other_nest_id":3}`).status()
+      0 => make_repair(join(1, 2)).status()
+      1 => make_repair(join(1, 3)).status()
       else => enter(Seen { month: 3, number: 8 }).status()
     })
 
@@ -716,7 +709,7 @@ test "an exchange is made once, whatever fails before it's retried" {
     _ = add_site()
     for (month, number) in [(1, 7), (1, 8), (2, 7), (2, 8)] { _ = enter(Seen { month, number }) }
     reviewer = admin().with_header("idempotency-key", "k")
-    body = `{"kind":"exchange","nest_id":1,"other_nest_id":2,"from_visit":"2026-02-01"}`
+    body = exchange(1, 2, from_month: 2)
     _ = simulate(() => reviewer.post("/sites/1/repairs", body))
     expect becomes_true(2m, () => reviewer.post("/sites/1/repairs", body).end is :status(201))
     expect placements() == "1 2 2 1" and test_db.rows("select id from repair").size == 1
@@ -742,7 +735,7 @@ test "a reviewer untangles a site by posting the repairs that are suggested" {
       == `{"repair":{"kind":"exchange","nest_id":1,"other_nest_id":2,"from_visit":"2026-02-01"},"settles":2}`
 
     for expected in ["1 2 2 1 3", "1 2 2 1 1"] {
-      expect make_repair(admin().get(path).json_at("items.0.remedies.0.repair")).status() == 201
+      expect make_repair(first_remedy()).status() == 201
       expect placements() == expected
     }
 
@@ -770,13 +763,12 @@ test "a join isn't suggested until the new nest's first visit, or a later one, i
     _ = enter(Seen { ..old_nest(3, 12, along: 15), decay: :recent })
     expect problems() == []
 
-    join = `{"kind":"join","nest_id":1,"other_nest_id":2}`
     set_complete(date_of(4), true)
-    expect problems() == ["renumbered 2"] and first_remedy() == join
+    expect problems() == ["renumbered 2"] and first_remedy() == join(1, 2)
     set_complete(date_of(4), false)
     expect problems() == []
     set_complete(date_of(3), true)
-    expect problems() == ["renumbered 2"] and first_remedy() == join
+    expect problems() == ["renumbered 2"] and first_remedy() == join(1, 2)
 
     expect enter(Seen { ..old_nest(3, 7), decay: :recent }).text_at("status") == "accepted"
     expect problems() == []
@@ -788,7 +780,7 @@ test "a reviewer can join two nests before any visit is complete" {
     _ = add_site()
     for (month, number) in [(2, 7), (3, 12)] { _ = enter(old_nest(month, number)) }
     expect problems() == []
-    expect make_repair(`{"kind":"join","nest_id":1,"other_nest_id":2}`).status() == 201
+    expect make_repair(join(1, 2)).status() == 201
   })
 }
 
@@ -807,7 +799,7 @@ test "joining a renumbered nest turns two short lifetimes into one long one" {
       and split.int_at("items.0.longest_days") == 90
     expect split.int_at("items.1.shortest_days") == 0 and split.int_at("items.1.longest_days") == 92
 
-    _ = make_repair(`{"kind":"join","nest_id":1,"other_nest_id":2}`)
+    _ = make_repair(join(1, 2))
     expect guest.get(path).json_at("items")
       == `[{"nest_id":1,"shortest_days":59,"longest_days":151,`
         + `"absent_before":"2026-01-01","first_seen":"2026-02-01","last_seen":"2026-04-01",`
@@ -840,7 +832,7 @@ test "only an accepted rebuilding flags a lifetime, and a rejected sighting is n
     set_complete(date_of(3), true)
     expect admin().get(path).contains(`"was_rebuilt":false,"is_disputed":true`)
 
-    expect make_repair(`{"kind":"reject","sighting_id":2}`).status() == 201
+    expect make_repair(reject(2)).status() == 201
     expect admin().get(path).contains(`"was_rebuilt":false,"is_disputed":false`)
   })
 }
@@ -856,12 +848,12 @@ test "a number that's used again months later flags the lifetime, until the nest
       expect lifetimes(add_person(rank.name, rank)) == ["273 to 334 with a gap"]
     }
 
-    cut = `{"kind":"cut","nest_id":1,"from_visit":"2026-11-01"}`
+    body = cut(1, from_month: 11)
     expect admin().get("/sites/1/suggestions").json_at("items")
       == `[{"problem":"returned","nest_id":1,"sighting_id":2,"remedies":[{"repair":`
-        + cut
+        + body
         + `,"settles":0}]}]`
-    expect make_repair(cut).status() == 201
+    expect make_repair(body).status() == 201
     expect lifetimes(admin()) == ["0 to 59", "0 to 61"] and problems() == []
   })
 }
@@ -879,7 +871,7 @@ test "a gap closes when a visit is reopened, or has a sighting of any status" {
     expect enter(old_nest(3, 7, height: 30)).text_at("status") == "disputed"
     expect lifetimes(admin()) == ["89 to 151"]
 
-    expect make_repair(`{"kind":"reject","sighting_id":3}`).status() == 201
+    expect make_repair(reject(3)).status() == 201
     expect lifetimes(admin()) == ["89 to 151"]
   })
 }
@@ -893,9 +885,7 @@ test "a gap that a renumbered nest would fill is suggested last, and the join cl
 
     expect problems() == ["renumbered 3", "returned 5"]
 
-    join = admin().get("/sites/1/suggestions").json_at("items.0.remedies.0.repair")
-    expect join == `{"kind":"join","nest_id":1,"other_nest_id":2}`
-    expect make_repair(join).status() == 201
+    expect first_remedy() == join(1, 2) and make_repair(join(1, 2)).status() == 201
     expect problems() == [] and lifetimes(admin()) == ["120 to 181"]
   })
 }
@@ -922,23 +912,13 @@ fn swap_close_neighbors() {
   }
 }
 
-fn exchange_from(month: Int, was_slip: Bool) -> Reply {
-  make_repair(json.encode(Repair.exchange(Exchange {
-    nest_id: 1,
-    other_nest_id: 2,
-    from_visit: date_of(month),
-    was_slip,
-  })))
-}
-
 test "every role sees a slip's mark beside the number that was written, and the log has it too" {
   with_server(() => {
     swap_close_neighbors()
     before = observations()
-    exchange =
-      `{"kind":"exchange","nest_id":1,"other_nest_id":2,"from_visit":"2026-03-01","was_slip":true}`
-    reply = make_repair(exchange)
-    expect reply.json_at("repair") == exchange and not reply.json_at("changes").contains("was_slip")
+    body = exchange(1, 2, from_month: 3, was_slip: true)
+    reply = make_repair(body)
+    expect reply.json_at("repair") == body and not reply.json_at("changes").contains("was_slip")
     expect admin().get("/sites/1/repairs").json_at("items") == "[{reply.body}]"
     expect marked_ids() == [3, 4] and observations() == before
 
@@ -959,7 +939,7 @@ test "after a slip the right numbers lead to the right nests, and otherwise they
   was_slip = each(true, false)
   with_server(() => {
     swap_close_neighbors()
-    _ = exchange_from(3, was_slip)
+    _ = make_repair(exchange(1, 2, from_month: 3, was_slip: was_slip))
     for month in 4..=6 { _ = enter(old_nest(month, 7)) }
     _ = enter(close_neighbor(4, 8))
 
@@ -977,8 +957,7 @@ fn move_distant_slip() {
   }
 
   expect placements() == "1 2 1?"
-  expect make_repair(`{"kind":"move","sighting_id":3,"to_nest_id":2,"was_slip":true}`).status()
-    == 201
+  expect make_repair(move(3, to: 2, was_slip: true)).status() == 201
 }
 
 test "a slip that was moved doesn't take its number along" {
@@ -993,13 +972,12 @@ test "a slip's correction follows it and is marked, even if the slip was rejecte
   rejects_first = each(true, false)
   with_server(() => {
     move_distant_slip()
-    rejection = `{"kind":"reject","sighting_id":3}`
-    if rejects_first { _ = make_repair(rejection) }
+    if rejects_first { _ = make_repair(reject(3)) }
     correction = enter(old_nest(3, 7, along: 200, height: 15))
     expect correction.int_at("nest_id") == 2 and not correction.contains("was_slip")
     if not rejects_first {
       expect correction.text_at("conflict.reason") == "same_visit"
-      _ = make_repair(rejection)
+      _ = make_repair(reject(3))
     }
 
     _ = enter(old_nest(4, 7))
@@ -1011,12 +989,11 @@ test "a slip to an unused number doesn't capture the nest that later gets it" {
   with_server(() => {
     _ = add_site(:complete_until(7))
     for seen in [old_nest(2, 7), old_nest(3, 12)] { _ = enter(seen) }
-    _ = make_repair(`{"kind":"move","sighting_id":2,"to_nest_id":1,"was_slip":true}`)
+    _ = make_repair(move(2, to: 1, was_slip: true))
     for month in 4..=6 { _ = enter(old_nest(month, 12, along: 15, height: 16)) }
     expect placements() == "1 1 3 3 3" and marked_ids() == [2]
     expect lifetimes(admin()) == ["28 to 90", "61 to 122"]
-    expect problems() == ["renumbered 3"]
-      and first_remedy() == `{"kind":"join","nest_id":1,"other_nest_id":3}`
+    expect problems() == ["renumbered 3"] and first_remedy() == join(1, 3)
 
     // On its own visit it still leads its correction.
     _ = enter(old_nest(3, 12, height: 15))
@@ -1029,12 +1006,10 @@ test "on its own visit, a marked sighting comes after one that stands, and ties 
   with_server(() => {
     _ = add_site()
     for _ in 0..2 { _ = enter(Seen { month: 1, number: 7 }) }
-    _ = make_repair(json.encode(Repair.move(Move { sighting_id: moved, was_slip: true })))
+    _ = make_repair(move(moved, was_slip: true))
     expect enter(Seen { month: 1, number: 7 }).int_at("nest_id") == 1 and marked_ids() == [moved]
 
-    for sighting_id in [3 - moved, 3] {
-      _ = make_repair(json.encode(Repair.reject(Chosen { sighting_id })))
-    }
+    for sighting_id in [3 - moved, 3] { _ = make_repair(reject(sighting_id)) }
 
     nest_id = enter(Seen { month: 1, number: 7 }).int_at("nest_id")
     expect (nest_id, marked_ids()) == if moved == 1 { (2, [1, 4]) } else { (1, [2]) }
@@ -1046,7 +1021,7 @@ test "a correction that's entered while its slip is being moved is marked just i
     _ = add_site()
     for month in 1..=2 { _ = enter(Seen { month, number: 7 }) }
     statuses = tasks.map_index(2, task => match task {
-      0 => make_repair(`{"kind":"move","sighting_id":2,"was_slip":true}`).status()
+      0 => make_repair(move(2, was_slip: true)).status()
       else => enter(Seen { month: 2, number: 7 }).status()
     })
 
@@ -1057,19 +1032,19 @@ test "a correction that's entered while its slip is being moved is marked just i
 }
 
 test "a move or an exchange that wasn't a slip takes away the marks of just those that it moves" {
-  ending = each("}", `,"was_slip":false}`)
+  says_false = each(false, true)
   with_server(() => {
     swap_close_neighbors()
     for seen in [old_nest(4, 7), close_neighbor(4, 8)] { _ = enter(seen) }
-    _ = exchange_from(3, was_slip: true)
+    _ = make_repair(exchange(1, 2, from_month: 3, was_slip: true))
     expect marked_ids() == [3, 4, 5, 6]
 
-    exchange = `{"kind":"exchange","nest_id":1,"other_nest_id":2,"from_visit":"2026-04-01"`
-    expect make_repair(exchange + ending).json_at("repair") == exchange + "}"
+    (back, away) = (exchange(1, 2, from_month: 4), move(3))
+    sent = [back, away].map(body => if says_false { with_was_slip(body, "false") } else { body })
+    expect make_repair(sent[0]).json_at("repair") == back
     expect marked_ids() == [3, 4] and enter(old_nest(5, 7)).int_at("nest_id") == 1
 
-    move = `{"kind":"move","sighting_id":3`
-    expect make_repair(move + ending).json_at("repair") == move + "}"
+    expect make_repair(sent[1]).json_at("repair") == away
     expect marked_ids() == [4]
   })
 }
@@ -1082,17 +1057,17 @@ test "a mark doesn't change what's suggested, and isn't in it" {
       _ = enter(seen)
     }
 
-    _ = make_repair(`{"kind":"reject","sighting_id":2}`)
-    _ = make_repair(json.encode(Repair.move(Move { sighting_id: 2, to_nest_id: 1, was_slip })))
-    _ = make_repair(`{"kind":"restore","sighting_id":2}`)
+    _ = make_repair(reject(2))
+    _ = make_repair(move(2, to: 1, was_slip: was_slip))
+    _ = make_repair(restore(2))
 
     // A move to a new nest would do what the cut does, apart from the mark.
-    cut = `{"repair":{"kind":"cut","nest_id":1,"from_visit":"2026-02-01"},"settles":1}`
+    cutting = `{"repair":{"kind":"cut","nest_id":1,"from_visit":"2026-02-01"},"settles":1}`
     rejection = `{"repair":{"kind":"reject","sighting_id":2},"settles":1}`
     vouches = `{"repair":{"kind":"vouch","sighting_id":2},"settles":1},`
       + `{"repair":{"kind":"vouch","sighting_id":1},"settles":1}`
     expect admin().get("/sites/1/suggestions").json_at("items.0.remedies")
-      == if along == 0 { "[{vouches},{cut}]" } else { "[{cut},{rejection}]" }
+      == if along == 0 { "[{vouches},{cutting}]" } else { "[{cutting},{rejection}]" }
   })
 }
 
@@ -1101,12 +1076,12 @@ test "a mark outlasts a rejection, a join, a restoration, a cut and its dispute'
     _ = add_site()
     for month in [1, 2, 2] { _ = enter(Seen { month, number: 7 }) }
     for (body, expected) in [
-      (`{"kind":"move","sighting_id":2,"was_slip":true}`, "1 2 1"),
-      (`{"kind":"reject","sighting_id":2}`, "1 2x 1"),
-      (`{"kind":"join","nest_id":1,"other_nest_id":2}`, "1 1x 1"),
-      (`{"kind":"restore","sighting_id":2}`, "1 1? 1"),
-      (`{"kind":"cut","nest_id":1,"from_visit":"2026-02-01"}`, "1 3? 3"),
-      (`{"kind":"move","sighting_id":3}`, "1 3 4"),
+      (move(2, was_slip: true), "1 2 1"),
+      (reject(2), "1 2x 1"),
+      (join(1, 2), "1 1x 1"),
+      (restore(2), "1 1? 1"),
+      (cut(1, from_month: 2), "1 3? 3"),
+      (move(3), "1 3 4"),
     ] {
       expect make_repair(body).status() == 201 and placements() == expected and marked_ids() == [2]
     }
@@ -1117,23 +1092,17 @@ test "only a move or an exchange takes was_slip, and only as true or false" {
   with_server(() => {
     _ = add_site()
     for (month, number) in [(1, 7), (2, 7), (3, 8), (3, 8)] { _ = enter(Seen { month, number }) }
-    _ = make_repair(`{"kind":"reject","sighting_id":4}`)
+    _ = make_repair(reject(4))
     before = test_db.rows("select * from sighting order by id")
 
-    for start in [
-      `{"kind":"cut","nest_id":1,"from_visit":"2026-02-01"`,
-      `{"kind":"join","nest_id":1,"other_nest_id":2`,
-      `{"kind":"reject","sighting_id":1`,
-      `{"kind":"restore","sighting_id":4`,
-      `{"kind":"vouch","sighting_id":1`,
-    ] {
+    for body in [cut(1, from_month: 2), join(1, 2), reject(1), restore(4), vouch(1)] {
       for value in ["true", "false", "null"] {
-        expect make_repair(start + `,"was_slip":` + value + "}").status() == 400
+        expect make_repair(with_was_slip(body, value)).status() == 400
       }
     }
 
     for value in [`"yes"`, "1", "null"] {
-      expect make_repair(`{"kind":"move","sighting_id":1,"was_slip":` + value + "}").status() == 400
+      expect make_repair(with_was_slip(move(1), value)).status() == 400
     }
 
     expect test_db.rows("select * from sighting order by id") == before
@@ -1151,8 +1120,7 @@ test "sightings and repairs that were stored before there were marks have none" 
   with_stored(old_steps, [nest_with_249_sightings, repair_from_before_marks], () => {
     shown = admin().get("/sites/1/nests/1")
     expect shown.int_at("sightings.size") == 249 and not shown.contains("was_slip")
-    expect admin().get("/sites/1/repairs").json_at("items.0.repair")
-      == `{"kind":"move","sighting_id":1,"to_nest_id":1}`
+    expect admin().get("/sites/1/repairs").json_at("items.0.repair") == move(1, to: 1)
   })
 }
 
@@ -1163,15 +1131,15 @@ test "a slip that was moved earlier can be marked, though it's the cause of a la
     _ = add_site(:complete_until(5))
     distant = Seen { ..old_nest(2, 8, along: 200), decay: :recent }
     for seen in [old_nest(2, 7), distant, old_nest(3, 7, along: 200)] { _ = enter(seen) }
-    _ = make_repair(`{"kind":"move","sighting_id":3,"to_nest_id":2}`)
+    _ = make_repair(move(3, to: 2))
     _ = enter(Seen { ..distant, month: 4 })
     expect placements() == "1 2 2 2?"
 
-    reply = make_repair(marking("mark", 3))
+    reply = make_repair(mark(3))
     expect reply.status() == 201 and placements() == "1 2 2 2?"
     expect admin().get("/sites/1/nests/2").json_at("sightings.1.was_slip") == "true"
     expect test_db.rows("select id from nest").size == 2
-    expect reply.json_at("repair") == marking("mark", 3) and reply.json_at("changes") == "[]"
+    expect reply.json_at("repair") == mark(3) and reply.json_at("changes") == "[]"
     expect admin().get("/sites/1/repairs").json_at("items.1") == reply.body
 
     _ = enter(old_nest(4, 7))
@@ -1184,11 +1152,11 @@ test "a stray that's alone in its nest can be marked, and leads its number again
   with_server(() => {
     _ = add_site(:complete_until(6))
     for seen in [old_nest(2, 7), old_nest(3, 7, along: 200), old_nest(3, 7)] { _ = enter(seen) }
-    _ = make_repair(`{"kind":"move","sighting_id":2}`)
-    expect make_repair(marking("mark", 2)).status() == 201
+    _ = make_repair(move(2))
+    expect make_repair(mark(2)).status() == 201
 
     if is_unmarked {
-      expect make_repair(marking("unmark", 2)).json_at("changes") == "[]"
+      expect make_repair(unmark(2)).json_at("changes") == "[]"
       expect not admin().get("/sites/1/nests/2").contains("was_slip")
       _ = enter(old_nest(4, 7))
       expect placements() == "1 2 1 2?"
@@ -1204,15 +1172,15 @@ test "only a reviewer marks or unmarks, on the sighting's own site, and a refusa
     (path, elsewhere) = ("{add_site()}/repairs", "{add_site(name: "Swamp")}/repairs")
     _ = enter(old_nest(2, 7))
     (observer, reviewer) = (add_person("oki", :observer), add_person("rini", :reviewer))
-    expect refusal_of(reviewer.post(path, marking("unmark", 1))) == "409 changes_nothing"
+    expect refusal_of(reviewer.post(path, unmark(1))) == "409 changes_nothing"
 
-    for logged, kind in ["mark", "unmark"] {
-      (body, marks) = (marking(kind, 1), marked_ids())
+    for logged, (body, of_missing) in [(mark(1), mark(2)), (unmark(1), unmark(2))] {
+      marks = marked_ids()
       expect observer.post(path, body).status() == 403
       expect reviewer.post(elsewhere, body).status() == 404
-      expect reviewer.post(path, marking(kind, 2)).status() == 404
+      expect reviewer.post(path, of_missing).status() == 404
       for value in ["true", "false", "null"] {
-        expect reviewer.post(path, body.replace("}", `,"was_slip":` + value + "}")).status() == 400
+        expect reviewer.post(path, with_was_slip(body, value)).status() == 400
       }
 
       expect marked_ids() == marks and reviewer.post(path, body).status() == 201
@@ -1226,11 +1194,11 @@ test "a sighting of any status can be marked and unmarked, and keeps that status
   with_server(() => {
     _ = add_site()
     for month in [1, 2, 3, 3] { _ = enter(old_nest(month, 7)) }
-    expect reject(1).status() == 201 and vouch(2).status() == 201
+    expect make_repair(reject(1)).status() == 201 and make_repair(vouch(2)).status() == 201
     for id in 1..=4 {
-      expect make_repair(marking("mark", id)).status() == 201 and marked_ids() == [id]
+      expect make_repair(mark(id)).status() == 201 and marked_ids() == [id]
       expect placements() == "1x 1v 1 1?"
-      expect make_repair(marking("unmark", id)).status() == 201 and marked_ids() == []
+      expect make_repair(unmark(id)).status() == 201 and marked_ids() == []
       expect placements() == "1x 1v 1 1?"
     }
   })
@@ -1241,7 +1209,7 @@ test "of two reviewers who mark a slip at once, one does, while an observer is e
     _ = add_site()
     _ = enter(old_nest(2, 7))
     statuses = tasks.map_index(3, task => match task {
-      0 | 1 => make_repair(marking("mark", 1)).status()
+      0 | 1 => make_repair(mark(1)).status()
       else => enter(old_nest(2, 7)).status()
     })
 
@@ -1263,13 +1231,15 @@ test "a bad first height is vouched for, and is disputed once it's restored" {
     expect lifetimes(admin()) == ["0 to 212"] and problems() == ["disputed 2"]
     expect remedies() == ["vouch 1 (5)", "cut from 2026-03-01 (5)", "vouch 2 (1)"]
 
-    expect vouch(1).status() == 201 and placements() == "1v 1 1 1 1 1" and problems() == []
+    expect make_repair(vouch(1)).status() == 201
+      and placements() == "1v 1 1 1 1 1"
+      and problems() == []
     shown = admin().get("/sites/1/nests/1")
     expect shown.json_at("sightings.0.height_m") == "41.00" and not shown.contains("conflict")
     expect lifetimes(admin()) == ["150 to 212, vouched"]
     expect admin().get("/sites/1/lifetimes").json_at("items.0.is_disputed") == "false"
 
-    expect restore(1).status() == 201 and placements() == "1? 1 1 1 1 1"
+    expect make_repair(restore(1)).status() == 201 and placements() == "1? 1 1 1 1 1"
     expect admin().get("/sites/1/nests/1").text_at("sightings.0.conflict.reason")
       == "height_differs"
     expect lifetimes(admin()) == ["122 to 212"]
@@ -1284,7 +1254,7 @@ test "a grade that was too far gone is vouched for, though it's the later ones t
     for at, decay in grades { _ = enter(Seen { ..old_nest(2 + at, 7), decay }) }
     expect remedies() == ["vouch 2 (3)", "cut from 2026-04-01 (3)", "vouch 3 (1)"]
 
-    expect vouch(2).status() == 201 and placements() == "1 1v 1 1 1 1"
+    expect make_repair(vouch(2)).status() == 201 and placements() == "1 1v 1 1 1 1"
     expect lifetimes(admin()) == ["150 to 212, vouched"]
   })
 }
@@ -1298,7 +1268,7 @@ test "a position that drifted can be vouched for, which is only suggested if it'
     expect remedies() == offered.last_items(if along == 30 { 3 } else { 2 })
     expect lifetimes(admin()) == ["28 to 120"]
 
-    expect vouch(3).status() == 201 and lifetimes(admin()) == ["59 to 120, vouched"]
+    expect make_repair(vouch(3)).status() == 201 and lifetimes(admin()) == ["59 to 120, vouched"]
   })
 }
 
@@ -1317,17 +1287,17 @@ test "a vouched sighting holds its visit until it's rejected" {
   with_server(() => {
     _ = add_site(:complete_until(4))
     for month in 2..=3 { _ = enter(old_nest(month, 7)) }
-    expect vouch(2).status() == 201 and refusal_of(vouch(2)) == "409 changes_nothing"
+    expect make_repair(vouch(2)).status() == 201
+      and refusal_of(make_repair(vouch(2))) == "409 changes_nothing"
 
     expect enter(old_nest(3, 7)).json_at("conflict") == `{"reason":"same_visit","other_id":2}`
-    expect refusal_of(vouch(3)) == "409 same_visit"
+    expect refusal_of(make_repair(vouch(3))) == "409 same_visit"
 
     _ = enter(old_nest(3, 12))
-    expect refusal_of(make_repair(`{"kind":"join","nest_id":1,"other_nest_id":2}`))
-      == "409 same_visit"
+    expect refusal_of(make_repair(join(1, 2))) == "409 same_visit"
     expect placements() == "1 1v 1? 2"
 
-    expect reject(2).status() == 201 and placements() == "1 1x 1 2"
+    expect make_repair(reject(2)).status() == 201 and placements() == "1 1x 1 2"
     expect lifetimes(admin())[0] == "28 to 90"
   })
 }
@@ -1340,11 +1310,14 @@ test "a vouched rebuilding counts, and can't be taken from under the sightings t
     _ = enter(Seen { ..old_nest(4, 7), decay: :recent })
     expect placements() == "1 1? 1?"
 
-    expect vouch(2).status() == 201 and placements() == "1 1v 1"
+    expect make_repair(vouch(2)).status() == 201 and placements() == "1 1v 1"
     expect lifetimes(admin()) == ["59 to 120, vouched"]
     expect admin().get("/sites/1/lifetimes").json_at("items.0.was_rebuilt") == "true"
 
-    for reply in [reject(2), restore(2)] { expect refusal_of(reply) == "409 decay_reversed" }
+    for body in [reject(2), restore(2)] {
+      expect refusal_of(make_repair(body)) == "409 decay_reversed"
+    }
+
     expect placements() == "1 1v 1"
   })
 }
@@ -1355,11 +1328,10 @@ test "a vouched sighting can end a gap, and has a lifetime of its own after the 
     for seen in [old_nest(2, 7), old_nest(6, 7, height: 30)] { _ = enter(seen) }
     expect lifetimes(admin()) == ["0 to 181"]
 
-    _ = vouch(2)
+    _ = make_repair(vouch(2))
     expect lifetimes(admin()) == ["120 to 181 with a gap, vouched"] and problems() == ["returned 2"]
 
-    cut = admin().get("/sites/1/suggestions").json_at("items.0.remedies.0.repair")
-    expect make_repair(cut).status() == 201 and placements() == "1 2v"
+    expect make_repair(first_remedy()).status() == 201 and placements() == "1 2v"
     expect lifetimes(admin()) == ["0 to 59", "0 to 61, vouched"]
   })
 }
@@ -1369,13 +1341,12 @@ test "vouching for a bad reading lets a renumbered nest be found and joined" {
     _ = add_site(:complete_until(6))
     for seen in [old_nest(2, 7), old_nest(3, 7, height: 9.5)] { _ = enter(seen) }
     for month in 4..=5 { _ = enter(old_nest(month, 12, height: 15)) }
-    join = `{"kind":"join","nest_id":1,"other_nest_id":2}`
-    expect problems() == [] and refusal_of(make_repair(join)) == "409 height_differs"
+    expect problems() == [] and refusal_of(make_repair(join(1, 2))) == "409 height_differs"
 
-    _ = vouch(2)
+    _ = make_repair(vouch(2))
     expect problems() == ["renumbered 3"]
-    expect admin().get("/sites/1/suggestions").json_at("items.0.remedies.0.repair") == join
-    expect make_repair(join).status() == 201 and lifetimes(admin()) == ["89 to 151, vouched"]
+    expect first_remedy() == join(1, 2)
+    expect make_repair(join(1, 2)).status() == 201 and lifetimes(admin()) == ["89 to 151, vouched"]
   })
 }
 
@@ -1383,14 +1354,14 @@ test "only a reviewer vouches, which is logged, and which a guest sees without c
   with_server(() => {
     _ = add_site(:complete_until(5))
     for month in 2..=4 { _ = enter(old_nest(month, 7)) }
-    _ = reject(3)
+    _ = make_repair(reject(3))
     expect lifetimes(admin()) == ["28 to 90"]
 
     (guest, observer) = (add_person("gus", :guest), add_person("oki", :observer))
     (reviewer, before) = (add_person("rini", :reviewer), observations())
-    (path, body) = ("/sites/1/repairs", `{"kind":"vouch","sighting_id":3}`)
+    (path, body) = ("/sites/1/repairs", vouch(3))
     for person in [guest, observer] { expect person.post(path, body).status() == 403 }
-    expect reviewer.post(path, body.replace("}", `,"was_slip":true}`)).status() == 400
+    expect reviewer.post(path, with_was_slip(body, "true")).status() == 400
     expect reviewer.post("{add_site(name: "Swamp")}/repairs", body).status() == 404
     expect test_db.rows("select id from repair").size == 1 and placements() == "1 1 1x"
     expect guest.get("/sites/1/nests?status=vouched").int_at("items.size") == 0
@@ -1416,8 +1387,8 @@ test "a vouched sighting leads its number as an accepted one does, and keeps any
   with_server(() => {
     _ = add_site()
     for month in [1, 3] { _ = enter(Seen { month, number: 7 }) }
-    _ = make_repair(json.encode(Repair.move(Move { sighting_id: 2, was_slip })))
-    for reply in [reject(2), vouch(2)] { expect reply.status() == 201 }
+    _ = make_repair(move(2, was_slip: was_slip))
+    for body in [reject(2), vouch(2)] { expect make_repair(body).status() == 201 }
 
     _ = enter(Seen { month: 4, number: 7 })
     expect (placements(), marked_ids()) == if was_slip { ("1 2v 1", [2]) } else { ("1 2v 2", []) }
@@ -1433,8 +1404,8 @@ test "of two vouches for one visit, one is made, while an observer is entering a
     }
 
     statuses = tasks.map_index(3, task => match task {
-      0 => vouch(2).status()
-      1 => vouch(3).status()
+      0 => make_repair(vouch(2)).status()
+      1 => make_repair(vouch(3)).status()
       else => enter(Seen { month: 2, number: 7 }).status()
     })
 
@@ -1447,7 +1418,8 @@ test "of two vouches for one visit, one is made, while an observer is entering a
 test "a sighting that was stored before there was vouching can be vouched for" {
   old_steps = database.Migrations.steps[..14]  // those before add_vouched
   with_stored(old_steps, [nest_with_249_sightings, repair_from_before_marks], () => {
-    expect vouch(249).status() == 201 and refusal_of(vouch(1)) == "409 same_visit"
+    expect make_repair(vouch(249)).status() == 201
+      and refusal_of(make_repair(vouch(1))) == "409 same_visit"
     expect admin().get("/sites/1/repairs").int_at("items.size") == 2
   })
 }
@@ -1487,7 +1459,7 @@ test "a vouched sighting that holds the visit isn't offered for a move" {
   with_server(() => {
     see_close_neighbors_in_february()
     _ = enter(close_neighbor(3, 7))
-    expect vouch(3).status() == 201
+    expect make_repair(vouch(3)).status() == 201
     _ = enter(old_nest(3, 7))
     expect remedies() == ["reject 4 (1)", "move 4 to 2 (1)", "move 4 to new (1)"]
   })
@@ -1510,7 +1482,7 @@ test "a nest that was seen on the visit before is offered for a join, though a l
     }
 
     expect problems() == ["renumbered 3", "returned 2"]
-    expect first_remedy() == `{"kind":"join","nest_id":1,"other_nest_id":2}`
+    expect first_remedy() == join(1, 2)
 
     expect make_repair(first_remedy()).status() == 201 and lifetimes(admin()) == ["111 to 243"]
   })
@@ -1554,13 +1526,12 @@ test "every route goes by the site's own limits, whether they're tighter or loos
     }
 
     set_complete(date_of(2), true, site)
-    (path, join) = ("{site}/suggestions", `{"kind":"join","nest_id":1,"other_nest_id":4}`)
+    path = "{site}/suggestions"
     expect admin().get(path).int_at("items.size") == 2
-    expect admin().get(path).json_at("items.1.remedies.0.repair") == join
-    expect admin().post("{site}/repairs", join.replace("4", "2")).text_at("code") == "too_far"
-    expect admin().post("{site}/repairs", join.replace("4", "3")).text_at("code")
-      == "height_differs"
-    expect admin().post("{site}/repairs", join).status() == 201
+    expect admin().get(path).json_at("items.1.remedies.0.repair") == join(1, 4)
+    expect make_repair(join(1, 2), site).text_at("code") == "too_far"
+    expect make_repair(join(1, 3), site).text_at("code") == "height_differs"
+    expect make_repair(join(1, 4), site).status() == 201
     expect enter(Seen { ..at_limit, month: 3 }, site).text_at("status") == "accepted"
   })
 }
@@ -1607,16 +1578,16 @@ fn survey_with_disputes(layout: Layout) -> Reply {
   }
 
   for (body, status) in [
-    (`{"kind":"join","nest_id":2,"other_nest_id":3}`, 409),
-    (`{"kind":"join","nest_id":1,"other_nest_id":3}`, 201),
-    (`{"kind":"cut","nest_id":2,"from_visit":"2026-04-01"}`, 201),
-    (`{"kind":"exchange","nest_id":2,"other_nest_id":4,"from_visit":"2026-04-01"}`, 201),
-    (`{"kind":"reject","sighting_id":4}`, 201),
-    (`{"kind":"restore","sighting_id":4}`, 201),
-    (`{"kind":"reject","sighting_id":9}`, 201),
-    (`{"kind":"move","sighting_id":8,"was_slip":true}`, 201),
-    (`{"kind":"mark","sighting_id":3}`, 201),
-    (`{"kind":"unmark","sighting_id":3}`, 201),
+    (join(2, 3), 409),
+    (join(1, 3), 201),
+    (cut(2, from_month: 4), 201),
+    (exchange(2, 4, from_month: 4), 201),
+    (reject(4), 201),
+    (restore(4), 201),
+    (reject(9), 201),
+    (move(8, was_slip: true), 201),
+    (mark(3), 201),
+    (unmark(3), 201),
   ] {
     expect make_repair(body).status() == status
   }
@@ -1627,7 +1598,7 @@ fn survey_with_disputes(layout: Layout) -> Reply {
 
   _ = enter(Seen { month: 2, number: 11, along: far, longitude })
   _ = enter(Seen { month: 3, number: 11, along: neighbor, longitude })
-  expect vouch(14).status() == 201
+  expect make_repair(vouch(14)).status() == 201
 
   expect placements() == "1 1 1? 1? 1? 1? 2 5 2x 1 6 6 7 7v"
   shown = admin().get("/sites/1/nests/1")
@@ -1700,13 +1671,9 @@ test "a nest takes its 250th sighting, and neither observers nor a repair can ad
 
     other = enter(Seen { month: 1, number: 8 })
     (sighting_id, other_nest_id) = (other.int_at("id"), other.int_at("nest_id"))
-    expect make_repair(json.encode(Repair.reject(Chosen { sighting_id }))).status() == 201
-    for made in [
-      Repair.move(Move { sighting_id, to_nest_id: 1 }),
-      Repair.join(Join { nest_id: 1, other_nest_id }),
-      Repair.join(Join { nest_id: other_nest_id, other_nest_id: 1 }),
-    ] {
-      expect make_repair(json.encode(made)).text_at("code") == "over_quota"
+    expect make_repair(reject(sighting_id)).status() == 201
+    for body in [move(sighting_id, to: 1), join(1, other_nest_id), join(other_nest_id, 1)] {
+      expect make_repair(body).text_at("code") == "over_quota"
     }
 
     expect test_db.rows("select count(*) from sighting group by nest_id order by nest_id")
@@ -2006,7 +1973,7 @@ test "whatever was repaired, any sighting's mark can be changed, and nothing els
     for Sighting { id, .. } in site.sightings {
       for _ in 0..2 {
         marks = marked_ids()
-        reply = make_repair(marking(if marks.has(id) { "unmark" } else { "mark" }, id))
+        reply = make_repair(if marks.has(id) { unmark(id) } else { mark(id) })
         expect reply.status() == 201 and reply.json_at("changes") == "[]"
         expect marked_ids()
           == if marks.has(id) {
@@ -2157,23 +2124,22 @@ fn set_up_team(name: Str) -> Customer {
 
   // One repair of each kind.
   (nest_id, other_nest_id) = (filed[0].int_at("nest_id"), filed[1].int_at("nest_id"))
-  (sighting_id, from_visit) = (filed[4].int_at("id"), date_of(2))
-  for made in [
-    Repair.reject(Chosen { sighting_id }),
-    Repair.restore(Chosen { sighting_id }),
-    Repair.mark(Chosen { sighting_id }),
-    Repair.unmark(Chosen { sighting_id }),
-    Repair.move(Move { sighting_id, to_nest_id: nest_id }),
-    Repair.exchange(Exchange { nest_id, other_nest_id, from_visit }),
-    Repair.cut(Cut { nest_id, from_visit }),
+  sighting_id = filed[4].int_at("id")
+  for body in [
+    reject(sighting_id),
+    restore(sighting_id),
+    mark(sighting_id),
+    unmark(sighting_id),
+    move(sighting_id, to: nest_id),
+    exchange(nest_id, other_nest_id, from_month: 2),
+    cut(nest_id, from_month: 2),
   ] {
-    expect reviewer.post("{site}/repairs", json.encode(made)).status() == 201
+    expect reviewer.post("{site}/repairs", body).status() == 201
   }
 
-  join = reviewer.get("{site}/suggestions").json_at("items.1.remedies.0.repair")
-  expect reviewer.post("{site}/repairs", join).text_at("repair.kind") == "join"
-  vouch = Repair.vouch(Chosen { sighting_id: filed[0].int_at("id") })
-  expect reviewer.post("{site}/repairs", json.encode(vouch)).status() == 201
+  suggested = reviewer.get("{site}/suggestions").json_at("items.1.remedies.0.repair")
+  expect reviewer.post("{site}/repairs", suggested).text_at("repair.kind") == "join"
+  expect reviewer.post("{site}/repairs", vouch(filed[0].int_at("id"))).status() == 201
 
   Customer {
     people: [reviewer, observer, guest],

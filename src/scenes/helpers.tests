@@ -12,7 +12,6 @@ import ../history { Decay }
 import ../main
 import ../model { Life }
 import ../place { Coordinates }
-import ../repair { Chosen, Repair }
 import ../role { Role }
 import ../sites { Meters }
 import ../suggest { Remedy }
@@ -132,24 +131,52 @@ pub fn enter(seen: Seen, site: Str = first_site) -> Reply {
 
 // ## Repairs
 
-pub fn make_repair(body: Str) -> Reply { admin().post("/sites/1/repairs", body) }
-
-// `kind` is "mark" or "unmark".
-pub fn marking(kind: Str, sighting_id: Int) -> Text {
-  json.object().put("kind", kind).put("sighting_id", sighting_id).finish()
+pub fn make_repair(body: Str, site: Str = first_site) -> Reply {
+  admin().post("{site}/repairs", body)
 }
 
-pub fn vouch(sighting_id: Int) -> Reply {
-  make_repair(json.encode(Repair.vouch(Chosen { sighting_id })))
+// The rest of these return a repair's JSON. They spell it out as README.md does, and don't use the
+// server's types, so that a change to the API's names is noticed.
+
+pub fn join(nest_id: Int, other_nest_id: Int) -> Text {
+  of_kind("join").put("nest_id", nest_id).put("other_nest_id", other_nest_id).finish()
 }
 
-pub fn reject(sighting_id: Int) -> Reply {
-  make_repair(json.encode(Repair.reject(Chosen { sighting_id })))
+pub fn cut(nest_id: Int, from_month: Int) -> Text {
+  of_kind("cut").put("nest_id", nest_id).put("from_visit", date_of(from_month)).finish()
 }
 
-pub fn restore(sighting_id: Int) -> Reply {
-  make_repair(json.encode(Repair.restore(Chosen { sighting_id })))
+pub fn exchange(nest_id: Int, other_nest_id: Int, from_month: Int, was_slip: Bool = false) -> Text {
+  body = of_kind("exchange")
+    .put("nest_id", nest_id)
+    .put("other_nest_id", other_nest_id)
+    .put("from_visit", date_of(from_month))
+  if was_slip { body.put("was_slip", true).finish() } else { body.finish() }
 }
+
+pub fn move(sighting_id: Int, to: Int? = none, was_slip: Bool = false) -> Text {
+  var body = of_kind("move").put("sighting_id", sighting_id)
+  if to is some(nest_id) { body = body.put("to_nest_id", nest_id) }
+  if was_slip { body = body.put("was_slip", true) }
+  body.finish()
+}
+
+pub fn reject(sighting_id: Int) -> Text { naming("reject", sighting_id) }
+pub fn restore(sighting_id: Int) -> Text { naming("restore", sighting_id) }
+pub fn vouch(sighting_id: Int) -> Text { naming("vouch", sighting_id) }
+pub fn mark(sighting_id: Int) -> Text { naming("mark", sighting_id) }
+pub fn unmark(sighting_id: Int) -> Text { naming("unmark", sighting_id) }
+
+// Adds that field to any repair. `value` is JSON.
+pub fn with_was_slip(body: Str, value: Str) -> Text {
+  body.replace("}", `,"was_slip":` + value + "}")
+}
+
+fn naming(kind: Str, sighting_id: Int) -> Text {
+  of_kind(kind).put("sighting_id", sighting_id).finish()
+}
+
+fn of_kind(kind: Str) -> json.Writer { json.object().put("kind", kind) }
 
 // ## Lists and reports
 
@@ -201,6 +228,7 @@ pub fn suspects() -> List<Suspect> {
 // Each suggestion's problem, and the id of the sighting that it names.
 pub fn problems() -> List<Text> { suspects().map(each => "{each.problem} {each.sighting_id}") }
 
+// The JSON of the first suggestion's first repair.
 pub fn first_remedy() -> Text {
   admin().get("/sites/1/suggestions").json_at("items.0.remedies.0.repair")
 }

@@ -18,8 +18,8 @@ import ./role { Role }
 import ./samples { Drawn, SmallDay, SmallNest, Step }
 import ./sites { Meters }
 import ./scenes/helpers {
-  ListedNest, Lives, Seen, Suspect, add_person, add_site, admin, admin_token, close_neighbor,
-  date_of, enter, first_remedy, histories_found, lifetimes, make_repair, marked_ids, cut, exchange,
+  ListedNest, Seen, Suspect, add_person, add_site, admin, admin_token, close_neighbor, date_of,
+  enter, first_remedy, histories_found, lifetimes, lives, make_repair, marked_ids, cut, exchange,
   join, mark, move, unmark, nest_with_249_sightings, nests_found, observations, old_nest, pages_of,
   placements, problems, refusal_of, reject, remedies, restore, set_complete, suspects, vouch,
   with_server, with_stored, with_token, with_was_slip,
@@ -1778,22 +1778,34 @@ fn act_on_both(edit site: Model, action: Action) {
 
 fn pick(ids: [Int], n: Pick) -> Int { ids[n % ids.size] }
 
+// Starts the server and the model, and gives both the same history before the scene begins.
+fn with_model(history: [Action], scene: fn(edit Model)) {
+  with_server(() => {
+    for name in ["Ridge", "Swamp"] { _ = add_site(name: name) }
+    var site = Model {}
+    for action in history { act_on_both(edit site, action) }
+    scene(edit site)
+  })
+}
+
+fn entering(all: [Drawn]) -> List<Action> { all.map(drawn => :enter(drawn)) }
+fn completing(days: [SmallDay]) -> List<Action> { days.map(day => :set_complete(day, true)) }
+fn slipping(slips: [Pick]) -> List<Action> { slips.map(slip => :move(slip, none, true)) }
+
 test "the server agrees with a plain model, whatever is entered, completed and repaired" (
   first: [Drawn; 6],
   actions: [Action; 24],
 ) {
   set_time_limit(2m)
-  with_server(() => {
-    for name in ["Ridge", "Swamp"] { _ = add_site(name: name) }
-    var site = Model {}
-    for action in first.map(drawn => Action.enter(drawn)) + actions[..] {
+  with_model([], site => {
+    for action in entering(first) + actions[..] {
       act_on_both(edit site, action)
       stored =
         test_db.rows("select id, nest_id, status from sighting where site_id = 1 order by id")
       expect stored.map(row => row.filter_map(cell => cell).join(" "))
         == site.sightings.map(each => "{each.id} {each.nest} {each.status}")
       expect marked_ids() == site.marked.keys().sorted()
-      expect json.decode<Lives>(admin().get("/sites/1/lifetimes").body).items == site.lifetimes()
+      expect lives(admin()) == site.lifetimes()
     }
   })
 }
@@ -1803,19 +1815,13 @@ test "the gaps that are flagged and suggested are the plain model's, when most v
   actions: [Action; 6],
 ) {
   set_time_limit(2m)
-  with_server(() => {
-    for name in ["Ridge", "Swamp"] { _ = add_site(name: name) }
-    var site = Model {}
-    for day in 0..=5 { act_on_both(edit site, :set_complete(day, true)) }
 
-    // They're all alike, so that few are disputed.
-    for drawn in first {
-      enter_in_both(edit site, Drawn { ..drawn, decay: :old, along: 0, up: 0 })
-    }
-
+  // They're all alike, so that few are disputed.
+  alike = first.map(drawn => Drawn { ..drawn, decay: :old, along: 0, up: 0 })
+  with_model(completing([0, 1, 2, 3, 4, 5]) + entering(alike), site => {
     for action in actions {
       act_on_both(edit site, action)
-      expect json.decode<Lives>(admin().get("/sites/1/lifetimes").body).items == site.lifetimes()
+      expect lives(admin()) == site.lifetimes()
       expect suspects()
           .filter(each => each.problem == "returned")
           .map(each => (each.nest_id, each.sighting_id))
@@ -1851,13 +1857,7 @@ test "a search's pages have the plain model's nests once each, and it changes no
   searches: [Search; 12],
 ) {
   set_time_limit(2m)
-  with_server(() => {
-    for name in ["Ridge", "Swamp"] { _ = add_site(name: name) }
-    var site = Model {}
-    for action in first.map(drawn => Action.enter(drawn)) + actions[..] {
-      act_on_both(edit site, action)
-    }
-
+  with_model(entering(first) + actions[..], site => {
     observer = add_person("oki", :observer)
     before = observer.get("/sites/1/nests").body
     for search in searches { search_both(site, observer, search) }
@@ -1873,12 +1873,7 @@ test "whatever was repaired, a correction goes to the nest of the sighting that 
 ) {
   set_time_limit(2m)
   rejects_first = each(true, false)
-  with_server(() => {
-    for name in ["Ridge", "Swamp"] { _ = add_site(name: name) }
-    var site = Model {}
-    for drawn in first { enter_in_both(edit site, drawn) }
-    for action in actions { act_on_both(edit site, action) }
-
+  with_model(entering(first) + actions[..], site => {
     for wrong in copy site.sightings {
       number = site.numbers.get(wrong.id) else panic("it was entered")
       twins = site.sightings.filter(
@@ -1904,13 +1899,7 @@ test "a marked sighting never draws its number from the nests where that stands,
   later: [Drawn; 8],
 ) {
   set_time_limit(2m)
-  with_server(() => {
-    for name in ["Ridge", "Swamp"] { _ = add_site(name: name) }
-    var site = Model {}
-    for drawn in first { enter_in_both(edit site, drawn) }
-    for slip in slips { act_on_both(edit site, :move(slip, none, true)) }
-    for action in actions { act_on_both(edit site, action) }
-
+  with_model(entering(first) + slipping(slips) + actions[..], site => {
     for drawn in later {
       bearers = site.sightings.filter(each => site.numbers.get(each.id) == drawn.nest)
       standing = bearers.filter(each => not site.is_rejected_or_marked(each))
@@ -1930,13 +1919,7 @@ test "only an unmarked sighting, or one on the same visit, leads a new one to it
   later: [Drawn; 6],
 ) {
   set_time_limit(2m)
-  with_server(() => {
-    for name in ["Ridge", "Swamp"] { _ = add_site(name: name) }
-    var site = Model {}
-    for drawn in first { enter_in_both(edit site, drawn) }
-    for slip in slips { act_on_both(edit site, :move(slip, none, true)) }
-    for action in actions { act_on_both(edit site, action) }
-
+  with_model(entering(first) + slipping(slips) + actions[..], site => {
     for drawn in later {
       (nests, day) = (site.nests(), visit_of(drawn.day).day_number())
       leaders = site.sightings.filter(
@@ -1962,13 +1945,7 @@ test "whatever was repaired, any sighting's mark can be changed, and nothing els
   actions: [Action; 8],
 ) {
   set_time_limit(2m)
-  with_server(() => {
-    for name in ["Ridge", "Swamp"] { _ = add_site(name: name) }
-    var site = Model {}
-    for day in [0, 2, 3, 5] { act_on_both(edit site, :set_complete(day, true)) }
-    for drawn in first { enter_in_both(edit site, drawn) }
-    for action in actions { act_on_both(edit site, action) }
-
+  with_model(completing([0, 2, 3, 5]) + entering(first) + actions[..], site => {
     before = survey_without_marks()
     for Sighting { id, .. } in site.sightings {
       for _ in 0..2 {

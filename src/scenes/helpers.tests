@@ -206,10 +206,15 @@ pub fn histories_found(viewer: TestClient, query: Str) -> List<(Int, List<Int>)>
     .flat_map(page => page.map(nest => (nest.id, nest.sightings.map(each => each.id))))
 }
 
-pub data Lives is Json { items: List<Life> }
+data Lives is Json { items: List<Life> }
 
+pub fn lives(viewer: TestClient) -> List<Life> {
+  json.decode<Lives>(viewer.get("/sites/1/lifetimes").body).items
+}
+
+// The same in words, from shortest to longest days.
 pub fn lifetimes(viewer: TestClient) -> List<Text> {
-  json.decode<Lives>(viewer.get("/sites/1/lifetimes").body).items.map(life => {
+  lives(viewer).map(life => {
     longest = life.longest_days else panic("January's visit came before it")
     "{life.shortest_days} to {longest}"
       + (if life.has_gap { " with a gap" } else { "" })

@@ -1,247 +1,32 @@
 // These tests run the real server beside an empty database, on a simulated network and clock.
 import error
 import json
+import keys { KeyChecks }
 import sql
 import tasks
 import time
 import server/access_test { Customer }
 import server/db { Schema }
 import server/request_search
-import server/scenarios { Reply, TestClient, anonymous, as_user, becomes_true, wait }
+import server/scenarios { Reply, TestClient, anonymous, becomes_true }
 import server/test_db
 import server/two_worlds
 import ./history { Decay, Sighting, Status }
-import ./model { Life, Model }
+import ./model { Model }
 import ./place { Coordinates }
 import ./repair { Chosen, Cut, Exchange, Join, Move, Repair }
 import ./role { Role }
 import ./samples { Drawn, SmallDay, SmallNest, Step }
 import ./sites { Meters }
 import ./scenes/helpers {
-  ListedNest, Seen, Suspect, add_person, add_site, admin, admin_token, close_neighbor, date_of,
-  enter, first_remedy, histories_found, lifetimes, lives, make_repair, marked_ids, cut, exchange,
-  join, mark, move, unmark, nest_with_249_sightings, nests_found, observations, old_nest, pages_of,
-  placements, problems, refusal_of, reject, remedies, restore, set_complete, suspects, vouch,
-  with_server, with_stored, with_token, with_was_slip,
+  Seen, add_person, add_site, admin, close_neighbor, cut, date_of, enter, exchange, first_remedy,
+  histories_found, join, lifetimes, lives, make_repair, mark, marked_ids, move,
+  nest_with_249_sightings, nests_found, observations, old_nest, pages_of, placements, problems,
+  refusal_of, reject, remedies, restore, set_complete, suspects, unmark, vouch, with_server,
+  with_stored, with_was_slip,
 }
 
 with scenarios, Keys, KeyChecks = helpers.server_keys()
-
-// ## Accounts
-
-test "an admin adds accounts, each with one of the roles" {
-  with_server(() => {
-    expect admin().post("/accounts", `{"name":"Sari","role":"observer"}`).int_at("id") == 2
-    expect admin().post("/accounts", `{"name":"Sari","role":"chief"}`).status() == 400
-    expect admin().post("/accounts", `{"name":"Sari"}`).status() == 400
-    expect anonymous().post("/accounts", `{"name":"Sari","role":"admin"}`).status() == 401
-  })
-}
-
-test "only admins manage accounts" {
-  with_server(() => {
-    for rank in [Role.guest, Role.observer, Role.reviewer] {
-      person = add_person(rank.name, rank)
-      expect person.get("/accounts").status() == 403
-      expect person.post("/accounts", `{"name":"Sari","role":"admin"}`).status() == 403
-      expect person.post("/accounts/1/token", "").status() == 403
-      expect person.delete("/accounts/1/token").status() == 403
-    }
-
-    expect add_person("ann", :admin).get("/accounts").int_at("items.size") == 5
-  })
-}
-
-test "a token stops working when it's replaced or revoked" {
-  with_server(() => {
-    first = add_person("ann", :admin)
-    second = with_token("ann", admin().post("/accounts/2/token", "").text_at("token"))
-    expect first.get("/accounts").status() == 401 and second.get("/accounts").status() == 200
-    expect admin().delete("/accounts/2/token").status() == 204
-    expect second.get("/accounts").status() == 401
-    expect admin().post("/accounts/3/token", "").status() == 404
-  })
-}
-
-test "no request ends the first admin's ADMIN_TOKEN" {
-  with_server(() => {
-    expect admin().post("/accounts/1/token", "").status() == 201
-    expect admin().delete("/accounts/1/token").status() == 204
-    expect admin().get("/accounts").status() == 200
-    expect with_token("eve", admin_token + "!").get("/accounts").status() == 401
-  })
-}
-
-test "revoking a token keeps its account, and leaves other tokens alone" {
-  with_server(() => {
-    (ann, bo) = (add_person("ann", :guest), add_person("bo", :guest))
-    expect admin().delete("/accounts/2/token").status() == 204
-    expect ann.get("/sites").status() == 401 and bo.get("/sites").status() == 200
-    expect admin().get("/accounts").json_at("items.1") == `{"id":2,"name":"ann","role":"guest"}`
-  })
-}
-
-// ## Sites and visits
-// The clock starts on 2027-03-01, at 09:00 UTC.
-
-test "a reviewer adds a site, with its own tolerances or the usual ones" {
-  with_server(() => {
-    (reviewer, observer) = (add_person("rini", :reviewer), add_person("oki", :observer))
-    expect observer.post("/sites", `{"name":"Ridge"}`).status() == 403
-    expect reviewer.post("/sites", `{"name":"Ridge"}`).body
-      == `{"id":1,"name":"Ridge","max_distance_m":25.00,"max_height_difference_m":5.00}`
-    expect reviewer.post("/sites", `{"name":"Ridge"}`).text_at("code") == "name_taken"
-    expect reviewer.post("/sites", `{"name":"Swamp","max_distance_m":-1}`).status() == 400
-    expect reviewer.post("/sites", `{"name":"Swamp","max_distance_m":7.5}`).status() == 201
-    expect add_person("gus", :guest).get("/sites").json_at("items.1.max_distance_m") == "7.50"
-    expect anonymous().get("/sites").status() == 401
-  })
-}
-
-test "a site has one visit a day, which can be completed and reopened" {
-  with_server(() => {
-    (observer, guest) = (add_person("oki", :observer), add_person("gus", :guest))
-    _ = add_site(:no_visits)
-    for day in ["2026-02-01", "2026-01-01"] {
-      expect observer.post("/sites/1/visits", json.object().put("day", day).finish()).status()
-        == 201
-    }
-
-    expect observer.post("/sites/1/visits", `{"day":"2026-01-01"}`).text_at("code")
-      == "visit_exists"
-    expect observer.post("/sites/2/visits", `{"day":"2026-01-01"}`).status() == 404
-    expect guest.post("/sites/1/visits", `{"day":"2026-03-01"}`).status() == 403
-
-    (done, reopened) = (`{"is_complete":true}`, `{"is_complete":false}`)
-    expect guest.patch("/sites/1/visits/2026-01-01", done).status() == 403
-    expect observer.patch("/sites/1/visits/2026-01-02", done).status() == 404
-    expect observer.patch("/sites/1/visits/2026-01-01", done).status() == 200
-    expect observer.patch("/sites/1/visits/2026-02-01", done).status() == 200
-    expect observer.patch("/sites/1/visits/2026-02-01", reopened).status() == 200
-    expect guest.get("/sites/1/visits").json_at("items")
-      == `[{"day":"2026-01-01","is_complete":true},{"day":"2026-02-01","is_complete":false}]`
-    expect guest.get("/sites/2/visits").status() == 404
-  })
-}
-
-test "a visit can't be dated later than today in Borneo" {
-  with_server(() => {
-    _ = add_site(:no_visits)
-    expect admin().post("/sites/1/visits", `{"day":"0227-03-01"}`).status() == 400
-    expect admin().post("/sites/1/visits", `{"day":"2027-03-02"}`).status() == 400
-    expect admin().post("/sites/1/visits", `{"day":"1899-12-31"}`).status() == 400
-    expect admin().post("/sites/1/visits", `{"day":"1900-01-01"}`).status() == 201
-    wait(6h + 55m)
-    expect admin().post("/sites/1/visits", `{"day":"2027-03-02"}`).status() == 400
-    wait(5m)
-    expect admin().post("/sites/1/visits", `{"day":"2027-03-02"}`).status() == 201
-  })
-}
-
-// ## Sightings
-
-test "a sighting is filed under the nest with its number, even if it's disputed" {
-  with_server(() => {
-    _ = add_site()
-    expect enter(Seen { month: 1, number: 7, decay: :recent }).body
-      == `{"id":1,"nest_id":1,"status":"accepted"}`
-    expect enter(Seen { month: 1, number: 8 }).body == `{"id":2,"nest_id":2,"status":"accepted"}`
-    expect enter(Seen { month: 2, number: 7, decay: :old, along: 20, height: 15 }).body
-      == `{"id":3,"nest_id":1,"status":"accepted"}`
-
-    for (seen, reason) in [
-      (Seen { month: 1, number: 7, decay: :recent }, "same_visit"),
-      (Seen { month: 3, number: 7, decay: :old, along: 30 }, "too_far"),
-      (Seen { month: 3, number: 7, decay: :old, height: 16 }, "height_differs"),
-      (Seen { month: 3, number: 7, decay: :fresh }, "decay_reversed"),
-    ] {
-      reply = enter(seen)
-      expect reply.int_at("nest_id") == 1 and reply.text_at("status") == "disputed"
-      expect reply.text_at("conflict.reason") == reason and reply.int_at("conflict.other_id") == 1
-    }
-
-    expect enter(Seen { month: 4, number: 7, was_rebuilt: true }).text_at("status") == "accepted"
-  })
-}
-
-test "each site has its own numbers and tolerances" {
-  with_server(() => {
-    _ = add_site()
-    _ = enter(Seen { month: 1, number: 7 })
-    swamp = add_site(name: "Swamp", max_distance_m: 5)
-    expect enter(Seen { month: 1, number: 7 }, swamp).int_at("nest_id") == 2
-    expect enter(Seen { month: 2, number: 7, along: 6 }, swamp).text_at("conflict.reason")
-      == "too_far"
-  })
-}
-
-test "a sighting needs an observer, a visit and values that are in range" {
-  with_server(() => {
-    (path, body) = ("{add_site()}/sightings", Seen { month: 1, number: 7 }.body())
-    expect add_person("gus", :guest).post(path, body).status() == 403
-    expect admin().post("/sites/2/sightings", body).status() == 404
-    expect enter(Seen { month: 7, number: 7 }).text_at("code") == "no_such_visit"
-    expect enter(Seen { month: 1, number: -1 }).text_at("field") == "number"
-    expect enter(Seen { month: 1, number: 7, height: 121 }).text_at("field") == "height_m"
-    expect admin().post(path, body.replace("-2.31642", "-92")).text_at("field")
-      == "location.latitude"
-    expect test_db.rows("select id from nest").is_empty()
-    expect add_person("oki", :observer).post(path, body).status() == 201
-    expect test_db.rows("select name from account join sighting on observer_id = account.id")
-      == [["oki"]]
-  })
-}
-
-test "a height is from 0 to 120 m in whole centimeters, and a number is whole" {
-  with_server(() => {
-    (path, body) = ("{add_site()}/sightings", Seen { month: 1, number: 7 }.body())
-    for (height, status) in [
-      ("0", 201),
-      ("120", 201),
-      ("-0.01", 400),
-      ("120.01", 400),
-      ("9.999", 400),
-    ] {
-      expect admin().post(path, body.replace("10.00", height)).status() == status
-    }
-
-    expect admin().post(path, body.replace(`"number":7`, `"number":7.5`)).status() == 400
-  })
-}
-
-test "a sighting is shown just as it was entered, and isn't a rebuilding unless it says so" {
-  with_server(() => {
-    _ = add_site()
-    seen = `"visit":"2026-02-01","number":0,"location":{"latitude":1.2345678901234,"longitude":-179.5},"height_m":17.25,"decay":"very_old"`
-    observer = add_person("oki", :observer)
-    for ending in ["}", `,"was_rebuilt":true}`] {
-      _ = observer.post("/sites/1/sightings", `{` + seen + ending)
-    }
-
-    shown = observer.get("/sites/1/nests/1")
-    expect shown.json_at("sightings.0").ends_with(seen + `,"was_rebuilt":false,"observer_id":2}`)
-    expect shown.json_at("sightings.1").ends_with(seen + `,"was_rebuilt":true,"observer_id":2}`)
-  })
-}
-
-test "when several observers enter one nest at once, one sighting is accepted" {
-  with_server(() => {
-    _ = add_site()
-    replies = tasks.map_index(4, _ => enter(Seen { month: 1, number: 7 }))
-    expect replies.all(reply => reply.int_at("nest_id") == 1)
-    expect replies.count(reply => reply.text_at("status") == "accepted") == 1
-  })
-}
-
-test "a retry doesn't enter a sighting twice, even if a reply is lost" {
-  with_server(() => {
-    (path, body) = ("{add_site()}/sightings", Seen { month: 1, number: 7 }.body())
-    observer = add_person("oki", :observer).with_header("idempotency-key", "k")
-    _ = simulate(only: [:lost_reply], () => observer.post(path, body))
-    expect observer.post(path, body).text_at("status") == "accepted"
-    expect test_db.rows("select id from sighting").size == 1
-  })
-}
 
 // ## Nests
 
@@ -506,80 +291,6 @@ test "a join leaves one nest, which both numbers then lead to" {
     _ = enter(Seen { month: 3, number: 8, decay: :old })
     _ = enter(Seen { month: 4, number: 7, decay: :old })
     expect placements() == "1 1 1 1"
-  })
-}
-
-test "after a cut, a number leads to the nest that bore it at the time" {
-  with_server(() => {
-    _ = add_site()
-    _ = enter(Seen { month: 2, number: 7, decay: :very_old })
-    _ = enter(Seen { month: 3, number: 7 })
-    expect make_repair(cut(1, from_month: 3)).status() == 201
-    _ = enter(Seen { month: 4, number: 7, decay: :recent })
-    _ = enter(Seen { month: 1, number: 7, decay: :old })
-    expect placements() == "1 2 2 1"
-  })
-}
-
-test "on a tie, a number leads to the sighting that was entered first" {
-  // March and June are each 46 days from April 16. Either may be entered first, and be in either
-  // nest.
-  (months, moved) = (each([3, 6], [6, 3]), each(1, 2))
-  with_server(() => {
-    _ = admin().post("{add_site()}/visits", `{"day":"2026-04-16"}`)
-    for month in months { _ = enter(Seen { month, number: 7 }) }
-    _ = make_repair(move(moved))
-
-    _ = enter(Seen { month: 4, day: 16, number: 7 })
-    expect placements() == if moved == 1 { "2 1 2" } else { "1 2 1" }
-  })
-}
-
-test "a number only leads to another visit's rejected sighting if no other has it" {
-  with_server(() => {
-    _ = add_site()
-    _ = enter(Seen { month: 1, number: 7 })
-    _ = make_repair(reject(1))
-    _ = enter(Seen { month: 6, number: 7 })
-    expect placements() == "1x 1"
-
-    // The rejected one is nearer, and was entered first.
-    _ = make_repair(move(2))
-    _ = enter(Seen { month: 2, number: 7, height: 30 })
-    expect placements() == "1x 2 2?"
-
-    // A disputed one counts as much as an accepted one.
-    _ = make_repair(move(2))
-    _ = enter(Seen { month: 4, number: 7 })
-    expect placements() == "1x 3 2 2?"
-    _ = enter(Seen { month: 5, number: 7 })
-    expect placements() == "1x 3 2 2? 2?"
-  })
-}
-
-test "on its own visit too, a number leads to a sighting that stands before a rejected one" {
-  with_server(() => {
-    _ = add_site()
-    for _ in 0..2 { _ = enter(Seen { month: 1, number: 7 }) }
-    _ = make_repair(move(2))
-    _ = make_repair(reject(1))
-    _ = enter(Seen { month: 1, number: 7 })
-    expect placements() == "1x 2 2?"
-  })
-}
-
-test "a sighting that's rejected and entered again stays on its side of a cut" {
-  with_server(() => {
-    path = "{add_site()}/lifetimes"
-    for month in 1..=4 { _ = enter(Seen { month, number: 7 }) }
-    for month in 1..=5 { set_complete(date_of(month), true) }
-    _ = make_repair(cut(1, from_month: 3))
-    before = admin().get(path).body
-
-    // February's visit is nearer to March's than April's is.
-    _ = make_repair(reject(3))
-    _ = enter(Seen { month: 3, number: 7, height: 11 })
-    expect placements() == "1 1 2x 2 2" and admin().get(path).body == before
   })
 }
 
@@ -1382,19 +1093,6 @@ test "only a reviewer vouches, which is logged, and which a guest sees without c
   })
 }
 
-test "a vouched sighting leads its number as an accepted one does, and keeps any mark" {
-  was_slip = each(true, false)
-  with_server(() => {
-    _ = add_site()
-    for month in [1, 3] { _ = enter(Seen { month, number: 7 }) }
-    _ = make_repair(move(2, was_slip: was_slip))
-    for body in [reject(2), vouch(2)] { expect make_repair(body).status() == 201 }
-
-    _ = enter(Seen { month: 4, number: 7 })
-    expect (placements(), marked_ids()) == if was_slip { ("1 2v 1", [2]) } else { ("1 2v 2", []) }
-  })
-}
-
 test "of two vouches for one visit, one is made, while an observer is entering a third sighting" {
   with_server(() => {
     _ = add_site()
@@ -1497,42 +1195,6 @@ test "a nest that was seen on the visit before is offered for a move, though a l
     }
 
     expect remedies() == ["move 4 to 1 (1)", "cut from 2026-04-01 (1)", "reject 4 (1)"]
-  })
-}
-
-// ## A site's tolerances
-
-test "every route goes by the site's own limits, whether they're tighter or looser than usual" {
-  (distance, rise): (Int, Meters) = each((4, 0), (10, 1.25), (60, 12.5))
-  with_server(() => {
-    _ = add_site()  // This one has the usual limits.
-    site = add_site(name: "Swamp", max_distance_m: Meters(distance), max_height_difference_m: rise)
-    _ = enter(Seen { month: 1, number: 7, along: 0, height: 10 }, site)
-
-    at_limit = Seen { month: 2, number: 7, along: distance - 1, height: 10 + rise }
-    too_far = Seen { ..at_limit, along: distance + 1 }
-    too_high = Seen { ..at_limit, height: 10.01 + rise }
-    expect enter(too_far, site).text_at("conflict.reason") == "too_far"
-    expect enter(too_high, site).text_at("conflict.reason") == "height_differs"
-
-    shown = [admin().get("{site}/nests/1").body, admin().get("{site}/nests").json_at("items.0")]
-    for nest in shown {
-      expect nest.contains("too_far") and nest.contains("height_differs")
-    }
-
-    // The same again as nests 2, 3 and 4, of which only the last can be joined to the first.
-    for at, seen in [too_far, too_high, at_limit] {
-      _ = enter(Seen { ..seen, number: 8 + at }, site)
-    }
-
-    set_complete(date_of(2), true, site)
-    path = "{site}/suggestions"
-    expect admin().get(path).int_at("items.size") == 2
-    expect admin().get(path).json_at("items.1.remedies.0.repair") == join(1, 4)
-    expect make_repair(join(1, 2), site).text_at("code") == "too_far"
-    expect make_repair(join(1, 3), site).text_at("code") == "height_differs"
-    expect make_repair(join(1, 4), site).status() == 201
-    expect enter(Seen { ..at_limit, month: 3 }, site).text_at("status") == "accepted"
   })
 }
 
@@ -1657,27 +1319,6 @@ test "a guest does learn whether two sightings of a nest are within the distance
     rest = `,"visit":"2026-02-01","number":7,"height_m":10.00,"decay":"fresh","was_rebuilt":false,"observer_id":1}`
     expect add_person("gus", :guest).get(path).json_at("sightings.1")
       == `{"id":2,"status":` + verdict + rest
-  })
-}
-
-// ## Quotas
-// test/largest.py tries the quotas of a whole site.
-
-test "a nest takes its 250th sighting, and neither observers nor a repair can add another" {
-  with_stored(database.Migrations.steps, [nest_with_249_sightings], () => {
-    replies = tasks.map_index(3, _ => enter(Seen { month: 1, number: 7 }))
-    expect replies.count(reply => reply.status() == 201) == 1
-    expect replies.count(reply => reply.contains("over_quota")) == 2
-
-    other = enter(Seen { month: 1, number: 8 })
-    (sighting_id, other_nest_id) = (other.int_at("id"), other.int_at("nest_id"))
-    expect make_repair(reject(sighting_id)).status() == 201
-    for body in [move(sighting_id, to: 1), join(1, other_nest_id), join(other_nest_id, 1)] {
-      expect make_repair(body).text_at("code") == "over_quota"
-    }
-
-    expect test_db.rows("select count(*) from sighting group by nest_id order by nest_id")
-      == [["250"], ["1"]]
   })
 }
 

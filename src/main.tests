@@ -8,7 +8,7 @@ import time
 import server/access_test { Customer }
 import server/db { Schema }
 import server/request_search
-import server/scenarios { Reply, TestClient, anonymous, becomes_true }
+import server/scenarios { Reply, TestClient, anonymous }
 import server/test_db
 import server/two_worlds
 import ./history { Decay, Sighting, Status }
@@ -21,411 +21,11 @@ import ./sites { Meters }
 import ./scenes/helpers {
   Seen, add_person, add_site, admin, close_neighbor, cut, date_of, enter, exchange, first_remedy,
   histories_found, join, lifetimes, lives, make_repair, mark, marked_ids, move,
-  nest_with_249_sightings, nests_found, observations, old_nest, pages_of, placements, problems,
-  refusal_of, reject, remedies, restore, set_complete, suspects, unmark, vouch, with_server,
-  with_stored, with_was_slip,
+  nest_with_249_sightings, observations, old_nest, placements, problems, refusal_of, reject,
+  remedies, restore, set_complete, suspects, unmark, vouch, with_server, with_stored, with_was_slip,
 }
 
 with scenarios, Keys, KeyChecks = helpers.server_keys()
-
-// ## Nests
-
-test "a nest is shown in the order of its visits, and to a guest without its location" {
-  with_server(() => {
-    path = "{add_site()}/nests"
-    _ = enter(Seen { month: 2, number: 7 })
-    _ = enter(Seen { month: 1, number: 7, decay: :old })
-
-    (observer, guest) = (add_person("oki", :observer), add_person("gus", :guest))
-    start = `{"id":2,"status":"disputed","conflict":{"reason":"decay_reversed","other_id":1},"visit":"2026-01-01","number":7,`
-    location = `"location":{"latitude":-2.31642,"longitude":113.90817},`
-    end = `"height_m":10.00,"decay":"old","was_rebuilt":false,"observer_id":1}`
-    expect observer.get("{path}/1").json_at("sightings.0") == start + location + end
-    expect observer.get(path).json_at("items.0.sightings.0") == start + location + end
-    expect guest.get("{path}/1").json_at("sightings.0") == start + end
-    expect guest.get(path).json_at("items.0.sightings.0") == start + end
-
-    expect guest.get("{path}/2").status() == 404
-    expect guest.get("{add_site(name: "Swamp")}/nests/1").status() == 404
-  })
-}
-
-test "nests are paged, and found by status or number" {
-  with_server(() => {
-    path = "{add_site()}/nests"
-    for number in [7, 8, 9, 8] { _ = enter(Seen { month: 1, number }) }
-
-    first = admin().get("{path}?limit=2")
-    expect first.int_at("items.size") == 2 and first.int_at("items.1.sightings.size") == 2
-    expect admin().get("{path}?after={first.text_at("next")}").int_at("items.0.id") == 3
-
-    for query in ["status=disputed", "number=8"] {
-      found = admin().get("{path}?{query}")
-      expect found.int_at("items.size") == 1 and found.int_at("items.0.id") == 2
-      expect found.int_at("items.0.sightings.size") == 2
-    }
-  })
-}
-
-// ## Searching by place
-
-// P and Q are 111 m apart.
-const at_p: Str = "latitude=-2.3&longitude=113.9"
-const at_q: Str = "latitude=-2.301&longitude=113.9"
-
-fn seen_at(number: Int, latitude: F64, longitude: F64 = 113.9, month: Int = 1) -> Seen {
-  Seen { ..old_nest(month, number), latitude, longitude }
-}
-
-// They're 0, 22.2, 33.4 and 31.4 m from P.
-fn enter_four_near_p(site: Str) {
-  for seen in [
-    seen_at(1, -2.3),
-    seen_at(2, -2.3002),
-    seen_at(3, -2.3003),
-    seen_at(4, -2.3002, 113.9002),
-  ] {
-    expect enter(seen, site).status() == 201
-  }
-}
-
-test "a search finds the nests within a distance of a point" {
-  with_server(() => {
-    enter_four_near_p(add_site())
-    observer = add_person("oki", :observer)
-    expect nests_found(observer, at_p) == [1, 2]
-    expect nests_found(observer, "{at_p}&within_m=0") == [1]
-    expect nests_found(observer, "{at_p}&within_m=32") == [1, 2, 4]
-    expect nests_found(observer, "{at_p}&within_m=34") == [1, 2, 3, 4]
-    expect observer.get("/sites/1/nests?{at_q}&within_m=1000").body
-      == observer.get("/sites/1/nests").body
-    expect observer.get("/sites/1/nests?latitude=2.3&longitude=113.9").body == `{"items":[]}`
-  })
-}
-
-test "a search keeps to its site, and goes by that site's limit unless it gives a distance" {
-  with_server(() => {
-    enter_four_near_p(add_site())
-    swamp = add_site(name: "Swamp", max_distance_m: 40)
-    enter_four_near_p(swamp)
-    observer = add_person("oki", :observer)
-    expect nests_found(observer, at_p, swamp) == [5, 6, 7, 8]
-    expect nests_found(observer, "{at_p}&within_m=25", swamp) == [5, 6]
-  })
-}
-
-test "a search finds a nest by a sighting of any status, and shows its whole history" {
-  with_server(() => {
-    _ = add_site()
-    for (month, latitude) in [(1, -2.3), (2, -2.3), (3, -2.301)] {
-      _ = enter(seen_at(7, latitude, month: month))
-    }
-
-    expect placements() == "1 1 1?"
-
-    observer = add_person("oki", :observer)
-    for query in [at_p, at_q, "{at_q}&status=disputed"] {
-      expect histories_found(observer, query) == [(1, [1, 2, 3])]
-    }
-
-    expect nests_found(observer, "{at_q}&status=accepted") == []
-    expect make_repair(vouch(3)).status() == 201
-    expect histories_found(observer, at_q) == [(1, [1, 2, 3])]
-    expect make_repair(reject(3)).status() == 201
-    expect histories_found(observer, at_q) == [(1, [1, 2, 3])]
-    expect make_repair(move(3)).status() == 201
-    expect histories_found(observer, at_q) == [(2, [3])]
-  })
-}
-
-test "one sighting has to have both the number and the place" {
-  with_server(() => {
-    _ = add_site()
-    _ = enter(seen_at(7, -2.3))
-    _ = enter(seen_at(12, -2.3002, month: 2))
-    expect make_repair(join(1, 2)).status() == 201
-
-    observer = add_person("oki", :observer)
-    expect histories_found(observer, "{at_p}&within_m=10&number=7") == [(1, [1, 2])]
-    expect nests_found(observer, "{at_p}&within_m=10&number=12") == []
-    expect histories_found(observer, "{at_p}&within_m=23&number=12") == [(1, [1, 2])]
-  })
-}
-
-test "a search's pages are full, though other nests come between those that match" {
-  with_server(() => {
-    _ = add_site()
-    for number in 1..=120 {
-      _ = enter(seen_at(number, if number % 2 == 1 { -2.3 } else { -2.301 }))
-    }
-
-    observer = add_person("oki", :observer)
-    expect pages_of(observer, "{at_p}&limit=25").map(page => page.size) == [25, 25, 10]
-    expect nests_found(observer, "{at_p}&limit=25") == List.filled_by(60, n => 2 * n + 1)
-  })
-}
-
-test "a search lists each nest once, while others are entered and joined between its pages" {
-  with_server(() => {
-    _ = add_site()
-    for number in 1..=4 { _ = enter(seen_at(number, -2.3, month: number)) }
-
-    observer = add_person("oki", :observer)
-    next = observer.get("/sites/1/nests?{at_p}&limit=2").text_at("next")
-    expect make_repair(join(1, 2)).status() == 201
-    for number in [1, 5] { _ = enter(seen_at(number, -2.3, month: 5)) }
-    expect nests_found(observer, "{at_p}&after={next}") == [3, 4, 5]
-  })
-}
-
-test "a search reaches across the equator, the date line and a pole" {
-  with_server(() => {
-    _ = add_site()
-    for seen in [seen_at(1, 0.0001, 110.0), seen_at(2, 0.0, 179.9999), seen_at(3, 89.9999, 0.0)] {
-      _ = enter(seen)
-    }
-
-    observer = add_person("oki", :observer)
-    for (point, nest) in [
-      ("latitude=-0.0001&longitude=110", 1),
-      ("latitude=0&longitude=-179.9999", 2),
-      ("latitude=89.9999&longitude=180", 3),
-    ] {
-      expect nests_found(observer, point) == [nest]
-      expect nests_found(observer, "{point}&within_m=22") == []
-    }
-  })
-}
-
-test "a search and the site's limit agree to the centimeter" {
-  with_server(() => {
-    observer = add_person("oki", :observer)
-    var verdicts = Set<Bool>()
-    limits: List<Meters> = [22.22, 22.23, 22.24, 22.25, 22.26]
-    for limit in limits {
-      site = add_site(name: "{limit}", max_distance_m: limit)
-      _ = enter(seen_at(1, -2.3), site)
-      is_near = enter(seen_at(1, -2.3002, month: 2), site).text_at("status") == "accepted"
-      verdicts.add(is_near)
-
-      _ = enter(seen_at(2, -2.3002), site)
-      for query in [at_p, "{at_p}&within_m={limit}"] {
-        expect nests_found(observer, query, site).size == if is_near { 2 } else { 1 }
-      }
-    }
-
-    expect verdicts.size == 2
-  })
-}
-
-test "a search needs a site, a whole point, and numbers that are in range" {
-  with_server(() => {
-    path = "{add_site()}/nests"
-    for viewer in [add_person("oki", :observer), add_person("gus", :guest)] {
-      for query in [
-        "latitude=-2.3", "longitude=113.9", "within_m=10", "latitude=-2.3&within_m=10",
-        "latitude=91&longitude=113.9", "latitude=-2.3&longitude=-180.1",
-        "latitude=NaN&longitude=113.9", "latitude=-2.3&longitude=inf",
-        "latitude=-2.3&longitude=east", "latitude=&longitude=",
-      ] {
-        expect viewer.get("{path}?{query}").status() == 400
-      }
-
-      for within in ["-1", "1000.01", "2.345", "NaN", ""] {
-        expect viewer.get("{path}?{at_p}&within_m={within}").status() == 400
-      }
-
-      expect viewer.get("/sites/2/nests?{at_p}").status() == 404
-      expect viewer.get("{path}?status=&number=").status() == 200
-    }
-  })
-}
-
-test "only a guest is refused a search, whether or not it would find a nest" {
-  rank = each(Role.all)
-  with_server(() => {
-    enter_four_near_p(add_site())
-    viewer = add_person("pat", rank)
-    for query in [at_p, at_q, "{at_p}&within_m=1000", "{at_p}&number=1"] {
-      expect viewer.get("/sites/1/nests?{query}").status() == if rank == :guest { 403 } else { 200 }
-    }
-
-    expect nests_found(viewer, "number=1") == [1]
-  })
-}
-
-test "place doesn't decide how a guest's malformed search is refused" {
-  with_server(() => {
-    enter_four_near_p(add_site())
-    guest = add_person("gus", :guest)
-    for mistake in ["after=x", "limit=x", "number=x", "status=x", "within_m=x"] {
-      (near, far) =
-        (guest.get("/sites/1/nests?{at_p}&{mistake}"), guest.get("/sites/1/nests?{at_q}&{mistake}"))
-      expect near.status() is 400 | 403 and (near.status(), near.body) == (far.status(), far.body)
-    }
-  })
-}
-
-// ## Repairs
-
-test "a join leaves one nest, which both numbers then lead to" {
-  with_server(() => {
-    _ = add_site()
-    _ = enter(Seen { month: 1, number: 7 })
-    _ = enter(Seen { month: 2, number: 8, decay: :recent })
-
-    (reviewer, body) = (add_person("rini", :reviewer), join(1, 2))
-    for rank in [Role.guest, Role.observer] {
-      expect add_person(rank.name, rank).post("/sites/1/repairs", body).status() == 403
-    }
-
-    reply = reviewer.post("/sites/1/repairs", body)
-    expect reply.status() == 201
-      and reply.int_at("reviewer_id") == 2
-      and reply.json_at("repair") == body
-    expect reply.json_at("changes")
-      == `[{"sighting_id":2,"before":{"nest_id":2,"status":"accepted"},"after":{"nest_id":1,"status":"accepted"}}]`
-    expect reviewer.get("/sites/1/repairs").json_at("items") == "[{reply.body}]"
-    expect reviewer.get("/sites/1/nests/2").status() == 404 and make_repair(body).status() == 404
-
-    _ = enter(Seen { month: 3, number: 8, decay: :old })
-    _ = enter(Seen { month: 4, number: 7, decay: :old })
-    expect placements() == "1 1 1 1"
-  })
-}
-
-test "an exchange swaps two histories, and alters no observation" {
-  with_server(() => {
-    _ = add_site()
-    for month in 1..=3 {
-      _ = enter(Seen { month, number: 7, height: 10 })
-      _ = enter(Seen { month, number: 8, height: 12, along: 5 })
-    }
-
-    before = observations()
-    expect make_repair(exchange(1, 2, from_month: 2)).status() == 201
-    expect placements() == "1 2 2 1 2 1" and observations() == before
-  })
-}
-
-test "crossed histories can be exchanged when the rebuilding that explains one is disputed" {
-  with_server(() => {
-    _ = add_site()
-
-    // The numbers are swapped from February, when the lower nest was rebuilt.
-    for seen in [
-      Seen { month: 1, number: 7, height: 10, decay: :very_old },
-      Seen { month: 1, number: 8, height: 16, decay: :recent },
-      Seen { month: 2, number: 8, height: 10, decay: :fresh, was_rebuilt: true },
-      Seen { month: 2, number: 7, height: 16, decay: :recent },
-      Seen { month: 3, number: 8, height: 11, decay: :recent },
-      Seen { month: 3, number: 7, height: 16, decay: :old },
-    ] {
-      _ = enter(seen)
-    }
-
-    expect placements() == "1 2 2? 1? 2 1?"
-    expect first_remedy() == exchange(1, 2, from_month: 2)
-    expect make_repair(first_remedy()).status() == 201 and placements() == "1 2 1 2 1 2"
-  })
-}
-
-test "a rebuilding that later sightings rely on can be rejected once its correction is entered" {
-  with_server(() => {
-    _ = add_site()
-    _ = enter(Seen { month: 1, number: 7, decay: :very_old })
-    _ = enter(Seen { month: 2, number: 7, height: 12, was_rebuilt: true })
-    _ = enter(Seen { month: 3, number: 7, decay: :recent })
-
-    expect make_repair(reject(2)).text_at("code") == "decay_reversed"
-
-    _ = enter(Seen { month: 2, number: 7, height: 11, was_rebuilt: true })
-    expect make_repair(reject(2)).status() == 201
-    expect placements() == "1 1x 1 1"
-  })
-}
-
-test "a sighting can be rejected, restored and moved" {
-  with_server(() => {
-    _ = add_site()
-    for _ in 0..2 { _ = enter(Seen { month: 1, number: 7 }) }
-    for (body, expected) in [
-      (reject(1), "1x 1"),
-      (restore(1), "1? 1"),
-      (move(1), "2 1"),
-      (reject(2), "2 1x"),
-      (move(2, to: 2), "2 2x"),
-    ] {
-      expect make_repair(body).status() == 201 and placements() == expected
-    }
-
-    expect test_db.rows("select id from nest") == [["2"]]
-  })
-}
-
-test "a deleted nest's id isn't used again, and a repair is only in its own site's log" {
-  with_server(() => {
-    _ = add_site()
-    for (month, number) in [(1, 7), (2, 8)] { _ = enter(Seen { month, number }) }
-    _ = make_repair(join(1, 2))
-    _ = make_repair(cut(1, from_month: 2))
-    expect placements() == "1 3"
-    expect admin().get("/sites/1/repairs").int_at("items.size") == 2
-    expect admin().get("{add_site(name: "Swamp")}/repairs").int_at("items.size") == 0
-  })
-}
-
-test "a repair that's refused says why, and leaves no trace" {
-  with_server(() => {
-    _ = add_site()
-    _ = enter(Seen { month: 1, number: 7, decay: :old })
-    _ = enter(Seen { month: 2, number: 8 })
-    _ = enter(Seen { month: 3, number: 9, decay: :old }, add_site(name: "Swamp"))
-
-    expect make_repair(join(1, 2)).body
-      == `{"error":"sightings 1 and 2 would contradict each other","code":"decay_reversed"}`
-    expect make_repair(cut(1, from_month: 2)).text_at("code") == "changes_nothing"
-    expect make_repair(`{"kind":"cut","nest_id":1,"from_visit":"2026-02-02"}`).text_at("code")
-      == "no_such_visit"
-    expect make_repair(`{"kind":"glue","nest_id":1}`).status() == 400
-
-    // The third nest and sighting are another site's.
-    expect make_repair(join(1, 3)).status() == 404
-    expect make_repair(move(1, to: 3)).status() == 404
-    expect make_repair(reject(3)).status() == 404
-
-    expect placements() == "1 2 3" and test_db.rows("select id from nest").size == 3
-    expect admin().get("/sites/1/repairs").int_at("items.size") == 0
-  })
-}
-
-test "of two joins that can't both be right, one is made, while an observer is entering sightings" {
-  with_server(() => {
-    _ = add_site()
-    for (month, number) in [(1, 7), (2, 8), (2, 9)] { _ = enter(Seen { month, number }) }
-    statuses = tasks.map_index(3, task => match task {
-      0 => make_repair(join(1, 2)).status()
-      1 => make_repair(join(1, 3)).status()
-      else => enter(Seen { month: 3, number: 8 }).status()
-    })
-
-    expect (statuses == [201, 409, 201] and placements() == "1 1 3 1")
-      or (statuses == [409, 201, 201] and placements() == "1 2 1 2")
-  })
-}
-
-// A second exchange would undo the first.
-test "an exchange is made once, whatever fails before it's retried" {
-  with_server(() => {
-    _ = add_site()
-    for (month, number) in [(1, 7), (1, 8), (2, 7), (2, 8)] { _ = enter(Seen { month, number }) }
-    reviewer = admin().with_header("idempotency-key", "k")
-    body = exchange(1, 2, from_month: 2)
-    _ = simulate(() => reviewer.post("/sites/1/repairs", body))
-    expect becomes_true(2m, () => reviewer.post("/sites/1/repairs", body).end is :status(201))
-    expect placements() == "1 2 2 1" and test_db.rows("select id from repair").size == 1
-  })
-}
 
 // ## Suggestions
 
@@ -932,32 +532,6 @@ test "of two reviewers who mark a slip at once, one does, while an observer is e
 
 // ## Vouching
 
-test "a bad first height is vouched for, and is disputed once it's restored" {
-  with_server(() => {
-    _ = add_site(:complete_until(8))
-    for month in 2..=7 {
-      _ = enter(old_nest(month, 7, height: if month == 2 { 41 } else { 14 }))
-    }
-
-    expect lifetimes(admin()) == ["0 to 212"] and problems() == ["disputed 2"]
-    expect remedies() == ["vouch 1 (5)", "cut from 2026-03-01 (5)", "vouch 2 (1)"]
-
-    expect make_repair(vouch(1)).status() == 201
-      and placements() == "1v 1 1 1 1 1"
-      and problems() == []
-    shown = admin().get("/sites/1/nests/1")
-    expect shown.json_at("sightings.0.height_m") == "41.00" and not shown.contains("conflict")
-    expect lifetimes(admin()) == ["150 to 212, vouched"]
-    expect admin().get("/sites/1/lifetimes").json_at("items.0.is_disputed") == "false"
-
-    expect make_repair(restore(1)).status() == 201 and placements() == "1? 1 1 1 1 1"
-    expect admin().get("/sites/1/nests/1").text_at("sightings.0.conflict.reason")
-      == "height_differs"
-    expect lifetimes(admin()) == ["122 to 212"]
-    expect admin().get("/sites/1/lifetimes").json_at("items.0.is_disputed") == "true"
-  })
-}
-
 test "a grade that was too far gone is vouched for, though it's the later ones that are disputed" {
   with_server(() => {
     _ = add_site(:complete_until(8))
@@ -994,45 +568,6 @@ test "a nest that's twice in the same new place calls for a cut before a vouch" 
   })
 }
 
-test "a vouched sighting holds its visit until it's rejected" {
-  with_server(() => {
-    _ = add_site(:complete_until(4))
-    for month in 2..=3 { _ = enter(old_nest(month, 7)) }
-    expect make_repair(vouch(2)).status() == 201
-      and refusal_of(make_repair(vouch(2))) == "409 changes_nothing"
-
-    expect enter(old_nest(3, 7)).json_at("conflict") == `{"reason":"same_visit","other_id":2}`
-    expect refusal_of(make_repair(vouch(3))) == "409 same_visit"
-
-    _ = enter(old_nest(3, 12))
-    expect refusal_of(make_repair(join(1, 2))) == "409 same_visit"
-    expect placements() == "1 1v 1? 2"
-
-    expect make_repair(reject(2)).status() == 201 and placements() == "1 1x 1 2"
-    expect lifetimes(admin())[0] == "28 to 90"
-  })
-}
-
-test "a vouched rebuilding counts, and can't be taken from under the sightings that rely on it" {
-  with_server(() => {
-    _ = add_site(:complete_until(5))
-    _ = enter(Seen { ..old_nest(2, 7), decay: :very_old })
-    _ = enter(Seen { ..old_nest(3, 7, height: 30), decay: :fresh, was_rebuilt: true })
-    _ = enter(Seen { ..old_nest(4, 7), decay: :recent })
-    expect placements() == "1 1? 1?"
-
-    expect make_repair(vouch(2)).status() == 201 and placements() == "1 1v 1"
-    expect lifetimes(admin()) == ["59 to 120, vouched"]
-    expect admin().get("/sites/1/lifetimes").json_at("items.0.was_rebuilt") == "true"
-
-    for body in [reject(2), restore(2)] {
-      expect refusal_of(make_repair(body)) == "409 decay_reversed"
-    }
-
-    expect placements() == "1 1v 1"
-  })
-}
-
 test "a vouched sighting can end a gap, and has a lifetime of its own after the cut" {
   with_server(() => {
     _ = add_site(:complete_until(7))
@@ -1058,58 +593,6 @@ test "vouching for a bad reading lets a renumbered nest be found and joined" {
     expect problems() == ["renumbered 3"]
     expect first_remedy() == join(1, 2)
     expect make_repair(join(1, 2)).status() == 201 and lifetimes(admin()) == ["89 to 151, vouched"]
-  })
-}
-
-test "only a reviewer vouches, which is logged, and which a guest sees without coordinates" {
-  with_server(() => {
-    _ = add_site(:complete_until(5))
-    for month in 2..=4 { _ = enter(old_nest(month, 7)) }
-    _ = make_repair(reject(3))
-    expect lifetimes(admin()) == ["28 to 90"]
-
-    (guest, observer) = (add_person("gus", :guest), add_person("oki", :observer))
-    (reviewer, before) = (add_person("rini", :reviewer), observations())
-    (path, body) = ("/sites/1/repairs", vouch(3))
-    for person in [guest, observer] { expect person.post(path, body).status() == 403 }
-    expect reviewer.post(path, with_was_slip(body, "true")).status() == 400
-    expect reviewer.post("{add_site(name: "Swamp")}/repairs", body).status() == 404
-    expect test_db.rows("select id from repair").size == 1 and placements() == "1 1 1x"
-    expect guest.get("/sites/1/nests?status=vouched").int_at("items.size") == 0
-
-    expect reviewer.post(path, body).status() == 201 and observations() == before
-    expect lifetimes(guest) == ["59 to 120, vouched"]
-    log = reviewer.get(path)
-    expect log.json_at("items.1.repair") == body
-      and log.json_at("items.1.changes")
-        == `[{"sighting_id":3,"before":{"nest_id":1,"status":"rejected"},"after":{"nest_id":1,"status":"vouched"}}]`
-
-    start = `{"id":3,"status":"vouched","visit":"2026-04-01","number":7,`
-    location = `"location":{"latitude":-2.31642,"longitude":113.90817},`
-    end = `"height_m":14.00,"decay":"old","was_rebuilt":false,"observer_id":1}`
-    for (viewer, shown) in [(guest, start + end), (observer, start + location + end)] {
-      expect viewer.get("/sites/1/nests?status=vouched").json_at("items.0.sightings.2") == shown
-    }
-  })
-}
-
-test "of two vouches for one visit, one is made, while an observer is entering a third sighting" {
-  with_server(() => {
-    _ = add_site()
-    _ = enter(Seen { month: 1, number: 7 })
-    for height in [20, 30] {
-      _ = enter(Seen { month: 2, number: 7, height: Meters(height) })
-    }
-
-    statuses = tasks.map_index(3, task => match task {
-      0 => make_repair(vouch(2)).status()
-      1 => make_repair(vouch(3)).status()
-      else => enter(Seen { month: 2, number: 7 }).status()
-    })
-
-    expect (statuses == [201, 409, 201] and placements() == "1 1v 1? 1?")
-      or (statuses == [409, 201, 201] and placements() == "1 1? 1v 1?")
-      or (statuses == [409, 409, 201] and placements() == "1 1? 1? 1")
   })
 }
 

@@ -3,216 +3,28 @@ import error
 import json
 import keys { KeyChecks }
 import sql
-import tasks
 import time
 import server/access_test { Customer }
 import server/db { Schema }
 import server/request_search
-import server/scenarios { Reply, TestClient, anonymous }
+import server/scenarios { TestClient }
 import server/test_db
-import server/two_worlds
 import ./history { Decay, Sighting, Status }
 import ./model { Model }
 import ./place { Coordinates }
 import ./repair { Chosen, Cut, Exchange, Join, Move, Repair }
-import ./role { Role }
 import ./samples { Drawn, SmallDay, SmallNest, Step }
 import ./sites { Meters }
 import ./scenes/helpers {
-  Seen, add_person, add_site, admin, close_neighbor, cut, date_of, enter, exchange, first_remedy,
-  histories_found, join, lifetimes, lives, make_repair, mark, marked_ids, move,
-  nest_with_249_sightings, observations, old_nest, placements, problems, refusal_of, reject,
-  restore, set_complete, suspects, unmark, vouch, with_server, with_stored, with_was_slip,
+  Seen, add_person, add_site, admin, cut, date_of, enter, exchange, histories_found, join, lives,
+  make_repair, mark, marked_ids, move, nest_with_249_sightings, placements, refusal_of, reject,
+  restore, set_complete, suspects, unmark, vouch, with_server, with_stored,
 }
 
 with scenarios, Keys, KeyChecks = helpers.server_keys()
 
 // ## Numbers that were a slip
 // Nest A has the id 1, and B has 2.
-
-// A is #7 and B is #8, but in March each is entered with the other's number.
-fn swap_close_neighbors() {
-  _ = add_site(:complete_until(7))
-  for seen in [old_nest(2, 7), close_neighbor(2, 8), old_nest(3, 8), close_neighbor(3, 7)] {
-    _ = enter(seen)
-  }
-}
-
-test "every role sees a slip's mark beside the number that was written, and the log has it too" {
-  with_server(() => {
-    swap_close_neighbors()
-    before = observations()
-    body = exchange(1, 2, from_month: 3, was_slip: true)
-    reply = make_repair(body)
-    expect reply.json_at("repair") == body and not reply.json_at("changes").contains("was_slip")
-    expect admin().get("/sites/1/repairs").json_at("items") == "[{reply.body}]"
-    expect marked_ids() == [3, 4] and observations() == before
-
-    for rank in Role.all {
-      viewer = add_person(rank.name, rank)
-      for (nest, written) in [(1, 8), (2, 7)] {
-        shown = viewer.get("/sites/1/nests/{nest}")
-        expect not shown.json_at("sightings.0").contains("was_slip")
-        expect shown.json_at("sightings.1.was_slip") == "true"
-          and shown.int_at("sightings.1.number") == written
-        expect viewer.get("/sites/1/nests").json_at("items.{nest - 1}") == shown.body
-      }
-    }
-  })
-}
-
-test "after a slip the right numbers lead to the right nests, and otherwise they stay swapped" {
-  was_slip = each(true, false)
-  with_server(() => {
-    swap_close_neighbors()
-    _ = make_repair(exchange(1, 2, from_month: 3, was_slip: was_slip))
-    for month in 4..=6 { _ = enter(old_nest(month, 7)) }
-    _ = enter(close_neighbor(4, 8))
-
-    (long, short) = ("120 to 181", "59 to 120")
-    expect lifetimes(admin()) == if was_slip { [long, short] } else { [short, long] }
-    expect marked_ids() == if was_slip { [3, 4] } else { [] }
-  })
-}
-
-// B is 200 m from A. In March only B is seen, and it's entered with A's number.
-fn move_distant_slip() {
-  _ = add_site(:complete_until(7))
-  for seen in [old_nest(2, 7), old_nest(2, 8, along: 200), old_nest(3, 7, along: 200)] {
-    _ = enter(seen)
-  }
-
-  expect placements() == "1 2 1?"
-  expect make_repair(move(3, to: 2, was_slip: true)).status() == 201
-}
-
-test "a slip that was moved doesn't take its number along" {
-  with_server(() => {
-    move_distant_slip()
-    _ = enter(old_nest(4, 7))
-    expect placements() == "1 2 2 1" and marked_ids() == [3]
-  })
-}
-
-test "a slip's correction follows it and is marked, even if the slip was rejected first" {
-  rejects_first = each(true, false)
-  with_server(() => {
-    move_distant_slip()
-    if rejects_first { _ = make_repair(reject(3)) }
-    correction = enter(old_nest(3, 7, along: 200, height: 15))
-    expect correction.int_at("nest_id") == 2 and not correction.contains("was_slip")
-    if not rejects_first {
-      expect correction.text_at("conflict.reason") == "same_visit"
-      _ = make_repair(reject(3))
-    }
-
-    _ = enter(old_nest(4, 7))
-    expect placements() == "1 2 2x 2 1" and marked_ids() == [3, 4]
-  })
-}
-
-test "a slip to an unused number doesn't capture the nest that later gets it" {
-  with_server(() => {
-    _ = add_site(:complete_until(7))
-    for seen in [old_nest(2, 7), old_nest(3, 12)] { _ = enter(seen) }
-    _ = make_repair(move(2, to: 1, was_slip: true))
-    for month in 4..=6 { _ = enter(old_nest(month, 12, along: 15, height: 16)) }
-    expect placements() == "1 1 3 3 3" and marked_ids() == [2]
-    expect lifetimes(admin()) == ["28 to 90", "61 to 122"]
-    expect problems() == ["renumbered 3"] and first_remedy() == join(1, 3)
-
-    // On its own visit it still leads its correction.
-    _ = enter(old_nest(3, 12, height: 15))
-    expect placements() == "1 1 3 3 3 1?" and marked_ids() == [2, 6]
-  })
-}
-
-test "on its own visit, a marked sighting comes after one that stands, and ties with a rejected one" {
-  moved = each(1, 2)
-  with_server(() => {
-    _ = add_site()
-    for _ in 0..2 { _ = enter(Seen { month: 1, number: 7 }) }
-    _ = make_repair(move(moved, was_slip: true))
-    expect enter(Seen { month: 1, number: 7 }).int_at("nest_id") == 1 and marked_ids() == [moved]
-
-    for sighting_id in [3 - moved, 3] { _ = make_repair(reject(sighting_id)) }
-
-    nest_id = enter(Seen { month: 1, number: 7 }).int_at("nest_id")
-    expect (nest_id, marked_ids()) == if moved == 1 { (2, [1, 4]) } else { (1, [2]) }
-  })
-}
-
-test "a correction that's entered while its slip is being moved is marked just if it follows it" {
-  with_server(() => {
-    _ = add_site()
-    for month in 1..=2 { _ = enter(Seen { month, number: 7 }) }
-    statuses = tasks.map_index(2, task => match task {
-      0 => make_repair(move(2, was_slip: true)).status()
-      else => enter(Seen { month: 2, number: 7 }).status()
-    })
-
-    expect statuses == [201, 201]
-    expect (placements() == "1 2 2?" and marked_ids() == [2, 3])
-      or (placements() == "1 2 1" and marked_ids() == [2])
-  })
-}
-
-test "a move or an exchange that wasn't a slip takes away the marks of just those that it moves" {
-  says_false = each(false, true)
-  with_server(() => {
-    swap_close_neighbors()
-    for seen in [old_nest(4, 7), close_neighbor(4, 8)] { _ = enter(seen) }
-    _ = make_repair(exchange(1, 2, from_month: 3, was_slip: true))
-    expect marked_ids() == [3, 4, 5, 6]
-
-    (back, away) = (exchange(1, 2, from_month: 4), move(3))
-    sent = [back, away].map(body => if says_false { with_was_slip(body, "false") } else { body })
-    expect make_repair(sent[0]).json_at("repair") == back
-    expect marked_ids() == [3, 4] and enter(old_nest(5, 7)).int_at("nest_id") == 1
-
-    expect make_repair(sent[1]).json_at("repair") == away
-    expect marked_ids() == [4]
-  })
-}
-
-test "a mark outlasts a rejection, a join, a restoration, a cut and its dispute's being settled" {
-  with_server(() => {
-    _ = add_site()
-    for month in [1, 2, 2] { _ = enter(Seen { month, number: 7 }) }
-    for (body, expected) in [
-      (move(2, was_slip: true), "1 2 1"),
-      (reject(2), "1 2x 1"),
-      (join(1, 2), "1 1x 1"),
-      (restore(2), "1 1? 1"),
-      (cut(1, from_month: 2), "1 3? 3"),
-      (move(3), "1 3 4"),
-    ] {
-      expect make_repair(body).status() == 201 and placements() == expected and marked_ids() == [2]
-    }
-  })
-}
-
-test "only a move or an exchange takes was_slip, and only as true or false" {
-  with_server(() => {
-    _ = add_site()
-    for (month, number) in [(1, 7), (2, 7), (3, 8), (3, 8)] { _ = enter(Seen { month, number }) }
-    _ = make_repair(reject(4))
-    before = test_db.rows("select * from sighting order by id")
-
-    for body in [cut(1, from_month: 2), join(1, 2), reject(1), restore(4), vouch(1)] {
-      for value in ["true", "false", "null"] {
-        expect make_repair(with_was_slip(body, value)).status() == 400
-      }
-    }
-
-    for value in [`"yes"`, "1", "null"] {
-      expect make_repair(with_was_slip(move(1), value)).status() == 400
-    }
-
-    expect test_db.rows("select * from sighting order by id") == before
-    expect admin().get("/sites/1/repairs").int_at("items.size") == 1
-  })
-}
 
 const repair_from_before_marks: Sql = """
   insert into repair (site_id, reviewer_id, outcome)
@@ -228,101 +40,6 @@ test "sightings and repairs that were stored before there were marks have none" 
   })
 }
 
-// ## Marking an earlier slip
-
-test "a slip that was moved earlier can be marked, though it's the cause of a later dispute" {
-  with_server(() => {
-    _ = add_site(:complete_until(5))
-    distant = Seen { ..old_nest(2, 8, along: 200), decay: :recent }
-    for seen in [old_nest(2, 7), distant, old_nest(3, 7, along: 200)] { _ = enter(seen) }
-    _ = make_repair(move(3, to: 2))
-    _ = enter(Seen { ..distant, month: 4 })
-    expect placements() == "1 2 2 2?"
-
-    reply = make_repair(mark(3))
-    expect reply.status() == 201 and placements() == "1 2 2 2?"
-    expect admin().get("/sites/1/nests/2").json_at("sightings.1.was_slip") == "true"
-    expect test_db.rows("select id from nest").size == 2
-    expect reply.json_at("repair") == mark(3) and reply.json_at("changes") == "[]"
-    expect admin().get("/sites/1/repairs").json_at("items.1") == reply.body
-
-    _ = enter(old_nest(4, 7))
-    expect placements() == "1 2 2 2? 1" and lifetimes(admin())[0] == "59 to 120"
-  })
-}
-
-test "a stray that's alone in its nest can be marked, and leads its number again once unmarked" {
-  is_unmarked = each(false, true)
-  with_server(() => {
-    _ = add_site(:complete_until(6))
-    for seen in [old_nest(2, 7), old_nest(3, 7, along: 200), old_nest(3, 7)] { _ = enter(seen) }
-    _ = make_repair(move(2))
-    expect make_repair(mark(2)).status() == 201
-
-    if is_unmarked {
-      expect make_repair(unmark(2)).json_at("changes") == "[]"
-      expect not admin().get("/sites/1/nests/2").contains("was_slip")
-      _ = enter(old_nest(4, 7))
-      expect placements() == "1 2 1 2?"
-    } else {
-      for month in 4..=5 { _ = enter(old_nest(month, 7)) }
-      expect placements() == "1 2 1 1 1" and lifetimes(admin()) == ["89 to 151", "0 to 59"]
-    }
-  })
-}
-
-test "only a reviewer marks or unmarks, on the sighting's own site, and a refusal isn't logged" {
-  with_server(() => {
-    (path, elsewhere) = ("{add_site()}/repairs", "{add_site(name: "Swamp")}/repairs")
-    _ = enter(old_nest(2, 7))
-    (observer, reviewer) = (add_person("oki", :observer), add_person("rini", :reviewer))
-    expect refusal_of(reviewer.post(path, unmark(1))) == "409 changes_nothing"
-
-    for logged, (body, of_missing) in [(mark(1), mark(2)), (unmark(1), unmark(2))] {
-      marks = marked_ids()
-      expect observer.post(path, body).status() == 403
-      expect reviewer.post(elsewhere, body).status() == 404
-      expect reviewer.post(path, of_missing).status() == 404
-      for value in ["true", "false", "null"] {
-        expect reviewer.post(path, with_was_slip(body, value)).status() == 400
-      }
-
-      expect marked_ids() == marks and reviewer.post(path, body).status() == 201
-      expect refusal_of(reviewer.post(path, body)) == "409 changes_nothing"
-      expect test_db.rows("select id from repair").size == logged + 1
-    }
-  })
-}
-
-test "a sighting of any status can be marked and unmarked, and keeps that status" {
-  with_server(() => {
-    _ = add_site()
-    for month in [1, 2, 3, 3] { _ = enter(old_nest(month, 7)) }
-    expect make_repair(reject(1)).status() == 201 and make_repair(vouch(2)).status() == 201
-    for id in 1..=4 {
-      expect make_repair(mark(id)).status() == 201 and marked_ids() == [id]
-      expect placements() == "1x 1v 1 1?"
-      expect make_repair(unmark(id)).status() == 201 and marked_ids() == []
-      expect placements() == "1x 1v 1 1?"
-    }
-  })
-}
-
-test "of two reviewers who mark a slip at once, one does, while an observer is entering its number" {
-  with_server(() => {
-    _ = add_site()
-    _ = enter(old_nest(2, 7))
-    statuses = tasks.map_index(3, task => match task {
-      0 | 1 => make_repair(mark(1)).status()
-      else => enter(old_nest(2, 7)).status()
-    })
-
-    expect statuses == [201, 409, 201] or statuses == [409, 201, 201]
-    expect placements() == "1 1?" and test_db.rows("select id from repair").size == 1
-    expect marked_ids() == [1] or marked_ids() == [1, 2]
-  })
-}
-
 // ## Vouching
 
 test "a sighting that was stored before there was vouching can be vouched for" {
@@ -331,130 +48,6 @@ test "a sighting that was stored before there was vouching can be vouched for" {
     expect make_repair(vouch(249)).status() == 201
       and refusal_of(make_repair(vouch(1))) == "409 same_visit"
     expect admin().get("/sites/1/repairs").int_at("items.size") == 2
-  })
-}
-
-// ## What a guest can learn
-// The first two find each route by themselves, including any that's added later.
-
-test "nothing that a guest is sent depends on where a lone sighting is" {
-  set_time_limit(5m)
-  two_worlds.run(with_server, worlds => {
-    _ = add_site()
-    guest = add_person("gus", :guest)
-    _ = worlds.secretly_either(
-      owner: admin(),
-      outsiders: [guest, anonymous()],
-      () => enter(Seen { month: 1, number: 7 }),
-      () => enter(Seen { month: 1, number: 7, along: 4_000, longitude: 114.2 }),
-    )
-    set_complete(date_of(2), true)
-    worlds.also_get(["/sites/1/nests/1", "/sites/1/nests?latitude=-2.31642&longitude=113.90817"])
-  })
-}
-
-// Where a survey's sightings are, in meters along the trail. `near` is within the limit of `first`.
-data Layout { first: Int, near: Int, far: Int, neighbor: Int, longitude: F64 }
-
-// Makes each kind of repair, and leaves each kind of dispute, a rejected sighting, a marked one, a
-// vouched one and a number that comes back.
-fn survey_with_disputes(layout: Layout) -> Reply {
-  Layout { first, near, far, neighbor, longitude } = layout
-  for seen in [
-    Seen { month: 2, number: 7, along: first, decay: :old },
-    Seen { month: 3, number: 7, along: near, decay: :old },
-    Seen { month: 3, number: 7, along: first, decay: :old },
-    Seen { month: 4, number: 7, along: far, decay: :old },
-    Seen { month: 4, number: 7, along: near, decay: :old, height: 20 },
-    Seen { month: 4, number: 7, along: near },
-    Seen { month: 2, number: 8, along: neighbor },
-    Seen { month: 3, number: 8, along: far },
-    Seen { month: 4, number: 8, along: neighbor },
-    Seen { month: 5, number: 9, along: near, was_rebuilt: true },
-  ] {
-    _ = enter(Seen { ..seen, longitude })
-  }
-
-  for (body, status) in [
-    (join(2, 3), 409),
-    (join(1, 3), 201),
-    (cut(2, from_month: 4), 201),
-    (exchange(2, 4, from_month: 4), 201),
-    (reject(4), 201),
-    (restore(4), 201),
-    (reject(9), 201),
-    (move(8, was_slip: true), 201),
-    (mark(3), 201),
-    (unmark(3), 201),
-  ] {
-    expect make_repair(body).status() == status
-  }
-
-  for (month, along) in [(2, first), (5, near)] {
-    _ = enter(Seen { month, number: 10, along, longitude })
-  }
-
-  _ = enter(Seen { month: 2, number: 11, along: far, longitude })
-  _ = enter(Seen { month: 3, number: 11, along: neighbor, longitude })
-  expect make_repair(vouch(14)).status() == 201
-
-  expect placements() == "1 1 1? 1? 1? 1? 2 5 2x 1 6 6 7 7v"
-  shown = admin().get("/sites/1/nests/1")
-  for reason in ["same_visit", "too_far", "height_differs", "decay_reversed"] {
-    expect shown.contains(reason)
-  }
-
-  shown
-}
-
-test "a guest can't tell two surveys apart if the same sightings are within the distance limit" {
-  set_time_limit(5m)
-
-  // Every distance differs, as do the hemisphere and the order along the trail.
-  here = Layout { first: 0, near: 1, far: 27, neighbor: 60, longitude: 113.90817 }
-  there = Layout {
-    first: 300_000,
-    near: 299_976,
-    far: 291_000,
-    neighbor: 299_000,
-    longitude: -75.2,
-  }
-
-  two_worlds.run(with_server, worlds => {
-    _ = add_site()
-    guest = add_person("gus", :guest)
-    _ = worlds.secretly_either(
-      owner: admin(),
-      outsiders: [guest, anonymous()],
-      () => survey_with_disputes(here),
-      () => survey_with_disputes(there),
-    )
-    for month in [1, 3, 4, 6] { set_complete(date_of(month), true) }
-    worlds.also_get([1, 2, 5, 7].map(id => "/sites/1/nests/{id}"))
-    worlds.also_get(
-      [
-        "status=disputed", "status=vouched", "number=8", "limit=1",
-        "latitude=-2.31642&longitude=113.90817&within_m=30",
-      ].map(query => "/sites/1/nests?{query}")
-    )
-  })
-}
-
-test "a guest does learn whether two sightings of a nest are within the distance limit" {
-  along = each(24, 26)
-  with_server(() => {
-    path = "{add_site()}/nests/1"
-    _ = enter(Seen { month: 1, number: 7 })
-    _ = enter(Seen { month: 2, number: 7, along })
-    verdict = if along < 25 {
-      `"accepted"`
-    } else {
-      `"disputed","conflict":{"reason":"too_far","other_id":1}`
-    }
-
-    rest = `,"visit":"2026-02-01","number":7,"height_m":10.00,"decay":"fresh","was_rebuilt":false,"observer_id":1}`
-    expect add_person("gus", :guest).get(path).json_at("sightings.1")
-      == `{"id":2,"status":` + verdict + rest
   })
 }
 

@@ -1,57 +1,22 @@
-// These tests run the real server beside an empty database, on a simulated network and clock.
-import error
+// The server against the plain model in src/model.tests, on generated surveys.
 import json
 import keys { KeyChecks }
-import sql
 import time
-import server/access_test { Customer }
-import server/db { Schema }
-import server/request_search
 import server/scenarios { TestClient }
 import server/test_db
-import ./history { Decay, Sighting, Status }
-import ./model { Model }
-import ./place { Coordinates }
-import ./repair { Chosen, Cut, Exchange, Join, Move, Repair }
-import ./samples { Drawn, SmallDay, SmallNest, Step }
-import ./sites { Meters }
-import ./scenes/helpers {
+import ../history { Sighting, Status }
+import ../model { Model }
+import ../place { Coordinates }
+import ../repair { Chosen, Cut, Exchange, Join, Move, Repair }
+import ../samples { Drawn, SmallDay, SmallNest, Step }
+import ../sites { Meters }
+import ./helpers {
   Seen, add_person, add_site, admin, cut, date_of, enter, exchange, histories_found, join, lives,
-  make_repair, mark, marked_ids, move, nest_with_249_sightings, placements, refusal_of, reject,
-  restore, set_complete, suspects, unmark, vouch, with_server, with_stored,
+  make_repair, mark, marked_ids, move, reject, restore, set_complete, suspects, unmark, vouch,
+  with_server,
 }
 
 with scenarios, Keys, KeyChecks = helpers.server_keys()
-
-// ## Numbers that were a slip
-// Nest A has the id 1, and B has 2.
-
-const repair_from_before_marks: Sql = """
-  insert into repair (site_id, reviewer_id, outcome)
-    values (1, 1, '\{"repair":\{"kind":"move","sighting_id":1,"to_nest_id":1},"changes":[]}')
-  """
-
-test "sightings and repairs that were stored before there were marks have none" {
-  old_steps = database.Migrations.steps[..13]  // those before add_was_slip
-  with_stored(old_steps, [nest_with_249_sightings, repair_from_before_marks], () => {
-    shown = admin().get("/sites/1/nests/1")
-    expect shown.int_at("sightings.size") == 249 and not shown.contains("was_slip")
-    expect admin().get("/sites/1/repairs").json_at("items.0.repair") == move(1, to: 1)
-  })
-}
-
-// ## Vouching
-
-test "a sighting that was stored before there was vouching can be vouched for" {
-  old_steps = database.Migrations.steps[..14]  // those before add_vouched
-  with_stored(old_steps, [nest_with_249_sightings, repair_from_before_marks], () => {
-    expect make_repair(vouch(249)).status() == 201
-      and refusal_of(make_repair(vouch(1))) == "409 same_visit"
-    expect admin().get("/sites/1/repairs").int_at("items.size") == 2
-  })
-}
-
-// ## The server against a plain model
 
 // Stands for one of the nests or sightings that there are by then.
 type Pick = Int where 0 <= it <= 11
@@ -159,7 +124,9 @@ fn with_model(history: [Action], scene: fn(edit Model)) {
 }
 
 fn entering(all: [Drawn]) -> List<Action> { all.map(drawn => :enter(drawn)) }
+
 fn completing(days: [SmallDay]) -> List<Action> { days.map(day => :set_complete(day, true)) }
+
 fn slipping(slips: [Pick]) -> List<Action> { slips.map(slip => :move(slip, none, true)) }
 
 test "the server agrees with a plain model, whatever is entered, completed and repaired" (
@@ -202,7 +169,9 @@ test "the gaps that are flagged and suggested are the plain model's, when most v
 
 // Sightings are in steps of 15 m, and a radius in steps of 14 m, so that rounding decides nothing.
 type Reach = Int where 0 <= it <= 3
+
 type PageSize = Int where 1 <= it <= 3
+
 data Search { along: Step, reach: Reach?, status: Status?, number: SmallNest?, limit: PageSize }
 
 fn search_both(site: Model, viewer: TestClient, search: Search) {
@@ -333,182 +302,4 @@ test "whatever was repaired, any sighting's mark can be changed, and nothing els
       }
     }
   })
-}
-
-// ## The database's own rules
-
-test "the database refuses a write that would break a rule" {
-  with_server(() => {
-    _ = add_site()
-    _ = enter(Seen { month: 1, number: 7, decay: :old })
-    _ = enter(Seen { month: 1, number: 7, decay: :old })
-    _ = enter(Seen { month: 2, number: 7 })
-    before = test_db.rows("select * from sighting order by id")
-
-    with db.Pool = db.new_pool(), db.Db = test_db.of_scene() {
-      expect db.execute("update sighting set status = 'accepted' where id = 2") fails error.Error {
-        status: 409,
-        ..,
-      }
-
-      expect db.execute("update sighting set status = 'accepted' where id = 3") fails error.Error {
-        status: 500,
-        ..,
-      }
-
-      expect db.execute("update sighting set height_m = 11 where id = 2") fails error.Error {
-        status: 500,
-        ..,
-      }
-
-      expect db.execute("delete from sighting where id = 2") fails error.Error { status: 500, .. }
-      expect db.execute("delete from nest") fails error.Error { status: 409, .. }
-      expect db.execute("insert into nest (site_id) values (1)") fails error.Error {
-        status: 500,
-        ..,
-      }
-
-      expect db.execute("update visit set day = day + 1") fails error.Error { status: 409, .. }
-      expect test_db.rows("select * from sighting order by id") == before
-      expect db.execute("update sighting set status = 'rejected' where id = 2") == 1
-    }
-  })
-}
-
-test "the database holds accepted heights to the site's own limit, which can't be changed" {
-  with_server(() => {
-    _ = add_site(max_height_difference_m: 2)
-    _ = enter(Seen { month: 1, number: 7, height: 10 })
-    _ = enter(Seen { month: 2, number: 7, height: 12 })
-    _ = enter(Seen { month: 3, number: 7, height: 9.99 })
-    expect placements() == "1 1 1?"
-
-    with db.Pool = db.new_pool(), db.Db = test_db.of_scene() {
-      expect db.execute("update sighting set status = 'accepted'") fails error.Error {
-        status: 500,
-        ..,
-      }
-
-      expect db.execute("update site set max_distance_m = 1") fails error.Error { status: 500, .. }
-      expect db.execute("update site set max_height_difference_m = 3") fails error.Error {
-        status: 500,
-        ..,
-      }
-
-      expect db.execute("update site set name = 'Swamp'") fails error.Error { status: 500, .. }
-    }
-  })
-}
-
-// Returns the HTTP status that a request would fail with, if the database refuses the change.
-fn refusal_to_set(id: Int, status: Str) -> Int? {
-  with db.Pool = db.new_pool(), db.Db = test_db.of_scene() {
-    _ = db.execute("update sighting set status = {status} where id = {id}") catch error.Error(e) {
-      return e.status
-    }
-  }
-
-  none
-}
-
-test "the database lets one sighting hold a visit, whether it's accepted or vouched" {
-  (first, second) = (each("accepted", "vouched"), each("accepted", "vouched"))
-  with_server(() => {
-    _ = add_site()
-    for _ in 0..2 { _ = enter(Seen { month: 1, number: 7 }) }
-    expect refusal_to_set(1, first) is none and refusal_to_set(2, second) == 409
-    expect refusal_to_set(1, "rejected") is none and refusal_to_set(2, second) is none
-    expect refusal_to_set(1, "doubted") is not none
-  })
-}
-
-test "the database compares accepted readings across a vouched sighting, but not with it" {
-  decay = each(Decay.fresh, Decay.very_old)
-  with_server(() => {
-    _ = add_site()
-    _ = enter(Seen { month: 1, number: 7, decay: :old })
-    _ = enter(Seen { month: 2, number: 7, decay, height: 40 })
-    _ = enter(Seen { month: 3, number: 7, decay: :recent })
-    _ = enter(Seen { month: 3, number: 7, decay: :old, height: 40 })
-    _ = enter(Seen { month: 4, number: 7, decay: :old })
-    expect placements() == "1 1? 1? 1? 1" and refusal_to_set(2, "vouched") is none
-    for id in 2..=4 { expect refusal_to_set(id, "accepted") == 500 }
-  })
-}
-
-test "the database counts a vouched rebuilding from its own visit on, and won't let it be taken away" {
-  with_server(() => {
-    _ = add_site()
-    _ = enter(Seen { month: 1, number: 7, decay: :very_old })
-    _ = enter(Seen { month: 2, number: 7, decay: :old })
-    _ = enter(Seen { month: 3, number: 7, decay: :very_old, height: 40, was_rebuilt: true })
-    _ = enter(Seen { month: 4, number: 7, decay: :recent })
-    _ = enter(Seen { month: 5, number: 7, decay: :fresh })
-    expect refusal_to_set(4, "accepted") == 500
-    expect refusal_to_set(3, "vouched") is none and refusal_to_set(4, "accepted") is none
-    expect refusal_to_set(2, "accepted") == 500 and refusal_to_set(5, "accepted") == 500
-    expect refusal_to_set(3, "rejected") == 500 and refusal_to_set(3, "disputed") == 500
-  })
-}
-
-// ## Every route at once
-// These find the routes by themselves, including any that's added later.
-
-fn set_up_team(name: Str) -> Customer {
-  reviewer = add_person("{name} reviewer", :reviewer)
-  observer = add_person("{name} observer", :observer)
-  guest = add_person("{name} guest", :guest)
-
-  site = "/sites/{reviewer.post("/sites", json.object().put("name", name).finish()).int_at("id")}"
-  for month in 1..=3 {
-    _ = observer.post("{site}/visits", json.object().put("day", date_of(month)).finish())
-  }
-
-  _ = observer.patch("{site}/visits/{date_of(3)}", `{"is_complete":true}`)
-  filed = [(1, 7), (1, 8), (2, 7), (2, 8), (2, 8)].map(((month, number)) => {
-    observer.post("{site}/sightings", Seen { month, number }.body())
-  })
-
-  // One repair of each kind.
-  (nest_id, other_nest_id) = (filed[0].int_at("nest_id"), filed[1].int_at("nest_id"))
-  sighting_id = filed[4].int_at("id")
-  for body in [
-    reject(sighting_id),
-    restore(sighting_id),
-    mark(sighting_id),
-    unmark(sighting_id),
-    move(sighting_id, to: nest_id),
-    exchange(nest_id, other_nest_id, from_month: 2),
-    cut(nest_id, from_month: 2),
-  ] {
-    expect reviewer.post("{site}/repairs", body).status() == 201
-  }
-
-  suggested = reviewer.get("{site}/suggestions").json_at("items.1.remedies.0.repair")
-  expect reviewer.post("{site}/repairs", suggested).text_at("repair.kind") == "join"
-  expect reviewer.post("{site}/repairs", vouch(filed[0].int_at("id"))).status() == 201
-
-  Customer {
-    people: [reviewer, observer, guest],
-    staff: [admin()],
-    staff_only: ["/accounts/*"],
-    refused: [
-      (guest, "POST PUT PATCH DELETE /*"),
-      (guest, "/sites/:site_id/suggestions"),
-      (observer, "POST /sites"),
-      (observer, "/sites/:site_id/repairs"),
-    ],
-    never_sees: [([guest], "select latitude, longitude from sighting")],
-    never_changes: [([guest, observer], "select * from repair")],
-  }
-}
-
-test "each role is kept to its own routes" {
-  set_time_limit(5m)
-  access_test.run(with_server, set_up_team, [:shared("/sites/*")], read_rows: test_db.rows)
-}
-
-test "no request breaks one of the database's rules, or gets a 500" (seed: request_search.Seed) {
-  set_time_limit(5m)
-  request_search.run(with_server, seed, set_up_team)
 }

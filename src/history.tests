@@ -1,4 +1,5 @@
-import ./samples { Drawn, from_drawn, keeps_the_rules, sighting, tolerance }
+import ./model { keeps_the_rules, settle_slowly }
+import ./samples { Drawn, from_drawn, sighting, tolerance }
 
 fn reason_for_last(all: [Sighting]) -> Reason? { conflict_of(all, all.size - 1, tolerance)?.reason }
 
@@ -105,7 +106,7 @@ test "settling keeps the rules, and leaves only what would break them" (drawn: L
 test "settling is the same as accepting the first that fits, over and over" (drawn: List<Drawn>) {
   var all = from_drawn(drawn), expected = from_drawn(drawn)
   settle(edit all, tolerance)
-  samples.settle_slowly(edit expected)
+  settle_slowly(edit expected)
   expect all == expected
 }
 
@@ -117,7 +118,7 @@ test "settling around vouched sightings is the plain model's too" (
   for at in 0..vouched.size { all[at].status = :vouched }
   var expected = copy all
   settle(edit all, tolerance)
-  samples.settle_slowly(edit expected)
+  settle_slowly(edit expected)
   expect all == expected
 }
 

@@ -1,11 +1,66 @@
-// One site, as README.md and NOTES.md describe it, for the whole server to be compared with. It
-// calls none of the server's rules.
+// A plain model of what README.md and NOTES.md describe, for the code to be compared with. It calls
+// none of the server's rules, and has to stay that way, or one slip would change both.
 import json { Json }
 import time { Date }
-import ./history { Sighting, Status }
+import ./history { Decay, Sighting, Status }
 import ./place { Point }
 import ./repair { Exchange, Move, Repair }
-import ./samples
+
+// ## The rules of a history
+
+// The rules as the spec words them, by walking each history in order.
+pub fn keeps_the_rules(all: [Sighting]) -> Bool {
+  for first in all {
+    walk = all
+      .filter(each => each.nest == first.nest and each.status is :accepted | :vouched)
+      .sorted_by(each => each.seen.day)
+    var grade = Decay.fresh
+    for at, sighting in walk {
+      seen = sighting.seen
+      if at > 0 and seen.day == walk[at - 1].seen.day { return false }
+      if seen.was_rebuilt { grade = :fresh }
+      if sighting.status == :vouched { continue }
+
+      if Int(seen.decay) < Int(grade) { return false }
+      grade = seen.decay
+      for earlier in walk[..at].filter(each => each.status == :accepted) {
+        if earlier.seen.point.squared_distance(seen.point).isqrt() > 2_500 { return false }
+        if (earlier.seen.height - seen.height).abs() > 500 { return false }
+      }
+    }
+  }
+
+  true
+}
+
+pub fn settle_slowly(edit all: List<Sighting>) {
+  loop {
+    first = all
+        .filter(each => each.status == :disputed and would_fit(all, each))
+        .min_by(each => (each.seen.day, each.id))
+      else return
+    all = all.map(each => if each.id == first.id { accepting(each) } else { each })
+  }
+}
+
+// It's tried with one accepted or vouched sighting at a time, since midway through a repair those
+// may contradict each other.
+fn would_fit(all: [Sighting], disputed: Sighting) -> Bool {
+  walk = all.filter(each => each.nest == disputed.nest and each.status is :accepted | :vouched)
+  walk.all(other => {
+    var pair = [other, accepting(disputed)].sorted_by(each => each.seen.day)
+    (since, until) = (pair[0].seen.day, pair[1].seen.day)
+    if walk.any(each => each.seen.was_rebuilt and since < each.seen.day < until) {
+      pair[1].seen.was_rebuilt = true
+    }
+
+    keeps_the_rules(pair)
+  })
+}
+
+fn accepting(sighting: Sighting) -> Sighting { Sighting { ..sighting, status: :accepted } }
+
+// ## One site
 
 pub data Model {
   sightings: List<Sighting> = [],       // in the order of entry
@@ -62,7 +117,7 @@ pub fn Model.enter(edit self, sighting: Sighting, number: Int) {
 
   @sightings.push(Sighting { ..sighting, status: :disputed })
   @numbers[sighting.id] = number
-  samples.settle_slowly(edit @sightings)
+  settle_slowly(edit @sightings)
 }
 
 pub type Verdict = made | pointless | contradictory
@@ -78,8 +133,8 @@ pub fn Model.repair(edit self, wanted: Repair, new_nest: Int) -> Verdict {
   var after = @sightings.map(each => repaired(each, wanted, new_nest))
   if shape(after) == shape(@sightings) { return :pointless }
 
-  samples.settle_slowly(edit after)
-  if not samples.keeps_the_rules(after) { return :contradictory }
+  settle_slowly(edit after)
+  if not keeps_the_rules(after) { return :contradictory }
 
   for at, sighting in after {
     if sighting.nest == @sightings[at].nest { continue }

@@ -1,5 +1,6 @@
 import ./history { Reason, Status }
-import ./samples { Drawn, SmallDay, SmallNest, from_drawn, keeps_the_rules, sighting, tolerance }
+import ./model { keeps_the_rules }
+import ./samples { Drawn, SmallDay, SmallNest, from_drawn, sighting, tolerance }
 
 const new_nest = 99
 

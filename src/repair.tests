@@ -146,7 +146,7 @@ test "a repair can only name what's there" {
 
 type SmallId = Int where 0 <= it <= 5
 
-type Step =
+type DrawnRepair =
   | join(SmallNest, SmallNest)
   | cut(SmallNest, SmallDay)
   | exchange(SmallNest, SmallNest, SmallDay)
@@ -157,12 +157,12 @@ type Step =
 
 test "any run of repairs keeps the rules and the observations" (
   drawn: List<Drawn>,
-  steps: List<Step>,
+  repairs: List<DrawnRepair>,
 ) {
   var all = from_drawn(drawn)
   history.settle(edit all, tolerance)
-  for count, step in steps {
-    repair = match step {
+  for count, next in repairs {
+    repair = match next {
       :join(a, b) => join(a, b)
       :cut(nest, day) => cut(nest, day)
       :exchange(a, b, day) => exchange(a, b, day)
@@ -174,7 +174,7 @@ test "any run of repairs keeps the rules and the observations" (
 
     all = apply(all, repair, new_nest + count, tolerance) catch refusal {
       if refusal is :contradiction(_, _) {
-        expect step is not :cut(_, _)
+        expect next is not :cut(_, _)
           and not keeps_the_rules(reconnect(all, repair, new_nest + count))
       }
 

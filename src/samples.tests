@@ -30,9 +30,13 @@ pub fn sighting(
 // These have few values, so that generated sightings often meet.
 pub type SmallNest = Int where 1 <= it <= 3
 pub type SmallDay = Int where 0 <= it <= 5
+
+// Along the trail or up a tree, one step is within the tolerance, and two aren't.
 pub type Step = Int where 0 <= it <= 2
 
-// One step is within the tolerance, and two aren't.
+pub fn meters_along(steps: Step) -> Int { steps * 15 }
+pub fn meters_high(steps: Step) -> Int { 10 + steps * 3 }
+
 pub data Drawn {
   nest: SmallNest,
   day: SmallDay,
@@ -42,10 +46,12 @@ pub data Drawn {
   was_rebuilt: Bool,
 }
 
-// The sightings are all disputed, as new ones are, and their ids are their positions.
+// It's disputed, as a new sighting is.
+pub fn Drawn.as_sighting(self, id: Int, nest: Int, day: Int) -> Sighting {
+  sighting(id, nest, day, @decay, meters_along(@along), meters_high(@up), @was_rebuilt, :disputed)
+}
+
+// The sightings' ids are their positions.
 pub fn from_drawn(drawn: [Drawn]) -> List<Sighting> {
-  List.filled_by(drawn.size, id => {
-    Drawn { nest, day, decay, along, up, was_rebuilt } = drawn[id]
-    sighting(id, nest, day, decay, along * 15, 10 + up * 3, was_rebuilt, :disputed)
-  })
+  List.filled_by(drawn.size, id => drawn[id].as_sighting(id, drawn[id].nest, drawn[id].day))
 }

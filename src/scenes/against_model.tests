@@ -8,7 +8,7 @@ import ../history { Sighting, Status }
 import ../model { Model }
 import ../place { Coordinates }
 import ../repair { Chosen, Cut, Exchange, Join, Move, Repair }
-import ../samples { Drawn, SmallDay, SmallNest, Step }
+import ../samples { Drawn, SmallDay, SmallNest, Step, meters_along, meters_high }
 import ../sites { Meters }
 import ./helpers {
   Seen, add_person, add_site, admin, cut, date_of, enter, exchange, histories_found, join, lives,
@@ -45,15 +45,15 @@ fn as_seen(drawn: Drawn) -> Seen {
     month: day + 1,
     number: nest,
     decay,
-    along: along * 15,
-    height: Meters(10 + up * 3),
+    along: meters_along(along),
+    height: Meters(meters_high(up)),
     was_rebuilt,
   }
 }
 
 fn enter_in_both(edit site: Model, drawn: Drawn) {
-  Drawn { nest: number, day, decay, along, up, was_rebuilt } = drawn
-  (reply, visit) = (enter(as_seen(drawn)), visit_of(day).day_number())
+  (number, visit) = (drawn.nest, visit_of(drawn.day).day_number())
+  reply = enter(as_seen(drawn))
   (id, nest) = (reply.int_at("id"), reply.int_at("nest_id"))
   if site.leader(number, visit) is some(leader) {
     expect nest == leader.nest
@@ -61,7 +61,7 @@ fn enter_in_both(edit site: Model, drawn: Drawn) {
     expect not site.nests().has(nest)
   }
 
-  site.enter(samples.sighting(id, nest, visit, decay, along * 15, 10 + up * 3, was_rebuilt), number)
+  site.enter(drawn.as_sighting(id, nest, visit), number)
   expect reply.text_at("status") == site.sightings[site.sightings.size - 1].status.name
 }
 
@@ -167,7 +167,7 @@ test "the gaps that are flagged and suggested are the plain model's, when most v
   })
 }
 
-// Sightings are in steps of 15 m, and a radius in steps of 14 m, so that rounding decides nothing.
+// A radius is a multiple of 14 m, which isn't a whole step, so that rounding decides nothing.
 type Reach = Int where 0 <= it <= 3
 
 type PageSize = Int where 1 <= it <= 3
@@ -176,14 +176,16 @@ data Search { along: Step, reach: Reach?, status: Status?, number: SmallNest?, l
 
 fn search_both(site: Model, viewer: TestClient, search: Search) {
   Search { along, reach, status, number, limit } = search
-  Coordinates { latitude, longitude } = Seen { month: 1, number: 1, along: along * 15 }.location()
+  Coordinates { latitude, longitude } =
+    Seen { month: 1, number: 1, along: meters_along(along) }.location()
+  within_m = reach.map(multiple => multiple * 14)
   var query = "latitude={latitude}&longitude={longitude}&limit={limit}"
-  if reach is some(steps) { query.add("&within_m={steps * 14}") }
+  if within_m is some(meters) { query.add("&within_m={meters}") }
   if status is some(wanted) { query.add("&status={wanted}") }
   if number is some(wanted) { query.add("&number={wanted}") }
 
-  center = samples.sighting(id: 0, nest: 0, day: 0, along: along * 15).seen.point
-  expected = site.search(center, reach.map(steps => steps * 1_400) else 2_500, status, number)
+  center = samples.sighting(id: 0, nest: 0, day: 0, along: meters_along(along)).seen.point
+  expected = site.search(center, 100 * (within_m else 25), status, number)
   expect histories_found(viewer, query) == expected.map(nest => {
     history = site.sightings.filter(each => each.nest == nest).sorted_by(each => each.seen.day)
     (nest, history.map(each => each.id))

@@ -1,6 +1,8 @@
-// Sightings for the tests of the rules, along a straight trail.
+// What the tests share: sightings along a straight trail, and words for a suggested repair.
+import time { Date }
 import ./history { Decay, Observation, Sighting, Status, Tolerance }
 import ./place { Coordinates, Location }
+import ./repair { Repair }
 
 pub const tolerance = Tolerance { distance: 2_500, height: 500 }
 
@@ -54,4 +56,23 @@ pub fn Drawn.as_sighting(self, id: Int, nest: Int, day: Int) -> Sighting {
 // The sightings' ids are their positions.
 pub fn from_drawn(drawn: [Drawn]) -> List<Sighting> {
   List.filled_by(drawn.size, id => drawn[id].as_sighting(id, drawn[id].nest, drawn[id].day))
+}
+
+// A visit is given by its day's number, as for `sighting`, unless `with_dates` is true.
+pub fn in_words(made: Repair, with_dates: Bool = false) -> Text {
+  match made {
+    :join(join) => "join {join.nest_id} {join.other_nest_id}"
+    :cut(cut) => "cut {cut.nest_id} at {visit_in_words(cut.from_visit, with_dates)}"
+    :exchange(pair) => "exchange {pair.nest_id} {pair.other_nest_id} at "
+      + visit_in_words(pair.from_visit, with_dates)
+    :move(move) => "move {move.sighting_id} to {move.to_nest_id.map(id => "{id}") else "new"}"
+    :reject(chosen) => "reject {chosen.sighting_id}"
+    :restore(chosen) => "restore {chosen.sighting_id}"
+    :vouch(chosen) => "vouch {chosen.sighting_id}"
+    :mark(_) | :unmark(_) => panic("they're never suggested")
+  }
+}
+
+fn visit_in_words(day: Date, with_dates: Bool) -> Text {
+  if with_dates { "{day}" } else { "{day.day_number()}" }
 }

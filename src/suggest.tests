@@ -1,24 +1,10 @@
 import ./history { Decay, Status }
-import ./samples { Drawn, from_drawn, sighting, tolerance }
+import ./samples { Drawn, from_drawn, in_words, sighting, tolerance }
 
 // Every tenth day has a complete visit.
 fn suggestions(all: [Sighting]) -> List<Suggestion> {
   nests = all.group_by(each => each.nest).values()
   for_survey(Survey { tolerance, complete_days: List.filled_by(10, n => n * 10), nests })
-}
-
-fn in_words(made: Repair) -> Text {
-  match made {
-    :join(join) => "join {join.nest_id} {join.other_nest_id}"
-    :cut(cut) => "cut {cut.nest_id} at {cut.from_visit.day_number()}"
-    :exchange(pair) =>
-      "exchange {pair.nest_id} {pair.other_nest_id} at {pair.from_visit.day_number()}"
-    :move(move) => "move {move.sighting_id} to {move.to_nest_id.map(id => "{id}") else "new"}"
-    :reject(chosen) => "reject {chosen.sighting_id}"
-    :restore(chosen) => "restore {chosen.sighting_id}"
-    :vouch(chosen) => "vouch {chosen.sighting_id}"
-    :mark(_) | :unmark(_) => panic("they're never suggested")
-  }
 }
 
 fn advice(all: [Sighting]) -> List<Text> {

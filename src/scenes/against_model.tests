@@ -11,9 +11,8 @@ import ../repair { Chosen, Cut, Exchange, Join, Move, Repair }
 import ../samples { Drawn, SmallDay, SmallNest, Step, meters_along, meters_high }
 import ../sites { Meters }
 import ./helpers {
-  Seen, add_person, add_site, admin, cut, date_of, enter, exchange, histories_found, join, lives,
-  make_repair, mark, marked_ids, move, reject, restore, set_complete, suspects, unmark, vouch,
-  with_server,
+  Seen, add_person, add_site, admin, date_of, enter, histories_found, lives, make_repair, mark,
+  marked_ids, set_complete, suspects, unmark, with_server,
 }
 
 with scenarios, Keys, KeyChecks = helpers.server_keys()

@@ -13,6 +13,7 @@ import ../main
 import ../model { Life }
 import ../place { Coordinates }
 import ../role { Role }
+import ../samples { in_words }
 import ../sites { Meters }
 import ../suggest { Remedy }
 
@@ -243,17 +244,7 @@ data Advice is Json { remedies: List<Remedy> }
 // The first suggestion's remedies, each with what it settles.
 pub fn remedies() -> List<Text> {
   json.decode<Advice>(admin().get("/sites/1/suggestions").json_at("items.0")).remedies
-    .map(remedy => {
-      words = match remedy.repair {
-        :vouch(chosen) => "vouch {chosen.sighting_id}"
-        :reject(chosen) => "reject {chosen.sighting_id}"
-        :cut(cut) => "cut from {cut.from_visit}"
-        :move(move) => "move {move.sighting_id} to {move.to_nest_id.map(id => "{id}") else "new"}"
-        else => json.encode(remedy.repair)
-      }
-
-      "{words} ({remedy.settles})"
-    })
+    .map(remedy => "{in_words(remedy.repair, with_dates: true)} ({remedy.settles})")
 }
 
 // ## What's stored

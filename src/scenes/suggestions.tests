@@ -50,7 +50,7 @@ test "a grade that was too far gone is vouched for, though it's the later ones t
     _ = add_site(:complete_until(8))
     grades: List<Decay> = [:fresh, :very_old, :recent, :old, :old, :very_old]
     for at, decay in grades { _ = enter(Seen { ..old_nest(2 + at, 7), decay }) }
-    expect remedies() == ["vouch 2 (3)", "cut from 2026-04-01 (3)", "vouch 3 (1)"]
+    expect remedies() == ["vouch 2 (3)", "cut 1 at 2026-04-01 (3)", "vouch 3 (1)"]
 
     expect make_repair(vouch(2)).status() == 201 and placements() == "1 1v 1 1 1 1"
     expect lifetimes(admin()) == ["150 to 212, vouched"]
@@ -62,7 +62,7 @@ test "a position that drifted can be vouched for, which is only suggested if it'
   with_server(() => {
     _ = add_site(:complete_until(6))
     for seen in [old_nest(2, 7), old_nest(3, 7), old_nest(4, 7, along)] { _ = enter(seen) }
-    offered: List<Text> = ["vouch 3 (1)", "cut from 2026-04-01 (1)", "reject 3 (1)"]
+    offered: List<Text> = ["vouch 3 (1)", "cut 1 at 2026-04-01 (1)", "reject 3 (1)"]
     expect remedies() == offered.last_items(if along == 30 { 3 } else { 2 })
     expect lifetimes(admin()) == ["28 to 120"]
 
@@ -77,7 +77,7 @@ test "a nest that's twice in the same new place calls for a cut before a vouch" 
       _ = enter(old_nest(month, 7, along: if month < 4 { 0 } else { 30 }))
     }
 
-    expect remedies() == ["cut from 2026-04-01 (2)", "vouch 3 (1)", "move 3 to new (1)"]
+    expect remedies() == ["cut 1 at 2026-04-01 (2)", "vouch 3 (1)", "move 3 to new (1)"]
   })
 }
 
@@ -111,7 +111,7 @@ test "a nest that was seen on the visit before is offered for a move, though a l
       expect enter(Seen { ..old_nest(4, number), day }).status() == 201
     }
 
-    expect remedies() == ["move 4 to 1 (1)", "cut from 2026-04-01 (1)", "reject 4 (1)"]
+    expect remedies() == ["move 4 to 1 (1)", "cut 2 at 2026-04-01 (1)", "reject 4 (1)"]
   })
 }
 

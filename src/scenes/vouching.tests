@@ -19,7 +19,7 @@ test "a bad first height is vouched for, and is disputed once it's restored" {
     }
 
     expect lifetimes(admin()) == ["0 to 212"] and problems() == ["disputed 2"]
-    expect remedies() == ["vouch 1 (5)", "cut from 2026-03-01 (5)", "vouch 2 (1)"]
+    expect remedies() == ["vouch 1 (5)", "cut 1 at 2026-03-01 (5)", "vouch 2 (1)"]
 
     expect make_repair(vouch(1)).status() == 201
       and placements() == "1v 1 1 1 1 1"

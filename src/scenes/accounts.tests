@@ -57,3 +57,7 @@ test "revoking a token keeps its account, and leaves other tokens alone" {
     expect admin().get("/accounts").json_at("items.1") == `{"id":2,"name":"ann","role":"guest"}`
   })
 }
+
+test "the health check needs no token" {
+  with_server(() => expect anonymous().get("/healthz").status() == 200)
+}

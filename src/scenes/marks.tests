@@ -243,6 +243,24 @@ test "a stray that's alone in its nest can be marked, and leads its number again
   })
 }
 
+test "unmarking a slip leaves the mark on the correction that followed it" {
+  with_server(() => {
+    _ = add_site(:complete_until(5))
+    for seen in [old_nest(2, 7), old_nest(2, 8, along: 200), old_nest(3, 7, along: 200)] {
+      _ = enter(seen)
+    }
+
+    expect make_repair(move(3, to: 2, was_slip: true)).status() == 201
+    _ = enter(old_nest(3, 7, along: 200, height: 15))
+    for (body, expected) in [(unmark(3), "1 2 2 2?"), (reject(3), "1 2 2x 2")] {
+      expect make_repair(body).status() == 201 and placements() == expected and marked_ids() == [4]
+    }
+
+    _ = enter(old_nest(4, 7))
+    expect placements() == "1 2 2x 2 1" and lifetimes(admin()) == ["59 to 120", "28 to 90"]
+  })
+}
+
 test "only a reviewer marks or unmarks, on the sighting's own site, and a refusal isn't logged" {
   with_server(() => {
     (path, elsewhere) = ("{add_site()}/repairs", "{add_site(name: "Swamp")}/repairs")

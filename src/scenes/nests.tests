@@ -224,6 +224,20 @@ test "a search needs a site, a whole point, and numbers that are in range" {
   })
 }
 
+test "a misspelled filter is ignored" {
+  with_server(() => {
+    _ = add_site(:complete_until(2))
+    for (number, along) in [(7, 0), (8, 20), (9, 200)] {
+      _ = enter(Seen { ..seen_at(number, -2.3, month: 2), along })
+    }
+
+    observer = add_person("oki", :observer)
+    expect nests_found(observer, "{at_p}&within_m=3") == [1]
+    expect nests_found(observer, "{at_p}&within=3") == [1, 2]
+    expect nests_found(observer, "lat=-2.3&lon=113.9") == [1, 2, 3]
+  })
+}
+
 test "only a guest is refused a search, whether or not it would find a nest" {
   rank = each(Role.all)
   with_server(() => {

@@ -2,8 +2,8 @@
 import keys { KeyChecks }
 import server/scenarios
 import ./helpers {
-  Seen, add_site, admin, cut, date_of, enter, make_repair, marked_ids, move, placements, reject,
-  set_complete, vouch, with_server,
+  Seen, add_site, admin, cut, date_of, enter, first_remedy, join, lifetimes, make_repair,
+  marked_ids, move, old_nest, placements, problems, reject, set_complete, vouch, with_server,
 }
 
 with scenarios, Keys, KeyChecks = helpers.server_keys()
@@ -17,6 +17,18 @@ test "after a cut, a number leads to the nest that bore it at the time" {
     _ = enter(Seen { month: 4, number: 7, decay: :recent })
     _ = enter(Seen { month: 1, number: 7, decay: :old })
     expect placements() == "1 2 2 1"
+  })
+}
+
+test "a late entry goes to the nearest visit's nest, even if that's on the other side of a cut" {
+  with_server(() => {
+    _ = add_site(:complete_until(7))
+    for month in [2, 3, 6] { _ = enter(old_nest(month, 7)) }
+    expect make_repair(cut(1, from_month: 4)).status() == 201
+
+    _ = enter(old_nest(4, 7))
+    expect placements() == "1 1 2 1" and lifetimes(admin()) == ["59 to 120", "0 to 61"]
+    expect problems() == ["renumbered 3"] and first_remedy() == join(1, 2)
   })
 }
 

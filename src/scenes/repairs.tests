@@ -5,8 +5,8 @@ import server/scenarios { becomes_true }
 import server/test_db
 import ../role { Role }
 import ./helpers {
-  Seen, add_person, add_site, admin, cut, enter, exchange, first_remedy, join, make_repair, move,
-  observations, placements, reject, restore, with_server,
+  Seen, add_person, add_site, admin, cut, enter, exchange, first_remedy, join, lifetimes,
+  make_repair, move, observations, old_nest, placements, reject, restore, with_server,
 }
 
 with scenarios, Keys, KeyChecks = helpers.server_keys()
@@ -48,6 +48,25 @@ test "an exchange swaps two histories, and alters no observation" {
     before = observations()
     expect make_repair(exchange(1, 2, from_month: 2)).status() == 201
     expect placements() == "1 2 2 1 2 1" and observations() == before
+  })
+}
+
+test "an exchange that's posted twice with no idempotency key undoes itself" {
+  with_server(() => {
+    _ = add_site(:complete_until(5))
+    for month in 2..=4 { _ = enter(old_nest(month, 7)) }
+    for month in 2..=3 { _ = enter(old_nest(month, 8, along: 10)) }
+    (before, at_first) = (admin().get("/sites/1/nests").body, lifetimes(admin()))
+    expect at_first == ["59 to 120", "28 to 90"]
+
+    for expected in [at_first.reversed(), at_first] {
+      reply = make_repair(exchange(1, 2, from_month: 3))
+      expect reply.status() == 201 and reply.int_at("changes.size") == 3
+      expect lifetimes(admin()) == expected
+    }
+
+    expect admin().get("/sites/1/nests").body == before
+    expect admin().get("/sites/1/repairs").int_at("items.size") == 2
   })
 }
 

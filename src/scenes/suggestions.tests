@@ -6,7 +6,7 @@ import ../history { Decay }
 import ../sites { Meters }
 import ./helpers {
   Seen, add_person, add_site, admin, close_neighbor, date_of, enter, first_remedy, join, lifetimes,
-  make_repair, move, old_nest, placements, problems, refusal_of, reject, remedies, restore,
+  lives, make_repair, move, old_nest, placements, problems, refusal_of, reject, remedies, restore,
   set_complete, vouch, with_server,
 }
 
@@ -112,6 +112,20 @@ test "a nest that was seen on the visit before is offered for a move, though a l
     }
 
     expect remedies() == ["move 4 to 1 (1)", "cut 2 at 2026-04-01 (1)", "reject 4 (1)"]
+  })
+}
+
+test "a remedy is still made when its dispute is over" {
+  with_server(() => {
+    _ = add_site(:complete_until(5))
+    for seen in [old_nest(2, 7), old_nest(3, 7, height: 16), old_nest(3, 7)] { _ = enter(seen) }
+    stale = first_remedy()
+    expect stale == reject(3)
+    expect make_repair(reject(2)).status() == 201 and lifetimes(admin()) == ["28 to 90"]
+
+    expect make_repair(stale).status() == 201 and placements() == "1 1x 1x"
+    expect lifetimes(admin()) == ["0 to 59"]
+    expect lives(admin()).all(life => not life.is_disputed and not life.was_rebuilt)
   })
 }
 
@@ -225,6 +239,34 @@ test "a nest that was seen on the visit before is offered for a join, though a l
     expect first_remedy() == join(1, 2)
 
     expect make_repair(first_remedy()).status() == 201 and lifetimes(admin()) == ["111 to 243"]
+  })
+}
+
+test "only the five closest nests are tried, even if none would do and a sixth would" {
+  with_server(() => {
+    _ = add_site(:complete_until(4))
+    _ = enter(old_nest(2, 7, along: 20))
+    for number in 1..=5 {
+      _ = enter(Seen { ..old_nest(2, number, along: number), decay: :very_old })
+    }
+
+    _ = enter(old_nest(3, 12))
+    expect problems() == []
+
+    expect make_repair(reject(2)).status() == 201
+    expect problems() == ["renumbered 7"] and remedies() == ["join 1 7 (0)"]
+  })
+}
+
+test "in the order of joins, a meter of height counts as five on the ground" {
+  with_server(() => {
+    _ = add_site(:complete_until(4))
+    for seen in [old_nest(2, 7, along: 9), old_nest(2, 8, height: 16), old_nest(2, 9, along: 11)] {
+      _ = enter(seen)
+    }
+
+    _ = enter(old_nest(3, 12))
+    expect remedies() == ["join 1 4 (0)", "join 2 4 (0)", "join 3 4 (0)"]
   })
 }
 

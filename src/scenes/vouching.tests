@@ -5,8 +5,9 @@ import server/scenarios
 import server/test_db
 import ../sites { Meters }
 import ./helpers {
-  Seen, add_person, add_site, admin, enter, join, lifetimes, make_repair, observations, old_nest,
-  placements, problems, refusal_of, reject, remedies, restore, vouch, with_server, with_was_slip,
+  Seen, add_person, add_site, admin, enter, join, lifetimes, lives, make_repair, observations,
+  old_nest, placements, problems, refusal_of, reject, remedies, restore, vouch, with_server,
+  with_was_slip,
 }
 
 with scenarios, Keys, KeyChecks = helpers.server_keys()
@@ -73,6 +74,26 @@ test "a vouched rebuilding counts, and can't be taken from under the sightings t
     }
 
     expect placements() == "1 1v 1"
+  })
+}
+
+test "a vouched rebuilding is corrected by setting aside the sightings that rely on it" {
+  with_server(() => {
+    _ = add_site(:complete_until(5))
+    rebuilt = Seen { ..old_nest(3, 7, height: 30), decay: :fresh, was_rebuilt: true }
+    for seen in [Seen { ..old_nest(2, 7), decay: :very_old }, rebuilt] { _ = enter(seen) }
+    expect make_repair(vouch(2)).status() == 201
+    _ = enter(Seen { ..old_nest(4, 7), decay: :recent })
+    _ = enter(Seen { ..rebuilt, height: 25 })
+
+    expect refusal_of(make_repair(reject(2))) == "409 decay_reversed"
+    expect refusal_of(make_repair(vouch(4))) == "409 same_visit"
+    for body in [reject(3), reject(2), vouch(4), restore(3)] {
+      expect make_repair(body).status() == 201
+    }
+
+    expect placements() == "1 1x 1 1v"
+    expect lifetimes(admin()) == ["59 to 120, vouched"] and lives(admin())[0].was_rebuilt
   })
 }
 

@@ -37,79 +37,10 @@ pub Suggestion is Json
 const most_remedies = 3
 const most_neighbors = 5
 
-spec fn has_two_between(days: [DayNumber], a: Int, b: Int) -> Bool {
-  any first in 0..days.size, second in 0..days.size {
-    first != second and min(a, b) < days[first] < max(a, b) and min(a, b) < days[second] < max(a, b)
-  }
-}
-
-// A nest may have been overlooked on one complete visit in between, but not on two.
-spec fn is_around(survey: Survey, sighting: Sighting, day: Int) -> Bool {
-  sighting.status == :accepted
-    and sighting.seen.day != day
-    and not has_two_between(survey.complete_days, sighting.seen.day, day)
-}
-
-spec fn was_seen_around(survey: Survey, nest: [Sighting], day: Int) -> Bool {
-  nest.size > 0 and any each in nest { is_around(survey, each, day) }
-}
-
-spec fn is_nearest_around(survey: Survey, nest: [Sighting], sighting: Sighting, day: Int) -> Bool {
-  is_around(survey, sighting, day) and every other in nest {
-    if is_around(survey, other, day) {
-      (sighting.seen.day - day).abs() <= (other.seen.day - day).abs()
-    }
-  }
-}
-
-// If two of the nest's sightings are equally near in time, this asks that both be within the
-// limits.
-spec fn is_match(survey: Survey, nest: [Sighting], seen: Observation) -> Bool {
-  was_seen_around(survey, nest, seen.day) and every each in nest {
-    if is_nearest_around(survey, nest, each, seen.day) {
-      history.is_near(each.seen.point, seen.point, survey.tolerance)
-        and (each.seen.height - seen.height).abs() <= survey.tolerance.height
-    }
-  }
-}
-
-// Whether the nest that a repair gives a sighting to, if it names one, was seen around that day.
-spec fn is_timely(survey: Survey, made: Repair, day: Int) -> Bool {
-  partner: Int? = match made {
-    :join(join) => join.nest_id
-    :exchange(pair) => pair.other_nest_id
-    :move(move) => move.to_nest_id
-    :cut(_) | :reject(_) | :restore(_) | :vouch(_) | :mark(_) | :unmark(_) => none
-  }
-
-  if partner is some(id) {
-    any nest in survey.nests { was_seen_around(survey, nest, day) and nest[0].nest == id }
-  }
-}
-
-// A join takes a nest for missing from that day's visit, when it may just not be entered yet.
-spec fn is_premature(survey: Survey, made: Repair, day: Int) -> Bool {
-  made is :join(_) and every visit in survey.complete_days { visit < day }
-}
-
-spec fn may_suggest(survey: Survey, made: Repair, day: Int) -> Bool {
-  is_timely(survey, made, day)
-    and not is_premature(survey, made, day)
-    and made is not :mark(_) | :unmark(_)
-}
-
-spec fn is_sensible(survey: Survey, nest: [Sighting], suggestion: Suggestion) -> Bool {
-  suggestion.remedies.size <= 3 and any suspect in nest {
-    suspect.id == suggestion.sighting_id and every remedy in suggestion.remedies {
-      may_suggest(survey, remedy.repair, suspect.seen.day)
-    }
-  }
-}
-
 // Disputes come first, since those are sure to need a repair.
 pub fn for_survey(survey: Survey) -> List<Suggestion> {
   claim every suggestion in result {
-    any nest in survey.nests { is_sensible(survey, nest, suggestion) }
+    any nest in survey.nests { keeps_every_promise(survey, nest, suggestion) }
   }
 
   survey.nests.filter_map(nest => for_dispute(survey, nest))
@@ -119,7 +50,7 @@ pub fn for_survey(survey: Survey) -> List<Suggestion> {
 
 // Only a nest's earliest dispute is looked at, since the later ones often have the same cause.
 fn for_dispute(survey: Survey, nest: [Sighting]) -> Suggestion? {
-  claim if result is some(suggestion) { is_sensible(survey, nest, suggestion) }
+  claim if result is some(suggestion) { keeps_every_promise(survey, nest, suggestion) }
 
   suspect = try nest.filter(each => each.status == :disputed).min_by(each => each.seen.day)
   at = nest.find(suspect) else panic("it came from this nest")
@@ -133,7 +64,7 @@ fn for_dispute(survey: Survey, nest: [Sighting]) -> Suggestion? {
   // tried first.
   var trials = List<Trial>()
   rejection = Repair.reject(Chosen { sighting_id: suspect.id })
-  if is_duplicate(suspect.seen, rival.seen, survey.tolerance) {
+  if is_copy(suspect.seen, rival.seen, survey.tolerance) {
     try_out(edit trials, survey, nest, [], rejection, mismatch_of(suspect.seen, rival.seen))
   }
 
@@ -148,7 +79,9 @@ fn for_dispute(survey: Survey, nest: [Sighting]) -> Suggestion? {
   // The sighting that holds the visit may be a neighbor's, which just happened to be entered first.
   if rival.seen.day == suspect.seen.day and rival.status == :accepted {
     for (mismatch, index) in neighbors(survey, rival, _ => true) {
-      invariant every trial in trials { may_suggest(survey, trial.remedy.repair, suspect.seen.day) }
+      invariant every trial in trials {
+        keeps_promises_of_a_remedy(survey, trial.remedy.repair, suspect.seen.day)
+      }
 
       other = survey.nests[index]
       move = Move { sighting_id: rival.id, to_nest_id: other[0].nest }
@@ -180,7 +113,7 @@ fn for_dispute(survey: Survey, nest: [Sighting]) -> Suggestion? {
   }
 }
 
-fn is_duplicate(a: Observation, b: Observation, tolerance: Tolerance) -> Bool {
+fn is_copy(a: Observation, b: Observation, tolerance: Tolerance) -> Bool {
   a.day == b.day
     and a.decay == b.decay
     and tolerance.allows_distance(a, b)
@@ -192,7 +125,7 @@ fn may_have_drifted(a: Observation, b: Observation, tolerance: Tolerance) -> Boo
 }
 
 fn for_renumbering(survey: Survey, nest: [Sighting]) -> Suggestion? {
-  claim if result is some(suggestion) { is_sensible(survey, nest, suggestion) }
+  claim if result is some(suggestion) { keeps_every_promise(survey, nest, suggestion) }
 
   first = try nest.filter(each => each.status == :accepted).min_by(each => each.seen.day)
 
@@ -202,7 +135,9 @@ fn for_renumbering(survey: Survey, nest: [Sighting]) -> Suggestion? {
 
   var trials = List<Trial>()
   for (_, index) in neighbors(survey, first, other => went_missing(other, first.seen.day)) {
-    invariant every trial in trials { may_suggest(survey, trial.remedy.repair, first.seen.day) }
+    invariant every trial in trials {
+      keeps_promises_of_a_remedy(survey, trial.remedy.repair, first.seen.day)
+    }
 
     other = survey.nests[index]
     try_out(edit trials, survey, nest, other, :join(Join {
@@ -227,7 +162,7 @@ fn went_missing(nest: [Sighting], day: DayNumber) -> Bool {
 }
 
 fn for_return(survey: Survey, nest: [Sighting]) -> Suggestion? {
-  claim if result is some(suggestion) { is_sensible(survey, nest, suggestion) }
+  claim if result is some(suggestion) { keeps_every_promise(survey, nest, suggestion) }
   claim if result is some(suggestion) {
     gap.first_end(nest, survey.complete_days) is some(end)
       and suggestion.sighting_id == end.id
@@ -303,12 +238,12 @@ fn neighbors(
 ) -> List<(Int, Int)> {
   claim every pair in result {
     0 <= pair.1 < survey.nests.size
-      and was_seen_around(survey, survey.nests[pair.1], suspect.seen.day)
+      and was_seen_near_in_visits(survey, survey.nests[pair.1], suspect.seen.day)
   }
 
   // A nest that matches is only left out if five others are in.
   claim result.size == 5 or every index, other in survey.nests {
-    if is_match(survey, other, suspect.seen)
+    if matches_in_time_and_place(survey, other, suspect.seen)
         and other[0].nest != suspect.nest
         and is_wanted(other) {
       any pair in result { pair.1 == index }
@@ -321,17 +256,17 @@ fn neighbors(
   until = days.get(days.partition_point(each => each <= day) + 1) else Int.max_value()
 
   prove every other: DayNumber {
-    (since <= other <= until) == not has_two_between(days, other, day)
+    (since <= other <= until) == not has_two_visits_between(days, other, day)
   }
 
   var found = List<(Int, Int)>()
   for index, other in survey.nests {
     invariant every pair in found {
-      0 <= pair.1 < survey.nests.size and was_seen_around(survey, survey.nests[pair.1], day)
+      0 <= pair.1 < survey.nests.size and was_seen_near_in_visits(survey, survey.nests[pair.1], day)
     }
 
     invariant every at, passed in survey.nests[..index] {
-      if is_match(survey, passed, suspect.seen)
+      if matches_in_time_and_place(survey, passed, suspect.seen)
           and passed[0].nest != suspect.nest
           and is_wanted(passed) {
         any pair in found { pair.1 == at }
@@ -376,4 +311,81 @@ fn nearest_in_time(nest: [Sighting], day: DayNumber, since: Int, until: Int) -> 
 // Under a canopy, a height is measured about five times as well as a position.
 fn mismatch_of(a: Observation, b: Observation) -> Int {
   a.point.squared_distance(b.point) + (5 * (a.height - b.height)).pow(2)
+}
+
+// ## What's promised of a suggestion
+// The rest of this file is only for claims.
+
+spec fn keeps_every_promise(survey: Survey, nest: [Sighting], suggestion: Suggestion) -> Bool {
+  suggestion.remedies.size <= 3 and any suspect in nest {
+    suspect.id == suggestion.sighting_id and every remedy in suggestion.remedies {
+      keeps_promises_of_a_remedy(survey, remedy.repair, suspect.seen.day)
+    }
+  }
+}
+
+// `day` is the suspect's.
+spec fn keeps_promises_of_a_remedy(survey: Survey, made: Repair, day: Int) -> Bool {
+  partner_is_near_in_visits(survey, made, day)
+    and not joins_before_visit_is_complete(survey, made, day)
+    and made is not :mark(_) | :unmark(_)
+}
+
+// Whether the nest that a repair gives a sighting to, if it names one, was seen near that day.
+spec fn partner_is_near_in_visits(survey: Survey, made: Repair, day: Int) -> Bool {
+  partner: Int? = match made {
+    :join(join) => join.nest_id
+    :exchange(pair) => pair.other_nest_id
+    :move(move) => move.to_nest_id
+    :cut(_) | :reject(_) | :restore(_) | :vouch(_) | :mark(_) | :unmark(_) => none
+  }
+
+  if partner is some(id) {
+    any nest in survey.nests {
+      was_seen_near_in_visits(survey, nest, day) and nest[0].nest == id
+    }
+  }
+}
+
+// A join takes a nest for missing from that day's visit, when it may just not be entered yet.
+spec fn joins_before_visit_is_complete(survey: Survey, made: Repair, day: Int) -> Bool {
+  made is :join(_) and every visit in survey.complete_days { visit < day }
+}
+
+// ## What's promised of the search for nests
+
+// If two of the nest's sightings are equally near in time, this asks that both be within the
+// limits.
+spec fn matches_in_time_and_place(survey: Survey, nest: [Sighting], seen: Observation) -> Bool {
+  was_seen_near_in_visits(survey, nest, seen.day) and every each in nest {
+    if is_nearest_in_days(survey, nest, each, seen.day) {
+      history.is_near(each.seen.point, seen.point, survey.tolerance)
+        and (each.seen.height - seen.height).abs() <= survey.tolerance.height
+    }
+  }
+}
+
+spec fn is_nearest_in_days(survey: Survey, nest: [Sighting], sighting: Sighting, day: Int) -> Bool {
+  is_near_in_visits(survey, sighting, day) and every other in nest {
+    if is_near_in_visits(survey, other, day) {
+      (sighting.seen.day - day).abs() <= (other.seen.day - day).abs()
+    }
+  }
+}
+
+spec fn was_seen_near_in_visits(survey: Survey, nest: [Sighting], day: Int) -> Bool {
+  nest.size > 0 and any each in nest { is_near_in_visits(survey, each, day) }
+}
+
+// A nest may have been overlooked on one complete visit in between, but not on two.
+spec fn is_near_in_visits(survey: Survey, sighting: Sighting, day: Int) -> Bool {
+  sighting.status == :accepted
+    and sighting.seen.day != day
+    and not has_two_visits_between(survey.complete_days, sighting.seen.day, day)
+}
+
+spec fn has_two_visits_between(days: [DayNumber], a: Int, b: Int) -> Bool {
+  any first in 0..days.size, second in 0..days.size {
+    first != second and min(a, b) < days[first] < max(a, b) and min(a, b) < days[second] < max(a, b)
+  }
 }

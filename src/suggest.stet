@@ -68,8 +68,8 @@ fn for_dispute(survey: Survey, nest: [Sighting]) -> Suggestion? {
     try_out(edit trials, survey, nest, [], rejection, mismatch_of(suspect.seen, rival.seen))
   }
 
-  for (mismatch, index) in neighbors(survey, suspect, _ => true) {
-    other = survey.nests[index]
+  for Neighbor { position, mismatch } in neighbors(survey, suspect, _ => true) {
+    other = survey.nests[position]
     move = Move { sighting_id: suspect.id, to_nest_id: other[0].nest }
     exchange = Exchange { nest_id: suspect.nest, other_nest_id: other[0].nest, from_visit }
     try_out(edit trials, survey, nest, other, :move(move), mismatch)
@@ -78,12 +78,12 @@ fn for_dispute(survey: Survey, nest: [Sighting]) -> Suggestion? {
 
   // The sighting that holds the visit may be a neighbor's, which just happened to be entered first.
   if rival.seen.day == suspect.seen.day and rival.status == :accepted {
-    for (mismatch, index) in neighbors(survey, rival, _ => true) {
+    for Neighbor { position, mismatch } in neighbors(survey, rival, _ => true) {
       invariant every trial in trials {
         keeps_promises_of_a_remedy(survey, trial.remedy.repair, suspect.seen.day)
       }
 
-      other = survey.nests[index]
+      other = survey.nests[position]
       move = Move { sighting_id: rival.id, to_nest_id: other[0].nest }
       try_out(edit trials, survey, nest, other, :move(move), mismatch)
     }
@@ -134,12 +134,16 @@ fn for_renumbering(survey: Survey, nest: [Sighting]) -> Suggestion? {
   if last_complete < first.seen.day { return none }
 
   var trials = List<Trial>()
-  for (_, index) in neighbors(survey, first, other => went_missing(other, first.seen.day)) {
+  for Neighbor { position, .. } in neighbors(
+    survey,
+    first,
+    other => went_missing(other, first.seen.day),
+  ) {
     invariant every trial in trials {
       keeps_promises_of_a_remedy(survey, trial.remedy.repair, first.seen.day)
     }
 
-    other = survey.nests[index]
+    other = survey.nests[position]
     try_out(edit trials, survey, nest, other, :join(Join {
       nest_id: other[0].nest,
       other_nest_id: first.nest,
@@ -229,16 +233,19 @@ fn best_of(trials: [Trial]) -> List<Remedy> {
 
 // ## Finding the nests that a sighting could be of
 
-// Returns the mismatch and the position of each other nest that was seen at about the same place
-// and time as `suspect`, with the closest match first.
+// `position` is the nest's among the survey's.
+data Neighbor { position: Int, mismatch: Int }
+
+// Returns the other nests that were seen at about the same place and time as `suspect`, with the
+// closest match first, and on a tie the older nest.
 fn neighbors(
   survey: Survey,
   suspect: Sighting,
   is_wanted: fn([Sighting]) -> Bool,
-) -> List<(Int, Int)> {
-  claim every pair in result {
-    0 <= pair.1 < survey.nests.size
-      and was_seen_near_in_visits(survey, survey.nests[pair.1], suspect.seen.day)
+) -> List<Neighbor> {
+  claim every neighbor in result {
+    0 <= neighbor.position < survey.nests.size
+      and was_seen_near_in_visits(survey, survey.nests[neighbor.position], suspect.seen.day)
   }
 
   // A nest that matches is only left out if five others are in.
@@ -246,7 +253,7 @@ fn neighbors(
     if matches_in_time_and_place(survey, other, suspect.seen)
         and other[0].nest != suspect.nest
         and is_wanted(other) {
-      any pair in result { pair.1 == index }
+      any neighbor in result { neighbor.position == index }
     }
   }
 
@@ -259,17 +266,18 @@ fn neighbors(
     (since <= other <= until) == not has_two_visits_between(days, other, day)
   }
 
-  var found = List<(Int, Int)>()
+  var found = List<Neighbor>()
   for index, other in survey.nests {
-    invariant every pair in found {
-      0 <= pair.1 < survey.nests.size and was_seen_near_in_visits(survey, survey.nests[pair.1], day)
+    invariant every neighbor in found {
+      0 <= neighbor.position < survey.nests.size
+        and was_seen_near_in_visits(survey, survey.nests[neighbor.position], day)
     }
 
     invariant every at, passed in survey.nests[..index] {
       if matches_in_time_and_place(survey, passed, suspect.seen)
           and passed[0].nest != suspect.nest
           and is_wanted(passed) {
-        any pair in found { pair.1 == at }
+        any neighbor in found { neighbor.position == at }
       }
     }
 
@@ -277,10 +285,12 @@ fn neighbors(
     nearest = nearest_in_time(other, day, since, until) else continue
     is_close = survey.tolerance.allows_distance(nearest, suspect.seen)
       and survey.tolerance.allows_heights(nearest, suspect.seen)
-    if is_close and is_wanted(other) { found.push((mismatch_of(nearest, suspect.seen), index)) }
+    if is_close and is_wanted(other) {
+      found.push(Neighbor { position: index, mismatch: mismatch_of(nearest, suspect.seen) })
+    }
   }
 
-  found.sorted().first_items(most_neighbors)
+  found.sorted_by(each => (each.mismatch, each.position)).first_items(most_neighbors)
 }
 
 // A nest's sighting on the day itself is left out, since that may be the other half of a mix-up.

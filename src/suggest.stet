@@ -48,68 +48,119 @@ pub fn for_survey(survey: Survey) -> List<Suggestion> {
     + survey.nests.filter_map(nest => for_return(survey, nest))
 }
 
-// Only a nest's earliest dispute is looked at, since the later ones often have the same cause.
+// ## Disputes
+
 fn for_dispute(survey: Survey, nest: [Sighting]) -> Suggestion? {
   claim if result is some(suggestion) { keeps_every_promise(survey, nest, suggestion) }
 
-  suspect = try nest.filter(each => each.status == :disputed).min_by(each => each.seen.day)
-  at = nest.find(suspect) else panic("it came from this nest")
-  conflict =
-    history.conflict_of(nest, at, survey.tolerance) else panic("it would have been accepted")
-  rival =
-    nest.first_where(each => each.id == conflict.other_id) else panic("a conflict is within a nest")
-  from_visit = Date.from_day_number(max(suspect.seen.day, rival.seen.day))
-
-  // Of two remedies that settle as much, the likelier is the closer match, and then the one that's
-  // tried first.
-  var trials = List<Trial>()
-  rejection = Repair.reject(Chosen { sighting_id: suspect.id })
-  if is_copy(suspect.seen, rival.seen, survey.tolerance) {
-    try_out(edit trials, survey, nest, [], rejection, mismatch_of(suspect.seen, rival.seen))
+  dispute = try earliest_dispute(nest, survey.tolerance)
+  var working = List<Ranked>()
+  for candidate in candidates_for(survey, dispute) {
+    trial = try_out(survey, nest, candidate.neighbor, candidate.repair) else continue
+    if trial.ends(dispute) {
+      working.push(Ranked { rank: rank_of(candidate, trial), trial })
+    }
   }
 
-  for Neighbor { position, mismatch } in neighbors(survey, suspect, _ => true) {
-    other = survey.nests[position]
-    move = Move { sighting_id: suspect.id, to_nest_id: other[0].nest }
-    exchange = Exchange { nest_id: suspect.nest, other_nest_id: other[0].nest, from_visit }
-    try_out(edit trials, survey, nest, other, :move(move), mismatch)
-    try_out(edit trials, survey, nest, other, :exchange(exchange), mismatch)
+  working.sort_by(each => each.rank)
+  Suggestion {
+    problem: :disputed,
+    nest_id: dispute.suspect.nest,
+    sighting_id: dispute.suspect.id,
+    conflict: dispute.conflict,
+    remedies: first_distinct(working),
+  }
+}
+
+// `rival` is the sighting that the conflict names.
+data Dispute { suspect: Sighting, conflict: Conflict, rival: Sighting }
+
+// Only a nest's earliest dispute is looked at, since the later ones often have the same cause.
+fn earliest_dispute(nest: [Sighting], tolerance: Tolerance) -> Dispute? {
+  suspect = try nest.filter(each => each.status == :disputed).min_by(each => each.seen.day)
+  at = nest.find(suspect) else panic("it came from this nest")
+  conflict = history.conflict_of(nest, at, tolerance) else panic("it would have been accepted")
+  rival =
+    nest.first_where(each => each.id == conflict.other_id) else panic("a conflict is within a nest")
+  Dispute { suspect, conflict, rival }
+}
+
+// What may have gone wrong, with the likeliest first. A remedy that rests on one of the first three
+// takes two sightings for the same nest, so it has their mismatch.
+type Cause =
+  | entered_twice
+  | suspect_is_a_neighbor
+  | rival_is_a_neighbor
+  | suspect_was_misread
+  | rival_was_misread
+  | number_was_reused
+  | suspect_is_a_new_nest
+  | unknown
+
+data Candidate { cause: Cause, repair: Repair, mismatch: Int? = none, neighbor: Neighbor? = none }
+
+// The repairs that are worth trying. Their order here doesn't matter.
+fn candidates_for(survey: Survey, dispute: Dispute) -> List<Candidate> {
+  claim every candidate in result {
+    keeps_promises_of_a_remedy(survey, candidate.repair, dispute.suspect.seen.day)
+  }
+
+  Dispute { suspect, rival, .. } = dispute
+  from_visit = Date.from_day_number(max(suspect.seen.day, rival.seen.day))
+  var all: List<Candidate> = [
+    rejection_of(dispute, survey.tolerance),
+    Candidate {
+      cause: :number_was_reused,
+      repair: :cut(Cut { nest_id: suspect.nest, from_visit }),
+    },
+    Candidate { cause: :suspect_is_a_new_nest, repair: :move(Move { sighting_id: suspect.id }) },
+  ]
+
+  if may_have_drifted(suspect.seen, rival.seen, survey.tolerance) {
+    all.push(Candidate {
+      cause: :suspect_was_misread,
+      repair: :vouch(Chosen { sighting_id: suspect.id }),
+    })
+
+    all.push(Candidate {
+      cause: :rival_was_misread,
+      repair: :vouch(Chosen { sighting_id: rival.id }),
+    })
+  }
+
+  for neighbor in neighbors(survey, suspect, _ => true) {
+    move = Move { sighting_id: suspect.id, to_nest_id: neighbor.nest_id }
+    exchange = Exchange { nest_id: suspect.nest, other_nest_id: neighbor.nest_id, from_visit }
+    all.push(with_neighbor(:suspect_is_a_neighbor, :move(move), neighbor))
+    all.push(with_neighbor(:suspect_is_a_neighbor, :exchange(exchange), neighbor))
   }
 
   // The sighting that holds the visit may be a neighbor's, which just happened to be entered first.
   if rival.seen.day == suspect.seen.day and rival.status == :accepted {
-    for Neighbor { position, mismatch } in neighbors(survey, rival, _ => true) {
-      invariant every trial in trials {
-        keeps_promises_of_a_remedy(survey, trial.remedy.repair, suspect.seen.day)
-      }
-
-      other = survey.nests[position]
-      move = Move { sighting_id: rival.id, to_nest_id: other[0].nest }
-      try_out(edit trials, survey, nest, other, :move(move), mismatch)
+    for neighbor in neighbors(survey, rival, _ => true) {
+      move = Move { sighting_id: rival.id, to_nest_id: neighbor.nest_id }
+      all.push(with_neighbor(:rival_is_a_neighbor, :move(move), neighbor))
     }
   }
 
-  // Either of the two may have the bad reading.
-  if may_have_drifted(suspect.seen, rival.seen, survey.tolerance) {
-    try_out(edit trials, survey, nest, [], :vouch(Chosen { sighting_id: suspect.id }))
-    try_out(edit trials, survey, nest, [], :vouch(Chosen { sighting_id: rival.id }))
-  }
+  all
+}
 
-  try_out(edit trials, survey, nest, [], :cut(Cut { nest_id: suspect.nest, from_visit }))
-  try_out(edit trials, survey, nest, [], :move(Move { sighting_id: suspect.id }))
-  try_out(edit trials, survey, nest, [], rejection)
+fn with_neighbor(cause: Cause, made: Repair, neighbor: Neighbor) -> Candidate {
+  Candidate { cause, repair: made, mismatch: neighbor.mismatch, neighbor }
+}
 
-  trials.retain(
-    trial => trial.remedy.settles > 0
-      and not trial.after.any(each => each.id == suspect.id and each.status == :disputed)
-  )
-  trials.sort_by(trial => (-trial.remedy.settles, trial.mismatch))
-  Suggestion {
-    problem: :disputed,
-    nest_id: suspect.nest,
-    sighting_id: suspect.id,
-    conflict,
-    remedies: best_of(trials),
+fn rejection_of(dispute: Dispute, tolerance: Tolerance) -> Candidate {
+  Dispute { suspect, rival, .. } = dispute
+  rejection = Repair.reject(Chosen { sighting_id: suspect.id })
+  if is_copy(suspect.seen, rival.seen, tolerance) {
+    Candidate {
+      cause: :entered_twice,
+      repair: rejection,
+      mismatch: mismatch_of(suspect.seen, rival.seen),
+    }
+  } else {
+    Candidate { cause: :unknown, repair: rejection }
   }
 }
 
@@ -124,6 +175,48 @@ fn may_have_drifted(a: Observation, b: Observation, tolerance: Tolerance) -> Boo
   a.point.squared_distance(b.point) <= (2 * tolerance.distance).pow(2)
 }
 
+fn Trial.ends(self, dispute: Dispute) -> Bool {
+  @remedy.settles > 0
+    and not @after.any(each => each.id == dispute.suspect.id and each.status == :disputed)
+}
+
+// ## The order of a dispute's remedies
+
+type Rank = (Int, Bool, Int, Int, Int, Bool)
+data Ranked { rank: Rank, trial: Trial }
+
+// The lowest comes first, and each line only breaks the ties of those above it.
+fn rank_of(candidate: Candidate, trial: Trial) -> Rank {
+  (
+    -trial.remedy.settles,                // the remedy that settles the most
+    candidate.mismatch is none,           // one that takes two sightings for the same nest
+    candidate.mismatch else 0,            // among those, the closest match
+    Int(candidate.cause),                 // the likeliest cause
+    candidate.neighbor?.position else 0,  // among those with a neighbor, the oldest nest
+    candidate.repair is :exchange(_),     // a move before an exchange
+  )
+}
+
+// A remedy is left out if it does just what an earlier one does.
+fn first_distinct(in_order: [Ranked]) -> List<Remedy> {
+  claim result.size <= most_remedies
+  claim every remedy in result {
+    any each in in_order { each.trial.remedy == remedy }
+  }
+
+  var remedies = List<Remedy>()
+  for at, each in in_order {
+    if remedies.size == most_remedies { break }
+    if in_order[..at].all(earlier => earlier.trial.after != each.trial.after) {
+      remedies.push(each.trial.remedy)
+    }
+  }
+
+  remedies
+}
+
+// ## Renumberings
+
 fn for_renumbering(survey: Survey, nest: [Sighting]) -> Suggestion? {
   claim if result is some(suggestion) { keeps_every_promise(survey, nest, suggestion) }
 
@@ -133,30 +226,23 @@ fn for_renumbering(survey: Survey, nest: [Sighting]) -> Suggestion? {
   last_complete = try survey.complete_days.last()
   if last_complete < first.seen.day { return none }
 
-  var trials = List<Trial>()
-  for Neighbor { position, .. } in neighbors(
-    survey,
-    first,
-    other => went_missing(other, first.seen.day),
-  ) {
-    invariant every trial in trials {
-      keeps_promises_of_a_remedy(survey, trial.remedy.repair, first.seen.day)
+  var joins = List<Remedy>()
+  for neighbor in neighbors(survey, first, other => went_missing(other, first.seen.day)) {
+    invariant every remedy in joins {
+      keeps_promises_of_a_remedy(survey, remedy.repair, first.seen.day)
     }
 
-    other = survey.nests[position]
-    try_out(edit trials, survey, nest, other, :join(Join {
-      nest_id: other[0].nest,
-      other_nest_id: first.nest,
-    }))
+    join = Join { nest_id: neighbor.nest_id, other_nest_id: first.nest }
+    if try_out(survey, nest, neighbor, :join(join)) is some(trial) { joins.push(trial.remedy) }
   }
 
-  if trials.is_empty() { return none }
+  if joins.is_empty() { return none }
   Suggestion {
     problem: :renumbered,
     nest_id: first.nest,
     sighting_id: first.id,
     conflict: none,
-    remedies: best_of(trials),
+    remedies: joins.first_items(most_remedies),
   }
 }
 
@@ -164,6 +250,8 @@ fn went_missing(nest: [Sighting], day: DayNumber) -> Bool {
   nest.any(each => each.status == :accepted and each.seen.day < day)
     and not nest.any(each => each.status == :accepted and each.seen.day == day)
 }
+
+// ## Gaps
 
 fn for_return(survey: Survey, nest: [Sighting]) -> Suggestion? {
   claim if result is some(suggestion) { keeps_every_promise(survey, nest, suggestion) }
@@ -178,63 +266,45 @@ fn for_return(survey: Survey, nest: [Sighting]) -> Suggestion? {
 
   suspect = try gap.first_end(nest, survey.complete_days)
   from_visit = Date.from_day_number(suspect.seen.day)
-
-  var trials = List<Trial>()
-  try_out(edit trials, survey, nest, [], :cut(Cut { nest_id: suspect.nest, from_visit }))
-  if trials.is_empty() { return none }
+  trial = try try_out(survey, nest, none, :cut(Cut { nest_id: suspect.nest, from_visit }))
   Suggestion {
     problem: :returned,
     nest_id: suspect.nest,
     sighting_id: suspect.id,
     conflict: none,
-    remedies: best_of(trials),
+    remedies: [trial.remedy],
   }
 }
 
 // ## Trying a repair
 
-data Trial { remedy: Remedy, mismatch: Int, after: List<Sighting> }
+data Trial { remedy: Remedy, after: List<Sighting> }
 
-// Adds a trial unless the repair would be refused, or does just what an earlier one did. A repair
-// that doesn't rest on two sightings being alike counts as the worst of matches.
-fn try_out(
-  edit trials: List<Trial>,
-  survey: Survey,
-  nest: [Sighting],
-  other: [Sighting],
-  candidate: Repair,
-  mismatch: Int = Int.max_value(),
-) {
-  claim every trial in trials { trial.remedy.repair == candidate or (old trials).has(trial) }
-  claim trials.size <= (old trials).size + 1
+// Returns none if the repair would be refused. `neighbor` is the other nest that it names, if any.
+fn try_out(survey: Survey, nest: [Sighting], neighbor: Neighbor?, made: Repair) -> Trial? {
+  claim if result is some(trial) { trial.remedy.repair == made }
 
-  if candidate.needs_new_nest() and survey.nests.size >= Quota.nests_per_site.most { return }
+  if made.needs_new_nest() and survey.nests.size >= Quota.nests_per_site.most { return none }
 
-  before = nest + other
-  after = repair.apply(
-    before, candidate, repair.no_nest, survey.tolerance,
-  ) catch repair.Refusal(_) {
-    return
+  before = if neighbor is some(other) { nest + survey.nests[other.position] } else { copy nest }
+  after = repair.apply(before, made, repair.no_nest, survey.tolerance) catch repair.Refusal(_) {
+    return none
   }
 
   is_too_long =
     after.group_by(each => each.nest).any((_, all) => all.size > Quota.sightings_per_nest.most)
-  if is_too_long or trials.any(trial => trial.after == after) { return }
+  if is_too_long { return none }
 
   settles = count_disputed(before) - count_disputed(after)
-  trials.push(Trial { remedy: Remedy { repair: candidate, settles }, mismatch, after })
+  Trial { remedy: Remedy { repair: made, settles }, after }
 }
 
 fn count_disputed(all: [Sighting]) -> Int { all.count(each => each.status == :disputed) }
 
-fn best_of(trials: [Trial]) -> List<Remedy> {
-  trials.first_items(most_remedies).map(trial => trial.remedy)
-}
-
 // ## Finding the nests that a sighting could be of
 
 // `position` is the nest's among the survey's.
-data Neighbor { position: Int, mismatch: Int }
+data Neighbor { nest_id: Int, position: Int, mismatch: Int }
 
 // Returns the other nests that were seen at about the same place and time as `suspect`, with the
 // closest match first, and on a tie the older nest.
@@ -246,6 +316,7 @@ fn neighbors(
   claim every neighbor in result {
     0 <= neighbor.position < survey.nests.size
       and was_seen_near_in_visits(survey, survey.nests[neighbor.position], suspect.seen.day)
+      and survey.nests[neighbor.position][0].nest == neighbor.nest_id
   }
 
   // A nest that matches is only left out if five others are in.
@@ -271,6 +342,7 @@ fn neighbors(
     invariant every neighbor in found {
       0 <= neighbor.position < survey.nests.size
         and was_seen_near_in_visits(survey, survey.nests[neighbor.position], day)
+        and survey.nests[neighbor.position][0].nest == neighbor.nest_id
     }
 
     invariant every at, passed in survey.nests[..index] {
@@ -286,7 +358,8 @@ fn neighbors(
     is_close = survey.tolerance.allows_distance(nearest, suspect.seen)
       and survey.tolerance.allows_heights(nearest, suspect.seen)
     if is_close and is_wanted(other) {
-      found.push(Neighbor { position: index, mismatch: mismatch_of(nearest, suspect.seen) })
+      mismatch = mismatch_of(nearest, suspect.seen)
+      found.push(Neighbor { nest_id: other[0].nest, position: index, mismatch })
     }
   }
 

@@ -25,7 +25,7 @@ import ./sites
 
 // What's saved is worked out from sightings that the transaction loaded after it locked their site.
 // At read committed, any that were loaded before that could be stale.
-claim before records.save(_, locked, before, _, _) inside db.change {
+claim before records.save(_, locked, before, _) inside db.change {
   (after access.lock_site(_, _, _) returned _ { records.of_nests called })
     and last records.of_nests(_, site_id, _) returned stored
     and site_id == locked.id
@@ -33,7 +33,7 @@ claim before records.save(_, locked, before, _, _) inside db.change {
 }
 
 // It keeps their observations, and keeps the rules under that site's own limits.
-claim before records.save(_, locked, before, after, _) inside db.change {
+claim before records.save(_, locked, before, after) inside db.change {
   history.has_same_observations(before, after) and any sites.find(_, site_id) returned site {
     site_id == locked.id
       and history.has_no_needless_dispute(after, site.tolerance())
@@ -44,7 +44,7 @@ claim before records.save(_, locked, before, after, _) inside db.change {
 }
 
 // A sighting only becomes vouched by a repair that vouches for it.
-claim before records.save(_, _, before, after, _) inside db.change {
+claim before records.save(_, _, before, after) inside db.change {
   before.size == after.size and every at in 0..after.size {
     if after[at].status == :vouched and before[at].status != :vouched {
       any repair.apply(_, made, _, _) returned _ {

@@ -4,7 +4,8 @@ import json { Json }
 import time { Date }
 import ./history { Decay, Sighting, Status }
 import ./place { Point }
-import ./repair { Exchange, Move, Repair }
+import ./repair { Exchange, Move }
+import ./review { Posted }
 
 // ## The rules of a history
 
@@ -122,7 +123,7 @@ pub fn Model.enter(edit self, sighting: Sighting, number: Int) {
 
 pub type Verdict = made | pointless | contradictory
 
-pub fn Model.repair(edit self, wanted: Repair, new_nest: Int) -> Verdict {
+pub fn Model.repair(edit self, wanted: Posted, new_nest: Int) -> Verdict {
   if wanted is :mark(chosen) | :unmark(chosen) {
     if @marked.has(chosen.sighting_id) == (wanted is :mark(_)) { return :pointless }
     @marked.retain(id => id != chosen.sighting_id)
@@ -150,7 +151,7 @@ pub fn Model.repair(edit self, wanted: Repair, new_nest: Int) -> Verdict {
   :made
 }
 
-fn repaired(sighting: Sighting, wanted: Repair, new_nest: Int) -> Sighting {
+fn repaired(sighting: Sighting, wanted: Posted, new_nest: Int) -> Sighting {
   Sighting { id, nest, status, seen } = sighting
   day = Date.from_day_number(seen.day)
   match wanted {

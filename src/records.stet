@@ -102,8 +102,8 @@ pub fn remove_empty_nests(edit tx: Tx, site: LockedSite, ids: [Int]) {
 }
 
 // Saves the nest and the status of each sighting whose place in `after` differs from `before`. The
-// lists have to hold the whole of each nest. Those that change nests get `mark`, unless it's none.
-pub fn save(edit tx: Tx, site: LockedSite, before: [Sighting], after: [Sighting], mark: Bool?) {
+// lists have to hold the whole of each nest.
+pub fn save(edit tx: Tx, site: LockedSite, before: [Sighting], after: [Sighting]) {
   require before.size == after.size
   claim if succeeds {
     every sighting in after { after.count(each => each.nest == sighting.nest) <= 250 }
@@ -115,19 +115,14 @@ pub fn save(edit tx: Tx, site: LockedSite, before: [Sighting], after: [Sighting]
 
   for at, sighting in after {
     if sighting == before[at] { continue }
-    new_mark = if sighting.nest == before[at].nest { none } else { mark }
     tx.must_change("""
-      update {site.sightings()}
-      set nest_id = {sighting.nest}, status = {sighting.status},
-        was_slip = coalesce({new_mark}, was_slip)
+      update {site.sightings()} set nest_id = {sighting.nest}, status = {sighting.status}
       where id = {sighting.id}
       """)
   }
 }
 
-// Returns false if the sighting was so already.
-pub fn set_mark(edit tx: Tx, site: LockedSite, id: Int, was_slip: Bool) -> Bool {
-  tx.execute_and_count(
-    "update {site.sightings()} set was_slip = {was_slip} where id = {id} and was_slip <> {was_slip}"
-  ) == 1
+pub fn set_marks(edit tx: Tx, site: LockedSite, ids: [Int], was_slip: Bool) {
+  if ids.is_empty() { return }
+  tx.execute("update {site.sightings()} set was_slip = {was_slip} where id = any({ids})")
 }

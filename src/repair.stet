@@ -1,4 +1,5 @@
-// The repairs that a reviewer can make, and what each does to a list of sightings.
+// The repairs that change histories, and what each does to a list of sightings. What they do to
+// marks is in src/review.stet, since a Sighting doesn't have its mark.
 import json { Json }
 import time { Date }
 import ./history { Conflict, Sighting, Status, Tolerance, is_sound }
@@ -12,8 +13,6 @@ pub type Repair =
   | reject(Chosen)
   | restore(Chosen)
   | vouch(Chosen)
-  | mark(Chosen)
-  | unmark(Chosen)
 
 pub Repair is Json { tag = :member("kind") }
 
@@ -46,17 +45,7 @@ pub fn Repair.first_visit(self) -> Date? {
   match self {
     :cut(cut) => cut.from_visit
     :exchange(pair) => pair.from_visit
-    :join(_) | :move(_) | :reject(_) | :restore(_) | :vouch(_) | :mark(_) | :unmark(_) => none
-  }
-}
-
-// Whether the sightings that it puts in another nest are then marked as slips. With none, each
-// stays as it was.
-pub fn Repair.mark_for_moved(self) -> Bool? {
-  match self {
-    :exchange(pair) => pair.was_slip
-    :move(move) => move.was_slip
-    :join(_) | :cut(_) | :reject(_) | :restore(_) | :vouch(_) | :mark(_) | :unmark(_) => none
+    :join(_) | :move(_) | :reject(_) | :restore(_) | :vouch(_) => none
   }
 }
 
@@ -205,14 +194,6 @@ pub proof fn a_slip_is_repaired_alike(
   prove reconnect(all, with_slip(repair, was_slip), new_nest) == reconnect(all, repair, new_nest)
 }
 
-// The rules let any sighting be marked or unmarked, and no nest, status or observation changes.
-pub proof fn marking_changes_no_history(all: [Sighting], at: Size, tolerance: Tolerance) {
-  require is_sound(all, tolerance), history.has_no_needless_dispute(all, tolerance), at < all.size
-
-  claim apply(all, :mark(Chosen { sighting_id: all[at].id }), no_nest, tolerance) == all
-  claim apply(all, :unmark(Chosen { sighting_id: all[at].id }), no_nest, tolerance) == all
-}
-
 // A repair that's made in one of two such surveys is made in the other, and they still look alike.
 pub proof fn a_repair_looks_alike(
   here: [Sighting],
@@ -280,7 +261,6 @@ fn reconnect_one(sighting: Sighting, repair: Repair, new_nest: Int) -> Sighting 
     :reject(chosen) => if sighting.id == chosen.sighting_id { status = :rejected }
     :restore(chosen) => if sighting.id == chosen.sighting_id { status = :disputed }
     :vouch(chosen) => if sighting.id == chosen.sighting_id { status = :vouched }
-    :mark(_) | :unmark(_) => {}  // A Sighting doesn't have its mark.
   }
 
   Sighting { ..sighting, nest, status }
@@ -321,10 +301,6 @@ fn mistake_in(repair: Repair, all: [Sighting]) -> Refusal? {
     :vouch(Chosen { sighting_id }) => {
       chosen = all.first_where(each => each.id == sighting_id) else return :not_found
       chosen.status != :vouched
-    }
-    :mark(Chosen { sighting_id }) | :unmark(Chosen { sighting_id }) => {
-      if not all.any(each => each.id == sighting_id) { return :not_found }
-      true  // Only its stored record can say otherwise.
     }
   }
 

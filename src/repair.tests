@@ -138,8 +138,6 @@ test "a repair can only name what's there" {
     reject(7),
     restore(7),
     vouch(7),
-    Repair.mark(Chosen { sighting_id: 7 }),
-    Repair.unmark(Chosen { sighting_id: 7 }),
   )
   expect after([sighting(1, 1, 10), sighting(2, 1, 20)], repair) fails :not_found
 }

@@ -9,8 +9,8 @@ import server/row
 import server/verbs { Verbs }
 import ./access { LockedSite, Reviewer }
 import ./history { Sighting, Status }
-import ./records
-import ./repair { Refusal, Repair }
+import ./records { Record }
+import ./repair { Chosen, Cut, Exchange, Join, Move, Refusal, Repair }
 import ./sites
 
 pub fn add_routes(edit router: http.Router<Text>) {
@@ -18,10 +18,50 @@ pub fn add_routes(edit router: http.Router<Text>) {
   router.query("GET /sites/:site_id/repairs", list_repairs)
 }
 
+// ## What each kind of repair changes
+
+// What a reviewer posts. The last two change no history, so they aren't Repairs, and can be neither
+// checked by the rules nor suggested.
+pub type Posted =
+  | join(Join)
+  | cut(Cut)
+  | exchange(Exchange)
+  | move(Move)
+  | reject(Chosen)
+  | restore(Chosen)
+  | vouch(Chosen)
+  | mark(Chosen)
+  | unmark(Chosen)
+
+pub Posted is Json { tag = :member("kind") }
+
+type Effect = on_histories(Repair, Marks) | on_one_mark(sighting_id: Int, was_slip: Bool)
+
+// Either every mark is kept, or it's set on each sighting that goes to another nest.
+type Marks = kept | set_on_moved(was_slip: Bool)
+
+fn Posted.effect(self) -> Effect {
+  claim if result is :on_histories(:vouch(chosen), _) { self == :vouch(chosen) }
+
+  match self {
+    :join(join) => :on_histories(:join(join), :kept)
+    :cut(cut) => :on_histories(:cut(cut), :kept)
+    :exchange(pair) => :on_histories(:exchange(pair), :set_on_moved(pair.was_slip))
+    :move(move) => :on_histories(:move(move), :set_on_moved(move.was_slip))
+    :reject(chosen) => :on_histories(:reject(chosen), :kept)
+    :restore(chosen) => :on_histories(:restore(chosen), :kept)
+    :vouch(chosen) => :on_histories(:vouch(chosen), :kept)
+    :mark(chosen) => :on_one_mark(chosen.sighting_id, was_slip: true)
+    :unmark(chosen) => :on_one_mark(chosen.sighting_id, was_slip: false)
+  }
+}
+
+// ## The log
+
 data Placement is Json { nest_id: Int, status: Status }
 data Change is Json { sighting_id: Int, before: Placement, after: Placement }
 
-data Outcome { repair: Repair, changes: List<Change> }
+data Outcome { repair: Posted, changes: List<Change> }
 Outcome is Json { is_saved = true }
 
 data Logged is Row { id: Int, reviewer_id: Int, made_at: Moment, outcome: json.AsText<Outcome> }
@@ -30,7 +70,7 @@ data LoggedView is Json {
   id: Int,
   reviewer_id: Int,
   made_at: Moment,
-  repair: Repair,
+  repair: Posted,
   changes: List<Change>,
 }
 
@@ -39,28 +79,43 @@ fn Logged.view(self) -> LoggedView {
   LoggedView { id: @id, reviewer_id: @reviewer_id, made_at: @made_at, repair: made, changes }
 }
 
+fn list_repairs(
+  reviewer: Reviewer,
+  edit tx: Tx,
+  site_id: Int,
+  paging: owned.Wanted<100>,
+) -> Page<LoggedView> {
+  _ = sites.find(edit tx, site_id)
+  page = tx.page<Logged>(access.repairs(reviewer, site_id), "id", paging.page())
+  Page { items: page.items.map(logged => logged.view()), next: page.next }
+}
+
+// ## Making a repair
+
 fn make_repair(
   reviewer: Reviewer,
   edit tx: Tx,
   site_id: Int,
-  wanted: Repair,
+  wanted: Posted,
 ) -> Created<LoggedView> {
-  site = access.lock_site(edit tx, reviewer.caller, site_id)
-  tolerance = sites.find(edit tx, site_id).tolerance()
-  if wanted.first_visit() is some(day) { sites.require_visit(edit tx, site_id, day) }
-
-  nest_ids = nests_touched(edit tx, site, wanted)
-  before = records.to_sightings(records.of_nests(edit tx, site_id, nest_ids))
-  new_nest = if wanted.needs_new_nest() { records.add_nest(edit tx, site) } else { repair.no_nest }
-  after = repair.apply(before, wanted, new_nest, tolerance) catch refusal { fail explain(refusal) }
-  records.save(edit tx, site, before, after, wanted.mark_for_moved())
-  records.remove_empty_nests(edit tx, site, nest_ids)
-  if wanted is :mark(chosen) | :unmark(chosen) {
-    has_changed = records.set_mark(edit tx, site, chosen.sighting_id, was_slip: wanted is :mark(_))
-    if not has_changed { fail explain(:changes_nothing) }
+  // The rules aren't asked whether a mark may change, and no nest or status changes with it.
+  claim if wanted is :mark(_) | :unmark(_) {
+    repair.apply never called
+      and records.save never called
+      and records.add_nest never called
+      and records.remove_empty_nests never called
   }
 
-  outcome = json.AsText(Outcome { repair: wanted, changes: changes_between(before, after) })
+  site = access.lock_site(edit tx, reviewer.caller, site_id)
+  changes: List<Change> = match wanted.effect() {
+    :on_histories(made, marks) => change_histories(edit tx, site, made, marks)
+    :on_one_mark(sighting_id, was_slip) => {
+      change_mark(edit tx, site, sighting_id, was_slip)
+      []
+    }
+  }
+
+  outcome = json.AsText(Outcome { repair: wanted, changes })
   Created(
     row.required(tx.execute_one<Logged>("""
       insert into {site.repairs()} (site_id, reviewer_id, outcome)
@@ -70,23 +125,52 @@ fn make_repair(
   )
 }
 
+fn change_histories(edit tx: Tx, site: LockedSite, wanted: Repair, marks: Marks) -> List<Change> {
+  tolerance = sites.find(edit tx, site.id).tolerance()
+  if wanted.first_visit() is some(day) { sites.require_visit(edit tx, site.id, day) }
+
+  nest_ids = nests_touched(edit tx, site, wanted)
+  stored = records.of_nests(edit tx, site.id, nest_ids)
+  before = records.to_sightings(stored)
+  new_nest = if wanted.needs_new_nest() { records.add_nest(edit tx, site) } else { repair.no_nest }
+  after = repair.apply(before, wanted, new_nest, tolerance) catch refusal { fail explain(refusal) }
+  records.save(edit tx, site, before, after)
+  records.remove_empty_nests(edit tx, site, nest_ids)
+
+  if marks is :set_on_moved(was_slip) {
+    var ids = List<Int>()
+    for at, record in stored {
+      if after[at].nest != record.nest_id and record.was_slip != was_slip { ids.push(record.id) }
+    }
+
+    records.set_marks(edit tx, site, ids, was_slip)
+  }
+
+  changes_between(before, after)
+}
+
+fn change_mark(edit tx: Tx, site: LockedSite, sighting_id: Int, was_slip: Bool) {
+  if find(edit tx, site, sighting_id).was_slip == was_slip { fail explain(:changes_nothing) }
+  records.set_marks(edit tx, site, [sighting_id], was_slip)
+}
+
 fn nests_touched(edit tx: Tx, site: LockedSite, wanted: Repair) -> List<Int> {
   match wanted {
     :join(join) => [join.nest_id, join.other_nest_id]
     :cut(cut) => [cut.nest_id]
     :exchange(pair) => [pair.nest_id, pair.other_nest_id]
     :move(move) => {
-      source = nest_of(edit tx, site, move.sighting_id)
+      source = find(edit tx, site, move.sighting_id).nest_id
       if move.to_nest_id is some(target) { [source, target] } else { [source] }
     }
-    :reject(chosen) | :restore(chosen) | :vouch(chosen) | :mark(chosen) | :unmark(chosen) => [
-      nest_of(edit tx, site, chosen.sighting_id),
+    :reject(chosen) | :restore(chosen) | :vouch(chosen) => [
+      find(edit tx, site, chosen.sighting_id).nest_id,
     ]
   }
 }
 
-fn nest_of(edit tx: Tx, site: LockedSite, sighting_id: Int) -> Int {
-  tx.one<Int>("select nest_id from {access.sightings(site.id)} where id = {sighting_id}")
+fn find(edit tx: Tx, site: LockedSite, sighting_id: Int) -> Record {
+  tx.one<Record>("select * from {access.sightings(site.id)} where id = {sighting_id}")
     else fail explain(:not_found)
 }
 
@@ -111,15 +195,4 @@ fn changes_between(before: [Sighting], after: [Sighting]) -> List<Change> {
       after: Placement { nest_id: after[at].nest, status: after[at].status },
     })
     .filter(change => change.before != change.after)
-}
-
-fn list_repairs(
-  reviewer: Reviewer,
-  edit tx: Tx,
-  site_id: Int,
-  paging: owned.Wanted<100>,
-) -> Page<LoggedView> {
-  _ = sites.find(edit tx, site_id)
-  page = tx.page<Logged>(access.repairs(reviewer, site_id), "id", paging.page())
-  Page { items: page.items.map(logged => logged.view()), next: page.next }
 }

@@ -69,7 +69,6 @@ pub fn in_words(made: Repair, with_dates: Bool = false) -> Text {
     :reject(chosen) => "reject {chosen.sighting_id}"
     :restore(chosen) => "restore {chosen.sighting_id}"
     :vouch(chosen) => "vouch {chosen.sighting_id}"
-    :mark(_) | :unmark(_) => panic("they're never suggested")
   }
 }
 

@@ -55,7 +55,7 @@ fn add_sighting(observer: Observer, edit tx: Tx, site_id: Int, new: NewSighting)
   before = records.to_sightings(records.of_nests(edit tx, site_id, [nest_id]))
   var after = copy before
   history.settle(edit after, tolerance)
-  records.save(edit tx, site, before, after, mark: none)
+  records.save(edit tx, site, before, after)
 
   at = after.find_where(sighting => sighting.id == id) else panic("it was just added to this nest")
   Created(Filed {

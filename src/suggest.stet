@@ -411,7 +411,6 @@ spec fn keeps_every_promise(survey: Survey, nest: [Sighting], suggestion: Sugges
 spec fn keeps_promises_of_a_remedy(survey: Survey, made: Repair, day: Int) -> Bool {
   partner_is_near_in_visits(survey, made, day)
     and not joins_before_visit_is_complete(survey, made, day)
-    and made is not :mark(_) | :unmark(_)
 }
 
 // Whether the nest that a repair gives a sighting to, if it names one, was seen near that day.
@@ -420,7 +419,7 @@ spec fn partner_is_near_in_visits(survey: Survey, made: Repair, day: Int) -> Boo
     :join(join) => join.nest_id
     :exchange(pair) => pair.other_nest_id
     :move(move) => move.to_nest_id
-    :cut(_) | :reject(_) | :restore(_) | :vouch(_) | :mark(_) | :unmark(_) => none
+    :cut(_) | :reject(_) | :restore(_) | :vouch(_) => none
   }
 
   if partner is some(id) {

@@ -7,7 +7,8 @@ import server/test_db
 import ../history { Sighting, Status }
 import ../model { Model }
 import ../place { Coordinates }
-import ../repair { Chosen, Cut, Exchange, Join, Move, Repair }
+import ../repair { Chosen, Cut, Exchange, Join, Move }
+import ../review { Posted }
 import ../samples { Drawn, SmallDay, SmallNest, Step, meters_along, meters_high }
 import ../sites { Meters }
 import ./helpers {
@@ -64,7 +65,7 @@ fn enter_in_both(edit site: Model, drawn: Drawn) {
   expect reply.text_at("status") == site.sightings[site.sightings.size - 1].status.name
 }
 
-fn repair_both(edit site: Model, wanted: Repair) {
+fn repair_both(edit site: Model, wanted: Posted) {
   (before, reply) = (copy site.sightings, make_repair(json.encode(wanted)))
   last_id = test_db.rows("select last_value from nest_id_seq")[0][0]?.to_int()
   match site.repair(wanted, new_nest: last_id else panic("it's a number")) {
@@ -221,7 +222,7 @@ test "whatever was repaired, a correction goes to the nest of the sighting that 
       )
       if twins.any(each => each.nest != wrong.nest) { continue }
 
-      rejection = Repair.reject(Chosen { sighting_id: wrong.id })
+      rejection = Posted.reject(Chosen { sighting_id: wrong.id })
       day = time.Date.from_day_number(wrong.seen.day).month - 1
       if rejects_first { repair_both(edit site, rejection) }
       enter_in_both(edit site, Drawn { ..corrected, nest: number, day })

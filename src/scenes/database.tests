@@ -8,8 +8,8 @@ import server/test_db
 import ../database
 import ../history { Decay }
 import ./helpers {
-  Seen, add_site, admin, enter, make_repair, move, nest_with_249_sightings, placements, refusal_of,
-  vouch, with_server, with_stored,
+  Seen, add_site, admin, enter, make_repair, mark, move, nest_with_249_sightings, placements,
+  refusal_of, unmark, vouch, with_server, with_stored,
 }
 
 with scenarios, Keys, KeyChecks = helpers.server_keys()
@@ -153,4 +153,21 @@ test "a sighting that was stored before there was vouching can be vouched for" {
       and refusal_of(make_repair(vouch(1))) == "409 same_visit"
     expect admin().get("/sites/1/repairs").int_at("items.size") == 2
   })
+}
+
+const marking_from_an_older_build: Sql = """
+  insert into repair (site_id, reviewer_id, outcome) values
+    (1, 1, '\{"repair":\{"kind":"mark","sighting_id":1},"changes":[]}'),
+    (1, 1, '\{"repair":\{"kind":"unmark","sighting_id":1},"changes":[]}')
+  """
+
+test "a mark and an unmark that an older build logged are still listed" {
+  with_stored(
+    database.Migrations.steps,
+    [nest_with_249_sightings, marking_from_an_older_build],
+    () => {
+      log = admin().get("/sites/1/repairs")
+      expect log.json_at("items.0.repair") == mark(1) and log.json_at("items.1.repair") == unmark(1)
+    },
+  )
 }

@@ -18,7 +18,7 @@ pub fn add_routes(edit router: http.Router<Text>) {
   router.read("GET /sites", list_sites)
   router.change("POST /sites/:site_id/visits", add_visit)
   router.query("GET /sites/:site_id/visits", list_visits)
-  router.change("PATCH /sites/:site_id/visits/:day", mark_visit)
+  router.change("PATCH /sites/:site_id/visits/:day", set_completion)
 }
 
 // ## Sites
@@ -108,7 +108,7 @@ fn list_visits(_: SignedIn, edit tx: Tx, site_id: Int, paging: owned.Wanted<100>
   tx.page<Visit>(access.visits(site_id), "day", paging.page())
 }
 
-fn mark_visit(
+fn set_completion(
   observer: Observer,
   edit tx: Tx,
   site_id: Int,

@@ -36,6 +36,13 @@ pub inline fn Sighting.is_confirmed(self) -> Bool { @status is :accepted | :vouc
 // How far two sightings of one nest may differ.
 pub data Tolerance { distance: Centimeters, height: Centimeters }
 
+pub type Reason = same_visit | too_far | height_differs | decay_reversed
+pub Reason is Json
+
+// Why a sighting doesn't fit, and the confirmed sighting that it contradicts.
+pub data Conflict { reason: Reason, other_id: Int }
+pub Conflict is Json
+
 // ## The rules
 // These are only for claims. A list may hold the sightings of several nests.
 
@@ -136,14 +143,54 @@ pub proof fn sound_histories_keep_the_rules(
   }
 }
 
-// ## Checking a sighting
+// ## Which conflict is named
+// These are only for claims too.
 
-pub type Reason = same_visit | too_far | height_differs | decay_reversed
-pub Reason is Json
+pub spec fn contradicts(all: [Sighting], at: Int, other: Int, tolerance: Tolerance) -> Bool {
+  0 <= at < all.size
+    and 0 <= other < all.size
+    and other != at
+    and is_confirmed_in(all[other], all[at].nest)
+    and not agree(all, all[at], all[other], tolerance)
+}
 
-// Why a sighting doesn't fit, and the confirmed sighting that it contradicts.
-pub data Conflict { reason: Reason, other_id: Int }
-pub Conflict is Json
+// Whether `all[other]` holds the visit of `all[at]`, and one of them is vouched.
+pub spec fn contests_vouched_visit(all: [Sighting], at: Int, other: Int) -> Bool {
+  0 <= at < all.size
+    and 0 <= other < all.size
+    and other != at
+    and is_confirmed_in(all[other], all[at].nest)
+    and all[other].seen.day == all[at].seen.day
+    and (all[at].status == :vouched or all[other].status == :vouched)
+}
+
+pub spec fn conflict_by_the_rule(all: [Sighting], at: Int, tolerance: Tolerance) -> Conflict? {
+  positions = range_list(0, all.size)
+  if positions.find_where(each => contests_vouched_visit(all, at, each)) is some(rival) {
+    return Conflict { reason: :same_visit, other_id: all[rival].id }
+  }
+
+  other = positions.find_where(each => contradicts(all, at, each, tolerance)) else return none
+  pair_conflict_by_the_rule(all[at], all[other], tolerance)
+}
+
+spec fn pair_conflict_by_the_rule(a: Sighting, b: Sighting, tolerance: Tolerance) -> Conflict {
+  Conflict { reason: reason_by_the_rule(a.seen, b.seen, tolerance), other_id: b.id }
+}
+
+// Why two sightings disagree, given that they do.
+spec fn reason_by_the_rule(a: Observation, b: Observation, tolerance: Tolerance) -> Reason {
+  if a.day == b.day { return :same_visit }
+  if not is_near(a.point, b.point, tolerance) { return :too_far }
+  if -tolerance.height <= a.height - b.height <= tolerance.height {
+    :decay_reversed
+  } else {
+    :height_differs
+  }
+}
+
+// ## Finding a conflict
+// This is the code that carries those rules out.
 
 pub fn Tolerance.allows_distance(self, a: Observation, b: Observation) -> Bool {
   a.point.squared_distance(b.point) <= @distance * @distance
@@ -151,6 +198,75 @@ pub fn Tolerance.allows_distance(self, a: Observation, b: Observation) -> Bool {
 
 pub fn Tolerance.allows_heights(self, a: Observation, b: Observation) -> Bool {
   (a.height - b.height).abs() <= @height
+}
+
+// Returns the first conflict between `all[at]` and the other confirmed sightings of its nest. One
+// over a vouched sighting's visit goes before any other, since a second entry of that sighting
+// would repeat its bad reading.
+pub fn find_conflict(all: [Sighting], at: Size, tolerance: Tolerance) -> Conflict? {
+  require at < all.size
+  claim (result is none) == fits(all, at, tolerance)
+  claim result == conflict_by_the_rule(all, at, tolerance)
+
+  conflict = try find_first_contradiction(all, at, tolerance)
+  rival = find_rival_for_vouched_visit(all, at) else return conflict
+  Conflict { reason: :same_visit, other_id: all[rival].id }
+}
+
+fn find_first_contradiction(all: [Sighting], at: Size, tolerance: Tolerance) -> Conflict? {
+  require at < all.size
+  claim (result is none) == fits(all, at, tolerance)
+  claim result
+    == range_list(0, all.size)
+      .find_where(each => contradicts(all, at, each, tolerance))
+      .map(other => pair_conflict_by_the_rule(all[at], all[other], tolerance))
+
+  Sighting { nest, status, seen, .. } = all[at]
+  stretch = stretch_around(all, nest, seen.day)
+  for index, other in all {
+    invariant every earlier in 0..index { not contradicts(all, at, earlier, tolerance) }
+
+    if index == at or not other.is_confirmed() or other.nest != nest { continue }
+    if (status == :vouched or other.status == :vouched) and other.seen.day != seen.day { continue }
+    if find_reason(seen, stretch, other.seen, tolerance) is some(reason) {
+      prove contradicts(all, at, index, tolerance)
+      prove range_list(0, all.size).find_where(each => contradicts(all, at, each, tolerance))
+        == some(index)
+      return Conflict { reason, other_id: other.id }
+    }
+  }
+
+  none
+}
+
+fn find_rival_for_vouched_visit(all: [Sighting], at: Size) -> Int? {
+  require at < all.size
+  claim result == range_list(0, all.size).find_where(each => contests_vouched_visit(all, at, each))
+
+  Sighting { nest, status, seen, .. } = all[at]
+  for index, other in all {
+    invariant every earlier in 0..index { not contests_vouched_visit(all, at, earlier) }
+
+    if other.seen.day != seen.day or other.nest != nest or index == at { continue }
+    if other.status == :vouched or (status == :vouched and other.is_confirmed()) { return index }
+  }
+
+  none
+}
+
+fn find_reason(
+  seen: Observation,
+  stretch: Stretch,
+  other: Observation,
+  tolerance: Tolerance,
+) -> Reason? {
+  if seen.day == other.day { return :same_visit }
+  if not tolerance.allows_distance(seen, other) { return :too_far }
+  if not tolerance.allows_heights(seen, other) { return :height_differs }
+
+  (earlier, later) = if other.day < seen.day { (other, seen) } else { (seen, other) }
+  may_be_fresher = later.was_rebuilt or other.day < stretch.start or other.day >= stretch.end
+  if Int(later.decay) < Int(earlier.decay) and not may_be_fresher { :decay_reversed } else { none }
 }
 
 // The days around a sighting in which its nest wasn't rebuilt. It starts on the day of the last
@@ -177,118 +293,6 @@ fn stretch_around(all: [Sighting], nest: Int, day: DayNumber) -> Stretch {
   }
 
   Stretch { start, end }
-}
-
-fn disagreement(
-  seen: Observation,
-  stretch: Stretch,
-  other: Observation,
-  tolerance: Tolerance,
-) -> Reason? {
-  if seen.day == other.day { return :same_visit }
-  if not tolerance.allows_distance(seen, other) { return :too_far }
-  if not tolerance.allows_heights(seen, other) { return :height_differs }
-
-  (earlier, later) = if other.day < seen.day { (other, seen) } else { (seen, other) }
-  may_be_fresher = later.was_rebuilt or other.day < stretch.start or other.day >= stretch.end
-  if Int(later.decay) < Int(earlier.decay) and not may_be_fresher { :decay_reversed } else { none }
-}
-
-pub spec fn contradicts(all: [Sighting], at: Int, other: Int, tolerance: Tolerance) -> Bool {
-  0 <= at < all.size
-    and 0 <= other < all.size
-    and other != at
-    and is_confirmed_in(all[other], all[at].nest)
-    and not agree(all, all[at], all[other], tolerance)
-}
-
-// Whether `all[other]` holds the visit of `all[at]`, and one of them is vouched.
-pub spec fn contests_vouched_visit(all: [Sighting], at: Int, other: Int) -> Bool {
-  0 <= at < all.size
-    and 0 <= other < all.size
-    and other != at
-    and is_confirmed_in(all[other], all[at].nest)
-    and all[other].seen.day == all[at].seen.day
-    and (all[at].status == :vouched or all[other].status == :vouched)
-}
-
-// Why two sightings disagree, given that they do.
-spec fn reason_between(a: Observation, b: Observation, tolerance: Tolerance) -> Reason {
-  if a.day == b.day { return :same_visit }
-  if not is_near(a.point, b.point, tolerance) { return :too_far }
-  if -tolerance.height <= a.height - b.height <= tolerance.height {
-    :decay_reversed
-  } else {
-    :height_differs
-  }
-}
-
-spec fn conflict_between(a: Sighting, b: Sighting, tolerance: Tolerance) -> Conflict {
-  Conflict { reason: reason_between(a.seen, b.seen, tolerance), other_id: b.id }
-}
-
-pub spec fn first_conflict(all: [Sighting], at: Int, tolerance: Tolerance) -> Conflict? {
-  positions = range_list(0, all.size)
-  if positions.find_where(each => contests_vouched_visit(all, at, each)) is some(rival) {
-    return Conflict { reason: :same_visit, other_id: all[rival].id }
-  }
-
-  other = positions.find_where(each => contradicts(all, at, each, tolerance)) else return none
-  conflict_between(all[at], all[other], tolerance)
-}
-
-// Returns the first conflict between `all[at]` and the other confirmed sightings of its nest. One
-// over a vouched sighting's visit goes before any other, since a second entry of that sighting
-// would repeat its bad reading.
-pub fn conflict_of(all: [Sighting], at: Size, tolerance: Tolerance) -> Conflict? {
-  require at < all.size
-  claim (result is none) == fits(all, at, tolerance)
-  claim result == first_conflict(all, at, tolerance)
-
-  conflict = try first_contradiction(all, at, tolerance)
-  rival = rival_for_vouched_visit(all, at) else return conflict
-  Conflict { reason: :same_visit, other_id: all[rival].id }
-}
-
-fn first_contradiction(all: [Sighting], at: Size, tolerance: Tolerance) -> Conflict? {
-  require at < all.size
-  claim (result is none) == fits(all, at, tolerance)
-  claim result
-    == range_list(0, all.size)
-      .find_where(each => contradicts(all, at, each, tolerance))
-      .map(other => conflict_between(all[at], all[other], tolerance))
-
-  Sighting { nest, status, seen, .. } = all[at]
-  stretch = stretch_around(all, nest, seen.day)
-  for index, other in all {
-    invariant every earlier in 0..index { not contradicts(all, at, earlier, tolerance) }
-
-    if index == at or not other.is_confirmed() or other.nest != nest { continue }
-    if (status == :vouched or other.status == :vouched) and other.seen.day != seen.day { continue }
-    if disagreement(seen, stretch, other.seen, tolerance) is some(reason) {
-      prove contradicts(all, at, index, tolerance)
-      prove range_list(0, all.size).find_where(each => contradicts(all, at, each, tolerance))
-        == some(index)
-      return Conflict { reason, other_id: other.id }
-    }
-  }
-
-  none
-}
-
-fn rival_for_vouched_visit(all: [Sighting], at: Size) -> Int? {
-  require at < all.size
-  claim result == range_list(0, all.size).find_where(each => contests_vouched_visit(all, at, each))
-
-  Sighting { nest, status, seen, .. } = all[at]
-  for index, other in all {
-    invariant every earlier in 0..index { not contests_vouched_visit(all, at, earlier) }
-
-    if other.seen.day != seen.day or other.nest != nest or index == at { continue }
-    if other.status == :vouched or (status == :vouched and other.is_confirmed()) { return index }
-  }
-
-  none
 }
 
 // ## Settling disputes
@@ -352,7 +356,7 @@ pub fn settle(edit all: List<Sighting>, tolerance: Tolerance) {
 
     at = order[done]
     done += 1
-    if all[at].status != :disputed or first_contradiction(all, at, tolerance) is not none {
+    if all[at].status != :disputed or find_first_contradiction(all, at, tolerance) is not none {
       continue
     }
 

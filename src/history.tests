@@ -1,7 +1,9 @@
 import ./model { keeps_the_rules, settle_slowly }
 import ./samples { Drawn, from_drawn, sighting, tolerance }
 
-fn reason_for_last(all: [Sighting]) -> Reason? { conflict_of(all, all.size - 1, tolerance)?.reason }
+fn reason_for_last(all: [Sighting]) -> Reason? {
+  find_conflict(all, all.size - 1, tolerance)?.reason
+}
 
 test "a sighting is checked for its visit, location, height and decay" {
   first = sighting(1, nest: 1, day: 10, decay: :old)
@@ -24,7 +26,7 @@ test "only a nest's own accepted sightings count against one" {
 
 test "a history can't drift in small steps" {
   all = [sighting(1, 1, 10), sighting(2, 1, 20, along: 20), sighting(3, 1, 30, along: 40)]
-  expect conflict_of(all, 2, tolerance) == Conflict { reason: :too_far, other_id: 1 }
+  expect find_conflict(all, 2, tolerance) == Conflict { reason: :too_far, other_id: 1 }
 }
 
 test "rebuilding excuses a fresher grade from that visit on, and not before it" {
@@ -44,7 +46,7 @@ test "a vouched sighting's readings contradict nothing, on either side of it" {
 test "a vouched sighting holds its visit, and that conflict is named before any other" {
   (first, vouched) = (sighting(1, 1, 10), sighting(2, 1, 20, height: 40, status: :vouched))
   again = sighting(3, 1, 20, height: each(10, 40), status: each(Status.all))
-  expect conflict_of([first, vouched, again], 2, tolerance)
+  expect find_conflict([first, vouched, again], 2, tolerance)
     == Conflict { reason: :same_visit, other_id: 2 }
   expect reason_for_last([again, vouched])
     == if again.status is :accepted | :vouched { some(Reason.same_visit) } else { none }

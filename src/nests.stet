@@ -75,7 +75,7 @@ fn view_nest(id: Int, stored: [Record], tolerance: Tolerance, viewer: Role) -> N
   claim every shown in result.sightings { (shown.location is none) == (viewer == :guest) }
   claim every at in 0..stored.size {
     conflict = if stored[at].status == :disputed {
-      history.first_conflict(records.to_sightings(stored), at, tolerance)
+      history.conflict_by_the_rule(records.to_sightings(stored), at, tolerance)
     } else {
       none
     }
@@ -86,7 +86,7 @@ fn view_nest(id: Int, stored: [Record], tolerance: Tolerance, viewer: Role) -> N
   all = records.to_sightings(stored)
   sightings = List.filled_by(stored.size, at => {
     conflict = if all[at].status == :disputed {
-      history.conflict_of(all, at, tolerance)
+      history.find_conflict(all, at, tolerance)
     } else {
       none
     }
@@ -117,7 +117,7 @@ pub proof fn a_nest_looks_alike_to_guests(
 
   (a, b) = (records.to_sightings(here), records.to_sightings(there))
   prove every at in 0..here.size {
-    history.first_conflict(a, at, tolerance) == history.first_conflict(b, at, tolerance)
+    history.conflict_by_the_rule(a, at, tolerance) == history.conflict_by_the_rule(b, at, tolerance)
   } by {
     secrecy.conflicts_look_alike(a, b, at, tolerance)
   }

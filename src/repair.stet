@@ -105,7 +105,7 @@ pub fn apply(
     any at in 0..outcome.size {
       outcome[at].id == id
         and outcome[at].status is :accepted | :vouched
-        and history.first_conflict(outcome, at, tolerance) == some(conflict)
+        and history.conflict_by_the_rule(outcome, at, tolerance) == some(conflict)
     }
   }
 
@@ -145,7 +145,7 @@ pub fn apply(
 
 fn refuse_conflicts(all: [Sighting], status: Status, tolerance: Tolerance) {
   for at, sighting in all {
-    if sighting.status == status and history.conflict_of(all, at, tolerance) is some(conflict) {
+    if sighting.status == status and history.find_conflict(all, at, tolerance) is some(conflict) {
       fail Refusal.contradiction(sighting.id, conflict)
     }
   }

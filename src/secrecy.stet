@@ -2,7 +2,7 @@
 // limit, and nothing else. A guest is sent no coordinates, but sees each sighting's nest, status
 // and conflict. These lemmas show that those come out the same wherever the sightings are, as long
 // as the same pairs are within the limit.
-import ./history { Observation, Sighting, Tolerance, first_conflict, fits, is_sound, settled }
+import ./history { Observation, Sighting, Tolerance, conflict_by_the_rule, fits, is_sound, settled }
 
 // This doesn't call the rules' own test, or a change to that would change what's promised too.
 spec fn are_within_limit(a: Sighting, b: Sighting, tolerance: Tolerance) -> Bool {
@@ -40,7 +40,7 @@ pub proof fn conflicts_look_alike(
   tolerance: Tolerance,
 ) {
   require look_alike(here, there, tolerance), at < here.size
-  claim first_conflict(here, at, tolerance) == first_conflict(there, at, tolerance)
+  claim conflict_by_the_rule(here, at, tolerance) == conflict_by_the_rule(there, at, tolerance)
 
   the_same_pairs_contradict(here, there, tolerance)
 }

@@ -62,7 +62,7 @@ fn add_sighting(observer: Observer, edit tx: Tx, site_id: Int, new: NewSighting)
     id,
     nest_id,
     status: after[at].status,
-    conflict: history.conflict_of(after, at, tolerance),
+    conflict: history.find_conflict(after, at, tolerance),
   })
 }
 

@@ -79,7 +79,7 @@ data Dispute { suspect: Sighting, conflict: Conflict, rival: Sighting }
 fn earliest_dispute(nest: [Sighting], tolerance: Tolerance) -> Dispute? {
   suspect = try nest.filter(each => each.status == :disputed).min_by(each => each.seen.day)
   at = nest.find(suspect) else panic("it came from this nest")
-  conflict = history.conflict_of(nest, at, tolerance) else panic("it would have been accepted")
+  conflict = history.find_conflict(nest, at, tolerance) else panic("it would have been accepted")
   rival =
     nest.first_where(each => each.id == conflict.other_id) else panic("a conflict is within a nest")
   Dispute { suspect, conflict, rival }

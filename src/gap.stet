@@ -9,7 +9,7 @@ spec fn is_unseen_on(nest: [Sighting], day: Int) -> Bool {
 
 spec fn has_none_confirmed_between(nest: [Sighting], since: Int, until: Int) -> Bool {
   every each in nest {
-    not (each.status is :accepted | :vouched and since < each.seen.day < until)
+    not (each.counts_as_confirmed() and since < each.seen.day < until)
   }
 }
 
@@ -22,8 +22,8 @@ spec fn was_missed_twice(nest: [Sighting], complete: [DayNumber], since: Int, un
 // A gap lies between two successive confirmed sightings, if two complete visits between them have
 // no sighting in the nest, of any status.
 pub spec fn is_end(nest: [Sighting], complete: [DayNumber], later: Sighting) -> Bool {
-  later.status is :accepted | :vouched and any earlier in nest {
-    earlier.status is :accepted | :vouched
+  later.counts_as_confirmed() and any earlier in nest {
+    earlier.counts_as_confirmed()
       and has_none_confirmed_between(nest, earlier.seen.day, later.seen.day)
       and was_missed_twice(nest, complete, earlier.seen.day, later.seen.day)
   }
@@ -45,9 +45,9 @@ pub fn first_end(nest: [Sighting], complete: [DayNumber]) -> Sighting? {
   }
 
   confirmed = nest.filter(each => each.is_confirmed()).sorted_by(each => each.seen.day)
-  prove every each in confirmed { nest.has(each) and each.status is :accepted | :vouched }
+  prove every each in confirmed { nest.has(each) and each.counts_as_confirmed() }
   prove every each in nest {
-    if each.status is :accepted | :vouched { confirmed.has(each) }
+    if each.counts_as_confirmed() { confirmed.has(each) }
   }
 
   for at, later in confirmed {
@@ -87,17 +87,13 @@ pub proof fn a_long_absence_is_a_gap(
 ) {
   require complete.has(first), complete.has(second), first < second
   require every each in nest { each.seen.day < first or second < each.seen.day }
-  require any each in nest {
-    each.status is :accepted | :vouched and each.seen.day < first
-  }
+  require any each in nest { each.counts_as_confirmed() and each.seen.day < first }
 
-  require any each in nest {
-    each.status is :accepted | :vouched and second < each.seen.day
-  }
+  require any each in nest { each.counts_as_confirmed() and second < each.seen.day }
 
   claim is_in(nest, complete)
 
-  confirmed = nest.filter(each => each.status is :accepted | :vouched)
+  confirmed = nest.filter(each => each.counts_as_confirmed())
   if confirmed.filter(each => each.seen.day < first).max_by(each => each.seen.day) is some(earlier)
       and confirmed.filter(each => second < each.seen.day).min_by(each => each.seen.day)
         is some(later) {

@@ -46,8 +46,11 @@ pub Conflict is Json
 // ## The rules
 // These are only for claims. A list may hold the sightings of several nests.
 
+// This doesn't call `is_confirmed`, or a slip there would change what's claimed too.
+pub spec fn Sighting.counts_as_confirmed(self) -> Bool { @status is :accepted | :vouched }
+
 pub spec fn is_confirmed_in(sighting: Sighting, nest: Int) -> Bool {
-  sighting.status is :accepted | :vouched and sighting.nest == nest
+  sighting.counts_as_confirmed() and sighting.nest == nest
 }
 
 pub spec fn was_rebuilt_between(all: [Sighting], nest: Int, after: Int, through: Int) -> Bool {
@@ -106,7 +109,7 @@ pub spec fn fits(all: [Sighting], at: Int, tolerance: Tolerance) -> Bool {
 
 pub spec fn is_sound(all: [Sighting], tolerance: Tolerance) -> Bool {
   every at in 0..all.size {
-    if all[at].status is :accepted | :vouched { fits(all, at, tolerance) }
+    if all[at].counts_as_confirmed() { fits(all, at, tolerance) }
   }
 }
 
@@ -130,7 +133,7 @@ pub proof fn sound_histories_keep_the_rules(
   b: Size,
 ) {
   require is_sound(all, tolerance), a < all.size, b < all.size, a != b
-  require all[a].status is :accepted | :vouched, is_confirmed_in(all[b], all[a].nest)
+  require all[a].counts_as_confirmed(), is_confirmed_in(all[b], all[a].nest)
 
   claim all[a].seen.day != all[b].seen.day
   claim if all[a].status == :accepted and all[b].status == :accepted {

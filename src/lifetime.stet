@@ -21,7 +21,7 @@ pub data Lifetime {
 // the disputed ones may yet prove to be its own.
 spec fn could_have_stood(nest: [Sighting], complete: [DayNumber], built: Int, fell: Int) -> Bool {
   (every sighting in nest {
-    if sighting.status is :accepted | :vouched { built <= sighting.seen.day <= fell }
+    if sighting.counts_as_confirmed() { built <= sighting.seen.day <= fell }
   })
     and every visit in complete {
       if built < visit < fell {
@@ -40,7 +40,7 @@ spec fn is_after_all(nest: [Sighting], visit: Int) -> Bool {
 }
 
 spec fn has_vanished(nest: [Sighting], complete: [DayNumber]) -> Bool {
-  (any sighting in nest { sighting.status is :accepted | :vouched })
+  (any sighting in nest { sighting.counts_as_confirmed() })
     and any visit in complete { is_after_all(nest, visit) }
 }
 
@@ -72,15 +72,13 @@ pub fn of(nest: [Sighting], complete: [DayNumber]) -> Lifetime? {
   // The days that are reported are the ones that the bounds come from.
   claim if result is some(life) {
     (any sighting in nest {
-      sighting.status is :accepted | :vouched and sighting.seen.day == life.first_seen
+      sighting.counts_as_confirmed() and sighting.seen.day == life.first_seen
     })
       and (any sighting in nest {
-        sighting.status is :accepted | :vouched and sighting.seen.day == life.last_seen
+        sighting.counts_as_confirmed() and sighting.seen.day == life.last_seen
       })
       and (every sighting in nest {
-        if sighting.status is :accepted | :vouched {
-          life.first_seen <= sighting.seen.day <= life.last_seen
-        }
+        if sighting.counts_as_confirmed() { life.first_seen <= sighting.seen.day <= life.last_seen }
       })
       and life.shortest_days == life.last_seen - life.first_seen
   }

@@ -104,7 +104,7 @@ pub fn apply(
     outcome = history.settled(reconnect(all, repair, new_nest), tolerance)
     any at in 0..outcome.size {
       outcome[at].id == id
-        and outcome[at].status is :accepted | :vouched
+        and outcome[at].counts_as_confirmed()
         and history.conflict_by_the_rule(outcome, at, tolerance) == some(conflict)
     }
   }

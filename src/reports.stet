@@ -76,9 +76,7 @@ fn view_lifetime(nest: [Sighting], complete_days: [DayNumber]) -> LifetimeView? 
 
   // An analyst may leave a flagged nest out, so a flag mustn't be missing or needless.
   claim if result is some(shown) {
-    shown.was_rebuilt == (any each in nest {
-      each.status is :accepted | :vouched and each.seen.was_rebuilt
-    })
+    shown.was_rebuilt == (any each in nest { each.counts_as_confirmed() and each.seen.was_rebuilt })
       and shown.is_disputed == (any each in nest { each.status == :disputed })
       and shown.has_gap == gap.is_in(nest, complete_days)
       and shown.has_vouched == (any each in nest { each.status == :vouched })

@@ -167,18 +167,18 @@ pub spec fn contests_vouched_visit(all: [Sighting], at: Int, other: Int) -> Bool
     and (all[at].status == :vouched or all[other].status == :vouched)
 }
 
+// A vouched sighting that holds the visit is named first, and otherwise the first that contradicts.
 pub spec fn conflict_by_the_rule(all: [Sighting], at: Int, tolerance: Tolerance) -> Conflict? {
   positions = range_list(0, all.size)
-  if positions.find_where(each => contests_vouched_visit(all, at, each)) is some(rival) {
+  if positions.find_where(
+    each => contests_vouched_visit(all, at, each) and all[each].status == :vouched
+  ) is some(rival) {
     return Conflict { reason: :same_visit, other_id: all[rival].id }
   }
 
   other = positions.find_where(each => contradicts(all, at, each, tolerance)) else return none
-  pair_conflict_by_the_rule(all[at], all[other], tolerance)
-}
-
-spec fn pair_conflict_by_the_rule(a: Sighting, b: Sighting, tolerance: Tolerance) -> Conflict {
-  Conflict { reason: reason_by_the_rule(a.seen, b.seen, tolerance), other_id: b.id }
+  reason = reason_by_the_rule(all[at].seen, all[other].seen, tolerance)
+  Conflict { reason, other_id: all[other].id }
 }
 
 // Why two sightings disagree, given that they do.
@@ -203,72 +203,71 @@ pub fn Tolerance.allows_heights(self, a: Observation, b: Observation) -> Bool {
   (a.height - b.height).abs() <= @height
 }
 
-// Returns the first conflict between `all[at]` and the other confirmed sightings of its nest. One
-// over a vouched sighting's visit goes before any other, since a second entry of that sighting
-// would repeat its bad reading.
+// Returns the position of the first confirmed sighting that's wanted, taking the vouched ones
+// before the accepted. Every conflict that's named is found in this order, since a second entry of
+// a vouched sighting would repeat its bad reading, and that isn't the trouble.
+pub inline fn find_vouched_first(all: [Sighting], is_wanted: fn(Int, Sighting) -> Bool) -> Int? {
+  var first_accepted: Int? = none
+  for at, sighting in all {
+    match sighting.status {
+      :vouched => if is_wanted(at, sighting) { return at }
+      :accepted => if first_accepted is none and is_wanted(at, sighting) { first_accepted = at }
+      :disputed | :rejected => {}
+    }
+  }
+
+  first_accepted
+}
+
+// Returns the conflict to name between `all[at]` and the other confirmed sightings of its nest.
 pub fn find_conflict(all: [Sighting], at: Size, tolerance: Tolerance) -> Conflict? {
   require at < all.size
   claim (result is none) == fits(all, at, tolerance)
   claim result == conflict_by_the_rule(all, at, tolerance)
 
-  conflict = try find_first_contradiction(all, at, tolerance)
-  rival = find_rival_for_vouched_visit(all, at) else return conflict
-  Conflict { reason: :same_visit, other_id: all[rival].id }
+  sighting = all[at]
+  stretch = stretch_around(all, sighting.nest, sighting.seen.day)
+  other = try find_vouched_first(
+    all,
+    (index, each) => index != at and find_reason(sighting, stretch, each, tolerance) is not none,
+  )
+  reason = find_reason(sighting, stretch, all[other], tolerance) else panic("it was just found")
+  Conflict { reason, other_id: all[other].id }
 }
 
-fn find_first_contradiction(all: [Sighting], at: Size, tolerance: Tolerance) -> Conflict? {
+// This is quicker than `find_conflict`, since any conflict will do.
+pub fn has_conflict(all: [Sighting], at: Size, tolerance: Tolerance) -> Bool {
   require at < all.size
-  claim (result is none) == fits(all, at, tolerance)
-  claim result
-    == range_list(0, all.size)
-      .find_where(each => contradicts(all, at, each, tolerance))
-      .map(other => pair_conflict_by_the_rule(all[at], all[other], tolerance))
+  claim result == not fits(all, at, tolerance)
 
-  Sighting { nest, status, seen, .. } = all[at]
-  stretch = stretch_around(all, nest, seen.day)
+  sighting = all[at]
+  stretch = stretch_around(all, sighting.nest, sighting.seen.day)
   for index, other in all {
     invariant every earlier in 0..index { not contradicts(all, at, earlier, tolerance) }
 
-    if index == at or not other.is_confirmed() or other.nest != nest { continue }
-    if (status == :vouched or other.status == :vouched) and other.seen.day != seen.day { continue }
-    if find_reason(seen, stretch, other.seen, tolerance) is some(reason) {
-      prove contradicts(all, at, index, tolerance)
-      prove range_list(0, all.size).find_where(each => contradicts(all, at, each, tolerance))
-        == some(index)
-      return Conflict { reason, other_id: other.id }
-    }
+    if index != at and find_reason(sighting, stretch, other, tolerance) is not none { return true }
   }
 
-  none
+  false
 }
 
-fn find_rival_for_vouched_visit(all: [Sighting], at: Size) -> Int? {
-  require at < all.size
-  claim result == range_list(0, all.size).find_where(each => contests_vouched_visit(all, at, each))
-
-  Sighting { nest, status, seen, .. } = all[at]
-  for index, other in all {
-    invariant every earlier in 0..index { not contests_vouched_visit(all, at, earlier) }
-
-    if other.seen.day != seen.day or other.nest != nest or index == at { continue }
-    if other.status == :vouched or (status == :vouched and other.is_confirmed()) { return index }
-  }
-
-  none
-}
-
-fn find_reason(
-  seen: Observation,
+// Why `other` keeps the sighting from being confirmed, if it does. `stretch` is the sighting's.
+inline fn find_reason(
+  sighting: Sighting,
   stretch: Stretch,
-  other: Observation,
+  other: Sighting,
   tolerance: Tolerance,
 ) -> Reason? {
-  if seen.day == other.day { return :same_visit }
-  if not tolerance.allows_distance(seen, other) { return :too_far }
-  if not tolerance.allows_heights(seen, other) { return :height_differs }
+  if not other.is_confirmed() or other.nest != sighting.nest { return none }
 
-  (earlier, later) = if other.day < seen.day { (other, seen) } else { (seen, other) }
-  may_be_fresher = later.was_rebuilt or other.day < stretch.start or other.day >= stretch.end
+  (own, theirs) = (sighting.seen, other.seen)
+  if own.day == theirs.day { return :same_visit }
+  if sighting.status == :vouched or other.status == :vouched { return none }
+  if not tolerance.allows_distance(own, theirs) { return :too_far }
+  if not tolerance.allows_heights(own, theirs) { return :height_differs }
+
+  (earlier, later) = if theirs.day < own.day { (theirs, own) } else { (own, theirs) }
+  may_be_fresher = later.was_rebuilt or theirs.day < stretch.start or theirs.day >= stretch.end
   if Int(later.decay) < Int(earlier.decay) and not may_be_fresher { :decay_reversed } else { none }
 }
 
@@ -359,9 +358,7 @@ pub fn settle(edit all: List<Sighting>, tolerance: Tolerance) {
 
     at = order[done]
     done += 1
-    if all[at].status != :disputed or find_first_contradiction(all, at, tolerance) is not none {
-      continue
-    }
+    if all[at].status != :disputed or has_conflict(all, at, tolerance) { continue }
 
     // None of those before it fits, so this is the one that `settled` would accept.
     prove is_next(all, at, tolerance)

@@ -2,7 +2,7 @@
 // marks is in src/review.stet, since a Sighting doesn't have its mark.
 import json { Json }
 import time { Date }
-import ./history { Conflict, Sighting, Status, Tolerance, is_sound }
+import ./history { Conflict, Sighting, Tolerance, is_sound }
 import ./secrecy { look_alike }
 
 pub type Repair =
@@ -137,18 +137,12 @@ pub fn apply(
     history.true_histories_are_accepted(moved, repaired, tolerance)
   }
 
-  // A conflict over a vouched sighting's visit is named before any other.
-  refuse_conflicts(repaired, :vouched, tolerance)
-  refuse_conflicts(repaired, :accepted, tolerance)
-  repaired
-}
-
-fn refuse_conflicts(all: [Sighting], status: Status, tolerance: Tolerance) {
-  for at, sighting in all {
-    if sighting.status == status and history.find_conflict(all, at, tolerance) is some(conflict) {
-      fail Refusal.contradiction(sighting.id, conflict)
-    }
-  }
+  at = history.find_vouched_first(
+    repaired,
+    (index, _) => history.has_conflict(repaired, index, tolerance),
+  ) else return repaired
+  conflict = history.find_conflict(repaired, at, tolerance) else panic("it was just found")
+  fail Refusal.contradiction(repaired[at].id, conflict)
 }
 
 // A reviewer can always cut a history in two. Neither half can contradict itself.

@@ -113,11 +113,11 @@ pub fn save(edit tx: Tx, site: LockedSite, before: [Sighting], after: [Sighting]
     quotas.check(:sightings_per_nest, after.count(each => each.nest == sighting.nest))
   }
 
-  for at, sighting in after {
-    if sighting == before[at] { continue }
+  changed = List.filled_by(after.size, at => at).filter(at => after[at] != before[at])
+  for (nest, status), group in changed.group_by(at => (after[at].nest, after[at].status)) {
     tx.must_change("""
-      update {site.sightings()} set nest_id = {sighting.nest}, status = {sighting.status}
-      where id = {sighting.id}
+      update {site.sightings()} set nest_id = {nest}, status = {status}
+      where id = any({group.map(at => after[at].id)})
       """)
   }
 }

@@ -192,6 +192,12 @@ spec fn reason_by_the_rule(a: Observation, b: Observation, tolerance: Tolerance)
   }
 }
 
+spec fn is_no_later_with_vouched_first(all: [Sighting], a: Int, b: Int) -> Bool {
+  0 <= a < all.size
+    and 0 <= b < all.size
+    and if all[a].status == all[b].status { a <= b } else { all[a].status == :vouched }
+}
+
 // ## Finding a conflict
 // This is the code that carries those rules out.
 
@@ -207,8 +213,30 @@ pub fn Tolerance.allows_heights(self, a: Observation, b: Observation) -> Bool {
 // before the accepted. Every conflict that's named is found in this order, since a second entry of
 // a vouched sighting would repeat its bad reading, and that isn't the trouble.
 pub inline fn find_vouched_first(all: [Sighting], is_wanted: fn(Int, Sighting) -> Bool) -> Int? {
+  claim match result {
+    none => every at, each in all { not (each.counts_as_confirmed() and is_wanted(at, each)) }
+    some(found) => 0 <= found < all.size
+      and all[found].counts_as_confirmed()
+      and is_wanted(found, all[found])
+      and every at, each in all {
+        if each.counts_as_confirmed() and is_wanted(at, each) {
+          is_no_later_with_vouched_first(all, found, at)
+        }
+      }
+  }
+
   var first_accepted: Int? = none
   for at, sighting in all {
+    invariant every passed in 0..at {
+      if all[passed].counts_as_confirmed() and is_wanted(passed, all[passed]) {
+        all[passed].status == :accepted and first_accepted is some(first) and first <= passed
+      }
+    }
+
+    invariant if first_accepted is some(first) {
+      0 <= first < at and all[first].status == :accepted and is_wanted(first, all[first])
+    }
+
     match sighting.status {
       :vouched => if is_wanted(at, sighting) { return at }
       :accepted => if first_accepted is none and is_wanted(at, sighting) { first_accepted = at }
@@ -231,8 +259,33 @@ pub fn find_conflict(all: [Sighting], at: Size, tolerance: Tolerance) -> Conflic
     all,
     (index, each) => index != at and find_reason(sighting, stretch, each, tolerance) is not none,
   )
-  reason = find_reason(sighting, stretch, all[other], tolerance) else panic("it was just found")
+  reason = try find_reason(sighting, stretch, all[other], tolerance)
+  proof the_rule_takes_vouched_first(all, at, other, tolerance)
   Conflict { reason, other_id: all[other].id }
+}
+
+proof fn the_rule_takes_vouched_first(all: [Sighting], at: Int, other: Int, tolerance: Tolerance) {
+  require contradicts(all, at, other, tolerance)
+  require every each in 0..all.size {
+    if contradicts(all, at, each, tolerance) { is_no_later_with_vouched_first(all, other, each) }
+  }
+
+  claim conflict_by_the_rule(all, at, tolerance) == some(Conflict {
+    reason: reason_by_the_rule(all[at].seen, all[other].seen, tolerance),
+    other_id: all[other].id,
+  })
+
+  positions = range_list(0, all.size)
+  if all[other].status == :vouched {
+    prove positions.find_where(
+      each => contests_vouched_visit(all, at, each) and all[each].status == :vouched
+    ) == some(other)
+  } else {
+    prove positions.find_where(
+      each => contests_vouched_visit(all, at, each) and all[each].status == :vouched
+    ) is none
+    prove positions.find_where(each => contradicts(all, at, each, tolerance)) == some(other)
+  }
 }
 
 // This is quicker than `find_conflict`, since any conflict will do.

@@ -137,12 +137,13 @@ pub fn apply(
     history.true_histories_are_accepted(moved, repaired, tolerance)
   }
 
-  at = history.find_vouched_first(
-    repaired,
-    (index, _) => history.has_conflict(repaired, index, tolerance),
-  ) else return repaired
-  conflict = history.find_conflict(repaired, at, tolerance) else panic("it was just found")
-  fail Refusal.contradiction(repaired[at].id, conflict)
+  at_fault =
+    history.find_vouched_first(repaired, (at, _) => history.has_conflict(repaired, at, tolerance))
+  if at_fault is some(at) and history.find_conflict(repaired, at, tolerance) is some(conflict) {
+    fail Refusal.contradiction(repaired[at].id, conflict)
+  }
+
+  repaired
 }
 
 // A reviewer can always cut a history in two. Neither half can contradict itself.

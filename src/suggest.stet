@@ -56,6 +56,10 @@ fn for_dispute(survey: Survey, nest: [Sighting]) -> Suggestion? {
   dispute = try earliest_dispute(nest, survey.tolerance)
   var working = List<Ranked>()
   for candidate in candidates_for(survey, dispute) {
+    invariant every each in working {
+      keeps_promises_of_a_remedy(survey, each.trial.remedy.repair, dispute.suspect.seen.day)
+    }
+
     trial = try_out(survey, nest, candidate.neighbor, candidate.repair) else continue
     if trial.ends(dispute) {
       working.push(Ranked { rank: rank_of(candidate, trial), trial })
@@ -77,6 +81,8 @@ data Dispute { suspect: Sighting, conflict: Conflict, rival: Sighting }
 
 // Only a nest's earliest dispute is looked at, since the later ones often have the same cause.
 fn earliest_dispute(nest: [Sighting], tolerance: Tolerance) -> Dispute? {
+  claim if result is some(dispute) { nest.has(dispute.suspect) }
+
   suspect = try nest.filter(each => each.status == :disputed).min_by(each => each.seen.day)
   at = nest.find(suspect) else panic("it came from this nest")
   conflict = history.find_conflict(nest, at, tolerance) else panic("it would have been accepted")

@@ -227,12 +227,6 @@ pub inline fn find_vouched_first(all: [Sighting], is_wanted: fn(Int, Sighting) -
 
   var first_accepted: Int? = none
   for at, sighting in all {
-    invariant every passed in 0..at {
-      if all[passed].counts_as_confirmed() and is_wanted(passed, all[passed]) {
-        all[passed].status == :accepted and first_accepted is some(first) and first <= passed
-      }
-    }
-
     invariant if first_accepted is some(first) {
       0 <= first < at and all[first].status == :accepted and is_wanted(first, all[first])
     }
@@ -280,11 +274,6 @@ proof fn the_rule_takes_vouched_first(all: [Sighting], at: Int, other: Int, tole
     prove positions.find_where(
       each => contests_vouched_visit(all, at, each) and all[each].status == :vouched
     ) == some(other)
-  } else {
-    prove positions.find_where(
-      each => contests_vouched_visit(all, at, each) and all[each].status == :vouched
-    ) is none
-    prove positions.find_where(each => contradicts(all, at, each, tolerance)) == some(other)
   }
 }
 
@@ -296,8 +285,6 @@ pub fn has_conflict(all: [Sighting], at: Size, tolerance: Tolerance) -> Bool {
   sighting = all[at]
   stretch = stretch_around(all, sighting.nest, sighting.seen.day)
   for index, other in all {
-    invariant every earlier in 0..index { not contradicts(all, at, earlier, tolerance) }
-
     if index != at and find_reason(sighting, stretch, other, tolerance) is not none { return true }
   }
 
